@@ -1,0 +1,73 @@
+// shortwave SCHEDULE...
+//
+// Loads the schedules, and browses them on the terminal until the user quits.
+import cli
+import io
+import screen_io { ScreenIo }
+import system
+import terminal
+import extra/term_ui as ui
+import ./app { App }
+import ./schedule { Transmission }
+import ./view
+
+// Browses shortwave schedules, and ranks the transmissions that a listener may have heard.
+data Options {
+  schedules: Files,  // a season's schedule, as CSV
+}
+
+type Files = List<cli.File> where it.size > 0, "needs at least one file"
+
+Options is cli.Cli { schedules as "SCHEDULE" }
+
+// How long the program has to finish after a signal such as SIGTERM.
+const time_to_stop = 5s
+
+// Returns none if any file can't be used, after printing all that's wrong with each.
+fn load(files: [cli.File]) -> List<Transmission>? {
+  var transmissions = List<Transmission>(), is_whole = true
+  for file in files {
+    loaded = schedule.parse(io.read_text(file.path())) catch e {
+      match e {
+        io.Error(error) => Log.line("shortwave: {error}")
+        schedule.Refused(refused) => for mistake in refused.mistakes {
+          Log.line(system.unquoted_line("{file.text()}:{mistake.line}: {mistake.message}"))
+        }
+      }
+
+      is_whole = false
+      continue
+    }
+
+    transmissions.append(loaded)
+  }
+
+  if is_whole { transmissions } else { none }
+}
+
+// Takes over the terminal, runs the view until it ends, and then puts the terminal back.
+fn run_on_screen(edit app: App) -> ui.Ending {
+  (ending, received) = terminal.full_screen(time_to_stop, screen => with ScreenIo = screen.io() {
+    ui.run(edit app, (edit draft, edit provider) => with ui.View = edit provider {
+      view.show(edit draft)
+    })
+  })
+
+  // If a signal stopped the program, it exits by that signal once main has returned.
+  if received is some(signal) { Signals.exit_with_signal(signal) }
+  ending
+}
+
+fn main() -> u8 {
+  options = cli.read<Options>("shortwave") catch e { return cli.report(e) }
+  transmissions = load(options.schedules) else return 1
+  var app = App.new(transmissions)
+  ending = run_on_screen(edit app) catch e {
+    return io.report(1, "shortwave: can't use the terminal: {e}")
+  }
+
+  match ending {
+    :quit => 0
+    :interrupted => 130  // as a shell reports Ctrl-C
+  }
+}

@@ -1,0 +1,71 @@
+// These tests run the real main on a fake terminal. Time is simulated, so waiting takes no time.
+import sockets { FakeSignals }
+import system { FakeDisk, FakeEnv, FakeLog, FakeStdin, FakeStdout }
+import unix { FakeTerminal }
+import extra/tui
+
+const header = "khz,start,end,days,season,station,program,language,site,location,beam"
+const winter_row = "9410,1800,2000,daily,B26,Winter Radio,News,English,Kranji,1.4N 103.7E,13"
+const summer_row = "15400,1800,2000,daily,A27,Summer Radio,News,English,Kranji,1.4N 103.7E,13"
+
+fn disk_with_schedules() -> FakeDisk {
+  var disk = FakeDisk.new()
+  disk.files["b26.csv"] = concat(["{header}\n{winter_row}\n"])
+  disk.files["a27.csv"] = concat(["{header}\n{summer_row}\n"])
+  disk
+}
+
+with Env = FakeEnv { vars: Map(), arguments: ["b26.csv", "a27.csv"] },
+  Fs, Disk = disk_with_schedules(),
+  Log = FakeLog.new(),
+  Signals = FakeSignals.new(),
+  Stdin = FakeStdin { input: [], stays_open: true },
+  Stdout, Console = FakeStdout.new(),
+  Terminal = FakeTerminal.new()
+
+// Returns the last screen that the program drew, before it gave the terminal back.
+fn last_screen() -> Text {
+  var pane = tui.Pane.new(80, 24, 0)
+  _ = pane.push(Stdout.out.cut_bytes("\x1b[?1049l").0)
+  pane.frame(0).text()
+}
+
+test "every schedule is shown, Ctrl-Q quits, and the terminal is put back" {
+  // If the key were lost, the program would rightly keep running.
+  run_as_written()
+  Stdin.after(1s, "\x11")
+  expect main() == 0 and Terminal.mode is :normal
+  expect last_screen().contains("Winter Radio") and last_screen().contains("Summer Radio")
+}
+
+test "Ctrl-C isn't a success" {
+  run_as_written()
+  Stdin.after(1s, "\x03")
+  expect main() == 130
+}
+
+test "the terminal is put back after SIGTERM" {
+  run_as_written()  // If the signal were lost, the program would rightly keep running.
+  Signals.after(1s, :term)
+  _ = main()
+  expect Terminal.mode is :normal and Signals.exit_signal == :term
+}
+
+test "it says so if there's no terminal" {
+  run_as_written()
+  Terminal.attached = false
+  expect main() == 1 and Log.lines.any(line => line.contains("can't use the terminal"))
+}
+
+test "it doesn't start with a bad schedule, and says what's wrong with each file" {
+  run_as_written()
+  _ = Fs.files.swap_remove("b26.csv")
+  Fs.files["a27.csv"] = concat(["{header}\n{summer_row.replace("Kranji", "")}\n"])
+  expect main() == 1 and Stdout.out.is_empty()
+  expect Log.lines == [`shortwave: "b26.csv": no such file or folder`, "a27.csv:2: site is empty"]
+}
+
+test "it needs a schedule" {
+  Env.arguments = []
+  expect main() == 2
+}

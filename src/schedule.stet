@@ -1,0 +1,75 @@
+// Transmissions, and the CSV files that they're loaded from.
+import csv
+import unicode
+
+// Schedules of international services often list long and medium wave too.
+pub type Khz = Int where 100 <= it <= 30_000
+
+pub data Transmission { khz: Khz, station: Text, program: Text, language: Text, site: Text }
+
+pub data Mistake { line: Size, message: Text }
+
+// A schedule is refused whole, since a row that was skipped could be the one that a listener heard.
+pub data Refused { mistakes: List<Mistake> }
+
+type BadCell { message: Text }
+
+const columns = ["khz", "station", "program", "language", "site"]
+
+pub fn parse(text: Str) -> List<Transmission> {
+  var transmissions = List<Transmission>(), mistakes = List<Mistake>()
+  read_rows(text, edit transmissions, edit mistakes) catch e {
+    mistakes.push(Mistake { line: e.line, message: "{e.kind.message()}" })
+  }
+
+  if not mistakes.is_empty() { fail Refused { mistakes } }
+  transmissions
+}
+
+fn read_rows(text: Str, edit transmissions: List<Transmission>, edit mistakes: List<Mistake>) {
+  var reader = csv.named_reader(text, csv.guess_separator(text))
+  reader.rename_columns(name => name.trim().lower_ascii())
+  missing = columns.filter(column => not reader.names.any(name => name == column))
+  if not missing.is_empty() {
+    return mistakes.push(Mistake { line: 1, message: "the header lacks {missing.join(", ")}" })
+  }
+
+  while reader.next() {
+    // Spreadsheets save an empty row as a line of separators.
+    if reader.row.all(cell => cell.is_blank()) { continue }
+    transmission = read_row(reader) catch bad {
+      mistakes.push(Mistake { line: reader.line, message: bad.message })
+      continue
+    }
+
+    transmissions.push(transmission)
+  }
+}
+
+fn read_row(row: csv.Reader) -> Transmission {
+  Transmission {
+    khz: read_cell(row, "khz", "a whole number from 100 to 30000", parse_khz),
+    station: cell(row, "station"),
+    program: cell(row, "program"),
+    language: cell(row, "language"),
+    site: cell(row, "site"),
+  }
+}
+
+fn cell(row: csv.Reader, column: Str) -> Text {
+  text = unicode.trim(row.get(column) else panic("the header has every column"))
+  if text.is_empty() { fail BadCell { message: "{column} is empty" } }
+  text
+}
+
+fn read_cell<T: Owned>(
+  row: csv.Reader,
+  column: Str,
+  expected: Str,
+  parse_cell: fn(Str) -> T?,
+) -> T {
+  text = cell(row, column)
+  parse_cell(text) else fail BadCell { message: "{column} is \"{text}\", but should be {expected}" }
+}
+
+fn parse_khz(text: Str) -> Khz? { Khz.of(try text.parse_digits(10)) }

@@ -1,0 +1,44 @@
+const header = "khz,start,end,days,season,station,program,language,site,location,beam"
+const good_row = "9410,2330,0030,Fri,B26,Meridian,Letterbox,English,Kranji,1.4N 103.7E,13"
+
+fn mistakes_in(text: Str) -> List<Text> {
+  _ = parse(text) catch e {
+    return e.mistakes.map(mistake => "{mistake.line}: {mistake.message}")
+  }
+
+  []
+}
+
+// Returns the mistakes in a schedule of one row, in which `good` has been replaced with `bad`.
+fn mistakes_with(good: Str, bad: Str) -> List<Text> {
+  mistakes_in("{header}\n{good_row.replace(good, bad)}")
+}
+
+test "a row is read" {
+  [read_back] = parse("{header}\n{good_row}\n") else panic("there's one row")
+  expect read_back.khz == 9410 and read_back.station == "Meridian"
+  expect read_back.program == "Letterbox" and read_back.site == "Kranji"
+  expect read_back.language == "English"
+}
+
+test "a spreadsheet's habits are accepted" {
+  saved = "\u{feff}{header.upper_ascii()},Notes\r\n{good_row},new\r\n,,,,,,,,,,,\r\n"
+  expect parse(saved.replace(",", each("; ", ",", "\t"))) == parse("{header}\n{good_row}")
+}
+
+test "every bad row is reported, with its line" {
+  rows = [good_row.replace("9410", "9.41"), "{good_row}", good_row.replace("Kranji", " ")]
+  expect mistakes_in("{header}\n{rows.join("\n")}")
+    == ["2: khz is \"9.41\", but should be a whole number from 100 to 30000", "4: site is empty"]
+}
+
+test "a frequency has to be in range" {
+  expect mistakes_with("9410", each("100", "30000")).is_empty()
+  expect mistakes_with("9410", each("99", "30001", "-9410", "99999999999999999999")).size == 1
+}
+
+test "a missing column or broken CSV is reported" {
+  expect mistakes_in(header.replace("site,", "")) == ["1: the header lacks site"]
+  expect mistakes_in("").size == 1
+  expect mistakes_in("{header}\n{good_row}\n9410,\"open").map(it => it.cut(':').0) == ["3"]
+}

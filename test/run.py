@@ -1,0 +1,7 @@
+#!/usr/bin/env python3
+"""Types into the built program, with the sample schedule loaded."""
+from terminal import SAMPLE, Terminal
+
+with Terminal(SAMPLE) as terminal:
+    terminal.expect("", "Radio Meridian")
+    terminal.quit()
