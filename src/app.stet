@@ -5,6 +5,6 @@ import ./schedule { Transmission }
 pub type App { pub readonly transmissions: Frozen<List<Transmission>>, pub selected: Size = 0 }
 
 pub fn App.new(take transmissions: List<Transmission>) -> App {
-  transmissions.sort_by(transmission => transmission.khz)
+  transmissions.sort_by(transmission => (transmission.khz, transmission.airtime.start))
   App { transmissions: Frozen.of(transmissions) }
 }

@@ -1,11 +1,20 @@
 // Transmissions, and the CSV files that they're loaded from.
 import csv
 import unicode
+import ./airtime { Airtime }
+import ./season
 
 // Schedules of international services often list long and medium wave too.
 pub type Khz = Int where 100 <= it <= 30_000
 
-pub data Transmission { khz: Khz, station: Text, program: Text, language: Text, site: Text }
+pub data Transmission {
+  khz: Khz,
+  airtime: Airtime,
+  station: Text,
+  program: Text,
+  language: Text,
+  site: Text,
+}
 
 pub data Mistake { line: Size, message: Text }
 
@@ -14,7 +23,7 @@ pub data Refused { mistakes: List<Mistake> }
 
 type BadCell { message: Text }
 
-const columns = ["khz", "station", "program", "language", "site"]
+const columns = ["khz", "start", "end", "days", "season", "station", "program", "language", "site"]
 
 pub fn parse(text: Str) -> List<Transmission> {
   var transmissions = List<Transmission>(), mistakes = List<Mistake>()
@@ -49,10 +58,22 @@ fn read_rows(text: Str, edit transmissions: List<Transmission>, edit mistakes: L
 fn read_row(row: csv.Reader) -> Transmission {
   Transmission {
     khz: read_cell(row, "khz", "a whole number from 100 to 30000", parse_khz),
+    airtime: read_airtime(row),
     station: cell(row, "station"),
     program: cell(row, "program"),
     language: cell(row, "language"),
     site: cell(row, "site"),
+  }
+}
+
+fn read_airtime(row: csv.Reader) -> Airtime {
+  start = read_cell(row, "start", "a time such as 0530", airtime.parse_clock)
+  end = read_cell(row, "end", "a time such as 0530", airtime.parse_end)
+  Airtime {
+    weekdays: read_cell(row, "days", "like daily, Mon-Fri or Sat Sun", airtime.parse_weekdays),
+    start,
+    length: airtime.length_between(start, end),
+    season: read_cell(row, "season", "like B26 or 2026-12-24..2026-12-26", season.parse),
   }
 }
 

@@ -1,3 +1,5 @@
+import ./fixtures { airs }
+
 const header = "khz,start,end,days,season,station,program,language,site,location,beam"
 const good_row = "9410,2330,0030,Fri,B26,Meridian,Letterbox,English,Kranji,1.4N 103.7E,13"
 
@@ -18,6 +20,7 @@ test "a row is read" {
   [read_back] = parse("{header}\n{good_row}\n") else panic("there's one row")
   expect read_back.khz == 9410 and read_back.station == "Meridian"
   expect read_back.program == "Letterbox" and read_back.site == "Kranji"
+  expect read_back.airtime == airs("Fri", "2330", "0030", "B26")
   expect read_back.language == "English"
 }
 
@@ -35,6 +38,13 @@ test "every bad row is reported, with its line" {
 test "a frequency has to be in range" {
   expect mistakes_with("9410", each("100", "30000")).is_empty()
   expect mistakes_with("9410", each("99", "30001", "-9410", "99999999999999999999")).size == 1
+}
+
+test "times, days and seasons are checked" {
+  expect mistakes_with("2330", "2400") == [`2: start is "2400", but should be a time such as 0530`]
+  expect mistakes_with("0030", "30") == [`2: end is "30", but should be a time such as 0530`]
+  expect mistakes_with("Fri", "5").size == 1
+  expect mistakes_with("B26", "winter").size == 1
 }
 
 test "a missing column or broken CSV is reported" {

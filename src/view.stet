@@ -4,6 +4,8 @@ import ./app { App }
 
 const columns = [
   ui.TableColumn { title: "kHz", width: :fixed(5), align: :right },
+  ui.TableColumn { title: "UTC", width: :fixed(9) },
+  ui.TableColumn { title: "Days", width: :fixed(7) },
   ui.TableColumn { title: "Station" },
   ui.TableColumn { title: "Language", width: :fixed(10) },
 ]
@@ -15,7 +17,9 @@ pub fn show(edit app: App) {
     transmission = transmissions[row]
     match column {
       0 => ui.label("{transmission.khz}", align: :right)
-      1 => ui.label(transmission.station)
+      1 => ui.label(transmission.airtime.hours_text())
+      2 => ui.label(transmission.airtime.days_text())
+      3 => ui.label(transmission.station)
       else => ui.label(transmission.language)
     }
   })

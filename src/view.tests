@@ -13,6 +13,6 @@ fn frame_after(keys: Str, size: (Int, Int) = (80, 24)) -> tui.Frame {
 fn selection_after(keys: Str) -> Text { ui.highlighted_text(frame_after(keys)) }
 
 test "the schedule is listed by frequency, and the arrows move through it" {
-  expect selection_after("").contains("5850")
+  expect selection_after("").contains("5850 2300-0500 MTWTFSS Gulf Coast Radio")
   expect selection_after("\x1b[B").contains("5875")
 }

@@ -1,0 +1,116 @@
+// When a transmission is on the air. Everything here is in universal time, counted in whole days or
+// minutes from the start of 1970.
+import ./season { Season }
+
+pub const day_minutes = 1440
+
+pub type MinuteOfDay = Int where 0 <= it < day_minutes
+pub type Length = Int where 1 <= it <= day_minutes
+
+// Monday is first.
+pub type Weekdays = [Bool; 7]
+
+// It includes the minute `from`, and not the minute `to`.
+pub data Span { from: Int, to: Int }
+
+// The weekdays and the season are those on which it starts, wherever it ends.
+pub data Airtime { weekdays: Weekdays, start: MinuteOfDay, length: Length, season: Season }
+
+pub fn day_of(minute: Int) -> Int { minute.floor_div(day_minutes) }
+
+// Day 0 was a Thursday.
+pub fn weekday(day: Int) -> Int { (day + 3).floor_mod(7) }
+
+pub fn Span.overlaps(self, other: Span) -> Bool { @from < other.to and other.from < @to }
+
+pub fn Airtime.starts_on(self, day: Int) -> Bool { @season.has(day) and @weekdays[weekday(day)] }
+
+pub fn Airtime.airing_on(self, day: Int) -> Span {
+  from = day * day_minutes + @start
+  Span { from, to: from + @length }
+}
+
+// The search begins a day early, for an airing that crosses midnight.
+pub fn Airtime.is_on(self, span: Span) -> Bool {
+  for day in day_of(span.from) - 1..day_of(span.to) + 1 {
+    if @starts_on(day) and @airing_on(day).overlaps(span) { return true }
+  }
+
+  false
+}
+
+// Returns each airing that overlaps the span, whole and in order.
+pub fn Airtime.airings(self, span: Span) -> List<Span> {
+  var found = List<Span>()
+  for day in day_of(span.from) - 1..day_of(span.to) + 1 {
+    if @starts_on(day) and @airing_on(day).overlaps(span) { found.push(@airing_on(day)) }
+  }
+
+  found
+}
+
+// An end that isn't after the start is on the next day.
+pub fn length_between(start: MinuteOfDay, end: MinuteOfDay) -> Length {
+  if end > start { end - start } else { end + day_minutes - start }
+}
+
+// Reads 0530, 5:30 or 05:30. It refuses 530 and 5, which a spreadsheet may have made of 0005.
+pub fn parse_clock(text: Str) -> MinuteOfDay? {
+  (hours, minutes) = match text.cut(':') {
+    (before, some(after)) => (before, after)
+    _ if text.size == 4 and text.is_ascii() => (text[..2], text[2..])
+    else => return none
+  }
+
+  hour = try hours.parse_digits(10)
+  minute = try minutes.parse_digits(10)
+  if hour < 24 and minute < 60 and minutes.size == 2 { Int(hour * 60 + minute) } else { none }
+}
+
+pub fn parse_end(text: Str) -> MinuteOfDay? {
+  if text == "2400" or text == "24:00" { 0 } else { parse_clock(text) }
+}
+
+const day_names: [Str; 7] = ["Mon", "Tue", "Wed", "Thu", "Fri", "Sat", "Sun"]
+const day_separators = ascii_set(" ,/")
+
+// Reads "daily", or days and ranges such as "Mon Wed" and "Fri-Mon". It refuses digits, since 1 is
+// Sunday in some published schedules and Monday in others.
+pub fn parse_weekdays(text: Str) -> Weekdays? {
+  if text.equals_no_case_ascii("daily") { return [true; 7] }
+  var weekdays = [false; 7]
+  for part in text.split_in(day_separators) {
+    if part.is_empty() { continue }
+    (first_name, last_name) = part.cut('-')
+    first = try find_day(first_name)
+    last = try find_day(last_name else first_name)
+    for step in 0..=(last - first).floor_mod(7) { weekdays[(first + step) % 7] = true }
+  }
+
+  if weekdays.has(true) { weekdays } else { none }
+}
+
+fn find_day(name: Str) -> Int? {
+  day_names.find_where(known => known.equals_no_case_ascii(name))
+}
+
+// Such as "MTWTF··".
+pub fn Airtime.days_text(self) -> Text {
+  var text = ""
+  for at, name in day_names {
+    text.add(if @weekdays[at] { name[..1] } else { "·" })
+  }
+
+  text
+}
+
+// Such as "2330-0030".
+pub fn Airtime.hours_text(self) -> Text {
+  end = @start + @length
+  "{clock_text(@start)}-{if end == day_minutes { "2400" } else { clock_text(end) }}"
+}
+
+pub fn clock_text(minute: Int) -> Text {
+  of_day = minute.floor_mod(day_minutes)
+  "{(of_day / 60).zero_pad(2)}{(of_day % 60).zero_pad(2)}"
+}

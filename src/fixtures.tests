@@ -1,0 +1,23 @@
+// Helpers that several modules' tests share.
+import time
+import ./airtime { Airtime, Span }
+import ./season
+
+// Takes a universal time, such as "2027-01-08 23:30".
+pub fn minute(text: Str) -> Int {
+  moment = time.parse("{text}:00Z") else panic("{text} isn't a time")
+  moment.ms().floor_div(60_000)
+}
+
+pub fn instant(text: Str) -> Span { Span { from: minute(text), to: minute(text) + 1 } }
+
+pub fn airs(days: Str, start: Str, end: Str, season_name: Str = "B26") -> Airtime {
+  from = airtime.parse_clock(start) else panic("{start} isn't a time")
+  to = airtime.parse_end(end) else panic("{end} isn't a time")
+  Airtime {
+    weekdays: airtime.parse_weekdays(days) else panic("{days} aren't days"),
+    start: from,
+    length: airtime.length_between(from, to),
+    season: season.parse(season_name) else panic("{season_name} isn't a season"),
+  }
+}

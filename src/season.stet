@@ -1,0 +1,34 @@
+// The dates for which a schedule holds.
+import time { Date, DayNumber }
+
+// Both days are included.
+pub data Season { name: Text, first_day: DayNumber, last_day: DayNumber }
+
+pub fn Season.has(self, day: Int) -> Bool { @first_day <= day <= @last_day }
+
+// Reads a broadcasting season, such as B26, or dates, such as 2026-12-24..2026-12-26. An A season
+// begins on the last Sunday in March, and a B season on the last Sunday in October.
+pub fn parse(text: Str) -> Season? {
+  if text.cut_text("..") is (first, some(last)) { return between(first, last) }
+  name = text.upper_ascii()
+  if name.size != 3 or not name.is_ascii() { return none }
+  year = 2000 + Int(try name[1..].parse_digits(10))
+  (first_day, next_season) = match name[0] {
+    'A' => (last_sunday(year, 3), last_sunday(year, 10))
+    'B' => (last_sunday(year, 10), last_sunday(year + 1, 3))
+    else => return none
+  }
+
+  Season { name, first_day, last_day: next_season - 1 }
+}
+
+fn between(first: Str, last: Str) -> Season? {
+  first_day = (try Date.parse(first)).day_number()
+  last_day = (try Date.parse(last)).day_number()
+  if first_day <= last_day { Season { name: "{first}..{last}", first_day, last_day } } else { none }
+}
+
+fn last_sunday(year: Int, month: Int) -> DayNumber {
+  last = Date.of(year, month, 31) else panic("March and October have 31 days")
+  last.day_number() - last.weekday() % 7
+}
