@@ -1,6 +1,7 @@
 // Helpers that several modules' tests share.
 import time
 import ./airtime { Airtime, Span }
+import ./schedule { Khz, Transmission }
 import ./season
 
 // Takes a universal time, such as "2027-01-08 23:30".
@@ -19,5 +20,17 @@ pub fn airs(days: Str, start: Str, end: Str, season_name: Str = "B26") -> Airtim
     start: from,
     length: airtime.length_between(from, to),
     season: season.parse(season_name) else panic("{season_name} isn't a season"),
+  }
+}
+
+// A transmission that's always on, for a test to change.
+pub fn on(khz: Khz) -> Transmission {
+  Transmission {
+    khz,
+    airtime: airs("daily", "0000", "2400"),
+    station: "Meridian",
+    program: "News",
+    language: "English",
+    site: "Null Island",
   }
 }

@@ -1,29 +1,88 @@
 // What the screen shows, and what each key does.
 import extra/term_ui as ui
+import extra/tui { Style }
 import ./app { App }
+import ./form { Field }
+import ./ranking { Candidate }
 
-const columns = [
-  ui.TableColumn { title: "kHz", width: :fixed(5), align: :right },
-  ui.TableColumn { title: "UTC", width: :fixed(9) },
-  ui.TableColumn { title: "Days", width: :fixed(7) },
-  ui.TableColumn { title: "Station" },
-  ui.TableColumn { title: "Language", width: :fixed(10) },
-]
+table Column | title: Str | width: ui.Length | align: ui.Align {
+  score      | "Score"    | :fixed(5)        | :right
+  khz        | "kHz"      | :fixed(5)        | :right
+  hours      | "UTC"      | :fixed(9)        | :left
+  days       | "Days"     | :fixed(7)        | :left
+  station    | "Station"  | :fill            | :left
+  language   | "Language" | :fixed(10)       | :left
+}
 
 // This runs again after every key, so it changes the state only inside a handler.
 pub fn show(edit app: App) {
-  transmissions = app.transmissions.value
-  app.selected = ui.table_list("list", columns, transmissions.size, app.selected, (row, column) => {
-    transmission = transmissions[row]
-    match column {
-      0 => ui.label("{transmission.khz}", align: :right)
-      1 => ui.label(transmission.airtime.hours_text())
-      2 => ui.label(transmission.airtime.days_text())
-      3 => ui.label(transmission.station)
-      else => ui.label(transmission.language)
-    }
+  ui.panel("Reception report", padding: (1, 0), () => {
+    for field in Field.all { field_row(edit app, field) }
   })
+
+  candidate_list(edit app)
+  if ui.is_pressed(:char('n'), mods: :ctrl, help: "new report") {
+    app.clear_form()
+    ui.focus(Field.frequency.name)
+  }
 
   if ui.is_pressed(:char('q'), mods: :ctrl, help: "quit") { ui.quit() }
   ui.key_help()
+}
+
+fn field_row(edit app: App, field: Field) {
+  ui.row(gap: 1, () => {
+    style = if ui.has_focus(field.name) { ui.theme().focus } else { Style {} }
+    ui.label(field.title, style: style, width: :fixed(10))
+    var text = copy app.form.texts[Int(field)]
+    _ = ui.text_input(field.name, edit text, placeholder: field.example, width: :fixed(20))
+    app.set_field(field, text)
+    match app.reading.notes.get(field) {
+      some(:understood(note)) => ui.label(note, style: Style { color: :green }, width: :fill)
+      some(:problem(note)) => ui.label("Not used: {note}", style: ui.theme().error, width: :fill)
+      none => ui.spacer()
+    }
+  })
+}
+
+// The list never takes the focus, so the arrows move through it while the staff type.
+fn candidate_list(edit app: App) {
+  candidates = app.candidates
+  count = candidates.value.size
+  ui.panel(
+    "{count} of {app.transmissions.value.size.with_noun("transmission", "transmissions")}",
+    height: :fill,
+    () => {
+      if count == 0 { return ui.label("Nothing in the loaded schedules fits.") }
+      columns = Column.all
+      headings = columns.map(column => ui.TableColumn {
+        title: column.title,
+        width: column.width,
+        align: column.align,
+      })
+
+      app.selected = ui.table_list(
+        "candidates",
+        headings,
+        count,
+        app.selected,
+        takes_focus: false,
+        (row, at) => {
+          ui.label(cell_text(app, candidates.value[row], columns[at]), align: columns[at].align)
+        },
+      )
+    },
+  )
+}
+
+fn cell_text(app: App, candidate: Candidate, column: Column) -> Text {
+  transmission = app.transmission(candidate.index)
+  match column {
+    :score => "{candidate.fit.score()}"
+    :khz => "{transmission.khz}"
+    :hours => transmission.airtime.hours_text()
+    :days => transmission.airtime.days_text()
+    :station => transmission.station
+    :language => transmission.language
+  }
 }

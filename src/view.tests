@@ -10,9 +10,26 @@ fn frame_after(keys: Str, size: (Int, Int) = (80, 24)) -> tui.Frame {
   session.render((edit provider) => with ui.View = edit provider { show(edit app) })
 }
 
+fn screen_after(keys: Str) -> Text { frame_after(keys).text() }
+
 fn selection_after(keys: Str) -> Text { ui.highlighted_text(frame_after(keys)) }
 
 test "the schedule is listed by frequency, and the arrows move through it" {
   expect selection_after("").contains("5850 2300-0500 MTWTFSS Gulf Coast Radio")
   expect selection_after("\x1b[B").contains("5875")
 }
+
+test "typing a frequency narrows the list, and selects the likeliest" {
+  expect screen_after("").contains("48 of 48 transmissions")
+  expect screen_after("1172").contains("Nothing in the loaded schedules fits.")
+  expect screen_after("11728").contains("2 of 48 transmissions")
+  expect screen_after("11728").contains("within 50 kHz of 11728")
+  expect selection_after("\x1b[B11728").contains("98 11725")
+}
+
+test "a detail that can't be read is flagged" {
+  expect screen_after("94x").contains("Not used: try 9420")
+  expect screen_after("94x").contains("48 of 48 transmissions")
+}
+
+test "Ctrl-N starts a new report" { expect screen_after("11728\x0e") == screen_after("") }

@@ -1,0 +1,52 @@
+// Which transmissions a reception report may describe, and which of them is likeliest.
+import ./schedule { Transmission }
+import ./tuning { Reach, Tuning }
+
+// A detail that the listener didn't give rules nothing out, and costs no points.
+pub data Report { tuning: Tuning? = none }
+
+// How one transmission compares with each detail of a report.
+pub data Fit { khz_off: Size, reach: Reach }
+
+// `index` is its place in the list that was ranked.
+pub data Candidate { index: Size, fit: Fit }
+
+// Points are taken from a perfect score, for each detail that doesn't quite fit.
+const perfect_score = 100
+const most_for_frequency = 20
+
+pub fn Fit.frequency_penalty(self) -> Int {
+  if @khz_off == 0 { return 0 }
+  if @khz_off >= @reach { return most_for_frequency }
+  (most_for_frequency * @khz_off).ceil_div(@reach)
+}
+
+pub fn Fit.score(self) -> Int { perfect_score - @frequency_penalty() }
+
+// Returns none if the report rules the transmission out.
+fn Report.fit(self, transmission: Transmission) -> Fit? {
+  (khz_off, reach) = if @tuning is some(tuning) {
+    (tuning.distance(transmission.khz), tuning.reach)
+  } else {
+    (0, 0)
+  }
+
+  if khz_off > reach { return none }
+  Fit { khz_off, reach }
+}
+
+// Between equal scores, the closer frequency is first.
+fn Fit.beats(self, other: Fit) -> Bool {
+  @score() > other.score() or (@score() == other.score() and @khz_off < other.khz_off)
+}
+
+// The likeliest is first, and those that tie keep their order.
+pub fn rank(report: Report, transmissions: [Transmission]) -> List<Candidate> {
+  var candidates = List<Candidate>()
+  for index, transmission in transmissions {
+    if report.fit(transmission) is some(fit) { candidates.push(Candidate { index, fit }) }
+  }
+
+  candidates.sort_with((a, b) => a.fit.beats(b.fit))
+  candidates
+}

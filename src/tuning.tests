@@ -1,0 +1,31 @@
+fn understood(typed: Str) -> Text? { (try parse(typed)).text() }
+
+test understood {
+  "9420"                    => "within 50 kHz of 9420"
+  "9419.6 kHz"              => "within 50 kHz of 9420"
+  "9.42"                    => "within 50 kHz of 9420"
+  "9.4MHz"                  => "within 100 kHz of 9400"
+  "9"                       => "within 1000 kHz of 9000"
+  "9400 - 9500"             => "9400 to 9500 kHz"
+  "9.4-9.5 MHz"             => "9400 to 9500 kHz"
+  "31 m"                    => "9250 to 10000 kHz"
+  "32m"                     => none
+  "94"                      => none
+  "9 kHz"                   => none
+  "9420 MHz"                => none
+  "9500-9400"               => none
+  "-9420"                   => none
+  "1e4"                     => none
+  "99999999999999999999999" => none
+  "."                       => none
+}
+
+test "the distance is from the nearer end" {
+  range = Tuning { low: 9400, high: 9500, reach: 0 }
+  expect range.distance(9395) == 5 and range.distance(9510) == 10
+  expect range.distance(each(9400, 9450, 9500)) == 0
+}
+
+test "any text is read or refused" (typed: Text) {
+  expect parse(typed).map(tuning => tuning.low <= tuning.high) else true
+}
