@@ -6,6 +6,7 @@ import ./schedule { Transmission }
 // The state is copied for every key, so its long lists are Frozen.
 pub type App {
   pub readonly transmissions: Frozen<List<Transmission>>,
+  languages: Frozen<List<Text>>,
   pub readonly form: Form = Form {},
   pub readonly reading: Reading = Reading {},
   pub readonly candidates: Frozen<List<Candidate>> = Frozen.of([]),
@@ -14,7 +15,8 @@ pub type App {
 
 pub fn App.new(take transmissions: List<Transmission>) -> App {
   transmissions.sort_by(transmission => (transmission.khz, transmission.airtime.start))
-  var app = App { transmissions: Frozen.of(transmissions) }
+  languages = Frozen.of(schedule.languages(transmissions))
+  var app = App { transmissions: Frozen.of(transmissions), languages }
   app.rank()
   app
 }
@@ -33,7 +35,7 @@ pub fn App.clear_form(edit self) {
 }
 
 fn App.rank(edit self) {
-  @reading = @form.read()
+  @reading = @form.read(@languages.value)
   @candidates = Frozen.of(ranking.rank(@reading.report, @transmissions.value))
   @selected = 0
 }

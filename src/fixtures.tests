@@ -1,6 +1,7 @@
 // Helpers that several modules' tests share.
 import time
 import ./airtime { Airtime, Span }
+import ./language
 import ./schedule { Khz, Transmission }
 import ./season
 
@@ -24,13 +25,14 @@ pub fn airs(days: Str, start: Str, end: Str, season_name: Str = "B26") -> Airtim
 }
 
 // A transmission that's always on, for a test to change.
-pub fn on(khz: Khz) -> Transmission {
+pub fn on(khz: Khz, spoken: Str = "English") -> Transmission {
   Transmission {
     khz,
     airtime: airs("daily", "0000", "2400"),
     station: "Meridian",
     program: "News",
-    language: "English",
+    language: spoken,
+    language_keys: language.keys(spoken),
     site: "Null Island",
   }
 }

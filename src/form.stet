@@ -1,10 +1,12 @@
 // What the staff type from a listener's letter, and the report that's read from it.
 import unicode
+import ./language { Guess }
 import ./ranking { Report }
 import ./tuning { Tuning }
 
 pub table Field | title: Str  | example: Str {
   frequency     | "Frequency" | "9420, 9.4, 31m"
+  language      | "Language"  | "any"
 }
 
 // It has a text for each Field, in order.
@@ -21,9 +23,10 @@ fn Form.typed(self, field: Field) -> Str? {
   if text.is_empty() { none } else { text }
 }
 
-pub fn Form.read(self) -> Reading {
+// `languages` are the keys of those in the schedules.
+pub fn Form.read(self, languages: [Text]) -> Reading {
   var notes = Map<Field, Note>()
-  report = Report { tuning: @read_tuning(edit notes) }
+  report = Report { tuning: @read_tuning(edit notes), guess: @read_language(languages, edit notes) }
   Reading { report, notes }
 }
 
@@ -35,4 +38,14 @@ fn Form.read_tuning(self, edit notes: Map<Field, Note>) -> Tuning? {
   }
 
   parsed
+}
+
+fn Form.read_language(self, languages: [Text], edit notes: Map<Field, Note>) -> Guess? {
+  guess = language.guess(try @typed(:language), languages)
+  notes[:language] = match guess {
+    some(found) => :understood(found.text())
+    none => :problem("no schedule has that language")
+  }
+
+  guess
 }

@@ -1,12 +1,13 @@
 // Which transmissions a reception report may describe, and which of them is likeliest.
+import ./language { Guess, Likeness }
 import ./schedule { Transmission }
 import ./tuning { Reach, Tuning }
 
 // A detail that the listener didn't give rules nothing out, and costs no points.
-pub data Report { tuning: Tuning? = none }
+pub data Report { tuning: Tuning? = none, guess: Guess? = none }
 
 // How one transmission compares with each detail of a report.
-pub data Fit { khz_off: Size, reach: Reach }
+pub data Fit { khz_off: Size, reach: Reach, likeness: Likeness }
 
 // `index` is its place in the list that was ranked.
 pub data Candidate { index: Size, fit: Fit }
@@ -21,7 +22,15 @@ pub fn Fit.frequency_penalty(self) -> Int {
   (most_for_frequency * @khz_off).ceil_div(@reach)
 }
 
-pub fn Fit.score(self) -> Int { perfect_score - @frequency_penalty() }
+pub fn Fit.language_penalty(self) -> Int {
+  match @likeness {
+    :same => 0
+    :similar => 10
+    :other => 50
+  }
+}
+
+pub fn Fit.score(self) -> Int { perfect_score - @frequency_penalty() - @language_penalty() }
 
 // Returns none if the report rules the transmission out.
 fn Report.fit(self, transmission: Transmission) -> Fit? {
@@ -32,7 +41,9 @@ fn Report.fit(self, transmission: Transmission) -> Fit? {
   }
 
   if khz_off > reach { return none }
-  Fit { khz_off, reach }
+  likeness = if @guess is some(guess) { guess.likeness(transmission.language_keys) } else { :same }
+  if likeness is :other { return none }
+  Fit { khz_off, reach, likeness }
 }
 
 // Between equal scores, the closer frequency is first.

@@ -26,3 +26,9 @@ test "the closer frequency is first even when the scores are the same" {
   expect scores(near("9"), [on(8990), on(9005)]) == [99, 99]
   expect order(near("9"), [on(8990), on(9005)]) == [1, 0]
 }
+
+test "a language keeps its own transmissions, and then those that sound like it" {
+  channels = [on(9420, "Portuguese"), on(9420, "English"), on(9420, "Spanish")]
+  report = Report { guess: language.guess("Spanish", schedule.languages(channels)) }
+  expect order(report, channels) == [2, 0]
+}

@@ -2,6 +2,7 @@
 import csv
 import unicode
 import ./airtime { Airtime }
+import ./language
 import ./season
 
 // Schedules of international services often list long and medium wave too.
@@ -13,6 +14,7 @@ pub data Transmission {
   station: Text,
   program: Text,
   language: Text,
+  language_keys: List<Text>,
   site: Text,
 }
 
@@ -62,6 +64,7 @@ fn read_row(row: csv.Reader) -> Transmission {
     station: cell(row, "station"),
     program: cell(row, "program"),
     language: cell(row, "language"),
+    language_keys: read_cell(row, "language", "a name, or several with / between", parse_languages),
     site: cell(row, "site"),
   }
 }
@@ -94,3 +97,15 @@ fn read_cell<T: Owned>(
 }
 
 fn parse_khz(text: Str) -> Khz? { Khz.of(try text.parse_digits(10)) }
+
+fn parse_languages(text: Str) -> List<Text>? {
+  keys = language.keys(text)
+  if keys.is_empty() { none } else { keys }
+}
+
+// Returns the key of each language that any of them is in.
+pub fn languages(transmissions: [Transmission]) -> List<Text> {
+  var keys = Set<Text>()
+  for transmission in transmissions { keys.extend(transmission.language_keys) }
+  keys.keys()
+}

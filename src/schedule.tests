@@ -21,7 +21,7 @@ test "a row is read" {
   expect read_back.khz == 9410 and read_back.station == "Meridian"
   expect read_back.program == "Letterbox" and read_back.site == "Kranji"
   expect read_back.airtime == airs("Fri", "2330", "0030", "B26")
-  expect read_back.language == "English"
+  expect read_back.language == "English" and read_back.language_keys == ["english"]
 }
 
 test "a spreadsheet's habits are accepted" {

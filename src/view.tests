@@ -33,3 +33,10 @@ test "a detail that can't be read is flagged" {
 }
 
 test "Ctrl-N starts a new report" { expect screen_after("11728\x0e") == screen_after("") }
+
+test "Tab moves to the language, which narrows the list as it's typed" {
+  expect screen_after("\thau").contains("3 of 48 transmissions")
+  expect screen_after("\tHindi").contains("hindi, or perhaps urdu")
+  expect selection_after("9500\tHindi").contains("96  9510")
+  expect screen_after("\tKlingon").contains("Not used: no schedule has that language")
+}
