@@ -1,13 +1,20 @@
 // Which transmissions a reception report may describe, and which of them is likeliest.
+import ./airtime { Span }
 import ./language { Guess, Likeness }
 import ./schedule { Transmission }
+import ./timing { Timing }
 import ./tuning { Reach, Tuning }
 
 // A detail that the listener didn't give rules nothing out, and costs no points.
-pub data Report { tuning: Tuning? = none, guess: Guess? = none }
+pub data Report {
+  tuning: Tuning? = none,
+  guess: Guess? = none,
+  // In universal time. There are two spans if the clocks changed that night.
+  heard: List<Span> = [],
+}
 
 // How one transmission compares with each detail of a report.
-pub data Fit { khz_off: Size, reach: Reach, likeness: Likeness }
+pub data Fit { khz_off: Size, reach: Reach, likeness: Likeness, timing: Timing? }
 
 // `index` is its place in the list that was ranked.
 pub data Candidate { index: Size, fit: Fit }
@@ -15,6 +22,10 @@ pub data Candidate { index: Size, fit: Fit }
 // Points are taken from a perfect score, for each detail that doesn't quite fit.
 const perfect_score = 100
 const most_for_frequency = 20
+const most_for_beam = 15
+
+// Being off the air costs more than the worst frequency and the worst beam together.
+const least_for_off_air = most_for_frequency + most_for_beam + 1
 
 pub fn Fit.frequency_penalty(self) -> Int {
   if @khz_off == 0 { return 0 }
@@ -30,7 +41,17 @@ pub fn Fit.language_penalty(self) -> Int {
   }
 }
 
-pub fn Fit.score(self) -> Int { perfect_score - @frequency_penalty() - @language_penalty() }
+pub fn Fit.time_penalty(self) -> Int {
+  match @timing {
+    none | some(:on_air) => 0
+    some(:starts_in(gap)) | some(:ended_ago(gap)) => least_for_off_air + gap / 15
+    some(:other_day) => least_for_off_air + 9
+  }
+}
+
+pub fn Fit.score(self) -> Int {
+  perfect_score - @frequency_penalty() - @language_penalty() - @time_penalty()
+}
 
 // Returns none if the report rules the transmission out.
 fn Report.fit(self, transmission: Transmission) -> Fit? {
@@ -42,8 +63,12 @@ fn Report.fit(self, transmission: Transmission) -> Fit? {
 
   if khz_off > reach { return none }
   likeness = if @guess is some(guess) { guess.likeness(transmission.language_keys) } else { :same }
-  if likeness is :other { return none }
-  Fit { khz_off, reach, likeness }
+  var compared: Timing? = none
+  if not @heard.is_empty() { compared = try timing.compare(transmission.airtime, @heard) }
+
+  // Listeners mistake languages, so one that was on at the right frequency and time stays in.
+  if likeness is :other and (@tuning is none or compared != some(:on_air)) { return none }
+  Fit { khz_off, reach, likeness, timing: compared }
 }
 
 // Between equal scores, the closer frequency is first.

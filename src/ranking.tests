@@ -1,4 +1,4 @@
-import ./fixtures { on }
+import ./fixtures { airs, instant, on }
 
 fn near(typed: Str) -> Report { Report { tuning: tuning.parse(typed) } }
 
@@ -31,4 +31,43 @@ test "a language keeps its own transmissions, and then those that sound like it"
   channels = [on(9420, "Portuguese"), on(9420, "English"), on(9420, "Spanish")]
   report = Report { guess: language.guess("Spanish", schedule.languages(channels)) }
   expect order(report, channels) == [2, 0]
+}
+
+fn between(start: Str, end: Str, take transmission: Transmission) -> Transmission {
+  Transmission { ..transmission, airtime: airs("daily", start, end) }
+}
+
+const evening = instant("2027-01-08 19:00")
+
+test "on the air at the edge of reach beats just off the air on the very frequency" {
+  channels = [between("1800", "1900", on(9420)), on(9470)]
+  expect order(Report { ..near("9420"), heard: [evening] }, channels) == [1, 0]
+}
+
+test "a nearer miss beats a wider one, which beats the wrong day" {
+  channels = [
+    Transmission { ..on(9420), airtime: airs("Sat", "1800", "2000") },
+    between("2030", "2100", on(9420)),
+    between("1800", "1855", on(9420)),
+    between("0600", "0700", on(9420)),
+  ]
+
+  expect order(Report { heard: [evening] }, channels) == [2, 1, 0]
+}
+
+test "another language stays in only if it was on at the right frequency and time" {
+  channels = [
+    on(9420, "Greek"),
+    between("1800", "1900", on(9420, "Greek")),
+    between("1800", "1900", on(9420)),
+  ]
+  report = Report {
+    ..near("9420"),
+    guess: language.guess("English", ["english"]),
+    heard: [evening],
+  }
+
+  expect order(report, channels) == [2, 0]
+  expect order(Report { ..report, tuning: none }, channels) == [2]
+  expect order(Report { ..report, heard: [] }, channels) == [2]
 }

@@ -1,0 +1,40 @@
+// How a transmission's airtime compares with when the listener was listening.
+import ./airtime { Airtime, Span, day_minutes }
+
+// This covers a clock that's an hour out, in a letter that rounds to the half hour.
+pub const longest_gap = 90
+
+pub type Gap = Int where 0 <= it <= longest_gap
+
+// `other_day` means that it was on at that time on the day before or the day after, so the listener
+// may have given the wrong date.
+pub type Timing = on_air | starts_in(Gap) | ended_ago(Gap) | other_day
+
+// `heard` has each span that the listener may have meant. Returns none if it wasn't on near any.
+pub fn compare(airtime: Airtime, heard: [Span]) -> Timing? {
+  if heard.any(span => airtime.is_on(span)) { return :on_air }
+  if nearest_miss(airtime, heard) is some(miss) { return miss }
+  is_a_day_out =
+    heard.any(span => airtime.is_on(shifted(span, -1)) or airtime.is_on(shifted(span, 1)))
+  if is_a_day_out { :other_day } else { none }
+}
+
+fn shifted(span: Span, days: Int) -> Span {
+  Span { from: span.from + days * day_minutes, to: span.to + days * day_minutes }
+}
+
+fn nearest_miss(airtime: Airtime, heard: [Span]) -> Timing? {
+  var nearest: Timing? = none, smallest = longest_gap + 1
+  for span in heard {
+    around = Span { from: span.from - longest_gap - 1, to: span.to + longest_gap }
+    for airing in airtime.airings(around) {
+      is_later = airing.from >= span.to
+      gap = if is_later { airing.from - (span.to - 1) } else { span.from - airing.to }
+      if gap >= smallest { continue }
+      smallest = gap
+      nearest = if is_later { :starts_in(gap) } else { :ended_ago(gap) }
+    }
+  }
+
+  nearest
+}
