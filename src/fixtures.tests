@@ -5,6 +5,9 @@ import ./language
 import ./schedule { Khz, Transmission }
 import ./season
 
+// It's a Thursday.
+pub const now = Moment.from_ms(minute("2027-01-07 19:10") * 60_000)
+
 // Takes a universal time, such as "2027-01-08 23:30".
 pub fn minute(text: Str) -> Int {
   moment = time.parse("{text}:00Z") else panic("{text} isn't a time")

@@ -1,12 +1,19 @@
 // What the staff type from a listener's letter, and the report that's read from it.
+import time { Date, TimeOfDay }
 import unicode
+import zone { LocalTime, Zone }
+import ./airtime { Span }
 import ./language { Guess }
+import ./local_time
 import ./ranking { Report }
 import ./tuning { Tuning }
 
-pub table Field | title: Str  | example: Str {
-  frequency     | "Frequency" | "9420, 9.4, 31m"
-  language      | "Language"  | "any"
+pub table Field | title: Str   | example: Str {
+  frequency     | "Frequency"  | "9420, 9.4, 31m"
+  language      | "Language"   | "any"
+  time          | "Local time" | "19:30, 7:30pm"
+  date          | "Local date" | "8 Jan 2027"
+  zone          | "Time zone"  | "UTC"
 }
 
 // It has a text for each Field, in order.
@@ -24,28 +31,117 @@ fn Form.typed(self, field: Field) -> Str? {
 }
 
 // `languages` are the keys of those in the schedules.
-pub fn Form.read(self, languages: [Text]) -> Reading {
+pub fn Form.read(self, languages: [Text], now: Moment) -> Reading {
   var notes = Map<Field, Note>()
-  report = Report { tuning: @read_tuning(edit notes), guess: @read_language(languages, edit notes) }
+  local_zone = @read_zone(edit notes)
+  report = Report {
+    tuning: @read_tuning(edit notes),
+    guess: @read_language(languages, edit notes),
+    heard: @read_when(local_zone, now, edit notes),
+  }
+
   Reading { report, notes }
 }
 
-fn Form.read_tuning(self, edit notes: Map<Field, Note>) -> Tuning? {
-  parsed = tuning.parse(try @typed(:frequency))
-  notes[:frequency] = match parsed {
-    some(found) => :understood(found.text())
-    none => :problem("try 9420, 9.4, 9400-9500 or 31m")
-  }
-
+// Returns none if the field is blank or `parse` refuses it, and notes how it was taken.
+fn Form.read_field<T: Owned>(
+  self,
+  field: Field,
+  edit notes: Map<Field, Note>,
+  advice: Str,
+  parse: fn(Str) -> T?,
+  describe: fn(T) -> Text,
+) -> T? {
+  parsed = parse(try @typed(field))
+  notes[field] = if parsed is some(value) { :understood(describe(value)) } else { :problem(advice) }
   parsed
 }
 
+fn Form.read_tuning(self, edit notes: Map<Field, Note>) -> Tuning? {
+  @read_field(
+    :frequency,
+    edit notes,
+    "try 9420, 9.4, 9400-9500 or 31m",
+    tuning.parse,
+    found => found.text(),
+  )
+}
+
 fn Form.read_language(self, languages: [Text], edit notes: Map<Field, Note>) -> Guess? {
-  guess = language.guess(try @typed(:language), languages)
-  notes[:language] = match guess {
-    some(found) => :understood(found.text())
-    none => :problem("no schedule has that language")
+  advice = "no schedule has that language"
+  @read_field(
+    :language,
+    edit notes,
+    advice,
+    typed => language.guess(typed, languages),
+    found => found.text(),
+  )
+}
+
+fn Form.read_zone(self, edit notes: Map<Field, Note>) -> Zone? {
+  if @typed(:zone) is none { return local_time.utc() }
+  @read_field(:zone, edit notes, "try +5:30, UTC-3 or Asia/Tokyo", local_time.parse_zone, zone_name)
+}
+
+fn zone_name(named: Zone) -> Text { named.name() else panic("each zone that's read has a name") }
+
+// A time is used only if its zone and its date are known, since a guess at either would match the
+// wrong broadcasts. A time with no date is today's, and a date with no time is the whole day.
+fn Form.read_when(
+  self,
+  local_zone: Zone?,
+  now: Moment,
+  edit notes: Map<Field, Note>,
+) -> List<Span> {
+  clock =
+    @read_field(:time, edit notes, "try 19:30 or 7:30pm", local_time.parse_time, found => "{found}")
+  date = @read_field(
+    :date,
+    edit notes,
+    "try 8 Jan 2027 or 2027-01-08",
+    local_time.parse_date,
+    local_time.date_text,
+  )
+  known_zone = local_zone else {
+    if clock is not none { notes[:time] = :problem("it needs a time zone") }
+    if date is not none { notes[:date] = :problem("it needs a time zone") }
+    return []
   }
 
-  guess
+  match (date, clock) {
+    (none, none) => []
+    (some(day), none) => whole_day(known_zone, day, edit notes)
+    (some(day), some(hour)) => at_time(known_zone, day, hour, edit notes)
+    (none, some(_)) if @typed(:date) is not none => {
+      notes[:time] = :problem("it needs a date")
+      []
+    }
+    (none, some(hour)) => {
+      today = known_zone.to_local(now).date
+      notes[:date] = :understood("today, {local_time.date_text(today)}")
+      at_time(known_zone, today, hour, edit notes)
+    }
+  }
+}
+
+fn at_time(
+  local_zone: Zone,
+  date: Date,
+  clock: TimeOfDay,
+  edit notes: Map<Field, Note>,
+) -> List<Span> {
+  heard = local_time.universal_times(local_zone, LocalTime { date, time: clock })
+  shown = heard.map(span => local_time.universal_text(span.from)).join(" or ")
+  notes[:time] = :understood("{shown} UTC")
+  heard
+}
+
+fn whole_day(local_zone: Zone, date: Date, edit notes: Map<Field, Note>) -> List<Span> {
+  span = local_time.whole_day(local_zone, date) else {
+    notes[:date] = :problem("that day has no hours in this zone")
+    return []
+  }
+
+  notes[:date] = :understood("all of {local_time.date_text(date)}")
+  [span]
 }

@@ -4,6 +4,7 @@ import extra/tui { Style }
 import ./app { App }
 import ./form { Field }
 import ./ranking { Candidate }
+import ./timing { Timing }
 
 table Column | title: Str | width: ui.Length | align: ui.Align {
   score      | "Score"    | :fixed(5)        | :right
@@ -12,12 +13,13 @@ table Column | title: Str | width: ui.Length | align: ui.Align {
   days       | "Days"     | :fixed(7)        | :left
   station    | "Station"  | :fill            | :left
   language   | "Language" | :fixed(10)       | :left
+  timing     | "When"     | :fixed(9)        | :left
 }
 
 // This runs again after every key, so it changes the state only inside a handler.
-pub fn show(edit app: App) {
+pub fn show(edit app: App, now: Moment) {
   ui.panel("Reception report", padding: (1, 0), () => {
-    for field in Field.all { field_row(edit app, field) }
+    for field in Field.all { field_row(edit app, field, now) }
   })
 
   candidate_list(edit app)
@@ -30,13 +32,13 @@ pub fn show(edit app: App) {
   ui.key_help()
 }
 
-fn field_row(edit app: App, field: Field) {
+fn field_row(edit app: App, field: Field, now: Moment) {
   ui.row(gap: 1, () => {
     style = if ui.has_focus(field.name) { ui.theme().focus } else { Style {} }
     ui.label(field.title, style: style, width: :fixed(10))
     var text = copy app.form.texts[Int(field)]
     _ = ui.text_input(field.name, edit text, placeholder: field.example, width: :fixed(20))
-    app.set_field(field, text)
+    app.set_field(field, text, now)
     match app.reading.notes.get(field) {
       some(:understood(note)) => ui.label(note, style: Style { color: :green }, width: :fill)
       some(:problem(note)) => ui.label("Not used: {note}", style: ui.theme().error, width: :fill)
@@ -53,6 +55,10 @@ fn candidate_list(edit app: App) {
     "{count} of {app.transmissions.value.size.with_noun("transmission", "transmissions")}",
     height: :fill,
     () => {
+      if app.is_out_of_season {
+        ui.label("No loaded schedule covers that date.", style: ui.theme().error)
+      }
+
       if count == 0 { return ui.label("Nothing in the loaded schedules fits.") }
       columns = Column.all
       headings = columns.map(column => ui.TableColumn {
@@ -84,5 +90,16 @@ fn cell_text(app: App, candidate: Candidate, column: Column) -> Text {
     :days => transmission.airtime.days_text()
     :station => transmission.station
     :language => transmission.language
+    :timing => candidate.fit.timing.map(timing_text) else transmission.airtime.season.name
+  }
+}
+
+fn timing_text(timing: Timing) -> Text {
+  match timing {
+    :on_air => "on air"
+    :starts_in(gap) => "in {gap}m"
+    :ended_ago(0) => "just off"
+    :ended_ago(gap) => "off {gap}m"
+    :other_day => "wrong day"
   }
 }

@@ -1,4 +1,5 @@
 import extra/tui
+import ./fixtures { now }
 import ./schedule
 
 const sample: Str = embed "../sample/b26.csv"
@@ -7,7 +8,7 @@ const sample: Str = embed "../sample/b26.csv"
 fn frame_after(keys: Str, size: (Int, Int) = (80, 24)) -> tui.Frame {
   var app = App.new(schedule.parse(sample)), session = ui.Session.new(size)
   session.send_keys(keys)
-  session.render((edit provider) => with ui.View = edit provider { show(edit app) })
+  session.render((edit provider) => with ui.View = edit provider { show(edit app, now) })
 }
 
 fn screen_after(keys: Str) -> Text { frame_after(keys).text() }
@@ -39,4 +40,16 @@ test "Tab moves to the language, which narrows the list as it's typed" {
   expect screen_after("\tHindi").contains("hindi, or perhaps urdu")
   expect selection_after("9500\tHindi").contains("96  9510")
   expect screen_after("\tKlingon").contains("Not used: no schedule has that language")
+}
+
+test "a local time is shown in UTC, and ranks what was on" {
+  report = "5880\tEnglish\t7:15pm\t8 Jan 2027\t-5"
+  expect screen_after(report).contains("Sat 9 Jan 0015 UTC")
+  expect selection_after(report).contains("5875 2330-0030 ····F··")
+  expect selection_after(report).contains("on air")
+}
+
+test "it says when no schedule covers the date" {
+  expect screen_after("\t\t19:00\t8 Jul 2027").contains("No loaded schedule covers that date.")
+  expect not screen_after("\t\t19:00\t8 Jan 2027").contains("No loaded schedule")
 }

@@ -1,0 +1,77 @@
+// The listener's clock and calendar, and their conversion to universal time.
+import time { Date, TimeOfDay }
+import tzdata
+import zone { LocalTime, Zone }
+import ./airtime { Span }
+
+// Reads 19:30, 19.30, 1930, 19, 7:30pm or 7 pm.
+pub fn parse_time(typed: Str) -> TimeOfDay? {
+  text = typed.lower_ascii().replace(".", ":")
+  is_morning = text.ends_with("am")
+  is_afternoon = text.ends_with("pm")
+  digits = if is_morning or is_afternoon { text[..text.size - 2].trim() } else { text }
+  minutes = try airtime.parse_clock(if digits.size <= 2 { "{digits}:00" } else { digits })
+  hour = minutes / 60
+  if not is_morning and not is_afternoon { return TimeOfDay.of(hour, minutes % 60, 0) }
+  if hour < 1 or hour > 12 { return none }
+  TimeOfDay.of(hour % 12 + if is_afternoon { 12 } else { 0 }, minutes % 60, 0)
+}
+
+// Reads 2027-01-08 or 8 Jan 2027. It refuses 1/8/2027, which countries read differently.
+pub fn parse_date(typed: Str) -> Date? {
+  [day, month, year] = typed.words().list() else return Date.parse(typed)
+  if month.size < 3 or year.size != 4 { return none }
+  at = try time.month_names.find_where(name => name.lower_ascii().starts_with(month.lower_ascii()))
+  Date.of(try year.to_int(), at + 1, try day.to_int())
+}
+
+// Reads UTC, an offset such as +5:30 or GMT-3, or a name such as Asia/Kolkata. It refuses
+// abbreviations, since IST and CST each name several zones and people write EST all year.
+pub fn parse_zone(typed: Str) -> Zone? {
+  if typed.contains("/") {
+    wanted = typed.replace(" ", "_")
+    names = tzdata.names()
+    return tzdata.load(try names.first_where(name => name.equals_no_case_ascii(wanted)))
+  }
+
+  text = typed.lower_ascii().replace(" ", "")
+  offset = text.strip_prefix("utc") else text.strip_prefix("gmt") else text[..]
+  if offset.is_empty() { return utc() }
+  if offset[0] is not '+' | '-' { return none }
+  digits = offset[1..]
+  minutes = try airtime.parse_clock(if digits.size <= 2 { "{digits}:00" } else { digits })
+  if minutes > 14 * 60 { return none }
+  name = "UTC{offset[..1]}{minutes / 60}:{(minutes % 60).zero_pad(2)}"
+  seconds = if offset[0] == '-' { minutes * -60 } else { minutes * 60 }
+  Zone.from_changes(zone.Offset { seconds, name }, []).named(name)
+}
+
+pub fn utc() -> Zone { Zone.new_utc().named("UTC") }
+
+// Returns the minute at which the listener's clock showed that. If the clocks went back it showed
+// that twice, and if they skipped it the listener's may be on either side of the change, so then
+// this returns both.
+pub fn universal_times(local_zone: Zone, wall: LocalTime) -> List<Span> {
+  moments: List<Moment> = match local_zone.to_moment(wall) {
+    :unique(moment) => [moment]
+    :ambiguous(first, second) | :skipped(first, second) => [first, second]
+  }
+
+  moments.map(moment => Span { from: minute_of(moment), to: minute_of(moment) + 1 })
+}
+
+// Returns none for a day that the zone left out, and for the calendar's last.
+pub fn whole_day(local_zone: Zone, date: Date) -> Span? {
+  from = minute_of(local_zone.start_of_day(date))
+  to = minute_of(local_zone.start_of_day(try date.plus_days(1)))
+  if from < to { Span { from, to } } else { none }
+}
+
+pub fn minute_of(moment: Moment) -> Int { moment.ms().floor_div(60_000) }
+
+// Such as "Sat 9 Jan 0015".
+pub fn universal_text(minute: Int) -> Text {
+  zone.format("%a %-d %b %H%M", Moment.from_ms(minute * 60_000))
+}
+
+pub fn date_text(date: Date) -> Text { zone.format("%A %-d %B %Y", date.start_of_day()) }
