@@ -1,6 +1,7 @@
 // Helpers that several modules' tests share.
 import time
 import ./airtime { Airtime, Span }
+import ./beam { Point }
 import ./language
 import ./schedule { Khz, Transmission }
 import ./season
@@ -37,5 +38,7 @@ pub fn on(khz: Khz, spoken: Str = "English") -> Transmission {
     language: spoken,
     language_keys: language.keys(spoken),
     site: "Null Island",
+    location: Point { latitude: 0.0, longitude: 0.0 },
+    beam: :all_round,
   }
 }

@@ -3,6 +3,7 @@ import time { Date, TimeOfDay }
 import unicode
 import zone { LocalTime, Zone }
 import ./airtime { Span }
+import ./beam { Point }
 import ./language { Guess }
 import ./local_time
 import ./ranking { Report }
@@ -13,6 +14,7 @@ pub table Field | title: Str   | example: Str {
   language      | "Language"   | "any"
   time          | "Local time" | "19:30, 7:30pm"
   date          | "Local date" | "8 Jan 2027"
+  place         | "Place"      | "6.5N 3.4E"
   zone          | "Time zone"  | "UTC"
 }
 
@@ -38,6 +40,7 @@ pub fn Form.read(self, languages: [Text], now: Moment) -> Reading {
     tuning: @read_tuning(edit notes),
     guess: @read_language(languages, edit notes),
     heard: @read_when(local_zone, now, edit notes),
+    listener: @read_place(edit notes),
   }
 
   Reading { report, notes }
@@ -78,8 +81,13 @@ fn Form.read_language(self, languages: [Text], edit notes: Map<Field, Note>) -> 
   )
 }
 
+fn Form.read_place(self, edit notes: Map<Field, Note>) -> Point? {
+  @read_field(:place, edit notes, "try 6.5N 3.4E", beam.parse_point, point => point.text())
+}
+
+// Once a place is given, its clocks can't be assumed to show UTC.
 fn Form.read_zone(self, edit notes: Map<Field, Note>) -> Zone? {
-  if @typed(:zone) is none { return local_time.utc() }
+  if @typed(:zone) is none and @typed(:place) is none { return local_time.utc() }
   @read_field(:zone, edit notes, "try +5:30, UTC-3 or Asia/Tokyo", local_time.parse_zone, zone_name)
 }
 

@@ -30,7 +30,7 @@ test "a date with no time is the listener's whole day" {
 }
 
 test "a time isn't matched if it can't be converted" {
-  unconverted = reading([(:time, "19:00"), (each(Field.date, :zone), "?")])
+  unconverted = reading([(:time, "19:00"), (each(Field.date, :place, :zone), "?")])
   expect unconverted.report.heard.is_empty() and unconverted.notes.get(:time) is some(:problem(_))
 }
 

@@ -1,5 +1,6 @@
 // Which transmissions a reception report may describe, and which of them is likeliest.
 import ./airtime { Span }
+import ./beam { Aim, Point }
 import ./language { Guess, Likeness }
 import ./schedule { Transmission }
 import ./timing { Timing }
@@ -11,10 +12,11 @@ pub data Report {
   guess: Guess? = none,
   // In universal time. There are two spans if the clocks changed that night.
   heard: List<Span> = [],
+  listener: Point? = none,
 }
 
 // How one transmission compares with each detail of a report.
-pub data Fit { khz_off: Size, reach: Reach, likeness: Likeness, timing: Timing? }
+pub data Fit { khz_off: Size, reach: Reach, likeness: Likeness, timing: Timing?, aim: Aim? }
 
 // `index` is its place in the list that was ranked.
 pub data Candidate { index: Size, fit: Fit }
@@ -49,8 +51,18 @@ pub fn Fit.time_penalty(self) -> Int {
   }
 }
 
+// A beam that's a right angle away or more gives the listener little of its power. An all-round
+// aerial gives less than a beam that points at them, and more than one that points away.
+pub fn Fit.beam_penalty(self) -> Int {
+  match @aim {
+    none => 0
+    some(:off_by(angle)) => most_for_beam * min(angle, 90) / 90
+    some(:all_round) => 6
+  }
+}
+
 pub fn Fit.score(self) -> Int {
-  perfect_score - @frequency_penalty() - @language_penalty() - @time_penalty()
+  perfect_score - @frequency_penalty() - @language_penalty() - @time_penalty() - @beam_penalty()
 }
 
 // Returns none if the report rules the transmission out.
@@ -68,7 +80,8 @@ fn Report.fit(self, transmission: Transmission) -> Fit? {
 
   // Listeners mistake languages, so one that was on at the right frequency and time stays in.
   if likeness is :other and (@tuning is none or compared != some(:on_air)) { return none }
-  Fit { khz_off, reach, likeness, timing: compared }
+  aim = @listener.map(listener => transmission.beam.aim(transmission.location, listener))
+  Fit { khz_off, reach, likeness, timing: compared, aim }
 }
 
 // Between equal scores, the closer frequency is first.

@@ -71,3 +71,25 @@ test "another language stays in only if it was on at the right frequency and tim
   expect order(Report { ..report, tuning: none }, channels) == [2]
   expect order(Report { ..report, heard: [] }, channels) == [2]
 }
+
+fn beamed(direction: beam.Beam, take transmission: Transmission) -> Transmission {
+  Transmission { ..transmission, beam: direction }
+}
+
+const due_north = Point { latitude: 40.0, longitude: 0.0 }
+
+test "a beam toward the listener comes first, and one away from them last" {
+  beams: List<beam.Beam> = [:directed(180), :all_round, :directed(60), :directed(350)]
+  channels = beams.map(direction => beamed(direction, on(9420)))
+  expect order(Report { listener: due_north }, channels) == [3, 1, 2, 0]
+  expect order(Report {}, channels) == [0, 1, 2, 3]
+}
+
+test "the worst fit that's on the air beats the best that's off it" {
+  channels = [
+    beamed(:directed(0), between("1800", "1900", on(9420))),
+    beamed(:directed(180), on(9470)),
+  ]
+  report = Report { ..near("9420"), heard: [evening], listener: due_north }
+  expect order(report, channels) == [1, 0] and scores(report, channels) == [65, 64]
+}

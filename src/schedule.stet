@@ -2,6 +2,7 @@
 import csv
 import unicode
 import ./airtime { Airtime }
+import ./beam { Beam, Point }
 import ./language
 import ./season
 
@@ -16,6 +17,8 @@ pub data Transmission {
   language: Text,
   language_keys: List<Text>,
   site: Text,
+  location: Point,
+  beam: Beam,
 }
 
 pub data Mistake { line: Size, message: Text }
@@ -25,7 +28,10 @@ pub data Refused { mistakes: List<Mistake> }
 
 type BadCell { message: Text }
 
-const columns = ["khz", "start", "end", "days", "season", "station", "program", "language", "site"]
+const columns = [
+  "khz", "start", "end", "days", "season", "station", "program", "language", "site", "location",
+  "beam",
+]
 
 pub fn parse(text: Str) -> List<Transmission> {
   var transmissions = List<Transmission>(), mistakes = List<Mistake>()
@@ -66,6 +72,8 @@ fn read_row(row: csv.Reader) -> Transmission {
     language: cell(row, "language"),
     language_keys: read_cell(row, "language", "a name, or several with / between", parse_languages),
     site: cell(row, "site"),
+    location: read_cell(row, "location", "like 52.3N 2.7W", beam.parse_point),
+    beam: read_cell(row, "beam", "degrees from 0 to 360, or ND", beam.parse_beam),
   }
 }
 

@@ -21,6 +21,7 @@ test "a row is read" {
   expect read_back.khz == 9410 and read_back.station == "Meridian"
   expect read_back.program == "Letterbox" and read_back.site == "Kranji"
   expect read_back.airtime == airs("Fri", "2330", "0030", "B26")
+  expect read_back.location.text() == "1.4N 103.7E" and read_back.beam == :directed(13)
   expect read_back.language == "English" and read_back.language_keys == ["english"]
 }
 
@@ -45,6 +46,11 @@ test "times, days and seasons are checked" {
   expect mistakes_with("0030", "30") == [`2: end is "30", but should be a time such as 0530`]
   expect mistakes_with("Fri", "5").size == 1
   expect mistakes_with("B26", "winter").size == 1
+}
+
+test "a site's location and its beam are checked" {
+  expect mistakes_with("1.4N", "91N").size == 1
+  expect mistakes_with("E,13", "E,north").size == 1
 }
 
 test "a missing column or broken CSV is reported" {

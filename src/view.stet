@@ -2,6 +2,7 @@
 import extra/term_ui as ui
 import extra/tui { Style }
 import ./app { App }
+import ./beam { Aim }
 import ./form { Field }
 import ./ranking { Candidate }
 import ./timing { Timing }
@@ -14,6 +15,7 @@ table Column | title: Str | width: ui.Length | align: ui.Align {
   station    | "Station"  | :fill            | :left
   language   | "Language" | :fixed(10)       | :left
   timing     | "When"     | :fixed(9)        | :left
+  beam       | "Beam"     | :fixed(6)        | :left
 }
 
 // This runs again after every key, so it changes the state only inside a handler.
@@ -91,6 +93,7 @@ fn cell_text(app: App, candidate: Candidate, column: Column) -> Text {
     :station => transmission.station
     :language => transmission.language
     :timing => candidate.fit.timing.map(timing_text) else transmission.airtime.season.name
+    :beam => candidate.fit.aim.map(aim_text) else transmission.beam.text()
   }
 }
 
@@ -101,5 +104,14 @@ fn timing_text(timing: Timing) -> Text {
     :ended_ago(0) => "just off"
     :ended_ago(gap) => "off {gap}m"
     :other_day => "wrong day"
+  }
+}
+
+fn aim_text(aim: Aim) -> Text {
+  match aim {
+    :off_by(0..=30) => "toward"
+    :off_by(31..=75) => "aside"
+    :off_by(_) => "away"
+    :all_round => "ND"
   }
 }

@@ -43,7 +43,7 @@ test "Tab moves to the language, which narrows the list as it's typed" {
 }
 
 test "a local time is shown in UTC, and ranks what was on" {
-  report = "5880\tEnglish\t7:15pm\t8 Jan 2027\t-5"
+  report = "5880\tEnglish\t7:15pm\t8 Jan 2027\t\t-5"
   expect screen_after(report).contains("Sat 9 Jan 0015 UTC")
   expect selection_after(report).contains("5875 2330-0030 ····F··")
   expect selection_after(report).contains("on air")
@@ -52,4 +52,10 @@ test "a local time is shown in UTC, and ranks what was on" {
 test "it says when no schedule covers the date" {
   expect screen_after("\t\t19:00\t8 Jul 2027").contains("No loaded schedule covers that date.")
   expect not screen_after("\t\t19:00\t8 Jan 2027").contains("No loaded schedule")
+}
+
+test "the listener's place decides between two transmissions on one frequency" {
+  expect selection_after("6195\t\t22:30\t7 Jan 2027\t14.7N 5W\tUTC").contains("2100-2300")
+  expect selection_after("6195\t\t22:30\t7 Jan 2027\t14.7N 5W\tUTC").contains("toward")
+  expect selection_after("6195\t\t22:30\t7 Jan 2027\t6.2S 106.8E\tUTC").contains("2200-0100")
 }

@@ -1,0 +1,38 @@
+fn bearing_between(from: Str, to: Str) -> Bearing? {
+  bearing(try parse_point(from), try parse_point(to))
+}
+
+test bearing_between {
+  "0 0", "10N 0"              => 0
+  "0 0", "0 10E"              => 90
+  "0 0", "10S 0"              => 180
+  "0 0", "0 10W"              => 270
+  "51.5N 0.1W", "40.7N 74.0W" => 288  // London to New York starts north of west.
+  "35N 45E", "35N 135E"       => 60
+  "0 179E", "0 179W"          => 90  // It crosses the date line.
+  "60N 0", "60N 180E"         => 0   // It crosses the pole.
+  "52.3N 2.7W", "52.4N 2.7W"  => none
+  "40N 4W", "40S 176E"        => none
+}
+
+test angle_between {
+  350, 10 => 20
+  10, 350 => 20
+  0, 180  => 180
+  90, 271 => 179
+}
+
+test "a point is read with letters or signs" {
+  expect parse_point(each("7.9S 14.4W", "-7.9, -14.4", "7.9°s,14.4°w"))
+    == Point { latitude: -7.9, longitude: -14.4 }
+  expect parse_point(each("91N 0", "0 181", "14.4W 7.9S", "-7.9S 0", "nan 0", "7.9", "7,9 14,4"))
+    is none
+}
+
+test parse_beam {
+  "0"   => :directed(0)
+  "360" => :directed(0)
+  "nd"  => :all_round
+  "361" => none
+  "-5"  => none
+}
