@@ -3,19 +3,19 @@ import time { Date, TimeOfDay }
 import unicode
 import zone { LocalTime, Zone }
 import ./airtime { Span }
-import ./beam { Point }
 import ./language { Guess }
 import ./local_time
+import ./place { Place }
 import ./ranking { Report }
 import ./tuning { Tuning }
 
 pub table Field | title: Str   | example: Str {
   frequency     | "Frequency"  | "9420, 9.4, 31m"
-  language      | "Language"   | "any"
+  language      | "Language"   | "Hausa"
   time          | "Local time" | "19:30, 7:30pm"
   date          | "Local date" | "8 Jan 2027"
-  place         | "Place"      | "6.5N 3.4E"
-  zone          | "Time zone"  | "UTC"
+  place         | "Place"      | "Lagos, 6.5N 3.4E"
+  zone          | "Time zone"  | "+1, Asia/Tokyo"
 }
 
 // It has a text for each Field, in order.
@@ -35,12 +35,13 @@ fn Form.typed(self, field: Field) -> Str? {
 // `languages` are the keys of those in the schedules.
 pub fn Form.read(self, languages: [Text], now: Moment) -> Reading {
   var notes = Map<Field, Note>()
-  local_zone = @read_zone(edit notes)
+  listener = @read_place(edit notes)
+  local_zone = @read_zone(listener, edit notes)
   report = Report {
     tuning: @read_tuning(edit notes),
     guess: @read_language(languages, edit notes),
     heard: @read_when(local_zone, now, edit notes),
-    listener: @read_place(edit notes),
+    listener: listener?.point,
   }
 
   Reading { report, notes }
@@ -81,14 +82,33 @@ fn Form.read_language(self, languages: [Text], edit notes: Map<Field, Note>) -> 
   )
 }
 
-fn Form.read_place(self, edit notes: Map<Field, Note>) -> Point? {
-  @read_field(:place, edit notes, "try 6.5N 3.4E", beam.parse_point, point => point.text())
+fn Form.read_place(self, edit notes: Map<Field, Note>) -> Place? {
+  names = place.suggestions(try @typed(:place))
+  advice = if names.is_empty() {
+    "try a large city nearby, or 6.5N 3.4E"
+  } else {
+    "try {names.join(", ")}"
+  }
+
+  @read_field(:place, edit notes, advice, place.parse, found => found.point.text())
 }
 
-// Once a place is given, its clocks can't be assumed to show UTC.
-fn Form.read_zone(self, edit notes: Map<Field, Note>) -> Zone? {
-  if @typed(:zone) is none and @typed(:place) is none { return local_time.utc() }
-  @read_field(:zone, edit notes, "try +5:30, UTC-3 or Asia/Tokyo", local_time.parse_zone, zone_name)
+// A zone that's typed overrides the city's. Times are in UTC if there's neither a zone nor a place,
+// but once a place is given, its clocks can't be assumed to show that.
+fn Form.read_zone(self, listener: Place?, edit notes: Map<Field, Note>) -> Zone? {
+  if @typed(:zone) is not none {
+    return @read_field(
+      :zone,
+      edit notes,
+      "try +5:30, UTC-3 or Asia/Tokyo",
+      local_time.parse_zone,
+      zone_name,
+    )
+  }
+
+  name = if @typed(:place) is none { "UTC" } else { try (try listener).zone_name }
+  notes[:zone] = :understood(name)
+  local_time.parse_zone(name) else panic("each city has a known zone")
 }
 
 fn zone_name(named: Zone) -> Text { named.name() else panic("each zone that's read has a name") }

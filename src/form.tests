@@ -8,7 +8,8 @@ fn reading(typed: [(Field, Str)]) -> Reading {
 
 test "a blank form is an empty report" {
   blank = reading([(each(Field.all), " ")])
-  expect blank.report == Report {} and blank.notes.is_empty()
+  expect blank.report == Report {}
+    and blank.notes == Map.of_pairs([(Field.zone, Note.understood("UTC"))])
 }
 
 test "every field that can't be read is flagged and left out" {
@@ -34,6 +35,14 @@ test "a time isn't matched if it can't be converted" {
   expect unconverted.report.heard.is_empty() and unconverted.notes.get(:time) is some(:problem(_))
 }
 
+test "a city gives its zone unless one is typed, and a bare position gives none" {
+  evening: List<(Field, Str)> = [(Field.time, "19:15"), (Field.date, "2027-01-08")]
+  in_city = evening + [(Field.place, "New York")]
+  expect reading(in_city).report.heard == [instant("2027-01-09 00:15")]
+  expect reading(in_city + [(Field.zone, "UTC")]).report.heard == [instant("2027-01-08 19:15")]
+  expect reading(evening + [(Field.place, "40.7N 74W")]).report.heard.is_empty()
+}
+
 test "the ends of the calendar are read" {
   date = each("0000-01-01", "9999-12-31")
   ends = reading([
@@ -45,5 +54,6 @@ test "the ends of the calendar are read" {
 }
 
 test "any text in any field is noted" (field: Field, text: Text) {
-  expect reading([(field, text)]).notes.has(field) == not unicode.trim(text).is_empty()
+  is_typed = not unicode.trim(text).is_empty()
+  expect reading([(field, text)]).notes.has(field) == (is_typed or field == :zone)
 }

@@ -39,7 +39,7 @@ fn field_row(edit app: App, field: Field, now: Moment) {
     style = if ui.has_focus(field.name) { ui.theme().focus } else { Style {} }
     ui.label(field.title, style: style, width: :fixed(10))
     var text = copy app.form.texts[Int(field)]
-    _ = ui.text_input(field.name, edit text, placeholder: field.example, width: :fixed(20))
+    _ = ui.text_input(field.name, edit text, placeholder: "e.g. {field.example}", width: :fixed(22))
     app.set_field(field, text, now)
     match app.reading.notes.get(field) {
       some(:understood(note)) => ui.label(note, style: Style { color: :green }, width: :fill)

@@ -59,3 +59,9 @@ test "the listener's place decides between two transmissions on one frequency" {
   expect selection_after("6195\t\t22:30\t7 Jan 2027\t14.7N 5W\tUTC").contains("toward")
   expect selection_after("6195\t\t22:30\t7 Jan 2027\t6.2S 106.8E\tUTC").contains("2200-0100")
 }
+
+test "a city's name is suggested, and gives the position and the zone" {
+  expect screen_after("\t\t\t\tka").contains("Not used: try Kabul, Kampala, Kano")
+  expect screen_after("\t\t\t\tkano").contains("12.0N 8.5E")
+  expect screen_after("\t\t\t\tkano").contains("Africa/Lagos")
+}
