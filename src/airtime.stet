@@ -23,6 +23,11 @@ pub fn weekday(day: Int) -> Int { (day + 3).floor_mod(7) }
 
 pub fn Span.overlaps(self, other: Span) -> Bool { @from < other.to and other.from < @to }
 
+// It's 0 if they overlap, and 1 if one ends as the other begins.
+pub fn Span.distance(self, other: Span) -> Int {
+  max(max(@from - other.to, other.from - @to) + 1, 0)
+}
+
 pub fn Airtime.starts_on(self, day: Int) -> Bool { @season.has(day) and @weekdays[weekday(day)] }
 
 pub fn Airtime.airing_on(self, day: Int) -> Span {
@@ -48,6 +53,15 @@ pub fn Airtime.airings(self, span: Span) -> List<Span> {
 
   found
 }
+
+// Returns none only if none of its weekdays falls in its season.
+pub fn Airtime.nearest_airing(self, span: Span) -> Span? {
+  day = min(max(day_of(span.from), @season.first_day), @season.last_day)
+  fortnight = Span { from: (day - 7) * day_minutes, to: (day + 8) * day_minutes }
+  @airings(fortnight).min_by(airing => airing.distance(span))
+}
+
+pub fn Airtime.ever_airs(self) -> Bool { @nearest_airing(Span { from: 0, to: 1 }) is not none }
 
 // An end that isn't after the start is on the next day.
 pub fn length_between(start: MinuteOfDay, end: MinuteOfDay) -> Length {

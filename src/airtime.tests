@@ -41,6 +41,18 @@ test "airings are listed whole" {
   ]
 }
 
+fn nearest_friday_night(when: Str) -> Int? {
+  airs("Fri", "2330", "0030").nearest_airing(instant(when))?.from
+}
+
+test nearest_friday_night {
+  "2027-01-09 00:15" => minute("2027-01-08 23:30")
+  "2027-01-11 12:00" => minute("2027-01-08 23:30")
+  "2027-01-13 12:00" => minute("2027-01-15 23:30")
+  "2020-01-01 00:00" => minute("2026-10-30 23:30")
+  "2030-01-01 00:00" => minute("2027-03-26 23:30")
+}
+
 test parse_clock {
   "0530"  => 330
   "5:30"  => 330

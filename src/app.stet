@@ -1,6 +1,7 @@
 // The state of the interface, and what the user can do to it. It knows nothing about the screen.
 import ./airtime { Span, day_of }
 import ./form { Field, Form, Reading }
+import ./opened { Opened }
 import ./ranking { Candidate }
 import ./schedule { Transmission }
 
@@ -14,6 +15,7 @@ pub type App {
   // No loaded schedule covers the date of the report.
   pub readonly is_out_of_season: Bool = false,
   pub selected: Size = 0,
+  pub readonly opened: Opened? = none,
 }
 
 pub fn App.new(take transmissions: List<Transmission>) -> App {
@@ -36,6 +38,13 @@ pub fn App.clear_form(edit self) {
   @form = Form {}
   @rank(Reading {})
 }
+
+pub fn App.open(edit self, now: Moment) {
+  candidate = @candidates.value.get(@selected) else return
+  @opened = Opened.new(candidate, @transmissions.value, @reading.report.heard, now)
+}
+
+pub fn App.close(edit self) { @opened = none }
 
 fn App.rank(edit self, take reading: Reading) {
   @is_out_of_season = not reading.report.heard.is_empty()

@@ -80,12 +80,18 @@ fn read_row(row: csv.Reader) -> Transmission {
 fn read_airtime(row: csv.Reader) -> Airtime {
   start = read_cell(row, "start", "a time such as 0530", airtime.parse_clock)
   end = read_cell(row, "end", "a time such as 0530", airtime.parse_end)
-  Airtime {
+  scheduled = Airtime {
     weekdays: read_cell(row, "days", "like daily, Mon-Fri or Sat Sun", airtime.parse_weekdays),
     start,
     length: airtime.length_between(start, end),
     season: read_cell(row, "season", "like B26 or 2026-12-24..2026-12-26", season.parse),
   }
+
+  if not scheduled.ever_airs() {
+    fail BadCell { message: "none of its days is in its season" }
+  }
+
+  scheduled
 }
 
 fn cell(row: csv.Reader, column: Str) -> Text {

@@ -46,6 +46,7 @@ test "times, days and seasons are checked" {
   expect mistakes_with("0030", "30") == [`2: end is "30", but should be a time such as 0530`]
   expect mistakes_with("Fri", "5").size == 1
   expect mistakes_with("B26", "winter").size == 1
+  expect mistakes_with("B26", "2027-01-09..2027-01-14") == ["2: none of its days is in its season"]
 }
 
 test "a site's location and its beam are checked" {

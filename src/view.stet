@@ -1,117 +1,28 @@
 // What the screen shows, and what each key does.
 import extra/term_ui as ui
-import extra/tui { Style }
 import ./app { App }
-import ./beam { Aim }
-import ./form { Field }
-import ./ranking { Candidate }
-import ./timing { Timing }
-
-table Column | title: Str | width: ui.Length | align: ui.Align {
-  score      | "Score"    | :fixed(5)        | :right
-  khz        | "kHz"      | :fixed(5)        | :right
-  hours      | "UTC"      | :fixed(9)        | :left
-  days       | "Days"     | :fixed(7)        | :left
-  station    | "Station"  | :fill            | :left
-  language   | "Language" | :fixed(10)       | :left
-  timing     | "When"     | :fixed(9)        | :left
-  beam       | "Beam"     | :fixed(6)        | :left
-}
+import ./browse_view
+import ./opened_view
 
 // This runs again after every key, so it changes the state only inside a handler.
 pub fn show(edit app: App, now: Moment) {
-  ui.panel("Reception report", padding: (1, 0), () => {
-    for field in Field.all { field_row(edit app, field, now) }
-  })
-
-  candidate_list(edit app)
-  if ui.is_pressed(:char('n'), mods: :ctrl, help: "new report") {
-    app.clear_form()
-    ui.focus(Field.frequency.name)
+  if app.opened is some(opened) {
+    opened_view.show(edit app, opened)
+  } else {
+    browse_view.show(edit app, now)
   }
 
   if ui.is_pressed(:char('q'), mods: :ctrl, help: "quit") { ui.quit() }
-  ui.key_help()
-}
 
-fn field_row(edit app: App, field: Field, now: Moment) {
-  ui.row(gap: 1, () => {
-    style = if ui.has_focus(field.name) { ui.theme().focus } else { Style {} }
-    ui.label(field.title, style: style, width: :fixed(10))
-    var text = copy app.form.texts[Int(field)]
-    _ = ui.text_input(field.name, edit text, placeholder: "e.g. {field.example}", width: :fixed(22))
-    app.set_field(field, text, now)
-    match app.reading.notes.get(field) {
-      some(:understood(note)) => ui.label(note, style: Style { color: :green }, width: :fill)
-      some(:problem(note)) => ui.label("Not used: {note}", style: ui.theme().error, width: :fill)
-      none => ui.spacer()
-    }
+  // `key_help` leaves out the keys that the widgets handle themselves.
+  widget_keys = if app.opened is none {
+    "tab next field  ↑↓ choose  enter open"
+  } else {
+    "↑↓ scroll"
+  }
+
+  ui.row(gap: 2, () => {
+    ui.label(widget_keys, style: ui.theme().muted)
+    ui.key_help()
   })
-}
-
-// The list never takes the focus, so the arrows move through it while the staff type.
-fn candidate_list(edit app: App) {
-  candidates = app.candidates
-  count = candidates.value.size
-  ui.panel(
-    "{count} of {app.transmissions.value.size.with_noun("transmission", "transmissions")}",
-    height: :fill,
-    () => {
-      if app.is_out_of_season {
-        ui.label("No loaded schedule covers that date.", style: ui.theme().error)
-      }
-
-      if count == 0 { return ui.label("Nothing in the loaded schedules fits.") }
-      columns = Column.all
-      headings = columns.map(column => ui.TableColumn {
-        title: column.title,
-        width: column.width,
-        align: column.align,
-      })
-
-      app.selected = ui.table_list(
-        "candidates",
-        headings,
-        count,
-        app.selected,
-        takes_focus: false,
-        (row, at) => {
-          ui.label(cell_text(app, candidates.value[row], columns[at]), align: columns[at].align)
-        },
-      )
-    },
-  )
-}
-
-fn cell_text(app: App, candidate: Candidate, column: Column) -> Text {
-  transmission = app.transmission(candidate.index)
-  match column {
-    :score => "{candidate.fit.score()}"
-    :khz => "{transmission.khz}"
-    :hours => transmission.airtime.hours_text()
-    :days => transmission.airtime.days_text()
-    :station => transmission.station
-    :language => transmission.language
-    :timing => candidate.fit.timing.map(timing_text) else transmission.airtime.season.name
-    :beam => candidate.fit.aim.map(aim_text) else transmission.beam.text()
-  }
-}
-
-fn timing_text(timing: Timing) -> Text {
-  match timing {
-    :on_air => "on air"
-    :starts_in(gap) => "in {gap}m"
-    :ended_ago(0) => "just off"
-    :ended_ago(gap) => "off {gap}m"
-    :other_day => "wrong day"
-  }
-}
-
-fn aim_text(aim: Aim) -> Text {
-  match aim {
-    :off_by(0..=30) => "toward"
-    :off_by(31..=75) => "aside"
-    :off_by(_) => "away"
-    :all_round => "ND"
-  }
 }

@@ -65,3 +65,23 @@ test "a city's name is suggested, and gives the position and the zone" {
   expect screen_after("\t\t\t\tkano").contains("12.0N 8.5E")
   expect screen_after("\t\t\t\tkano").contains("Africa/Lagos")
 }
+
+const letter = "5880\tEnglish\t7:15pm\t8 Jan 2027\tNew York"
+
+test "Enter opens a candidate, with its score and its other frequencies" {
+  screen = screen_after("{letter}\r")
+  expect screen.contains("5875 kHz, Radio Meridian") and screen.contains("Letterbox, in English")
+  expect screen.contains("nearest Fri 8 Jan 2330")
+  expect screen.contains("Score 98: 5 kHz off (-2)")
+  expect screen.contains("7325 2330-0030 ····F·· same time   Ascension")
+  expect screen.contains("9410 1930-2000 ······S other time  Ascension")
+}
+
+test "Esc goes back to the same report and selection" {
+  expect screen_after("{letter}\x1b[B\r\x1b") == screen_after("{letter}\x1b[B")
+  expect selection_after("{letter}\x1b[B\r\x1b") == selection_after("{letter}\x1b[B")
+}
+
+test "Enter does nothing when nothing fits" {
+  expect screen_after("1172\r") == screen_after("1172")
+}

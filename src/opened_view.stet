@@ -1,0 +1,48 @@
+// The screen for one transmission: how it fits the report, and where else its program is.
+import extra/term_ui as ui
+import extra/tui { Style }
+import ./app { App }
+import ./local_time
+import ./opened { Opened }
+import ./related { Outlet }
+import ./schedule { Transmission }
+import ./wording
+
+pub fn show(edit app: App, opened: Opened) {
+  summary(app.transmission(opened.candidate.index), opened)
+  outlet_list(app, opened.outlets.value)
+  ui.spacer()
+  if ui.is_pressed(:escape, help: "back") { app.close() }
+}
+
+fn summary(transmission: Transmission, opened: Opened) {
+  airtime = transmission.airtime
+  ui.panel("{transmission.khz} kHz, {transmission.station}", padding: (1, 0), () => {
+    ui.label("{transmission.program}, in {transmission.language}", style: Style { bold: true })
+    ui.label(
+      "{airtime.hours_text()} UTC {airtime.days_text()} in {airtime.season.name}, nearest {local_time.universal_text(opened.airing.from)}"
+    )
+    ui.label(
+      "From {transmission.site} ({transmission.location.text()}), beam {transmission.beam.text()}"
+    )
+    ui.text(wording.score_explained(opened.candidate.fit), style: Style { color: :green })
+  })
+}
+
+fn outlet_list(app: App, outlets: [Outlet]) {
+  ui.panel("Same program on other frequencies", padding: (1, 0), () => {
+    if outlets.is_empty() { return ui.label("None this season.") }
+    ui.scroll_list("outlets", outlets.size, height: :fixed(min(outlets.size, 4)), at => {
+      outlet_row(app.transmission(outlets[at].index), outlets[at].is_simultaneous)
+    })
+  })
+}
+
+fn outlet_row(other: Transmission, is_simultaneous: Bool) {
+  ui.row(gap: 1, style: Style { dim: not is_simultaneous }, () => {
+    ui.label("{other.khz}", align: :right, width: :fixed(5))
+    ui.label("{other.airtime.hours_text()} {other.airtime.days_text()}")
+    ui.label(if is_simultaneous { "same time" } else { "other time" }, width: :fixed(11))
+    ui.label("{other.site}, beam {other.beam.text()}", width: :fill)
+  })
+}

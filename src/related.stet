@@ -1,0 +1,28 @@
+// The transmissions that are shown beside one that's been opened.
+import unicode
+import ./airtime { Span, day_of }
+import ./schedule { Transmission }
+
+// Another frequency with the same program. If it isn't simultaneous, it's a repeat.
+pub data Outlet { index: Size, is_simultaneous: Bool }
+
+// Returns the other frequencies that carry the program during this airing of it, and then those
+// that carry it at other times in the same season.
+pub fn outlets(opened: Transmission, airing: Span, transmissions: [Transmission]) -> List<Outlet> {
+  var found = List<Outlet>()
+  for index, other in transmissions {
+    if other.khz == opened.khz or not is_same_program(opened, other) { continue }
+    is_simultaneous = other.airtime.is_on(airing)
+    if is_simultaneous or other.airtime.season.has(day_of(airing.from)) {
+      found.push(Outlet { index, is_simultaneous })
+    }
+  }
+
+  found.sorted_by(outlet => not outlet.is_simultaneous)
+}
+
+fn is_same_program(a: Transmission, b: Transmission) -> Bool {
+  a.language_keys.sorted() == b.language_keys.sorted()
+    and unicode.name_key(a.station) == unicode.name_key(b.station)
+    and unicode.name_key(a.program) == unicode.name_key(b.program)
+}

@@ -1,0 +1,30 @@
+import ./fixtures { airs, minute, on }
+
+const late_show = Transmission { ..on(5875), airtime: airs("Fri", "2330", "0030") }
+const friday = Span { from: minute("2027-01-08 23:30"), to: minute("2027-01-09 00:30") }
+
+test "the same program is listed, simultaneous frequencies first" {
+  others = [
+    late_show,
+    Transmission { ..on(6195), airtime: airs("Fri", "0000", "0030") },
+    Transmission { ..on(7325), airtime: airs("Sat", "0000", "0030") },
+    Transmission { ..late_show, khz: 9410, station: "MERIDIAN", program: "news" },
+  ]
+
+  expect outlets(late_show, friday, others) == [
+    Outlet { index: 2, is_simultaneous: true },
+    Outlet { index: 3, is_simultaneous: true },
+    Outlet { index: 1, is_simultaneous: false },
+  ]
+}
+
+test "another station, program, language or season isn't" {
+  others = [
+    Transmission { ..on(9410), station: "Carpathia" },
+    Transmission { ..on(9410), program: "Sport" },
+    on(9410, "French"),
+    Transmission { ..on(9410), airtime: airs("Fri", "2330", "0030", "A27") },
+  ]
+
+  expect outlets(late_show, friday, others).is_empty()
+}
