@@ -44,6 +44,10 @@ pub fn App.open(edit self, now: Moment) {
   @opened = Opened.new(candidate, @transmissions.value, @reading.report.heard, now)
 }
 
+pub fn App.move_timeline(edit self, hours: Int) {
+  if edit @opened is some(shown) { shown.move_window(hours, @transmissions.value) }
+}
+
 pub fn App.close(edit self) { @opened = none }
 
 fn App.rank(edit self, take reading: Reading) {

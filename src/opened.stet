@@ -5,11 +5,18 @@ import ./ranking { Candidate }
 import ./related { Outlet }
 import ./schedule { Transmission }
 
+pub const timeline_hours = 4
+
 pub type Opened {
   pub readonly candidate: Candidate,
   // The one that's nearest to the listener's time, or to now if they gave none.
   pub readonly airing: Span,
   pub readonly outlets: Frozen<List<Outlet>>,
+  // The minutes that the listener may have meant. It's empty if they gave no time of day.
+  pub readonly heard: List<Int>,
+  // The hours that the timeline shows, and the indexes of the transmissions in it.
+  pub readonly window: Span,
+  pub readonly neighbors: Frozen<List<Size>>,
 }
 
 pub fn Opened.new(
@@ -24,12 +31,32 @@ pub fn Opened.new(
   listening = heard.min_by(span => nearest(airtime, span).distance(span))
     else Span { from: minute, to: minute + 1 }
   airing = nearest(airtime, listening)
+  exact_times = heard.filter(span => span.to - span.from == 1).map(span => span.from)
+
+  // The listener's time is in the middle even if this was off then, to show what was on instead.
+  middle = if exact_times.is_empty() {
+    listening.from.clamp(airing.from, airing.to - 1)
+  } else {
+    listening.from
+  }
+
+  window = window_from((middle + 30).floor_div(60) * 60 - timeline_hours * 30)
   Opened {
     candidate,
     airing,
     outlets: Frozen.of(related.outlets(transmission, airing, transmissions)),
+    heard: exact_times,
+    window,
+    neighbors: Frozen.of(related.neighbors(candidate.index, window, transmissions)),
   }
 }
+
+pub fn Opened.move_window(edit self, hours: Int, transmissions: [Transmission]) {
+  @window = window_from(@window.from + hours * 60)
+  @neighbors = Frozen.of(related.neighbors(@candidate.index, @window, transmissions))
+}
+
+fn window_from(from: Int) -> Span { Span { from, to: from + timeline_hours * 60 } }
 
 fn nearest(airtime: Airtime, span: Span) -> Span {
   airtime.nearest_airing(span) else panic("a row that never airs is refused")

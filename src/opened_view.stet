@@ -1,4 +1,5 @@
-// The screen for one transmission: how it fits the report, and where else its program is.
+// The screen for one transmission: how it fits the report, where else its program is, and who is
+// near it on the dial.
 import extra/term_ui as ui
 import extra/tui { Style }
 import ./app { App }
@@ -6,12 +7,16 @@ import ./local_time
 import ./opened { Opened }
 import ./related { Outlet }
 import ./schedule { Transmission }
+import ./timeline_view
 import ./wording
 
 pub fn show(edit app: App, opened: Opened) {
   summary(app.transmission(opened.candidate.index), opened)
   outlet_list(app, opened.outlets.value)
-  ui.spacer()
+  timeline_view.show(app, opened)
+  ui.autofocus("neighbors")
+  if ui.is_pressed(:left, help: "earlier") { app.move_timeline(-1) }
+  if ui.is_pressed(:right, help: "later") { app.move_timeline(1) }
   if ui.is_pressed(:escape, help: "back") { app.close() }
 }
 

@@ -26,3 +26,19 @@ fn is_same_program(a: Transmission, b: Transmission) -> Bool {
     and unicode.name_key(a.station) == unicode.name_key(b.station)
     and unicode.name_key(a.program) == unicode.name_key(b.program)
 }
+
+// Three channels on each side, which is as far as a strong station spills or a dial is misread.
+const neighbor_khz = 15
+
+// Returns the indexes of the others that are on the air in the window, on its channel or one
+// nearby.
+pub fn neighbors(opened: Size, window: Span, transmissions: [Transmission]) -> List<Size> {
+  khz = transmissions[opened].khz
+  var found = List<Size>()
+  for index, other in transmissions {
+    is_near = index != opened and (other.khz - khz).abs() <= neighbor_khz
+    if is_near and other.airtime.is_on(window) { found.push(index) }
+  }
+
+  found
+}

@@ -28,3 +28,18 @@ test "another station, program, language or season isn't" {
 
   expect outlets(late_show, friday, others).is_empty()
 }
+
+test "neighbors are within three channels, and on the air in the window" {
+  band = [
+    on(5855),
+    on(5860),
+    late_show,
+    on(5875),
+    Transmission { ..on(5880), airtime: airs("Sat", "2330", "0030") },
+    Transmission { ..on(5885), airtime: airs("Sat", "0029", "0100") },
+    on(5890),
+    on(5891),
+  ]
+
+  expect neighbors(2, friday, band) == [1, 3, 5, 6]
+}

@@ -18,7 +18,7 @@ pub fn show(edit app: App, now: Moment) {
   widget_keys = if app.opened is none {
     "tab next field  ↑↓ choose  enter open"
   } else {
-    "↑↓ scroll"
+    "tab other list  ↑↓ scroll"
   }
 
   ui.row(gap: 2, () => {

@@ -85,3 +85,38 @@ test "Esc goes back to the same report and selection" {
 test "Enter does nothing when nothing fits" {
   expect screen_after("1172\r") == screen_after("1172")
 }
+
+// Returns the bar of the timeline's row that begins with this.
+fn bar_after(keys: Str, name: Str) -> Text {
+  screen = screen_after(keys)
+  timeline = screen.cut_text("Neighboring channels").1 else panic("there's no timeline")
+  line = timeline.lines().first_where(line => line.contains(name)) else return ""
+  line.trim_suffix("│").words().last() else ""
+}
+
+fn cells(runs: [(Str, Size)]) -> Text { runs.map(((mark, count)) => mark.repeat(count)).join("") }
+
+test "the timeline runs across midnight, and marks the listener's time" {
+  keys = "{letter}\r"
+  expect screen_after(keys).contains("from Fri 8 Jan 2200 UTC")
+  expect screen_after(keys).contains("╷2200       ╷2300       ╷0000       ╷0100")
+  expect bar_after(keys, "5875 Radio")
+    == cells([("·", 18), ("■", 9), ("█", 1), ("■", 2), ("·", 18)])
+
+  // These start on Saturdays and Sundays, and at midnight on weekdays.
+  expect bar_after(keys, "5885 Gulf") == "" and screen_after(keys).contains("Nothing else")
+}
+
+test "Left and Right move the timeline, and its neighbors change with it" {
+  keys = "9410\tEnglish\t19:10\t8 Jan 2027\r"
+  expect bar_after(keys, "9425 Radio")
+    == cells([("·", 12), ("■", 6), ("·", 8), ("│", 1), ("·", 21)])
+  expect bar_after("{keys}\x1b[C", "9425 Radio").starts_with(cells([("■", 6), ("·", 8)]))
+  expect bar_after("{keys}\x1b[C\x1b[C", "9425 Radio") == ""
+  expect screen_after("{keys}\x1b[C\x1b[D") == screen_after(keys)
+}
+
+test "both screens are drawn at any size" {
+  size = (each(1, 7, 30, 80, 300), each(1, 5, 24, 100))
+  expect frame_after(each("{letter}", "{letter}\r", "\r"), size).columns == size.0
+}
