@@ -5,7 +5,7 @@ import extra/tui { Style }
 import ./app { App }
 import ./local_time
 import ./opened { Opened }
-import ./related { Outlet }
+import ./related { Outlet, Overlap }
 import ./schedule { Transmission }
 import ./timeline_view
 import ./wording
@@ -38,16 +38,16 @@ fn outlet_list(app: App, outlets: [Outlet]) {
   ui.panel("Same program on other frequencies", padding: (1, 0), () => {
     if outlets.is_empty() { return ui.label("None this season.") }
     ui.scroll_list("outlets", outlets.size, height: :fixed(min(outlets.size, 4)), at => {
-      outlet_row(app.transmission(outlets[at].index), outlets[at].is_simultaneous)
+      outlet_row(app.transmission(outlets[at].index), outlets[at].overlap)
     })
   })
 }
 
-fn outlet_row(other: Transmission, is_simultaneous: Bool) {
-  ui.row(gap: 1, style: Style { dim: not is_simultaneous }, () => {
+fn outlet_row(other: Transmission, overlap: Overlap) {
+  ui.row(gap: 1, style: Style { dim: overlap is :repeat }, () => {
     ui.label("{other.khz}", align: :right, width: :fixed(5))
     ui.label("{other.airtime.hours_text()} {other.airtime.days_text()}")
-    ui.label(if is_simultaneous { "same time" } else { "other time" }, width: :fixed(11))
+    ui.label(overlap.title, width: :fixed(11))
     ui.label("{other.site}, beam {other.beam.text()}", width: :fill)
   })
 }

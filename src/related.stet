@@ -1,10 +1,17 @@
 // The transmissions that are shown beside one that's been opened.
 import unicode
-import ./airtime { Span, day_of }
+import ./airtime { Airtime, Span, day_of }
 import ./schedule { Transmission }
 
-// Another frequency with the same program. If it isn't simultaneous, it's a repeat.
-pub data Outlet { index: Size, is_simultaneous: Bool }
+// How much of the opened airing another frequency carries.
+pub table Overlap | title: Str {
+  whole           | "same time"
+  part            | "overlaps"
+  repeat          | "other time"
+}
+
+// Another frequency with the same program.
+pub data Outlet { index: Size, overlap: Overlap }
 
 // Returns the other frequencies that carry the program during this airing of it, and then those
 // that carry it at other times in the same season.
@@ -12,13 +19,18 @@ pub fn outlets(opened: Transmission, airing: Span, transmissions: [Transmission]
   var found = List<Outlet>()
   for index, other in transmissions {
     if other.khz == opened.khz or not is_same_program(opened, other) { continue }
-    is_simultaneous = other.airtime.is_on(airing)
-    if is_simultaneous or other.airtime.season.has(day_of(airing.from)) {
-      found.push(Outlet { index, is_simultaneous })
+    overlap = overlap_with(airing, other.airtime)
+    if overlap is not :repeat or other.airtime.season.has(day_of(airing.from)) {
+      found.push(Outlet { index, overlap })
     }
   }
 
-  found.sorted_by(outlet => not outlet.is_simultaneous)
+  found.sorted_by(outlet => Int(outlet.overlap))
+}
+
+fn overlap_with(airing: Span, other: Airtime) -> Overlap {
+  shared = other.airings(airing).sum(span => min(span.to, airing.to) - max(span.from, airing.from))
+  if shared == airing.to - airing.from { :whole } else if shared > 0 { :part } else { :repeat }
 }
 
 fn is_same_program(a: Transmission, b: Transmission) -> Bool {

@@ -9,12 +9,14 @@ test "the same program is listed, simultaneous frequencies first" {
     Transmission { ..on(6195), airtime: airs("Fri", "0000", "0030") },
     Transmission { ..on(7325), airtime: airs("Sat", "0000", "0030") },
     Transmission { ..late_show, khz: 9410, station: "MERIDIAN", program: "news" },
+    on(9915),
   ]
 
   expect outlets(late_show, friday, others) == [
-    Outlet { index: 2, is_simultaneous: true },
-    Outlet { index: 3, is_simultaneous: true },
-    Outlet { index: 1, is_simultaneous: false },
+    Outlet { index: 3, overlap: :whole },
+    Outlet { index: 4, overlap: :whole },
+    Outlet { index: 2, overlap: :part },
+    Outlet { index: 1, overlap: :repeat },
   ]
 }
 
