@@ -6,15 +6,18 @@ import ./form { Field }
 import ./ranking { Candidate }
 import ./wording { aim_text, timing_text }
 
-table Column | title: Str | width: ui.Length | align: ui.Align {
-  score      | "Score"    | :fixed(5)        | :right
-  khz        | "kHz"      | :fixed(5)        | :right
-  hours      | "UTC"      | :fixed(9)        | :left
-  days       | "Days"     | :fixed(7)        | :left
-  station    | "Station"  | :fill            | :left
-  language   | "Language" | :fixed(10)       | :left
-  timing     | "When"     | :fixed(10)       | :left
-  beam       | "Beam"     | :fixed(6)        | :left
+// A column is shown if the list is at least `shown_from` cells wide.
+table Column | title: Str | width: ui.Length | align: ui.Align | shown_from: Size {
+  score      | "Score"    | :fixed(5)        | :right          | 0
+  khz        | "kHz"      | :fixed(5)        | :right          | 0
+  hours      | "UTC"      | :fixed(9)        | :left           | 66
+  days       | "Days"     | :fixed(7)        | :left           | 74
+  station    | "Station"  | :fill            | :left           | 0
+  program    | "Program"  | :fill            | :left           | 98
+  language   | "Language" | :fixed(10)       | :left           | 54
+  timing     | "When"     | :fixed(10)       | :left           | 0
+  site       | "Site"     | :fixed(12)       | :left           | 112
+  beam       | "Beam"     | :fixed(6)        | :left           | 0
 }
 
 pub fn show(edit app: App, now: Moment) {
@@ -22,7 +25,7 @@ pub fn show(edit app: App, now: Moment) {
     for field in Field.all { field_row(edit app, field, now) }
   })
 
-  candidate_list(edit app)
+  candidate_panel(edit app)
   if ui.is_pressed(:char('n'), mods: :ctrl, help: "new report") {
     app.clear_form()
     ui.focus(Field.frequency.name)
@@ -46,38 +49,34 @@ fn field_row(edit app: App, field: Field, now: Moment) {
   })
 }
 
-// The list never takes the focus, so the arrows move through it while the staff type.
-fn candidate_list(edit app: App) {
-  candidates = app.candidates
-  count = candidates.value.size
-  ui.panel(
-    "{count} of {app.transmissions.value.size.with_noun("transmission", "transmissions")}",
-    height: :fill,
-    () => {
-      if app.is_out_of_season {
-        ui.label("No loaded schedule covers that date.", style: ui.theme().error)
-      }
+fn candidate_panel(edit app: App) {
+  count = app.candidates.value.size
+  total = app.transmissions.value.size.with_noun("transmission", "transmissions")
+  ui.panel("{count} of {total}", height: :fill, () => {
+    if app.is_out_of_season {
+      ui.label("No loaded schedule covers that date.", style: ui.theme().error)
+    }
 
-      if count == 0 { return ui.label("Nothing in the loaded schedules fits.") }
-      columns = Column.all
-      headings = columns.map(column => ui.TableColumn {
-        title: column.title,
-        width: column.width,
-        align: column.align,
-      })
+    if count == 0 { return ui.label("Nothing in the loaded schedules fits.") }
+    ui.with_size((width, _) => {
+      app.selected = candidate_list(app, Column.all.filter(column => column.shown_from <= width))
+    })
+  })
+}
 
-      app.selected = ui.table_list(
-        "candidates",
-        headings,
-        count,
-        app.selected,
-        takes_focus: false,
-        (row, at) => {
-          ui.label(cell_text(app, candidates.value[row], columns[at]), align: columns[at].align)
-        },
-      )
-    },
-  )
+// Returns the selected row. The list never takes the focus, so the arrows work while the staff
+// type.
+fn candidate_list(app: App, columns: [Column]) -> Size {
+  rows = app.candidates.value
+  headings = columns.map(heading)
+  ui.table_list("list", headings, rows.size, app.selected, takes_focus: false, (row, at) => {
+    style = Style { dim: rows[row].fit.is_off_air() }
+    ui.label(cell_text(app, rows[row], columns[at]), style: style, align: columns[at].align)
+  })
+}
+
+fn heading(column: Column) -> ui.TableColumn {
+  ui.TableColumn { title: column.title, width: column.width, align: column.align }
 }
 
 fn cell_text(app: App, candidate: Candidate, column: Column) -> Text {
@@ -88,6 +87,8 @@ fn cell_text(app: App, candidate: Candidate, column: Column) -> Text {
     :hours => transmission.airtime.hours_text()
     :days => transmission.airtime.days_text()
     :station => transmission.station
+    :program => transmission.program
+    :site => transmission.site
     :language => transmission.language
     :timing => candidate.fit.timing.map(timing_text) else transmission.airtime.season.name
     :beam => candidate.fit.aim.map(aim_text) else transmission.beam.text()

@@ -29,6 +29,8 @@ const most_for_beam = 15
 // Being off the air costs more than the worst frequency and the worst beam together.
 const least_for_off_air = most_for_frequency + most_for_beam + 1
 
+pub fn Fit.is_off_air(self) -> Bool { @timing is some(compared) and compared is not :on_air }
+
 pub fn Fit.frequency_penalty(self) -> Int {
   if @khz_off == 0 { return 0 }
   if @khz_off >= @reach { return most_for_frequency }

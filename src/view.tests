@@ -116,6 +116,12 @@ test "Left and Right move the timeline, and its neighbors change with it" {
   expect screen_after("{keys}\x1b[C\x1b[D") == screen_after(keys)
 }
 
+test "the columns suit the width of the screen" {
+  expect frame_after("5850", (120, 24)).text().contains("Night Owls")
+  expect frame_after("5850", (120, 24)).text().contains("Okeechobee")
+  expect frame_after("5850", (60, 24)).text().contains("5850 Gulf Coast Radio")
+}
+
 test "both screens are drawn at any size" {
   size = (each(1, 7, 30, 80, 300), each(1, 5, 24, 100))
   expect frame_after(each("{letter}", "{letter}\r", "\r"), size).columns == size.0
