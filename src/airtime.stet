@@ -1,5 +1,6 @@
 // When a transmission is on the air. Everything here is in universal time, counted in whole days or
 // minutes from the start of 1970.
+import time { Date }
 import ./season { Season }
 
 pub const day_minutes = 1440
@@ -21,6 +22,10 @@ pub fn day_of(minute: Int) -> Int { minute.floor_div(day_minutes) }
 // Day 0 was a Thursday.
 pub fn weekday(day: Int) -> Int { (day + 3).floor_mod(7) }
 
+pub proof fn weekdays_follow_the_calendar(date: Date) {
+  claim weekday(date.day_number()) + 1 == date.weekday()
+}
+
 pub fn Span.overlaps(self, other: Span) -> Bool { @from < other.to and other.from < @to }
 
 // It's 0 if they overlap, and 1 if one ends as the other begins.
@@ -35,13 +40,43 @@ pub fn Airtime.airing_on(self, day: Int) -> Span {
   Span { from, to: from + @length }
 }
 
+// Whether it starts on a listed weekday in its season, and is still running in the span.
+pub spec fn airs_during(airtime: Airtime, span: Span) -> Bool {
+  any day in airtime.season.first_day..airtime.season.last_day + 1 {
+    day_reaches(airtime, day, span)
+  }
+}
+
+spec fn day_reaches(airtime: Airtime, day: Int, span: Span) -> Bool {
+  airtime.weekdays[(day + 3).floor_mod(7)]
+    and day * 1440 + airtime.start < span.to
+    and span.from < day * 1440 + airtime.start + airtime.length
+}
+
 // The search begins a day early, for an airing that crosses midnight.
 pub fn Airtime.is_on(self, span: Span) -> Bool {
+  claim result == airs_during(self, span)
+
   for day in day_of(span.from) - 1..day_of(span.to) + 1 {
     if @starts_on(day) and @airing_on(day).overlaps(span) { return true }
   }
 
   false
+}
+
+// **Midnight.** Before its starting time, a broadcast can only be on because of the day before,
+// whatever today is. From its starting time on, only today counts.
+pub proof fn belongs_to_the_day_it_starts(airtime: Airtime, day: time.DayNumber, at: MinuteOfDay) {
+  spec minute = Span { from: day * 1440 + at, to: day * 1440 + at + 1 }
+  spec is_on = airs_during(airtime, minute)
+  spec end = airtime.start + airtime.length
+  claim if at < airtime.start { is_on == (airtime.starts_on(day - 1) and at + 1440 < end) }
+  claim if at >= airtime.start { is_on == (airtime.starts_on(day) and at < end) }
+
+  prove if airtime.starts_on(day - 1) and at + 1440 < end { day_reaches(airtime, day - 1, minute) }
+  prove if airtime.starts_on(day) and airtime.start <= at < end {
+    day_reaches(airtime, day, minute)
+  }
 }
 
 // Returns each airing that overlaps the span, whole and in order.
@@ -65,6 +100,8 @@ pub fn Airtime.ever_airs(self) -> Bool { @nearest_airing(Span { from: 0, to: 1 }
 
 // An end that isn't after the start is on the next day.
 pub fn length_between(start: MinuteOfDay, end: MinuteOfDay) -> Length {
+  claim (start + result) % 1440 == end
+
   if end > start { end - start } else { end + day_minutes - start }
 }
 

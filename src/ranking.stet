@@ -1,5 +1,5 @@
 // Which transmissions a reception report may describe, and which of them is likeliest.
-import ./airtime { Span }
+import ./airtime { Span, airs_during }
 import ./beam { Aim, Point }
 import ./language { Guess, Likeness }
 import ./schedule { Transmission }
@@ -67,8 +67,41 @@ pub fn Fit.score(self) -> Int {
   perfect_score - @frequency_penalty() - @language_penalty() - @time_penalty() - @beam_penalty()
 }
 
+spec fn was_on(report: Report, transmission: Transmission) -> Bool {
+  any span in report.heard { airs_during(transmission.airtime, span) }
+}
+
+spec fn is_within_reach(report: Report, transmission: Transmission) -> Bool {
+  tuning = report.tuning else return true
+  tuning.low - tuning.reach <= transmission.khz <= tuning.high + tuning.reach
+}
+
+// It's 0 for the language that was reported, 1 for one like it, and 2 for any other.
+spec fn language_distance(report: Report, transmission: Transmission) -> Int {
+  guess = report.guess else return 0
+  if any key in transmission.language_keys { guess.same.has(key) } { return 0 }
+  if any key in transmission.language_keys { guess.similar.has(key) } { 1 } else { 2 }
+}
+
+spec fn fits_every_detail(report: Report, transmission: Transmission) -> Bool {
+  is_within_reach(report, transmission)
+    and language_distance(report, transmission) < 2
+    and (report.heard.is_empty() or was_on(report, transmission))
+}
+
+// Whether the fit is true of that transmission.
+spec fn describes(fit: Fit, report: Report, transmission: Transmission) -> Bool {
+  is_within_reach(report, transmission)
+    and Int(fit.likeness) == language_distance(report, transmission)
+    and (fit.timing is none) == report.heard.is_empty()
+    and (fit.timing == some(:on_air)) == was_on(report, transmission)
+}
+
 // Returns none if the report rules the transmission out.
 fn Report.fit(self, transmission: Transmission) -> Fit? {
+  claim if fits_every_detail(self, transmission) { result is not none }
+  claim if result is some(fit) { describes(fit, self, transmission) }
+
   (khz_off, reach) = if @tuning is some(tuning) {
     (tuning.distance(transmission.khz), tuning.reach)
   } else {
@@ -91,8 +124,57 @@ fn Fit.beats(self, other: Fit) -> Bool {
   @score() > other.score() or (@score() == other.score() and @khz_off < other.khz_off)
 }
 
+// **Closeness.** With all else the same, a nearer frequency or a truer beam never ranks lower, and
+// a nearer frequency always ranks higher.
+pub proof fn closer_is_never_worse(near: Fit, far: Fit) {
+  require near.reach == far.reach, near.likeness == far.likeness, near.timing == far.timing
+  require near.khz_off <= far.khz_off
+  require near.aim == far.aim
+    or (near.aim is some(:off_by(a)) and far.aim is some(:off_by(b)) and a <= b)
+
+  claim not far.beats(near)
+  claim if near.khz_off < far.khz_off { near.beats(far) }
+}
+
+spec fn wrongly_above(report: Report, upper: Transmission, lower: Transmission) -> Bool {
+  not was_on(report, upper)
+    and was_on(report, lower)
+    and language_distance(report, lower) <= language_distance(report, upper)
+}
+
 // The likeliest is first, and those that tie keep their order.
 pub fn rank(report: Report, transmissions: [Transmission]) -> List<Candidate> {
+  claim every candidate in result {
+    candidate.index < transmissions.size
+      and describes(candidate.fit, report, transmissions[candidate.index])
+  }
+
+  // **Nothing missed.** Each transmission that fits is listed, and none is listed twice.
+  claim every index, transmission in transmissions {
+    if fits_every_detail(report, transmission) {
+      any candidate in result { candidate.index == index }
+    }
+  }
+
+  claim every lower in 0..result.size {
+    every upper in 0..lower { result[upper].index != result[lower].index }
+  }
+
+  claim every lower in 0..result.size {
+    every upper in 0..lower { not result[lower].fit.beats(result[upper].fit) }
+  }
+
+  // **On the air first.** This holds whatever their frequencies and beams are.
+  claim every lower in 0..result.size {
+    every upper in 0..lower {
+      not wrongly_above(
+        report,
+        transmissions[result[upper].index],
+        transmissions[result[lower].index],
+      )
+    }
+  }
+
   var candidates = List<Candidate>()
   for index, transmission in transmissions {
     if report.fit(transmission) is some(fit) { candidates.push(Candidate { index, fit }) }

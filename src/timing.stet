@@ -1,5 +1,5 @@
 // How a transmission's airtime compares with when the listener was listening.
-import ./airtime { Airtime, Span, day_minutes }
+import ./airtime { Airtime, Span, airs_during, day_minutes }
 
 // This covers a clock that's an hour out, in a letter that rounds to the half hour.
 pub const longest_gap = 90
@@ -12,6 +12,8 @@ pub type Timing = on_air | starts_in(Gap) | ended_ago(Gap) | other_day
 
 // `heard` has each span that the listener may have meant. Returns none if it wasn't on near any.
 pub fn compare(airtime: Airtime, heard: [Span]) -> Timing? {
+  claim (result == some(:on_air)) == any span in heard { airs_during(airtime, span) }
+
   if heard.any(span => airtime.is_on(span)) { return :on_air }
   if nearest_miss(airtime, heard) is some(miss) { return miss }
   is_a_day_out =
@@ -24,6 +26,8 @@ fn shifted(span: Span, days: Int) -> Span {
 }
 
 fn nearest_miss(airtime: Airtime, heard: [Span]) -> Timing? {
+  claim result != some(:on_air)
+
   var nearest: Timing? = none, smallest = longest_gap + 1
   for span in heard {
     around = Span { from: span.from - longest_gap - 1, to: span.to + longest_gap }
