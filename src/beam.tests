@@ -22,6 +22,11 @@ test angle_between {
   90, 271 => 179
 }
 
+test "a beam has no direction for a listener at its site" {
+  site = Point { latitude: 52.3, longitude: -2.7 }
+  expect Beam.directed(90).aim(site, site) == :all_round
+}
+
 test "a point is read with letters or signs" {
   expect parse_point(each("7.9S 14.4W", "-7.9, -14.4", "7.9°s,14.4°w"))
     == Point { latitude: -7.9, longitude: -14.4 }

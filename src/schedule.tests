@@ -54,6 +54,8 @@ test "a site's location and its beam are checked" {
   expect mistakes_with("E,13", "E,north").size == 1
 }
 
+test "a row needs a language" { expect mistakes_with("English", "/").size == 1 }
+
 test "a missing column or broken CSV is reported" {
   expect mistakes_in(header.replace("site,", "")) == ["1: the header lacks site"]
   expect mistakes_in("").size == 1

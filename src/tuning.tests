@@ -20,6 +20,13 @@ test understood {
   "."                       => none
 }
 
+test "each meter band is near its wavelength" {
+  for meters in 1..200 {
+    (low, high) = band(meters) else continue
+    expect low < high and ((low + high) / 2 * meters - 300_000).abs() < 25_000
+  }
+}
+
 test "the distance is from the nearer end" {
   range = Tuning { low: 9400, high: 9500, reach: 0 }
   expect range.distance(9395) == 5 and range.distance(9510) == 10

@@ -126,3 +126,31 @@ test "both screens are drawn at any size" {
   size = (each(1, 7, 30, 80, 300), each(1, 5, 24, 100))
   expect frame_after(each("{letter}", "{letter}\r", "\r"), size).columns == size.0
 }
+
+type Step = type_in(Phrase) | press(u8)
+type Phrase = Int where 0 <= it < phrases.size
+type Steps = List<Step> where it.size <= 30
+
+const phrases: [Str; 8] = ["9410", "31m", "eng", "23:45", "9999-12-31", "0000-01-01", "Apia", "é"]
+
+// A panic in the view fails this too.
+test "whatever is pressed, the selection is a candidate and the screen shows it" (steps: Steps) {
+  var app = App.new(schedule.parse(sample)), session = ui.Session.new((80, 24))
+  _ = session.render((edit provider) => with ui.View = edit provider { show(edit app, now) })
+  for step in steps {
+    events = session.active_events()
+    match step {
+      :type_in(at) => session.send_keys("{phrases[at]}\t")
+      :press(choice) => session.send_event(events[choice % events.size])
+    }
+
+    frame = session.render((edit provider) => with ui.View = edit provider { show(edit app, now) })
+    candidate = app.candidates.value.get(app.selected) else {
+      expect app.candidates.value.is_empty()
+      continue
+    }
+
+    shown = if app.opened is none { ui.highlighted_text(frame) } else { frame.text().lines()[0] }
+    expect shown.contains("{app.transmission(candidate.index).khz}")
+  }
+}
