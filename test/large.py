@@ -1,0 +1,40 @@
+#!/usr/bin/env python3
+"""Finds one transmission among 200,000, which is some twenty seasons of the whole world's."""
+import random
+import time
+
+from terminal import Terminal
+
+ROWS = 200_000
+pick = random.Random(1)
+
+with open("large.csv", "w") as file:
+    file.write("khz,start,end,days,season,station,program,language,site,location,beam\n")
+    file.write("9421,1900,1930,Fri,B26,Wanted,Needle,Hausa,Site,0N 8.5E,0\n")
+    for _ in range(ROWS - 1):
+        cells = [
+            pick.randrange(5800, 18000, 5),
+            f"{pick.randrange(24):02}00",
+            f"{pick.randrange(24):02}30",
+            pick.choice(["daily", "Mon-Fri", "Sat Sun"]),
+            f"{pick.choice('AB')}{pick.randrange(18, 28)}",
+            f"Station {pick.randrange(300)}",
+            f"Program {pick.randrange(5)}",
+            pick.choice(["English", "Hausa", "Spanish", "Portuguese", "Mandarin"]),
+            "Site",
+            f"{pick.randrange(-60, 70)} {pick.randrange(-180, 180)}",
+            pick.randrange(360),
+        ]
+        file.write(",".join(map(str, cells)) + "\n")
+
+with Terminal("large.csv") as terminal:
+    for step, keys, text in [
+        ("load", "", "transmissions"),
+        ("rank all by beam", "\t\t\t\tKano", "Africa/Lagos"),
+        ("type the rest", "\t\t9421\tHausa\t20:10\t8 Jan 2027", "Fri 8 Jan 1910 UTC"),
+        ("open", "\r", "Needle, in Hausa"),
+    ]:
+        began = time.monotonic()
+        terminal.expect(keys, text)
+        print(f"{step}: {time.monotonic() - began:.2f} s")
+    terminal.quit()
