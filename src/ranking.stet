@@ -76,6 +76,12 @@ spec fn is_within_reach(report: Report, transmission: Transmission) -> Bool {
   tuning.low - tuning.reach <= transmission.khz <= tuning.high + tuning.reach
 }
 
+spec fn khz_from_report(report: Report, transmission: Transmission) -> Int {
+  tuning = report.tuning else return 0
+  if transmission.khz < tuning.low { return tuning.low - transmission.khz }
+  if transmission.khz > tuning.high { transmission.khz - tuning.high } else { 0 }
+}
+
 // It's 0 for the language that was reported, 1 for one like it, and 2 for any other.
 spec fn language_distance(report: Report, transmission: Transmission) -> Int {
   guess = report.guess else return 0
@@ -92,6 +98,8 @@ spec fn fits_every_detail(report: Report, transmission: Transmission) -> Bool {
 // Whether the fit is true of that transmission.
 spec fn describes(fit: Fit, report: Report, transmission: Transmission) -> Bool {
   is_within_reach(report, transmission)
+    and fit.khz_off == khz_from_report(report, transmission)
+    and fit.reach == (report.tuning?.reach else 0)
     and Int(fit.likeness) == language_distance(report, transmission)
     and (fit.timing is none) == report.heard.is_empty()
     and (fit.timing == some(:on_air)) == was_on(report, transmission)
@@ -160,6 +168,7 @@ pub fn rank(report: Report, transmissions: [Transmission]) -> List<Candidate> {
     every upper in 0..lower { result[upper].index != result[lower].index }
   }
 
+  // None is below one that it beats.
   claim every lower in 0..result.size {
     every upper in 0..lower { not result[lower].fit.beats(result[upper].fit) }
   }

@@ -4,7 +4,7 @@ import ./schedule { Khz }
 pub type Reach = Int where 0 <= it <= 1000
 
 // Anything from `low` to `high` fits exactly, and anything within `reach` of them may have been it.
-pub data Tuning { low: Khz, high: Khz, reach: Reach }
+pub data Tuning { low: Khz, high: Khz, reach: Reach } where low <= high
 
 const dial_error = 50
 
