@@ -1,6 +1,75 @@
 # Shortwave Schedule Browser
 
-Browses shortwave schedules in the terminal.
+A full-screen terminal program for the staff who answer listeners' letters. It browses broadcasts by frequency, language and time, and ranks which transmission a rough reception report most likely describes.
 
     stet build
     tmp/main sample/b26.csv
+
+Name several files to load several seasons. The stations in the sample are made up.
+
+To try it, type `5880`, `English`, `7:15pm`, `8 Jan 2027` and `New York`, with Tab between them. It's already Saturday in UTC, and Friday's 2330 broadcast is first:
+
+    ╭ Reception report ────────────────────────────────────────────────────────────╮
+    │ Frequency  5880                   within 50 kHz of 5880                      │
+    │ Language   English                english                                    │
+    │ Local time 7:15pm                 Sat 9 Jan 0015 UTC                         │
+    │ Local date 8 Jan 2027             Friday 8 January 2027                      │
+    │ Place      New York               40.7N 74.0W                                │
+    │ Time zone  e.g. +1, Asia/Tokyo    America/New_York                           │
+    ╰──────────────────────────────────────────────────────────────────────────────╯
+    ╭ 3 of 48 transmissions ───────────────────────────────────────────────────────╮
+    │Score   kHz UTC       Days    Station            Language   When       Beam   │
+    │   98  5875 2330-0030 ····F·· Radio Meridian     English    on air     toward │
+    │   77  5850 2300-0500 MTWTFSS Gulf Coast Radio   English    on air     aside  │
+    │   38  5885 2300-0100 ·····SS Gulf Coast Radio   Spanish/E… wrong day  away   │
+    ╰──────────────────────────────────────────────────────────────────────────────╯
+
+Up and Down choose a candidate, and Enter opens it. That shows why it scored as it did, the other frequencies with its program, and a timeline of the stations within 15 kHz, with the listener's time marked. Left and Right move the timeline by an hour, and Esc goes back. Ctrl-N clears the form for the next letter, and Ctrl-Q quits.
+
+## The report
+Every field is optional. Beside each is how it was understood, or why it isn't being used.
+
+| Field | Examples | |
+|-|-|-|
+| Frequency | `9420`, `9.4`, `9400-9500`, `31m` | It reaches 50 kHz each way, or 100 for `9.4` and 1,000 for `9`. A range or a band is exact. |
+| Language | `Hausa`, `spa` | Languages that sound like it stay in, lower down. |
+| Local time | `19:30`, `1930`, `7:30pm` | With no date, it's on the listener's today. |
+| Local date | `8 Jan 2027`, `2027-01-08` | With no time, it's that whole day. |
+| Place | `Kano`, `6.5N 3.4E` | Some 160 large cities are known, each with its time zone. |
+| Time zone | `UTC`, `+5:30`, `Asia/Tokyo` | It overrides the city's. With no zone and no place, times are in UTC. |
+
+A score starts at 100, and loses points for each detail that doesn't quite fit. It orders the candidates, and isn't a probability.
+
+| | Points lost |
+|-|-|
+| Frequency | up to 20, at the edge of its reach |
+| Beam | 1 for each 6° away from the listener, up to 15, or 6 if it has no direction |
+| Off the air, by up to 90 minutes | 36, and 1 more for each 15 minutes |
+| On at that time only on the day before or after | 45 |
+| A similar language | 10 |
+| Another language | 50, and it's listed only if it was on the air and near a frequency that was given |
+
+## Schedules
+A schedule is a CSV file with these columns, in any order. Other columns are ignored.
+
+    khz,start,end,days,season,station,program,language,site,location,beam
+    5875,2330,0030,Fri,B26,Radio Meridian,Letterbox,English,Woofferton,52.3N 2.7W,282
+
+- `start` and `end` are in UTC. An end that isn't after the start is on the next day.
+- `days` are those on which it starts, such as `daily`, `Mon-Fri` or `Sat Sun`.
+- `season` is a broadcasting season, such as `B26` or `A27`, or dates, such as `2026-12-24..2026-12-26`. An A season begins on the last Sunday in March, and a B season on the last Sunday in October.
+- `language` may be several, as in `Spanish/English`.
+- `beam` is in degrees from true north, so 0 is north. Write `ND` for no direction.
+
+If a row is wrong, the program prints its file, its line and the reason, and doesn't start.
+
+## What's proved
+These hold for any loaded transmissions and any report, once its time is in UTC.
+- A transmission counts as on the air exactly when it started on one of its weekdays, in its season, and hasn't ended. So one that crosses midnight belongs to the day on which it starts.
+- A transmission that was off the air never ranks above one that was on and whose language fits as well, whatever their frequencies and beams.
+- Every transmission that was on the air, within reach of the frequency, and in the language or one that's taken to be like it, is listed. None is listed twice, and none that's out of reach is listed.
+- With all else the same, a nearer frequency ranks higher, and a beam at a smaller angle from the listener never scores less. Working out that angle is only tested.
+
+The rest is only tested: reading the schedules and the form, converting the listener's time, which languages are alike, which near misses are listed, the exact scores, the other frequencies, the timeline and the screens. One test compares the whole list, from the typed text on, with a plain model. Another runs the built program on 200,000 transmissions.
+
+Time zone rules are built in, so a country's new rules need a new build. Until then, type the offset.
