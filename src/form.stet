@@ -32,8 +32,44 @@ fn Form.typed(self, field: Field) -> Str? {
   if text.is_empty() { none } else { text }
 }
 
+spec fn place_meant(form: Form) -> Place? { place.parse(try form.typed(:place)) }
+
+// The zone that was typed, or else the city's. With no zone and no place, it's UTC.
+spec fn zone_meant(form: Form) -> Zone? {
+  if form.typed(:zone) is some(typed) { return local_time.parse_zone(typed) }
+  if form.typed(:place) is none { return local_time.parse_zone("UTC") }
+  local_time.parse_zone(try (try place_meant(form)).zone_name)
+}
+
+spec fn clock_meant(form: Form) -> TimeOfDay? { local_time.parse_time(try form.typed(:time)) }
+
+// The date that was typed. A time with none is on the listener's today.
+spec fn date_meant(form: Form, local_zone: Zone, now: Moment) -> Date? {
+  if form.typed(:date) is some(typed) { return local_time.parse_date(typed) }
+  if clock_meant(form) is none { none } else { local_zone.to_local(now).date }
+}
+
+// Whether `heard` is the listener's date and time, in universal time. It's empty if their zone or
+// their date isn't known.
+pub spec fn is_converted(heard: [Span], form: Form, now: Moment) -> Bool {
+  is_converted_from(zone_meant(form), heard, form, now)
+}
+
+spec fn is_converted_from(known: Zone?, heard: [Span], form: Form, now: Moment) -> Bool {
+  local_zone = known else return heard.is_empty()
+  date = date_meant(form, local_zone, now) else return heard.is_empty()
+  if not local_time.is_ordinary(date) { return true }
+  match clock_meant(form) {
+    some(clock) => local_time.converts_time(heard, local_zone, LocalTime { date, time: clock })
+    none => heard.size <= 1 and local_time.converts_day(heard.first(), local_zone, date)
+  }
+}
+
 // `languages` are the keys of those in the schedules.
 pub fn Form.read(self, languages: [Text], now: Moment) -> Reading {
+  // **Conversion.** The only times in a report are converted ones.
+  claim is_converted(result.report.heard, self, now)
+
   var notes = Map<Field, Note>()
   listener = @read_place(edit notes)
   local_zone = @read_zone(listener, edit notes)
@@ -83,6 +119,8 @@ fn Form.read_language(self, languages: [Text], edit notes: Map<Field, Note>) -> 
 }
 
 fn Form.read_place(self, edit notes: Map<Field, Note>) -> Place? {
+  claim identical(result, place_meant(self))
+
   names = place.suggestions(try @typed(:place))
   advice = if names.is_empty() {
     "try a large city nearby, or 6.5N 3.4E"
@@ -96,6 +134,8 @@ fn Form.read_place(self, edit notes: Map<Field, Note>) -> Place? {
 // A zone that's typed overrides the city's. Times are in UTC if there's neither a zone nor a place,
 // but once a place is given, its clocks can't be assumed to show that.
 fn Form.read_zone(self, listener: Place?, edit notes: Map<Field, Note>) -> Zone? {
+  claim if identical(listener, place_meant(self)) { identical(result, zone_meant(self)) }
+
   if @typed(:zone) is not none {
     return @read_field(
       :zone,
@@ -121,6 +161,8 @@ fn Form.read_when(
   now: Moment,
   edit notes: Map<Field, Note>,
 ) -> List<Span> {
+  claim is_converted_from(local_zone, result, self, now)
+
   clock =
     @read_field(:time, edit notes, "try 19:30 or 7:30pm", local_time.parse_time, found => "{found}")
   date = @read_field(
@@ -158,6 +200,10 @@ fn at_time(
   clock: TimeOfDay,
   edit notes: Map<Field, Note>,
 ) -> List<Span> {
+  claim if local_time.is_ordinary(date) {
+    local_time.converts_time(result, local_zone, LocalTime { date, time: clock })
+  }
+
   heard = local_time.universal_times(local_zone, LocalTime { date, time: clock })
   shown = heard.map(span => local_time.universal_text(span.from)).join(" or ")
   notes[:time] = :understood("{shown} UTC")
@@ -165,6 +211,11 @@ fn at_time(
 }
 
 fn whole_day(local_zone: Zone, date: Date, edit notes: Map<Field, Note>) -> List<Span> {
+  claim result.size <= 1
+  claim if local_time.is_ordinary(date) {
+    local_time.converts_day(result.first(), local_zone, date)
+  }
+
   span = local_time.whole_day(local_zone, date) else {
     notes[:date] = :problem("that day has no hours in this zone")
     return []

@@ -1,9 +1,10 @@
+import ./clock_model { Night, typed_time }
 import ./fixtures { instant, minute, now }
 
-fn reading(typed: [(Field, Str)]) -> Reading {
+fn reading(typed: [(Field, Str)], typed_at: Moment = now) -> Reading {
   var form = Form {}
   for (field, text) in typed { form.texts[Int(field)] = text }
-  form.read(["english"], now)
+  form.read(["english"], typed_at)
 }
 
 test "a blank form is an empty report" {
@@ -41,6 +42,45 @@ test "a city gives its zone unless one is typed, and a bare position gives none"
   expect reading(in_city).report.heard == [instant("2027-01-09 00:15")]
   expect reading(in_city + [(Field.zone, "UTC")]).report.heard == [instant("2027-01-08 19:15")]
   expect reading(evening + [(Field.place, "40.7N 74W")]).report.heard.is_empty()
+}
+
+test "a time that happened twice or was skipped is tried at both of its universal times" {
+  (date, shown) = each(("2026-10-25", "Sun 25 Oct"), ("2027-03-28", "Sun 28 Mar"))
+  berlin = reading([(:time, "2:30"), (:date, date), (:place, "Berlin")])
+  expect berlin.report.heard == [instant("{date} 00:30"), instant("{date} 01:30")]
+  expect berlin.notes.get(:time) == some(:understood("{shown} 0030 or {shown} 0130 UTC"))
+}
+
+fn minutes_in(heard: [Span]) -> List<Int> {
+  heard.flat_map(span => List.filled_by(span.to - span.from, at => span.from + at))
+}
+
+test "each minute beside a clock change is converted as a plain clock would, dated or not" {
+  night = each(Night.all)
+  clocks = night.clocks()
+  for step in [-1440, -61, -60, -1, 0, 59, 60, 1440] {
+    wall = clocks.change + clocks.before + step
+    (day, hour) = (wall / 1440, wall % 1440)
+    expected = clocks.minutes_meant(day, hour, 0)
+    undated: List<(Field, Str)> = [(Field.place, night.city), (Field.time, typed_time(hour))]
+    dated = undated + [(Field.date, "{Date.from_day_number(day)}")]
+    expect minutes_in(reading(dated).report.heard) == expected
+
+    // Today is the same from the listener's first minute of it to their last.
+    today = clocks.minutes_meant(day, none, 0)
+    for typed_at in [today[0], today[today.size - 1]] {
+      expect minutes_in(reading(undated, Moment.from_ms(typed_at * 60_000)).report.heard)
+        == expected
+    }
+  }
+}
+
+test "each whole day beside a clock change has the minutes that a plain clock gives it" {
+  night = each(Night.all)
+  clocks = night.clocks()
+  day = clocks.shown_at(clocks.change) / 1440 + each(-1, 0, 1)
+  all_day = reading([(:place, night.city), (:date, "{Date.from_day_number(day)}")])
+  expect minutes_in(all_day.report.heard) == clocks.minutes_meant(day, none, 0)
 }
 
 test "the ends of the calendar are read" {

@@ -48,10 +48,67 @@ pub fn parse_zone(typed: Str) -> Zone? {
 
 pub fn utc() -> Zone { Zone.new_utc().named("UTC") }
 
+// The zone library's proofs leave out the years 0 and 9999, and a day ends on the next date.
+pub spec fn is_ordinary(date: Date) -> Bool { 0 < date.year < 9998 }
+
+spec fn covers(span: Span, moment: Moment) -> Bool {
+  span.from * 60_000_000 <= moment.micros() < span.to * 60_000_000
+}
+
+spec fn is_minute_of(span: Span, moment: Moment) -> Bool {
+  span.to == span.from + 1 and covers(span, moment)
+}
+
+// Whether `heard` is the first and the last minute in which the zone's clocks showed that date and
+// time. If they never did, it's the two that the zone library gives for either side of the change.
+pub spec fn converts_time(heard: [Span], local_zone: Zone, wall: LocalTime) -> Bool {
+  if local_zone.to_moment(wall) is :skipped(earlier, later) {
+    return heard.size == 2
+      and is_minute_of(heard[0], earlier)
+      and is_minute_of(heard[1], later)
+      and every moment: Moment { not local_zone.shows(moment, wall) }
+  }
+
+  1 <= heard.size <= 2
+    and every span in heard {
+      any moment: Moment {
+        local_zone.shows(moment, wall) and is_minute_of(span, moment)
+      }
+    }
+    and every moment: Moment {
+      if local_zone.shows(moment, wall) {
+        covers(Span { from: heard[0].from, to: heard[heard.size - 1].to }, moment)
+      }
+    }
+}
+
+// Whether the zone's calendar first reached that date at this moment.
+spec fn begins(first: Moment, local_zone: Zone, date: Date) -> Bool {
+  not local_zone.to_local(first).date.is_before(date) and every earlier: Moment {
+    if earlier < first { local_zone.to_local(earlier).date.is_before(date) }
+  }
+}
+
+// Whether the span runs from the minute in which that date began in the zone to the one in which
+// the next did. It's none only if there's no time between them.
+pub spec fn converts_day(day: Span?, local_zone: Zone, date: Date) -> Bool {
+  next = date.plus_days(1) else return false
+  any first: Moment {
+    any end: Moment {
+      begins(first, local_zone, date) and begins(end, local_zone, next) and match day {
+        some(span) => span.from == minute_of(first) and span.to == minute_of(end)
+        none => minute_of(end) <= minute_of(first)
+      }
+    }
+  }
+}
+
 // Returns the minute at which the listener's clock showed that. If the clocks went back it showed
 // that twice, and if they skipped it the listener's may be on either side of the change, so then
 // this returns both.
 pub fn universal_times(local_zone: Zone, wall: LocalTime) -> List<Span> {
+  claim if is_ordinary(wall.date) { converts_time(result, local_zone, wall) }
+
   moments: List<Moment> = match local_zone.to_moment(wall) {
     :unique(moment) => [moment]
     :ambiguous(first, second) | :skipped(first, second) => [first, second]
@@ -62,12 +119,18 @@ pub fn universal_times(local_zone: Zone, wall: LocalTime) -> List<Span> {
 
 // Returns none for a day that the zone left out, and for the calendar's last.
 pub fn whole_day(local_zone: Zone, date: Date) -> Span? {
+  claim if is_ordinary(date) { converts_day(result, local_zone, date) }
+
   from = minute_of(local_zone.start_of_day(date))
   to = minute_of(local_zone.start_of_day(try date.plus_days(1)))
   if from < to { Span { from, to } } else { none }
 }
 
-pub fn minute_of(moment: Moment) -> Int { moment.ms().floor_div(60_000) }
+pub fn minute_of(moment: Moment) -> Int {
+  claim result * 60_000_000 <= moment.micros() < (result + 1) * 60_000_000
+
+  moment.ms().floor_div(60_000)
+}
 
 // Such as "Sat 9 Jan 0015".
 pub fn universal_text(minute: Int) -> Text {
