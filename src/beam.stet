@@ -33,7 +33,22 @@ pub fn angle_between(a: Bearing, b: Bearing) -> Angle {
   if apart <= 180 { apart } else { 360 - apart }
 }
 
+// How far the aerial would have to turn, the shorter way round, to face the listener. It's none if
+// the aerial or the listener has no direction.
+pub spec fn degrees_off(beam: Beam, site: Point, listener: Point) -> Int? {
+  :directed(heading) = beam else return none
+  toward = try bearing(site, listener)
+  min((toward - heading).floor_mod(360), (heading - toward).floor_mod(360))
+}
+
+pub spec fn is_aim(aim: Aim, beam: Beam, site: Point, listener: Point) -> Bool {
+  degrees = degrees_off(beam, site, listener) else return aim is :all_round
+  aim is :off_by(angle) and angle == degrees
+}
+
 pub fn Beam.aim(self, site: Point, listener: Point) -> Aim {
+  claim is_aim(result, self, site, listener)
+
   :directed(heading) = self else return :all_round
   toward = bearing(site, listener) else return :all_round
   :off_by(angle_between(heading, toward))

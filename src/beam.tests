@@ -15,6 +15,45 @@ test bearing_between {
   "40N 4W", "40S 176E"        => none
 }
 
+type Latitude = Int where -89 <= it <= 89
+type Longitude = Int where -180 <= it <= 180
+type Arc = Int where 1 <= it <= 179
+
+// Sets out on a heading and goes some degrees round the globe, by vectors from its center.
+fn travel(from: Point, heading: Bearing, degrees: F64) -> Point {
+  (up, round) = (from.latitude.to_radians(), from.longitude.to_radians())
+  here = [up.cos() * round.cos(), up.cos() * round.sin(), up.sin()]
+  north = [-up.sin() * round.cos(), -up.sin() * round.sin(), up.cos()]
+  east = [-round.sin(), round.cos(), 0.0]
+  (turn, arc) = (F64(heading).to_radians(), degrees.to_radians())
+  end = List.filled_by(3, axis => {
+    here[axis] * arc.cos() + (north[axis] * turn.cos() + east[axis] * turn.sin()) * arc.sin()
+  })
+
+  Point {
+    latitude: end[2].atan2(end[0].hypot(end[1])).to_degrees(),
+    longitude: end[1].atan2(end[0]).to_degrees(),
+  }
+}
+
+test "a beam points at everyone along its path, and away from everyone behind it" (
+  north: Latitude,
+  east: Longitude,
+  heading: Bearing,
+  arc: Arc,
+) {
+  site = Point { latitude: F64(north), longitude: F64(east) }
+  expect Beam.directed(heading).aim(site, travel(site, heading, F64(arc))) == :off_by(0)
+  expect Beam.directed(heading).aim(site, travel(site, heading, -F64(arc))) == :off_by(180)
+}
+
+test "there's no direction within about 60 km of the site, or of the point opposite it" {
+  site = Point { latitude: 52.3, longitude: -2.7 }
+  heading = each(0, 100, 225)
+  expect bearing(site, travel(site, heading, each(0.5, 179.5))) is none     // That's 56 km.
+  expect bearing(site, travel(site, heading, each(0.6, 179.4))) == heading  // That's 67 km.
+}
+
 test angle_between {
   350, 10 => 20
   10, 350 => 20

@@ -89,6 +89,12 @@ spec fn language_distance(report: Report, transmission: Transmission) -> Int {
   if any key in transmission.language_keys { guess.similar.has(key) } { 1 } else { 2 }
 }
 
+// Whether `aim` is that of this transmission's own beam, from its own site, at the listener.
+spec fn is_aim_at_listener(aim: Aim?, report: Report, transmission: Transmission) -> Bool {
+  listener = report.listener else return aim is none
+  aim is some(found) and beam.is_aim(found, transmission.beam, transmission.location, listener)
+}
+
 spec fn fits_every_detail(report: Report, transmission: Transmission) -> Bool {
   is_within_reach(report, transmission)
     and language_distance(report, transmission) < 2
@@ -97,12 +103,15 @@ spec fn fits_every_detail(report: Report, transmission: Transmission) -> Bool {
 
 // Whether the fit is true of that transmission.
 spec fn describes(fit: Fit, report: Report, transmission: Transmission) -> Bool {
+  opaque
+
   is_within_reach(report, transmission)
     and fit.khz_off == khz_from_report(report, transmission)
     and fit.reach == (report.tuning?.reach else 0)
     and Int(fit.likeness) == language_distance(report, transmission)
     and (fit.timing is none) == report.heard.is_empty()
     and (fit.timing == some(:on_air)) == was_on(report, transmission)
+    and is_aim_at_listener(fit.aim, report, transmission)
 }
 
 // Returns none if the report rules the transmission out.
@@ -145,9 +154,69 @@ pub proof fn closer_is_never_worse(near: Fit, far: Fit) {
 }
 
 spec fn wrongly_above(report: Report, upper: Transmission, lower: Transmission) -> Bool {
+  opaque
+
   not was_on(report, upper)
     and was_on(report, lower)
     and language_distance(report, lower) <= language_distance(report, upper)
+}
+
+// Whether the first wasn't off the air, and is as near in frequency as the second, as like in
+// language and beamed as nearly at the listener.
+spec fn is_as_close(report: Report, near: Transmission, far: Transmission) -> Bool {
+  (report.heard.is_empty() or was_on(report, near))
+    and khz_from_report(report, near) <= khz_from_report(report, far)
+    and language_distance(report, near) <= language_distance(report, far)
+    and is_beamed_as_well(report, near, far)
+}
+
+spec fn is_beamed_as_well(report: Report, near: Transmission, far: Transmission) -> Bool {
+  listener = report.listener else return true
+  match (
+    beam.degrees_off(near.beam, near.location, listener),
+    beam.degrees_off(far.beam, far.location, listener),
+  ) {
+    (some(smaller), some(larger)) => smaller <= larger
+    (none, none) => true
+    else => false
+  }
+}
+
+// Whether the first is beamed at least 6° more nearly at the listener, and not away from them.
+spec fn is_beamed_better(report: Report, near: Transmission, far: Transmission) -> Bool {
+  listener = report.listener else return false
+  smaller = beam.degrees_off(near.beam, near.location, listener) else return false
+  larger = beam.degrees_off(far.beam, far.location, listener) else return false
+  smaller + 6 <= min(larger, 90)
+}
+
+// Whether it would be wrong to list `near` below `far`.
+spec fn is_closer(report: Report, near: Transmission, far: Transmission) -> Bool {
+  opaque
+
+  is_as_close(report, near, far)
+    and (khz_from_report(report, near) < khz_from_report(report, far)
+      or language_distance(report, near) < language_distance(report, far)
+      or is_beamed_better(report, near, far))
+}
+
+// The prover applies this to each pair in the sorted list.
+proof fn scores_follow_the_rules(
+  report: Report,
+  transmissions: [Transmission],
+  upper: Candidate,
+  lower: Candidate,
+) {
+  about describes(upper.fit, report, transmissions[upper.index]),
+    describes(lower.fit, report, transmissions[lower.index])
+
+  require upper.index < transmissions.size, lower.index < transmissions.size
+  require describes(upper.fit, report, transmissions[upper.index])
+  require describes(lower.fit, report, transmissions[lower.index])
+  require not lower.fit.beats(upper.fit)
+
+  claim not wrongly_above(report, transmissions[upper.index], transmissions[lower.index])
+  claim not is_closer(report, transmissions[lower.index], transmissions[upper.index])
 }
 
 // The likeliest is first, and those that tie keep their order.
@@ -184,8 +253,23 @@ pub fn rank(report: Report, transmissions: [Transmission]) -> List<Candidate> {
     }
   }
 
+  // **Closer first.** This is about the transmissions themselves, and not about their scores.
+  claim every lower in 0..result.size {
+    every upper in 0..lower {
+      not is_closer(report, transmissions[result[lower].index], transmissions[result[upper].index])
+    }
+  }
+
   var candidates = List<Candidate>()
   for index, transmission in transmissions {
+    invariant every candidate in candidates {
+      candidate.index < index and describes(candidate.fit, report, transmissions[candidate.index])
+    }
+
+    invariant every later in 0..candidates.size {
+      every earlier in 0..later { candidates[earlier].index < candidates[later].index }
+    }
+
     if report.fit(transmission) is some(fit) { candidates.push(Candidate { index, fit }) }
   }
 

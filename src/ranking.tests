@@ -85,6 +85,21 @@ test "a beam toward the listener comes first, and one away from them last" {
   expect order(Report {}, channels) == [0, 1, 2, 3]
 }
 
+test "each beam is judged from its own site" {
+  sites = [(60.0, 0.0), (0.0, -90.0), (0.0, 0.0)]
+  channels = sites.map(((latitude, longitude)) => {
+    Transmission { ..on(9420), location: Point { latitude, longitude }, beam: :directed(10) }
+  })
+
+  aims = rank(Report { listener: due_north }, channels).map(found => (found.index, found.fit.aim))
+  expect aims == [(2, some(:off_by(10))), (1, some(:off_by(40))), (0, some(:off_by(170)))]
+}
+
+test "an aerial with no direction costs 6 points, once the listener's place is known" {
+  expect scores(Report { listener: due_north }, [on(9420)]) == [94]
+  expect scores(Report {}, [on(9420)]) == [100]
+}
+
 test "the worst fit that's on the air beats the best that's off it" {
   channels = [
     beamed(:directed(0), between("1800", "1900", on(9420))),
