@@ -2,7 +2,7 @@
 import ./airtime { Span, day_of }
 import ./form { Field, Form, Reading }
 import ./opened { Opened }
-import ./ranking { Candidate }
+import ./ranking { Candidate, Report }
 import ./schedule { Transmission }
 
 // The state is copied for every key, so its long lists are Frozen.
@@ -11,33 +11,66 @@ pub type App {
   languages: Frozen<List<Text>>,
   pub readonly form: Form = Form {},
   pub readonly reading: Reading = Reading {},
-  pub readonly candidates: Frozen<List<Candidate>> = Frozen.of([]),
+  // When the form was last read, which decides what "today" is.
+  read_at: ProofOnly<Moment> = proof_only(Moment.epoch()),
+  pub readonly candidates: Frozen<List<Candidate>>,
   // No loaded schedule covers the date of the report.
   pub readonly is_out_of_season: Bool = false,
   pub selected: Size = 0,
   pub readonly opened: Opened? = none,
 }
+  // **Converted first.** The list is always the ranking for the form's time, in universal time.
+  claim form.is_converted(@reading.report.heard, @form, @read_at)
+  claim @candidates.value == ranking.rank(@reading.report, @transmissions.value)
+  claim is_in_dial_order(@transmissions.value)
+
+spec fn is_in_dial_order(transmissions: [Transmission]) -> Bool {
+  every later in 0..transmissions.size {
+    every earlier in 0..later { may_precede(transmissions[earlier], transmissions[later]) }
+  }
+}
+
+spec fn may_precede(a: Transmission, b: Transmission) -> Bool {
+  a.khz < b.khz or (a.khz == b.khz and a.airtime.start <= b.airtime.start)
+}
+
+// **Ties.** Between equal scores that are equally near in frequency, the lower frequency is first,
+// and then the earlier start.
+pub proof fn ties_are_in_dial_order(app: App, upper: Size, lower: Size) {
+  spec listed = app.candidates.value
+
+  require upper < lower < listed.size
+  require ranking.ties(listed[upper].fit, listed[lower].fit)
+
+  claim may_precede(
+    app.transmissions.value[listed[upper].index],
+    app.transmissions.value[listed[lower].index],
+  )
+}
 
 pub fn App.new(take transmissions: List<Transmission>) -> App {
+  claim is_permutation(result.transmissions.value, old transmissions)
+
   transmissions.sort_by(transmission => (transmission.khz, transmission.airtime.start))
   languages = Frozen.of(schedule.languages(transmissions))
-  var app = App { transmissions: Frozen.of(transmissions), languages }
-  app.clear_form()
-  app
+  candidates = Frozen.of(ranking.rank(Report {}, transmissions))
+  App { transmissions: Frozen.of(transmissions), languages, candidates }
 }
 
 pub fn App.transmission(self, index: Size) -> read Transmission { @transmissions.value[index] }
 
 pub fn App.set_field(edit self, field: Field, text: Str, now: Moment) {
+  claim @form.texts[Int(field)] == text
+  claim identical(self, old self) or @read_at == now
+
   if text == @form.texts[Int(field)] { return }
-  @form.texts[Int(field)] = text
-  @rank(@form.read(@languages.value, now))
+  var typed = copy @form
+  typed.texts[Int(field)] = text
+  reading = typed.read(@languages.value, now)
+  @rank(typed, reading, proof_only(now))
 }
 
-pub fn App.clear_form(edit self) {
-  @form = Form {}
-  @rank(Reading {})
-}
+pub fn App.clear_form(edit self) { @rank(Form {}, Reading {}, @read_at) }
 
 pub fn App.open(edit self, now: Moment) {
   candidate = @candidates.value.get(@selected) else return
@@ -50,10 +83,12 @@ pub fn App.move_timeline(edit self, hours: Int) {
 
 pub fn App.close(edit self) { @opened = none }
 
-fn App.rank(edit self, take reading: Reading) {
+fn App.rank(edit self, take typed: Form, take reading: Reading, now: ProofOnly<Moment>) {
+  proved require form.is_converted(reading.report.heard, typed, now)
+
   @is_out_of_season = not reading.report.heard.is_empty()
     and not has_season(@transmissions.value, reading.report.heard)
-  @reading = reading
+  (@form, @reading, @read_at) = (typed, reading, now)
   @candidates = Frozen.of(ranking.rank(@reading.report, @transmissions.value))
   @selected = 0
 }

@@ -1,7 +1,7 @@
 // Compares the whole way from a schedule's text and a typed report to the list with a plain model,
 // which writes out every minute that's on the air.
 import time { Date }
-import ./fixtures { now }
+import ./fixtures { airs, now, on }
 
 type Weekday = mon | tue | wed | thu | fri | sat | sun
 type Spoken = spanish | portuguese | english
@@ -101,4 +101,26 @@ test "the list agrees with a plain model" (rows: Rows, letter: Letter) {
   )
   expect listed.sorted() == expected.sorted()
   expect listed.map(found => -found.1).is_sorted()
+}
+
+test "between equal scores the nearer frequency is first, then the lower, then the earlier start" {
+  rows: List<(schedule.Khz, Str)> = [
+    (9010, "0500"),
+    (9005, "1800"),
+    (8995, "1900"),
+    (9005, "0600"),
+    (8995, "0700"),
+  ]
+  var app = App.new(rows.map(((khz, start)) => {
+    Transmission { ..on(khz), airtime: airs("daily", start, "2000") }
+  }))
+
+  app.set_field(:frequency, "9", now)
+  expect app.candidates.value.all(found => found.fit.score() == 99)
+  listed = app.candidates.value.map(found => {
+    "{app.transmission(found.index).khz} {app.transmission(found.index).airtime.hours_text()}"
+  })
+
+  expect listed
+    == ["8995 0700-2000", "8995 1900-2000", "9005 0600-2000", "9005 1800-2000", "9010 0500-2000"]
 }

@@ -141,6 +141,8 @@ fn Fit.beats(self, other: Fit) -> Bool {
   @score() > other.score() or (@score() == other.score() and @khz_off < other.khz_off)
 }
 
+pub spec fn ties(a: Fit, b: Fit) -> Bool { a.score() == b.score() and a.khz_off == b.khz_off }
+
 // **Closeness.** With all else the same, a nearer frequency or a truer beam never ranks lower, and
 // a nearer frequency always ranks higher.
 pub proof fn closer_is_never_worse(near: Fit, far: Fit) {
@@ -240,6 +242,12 @@ pub fn rank(report: Report, transmissions: [Transmission]) -> List<Candidate> {
   // None is below one that it beats.
   claim every lower in 0..result.size {
     every upper in 0..lower { not result[lower].fit.beats(result[upper].fit) }
+  }
+
+  claim every lower in 0..result.size {
+    every upper in 0..lower {
+      if ties(result[upper].fit, result[lower].fit) { result[upper].index < result[lower].index }
+    }
   }
 
   // **On the air first.** This holds whatever their frequencies and beams are.
