@@ -79,10 +79,39 @@ pub proof fn belongs_to_the_day_it_starts(airtime: Airtime, day: time.DayNumber,
   }
 }
 
+// Whether the span is the whole of one airing, which starts on a listed weekday in its season.
+pub spec fn is_airing(airtime: Airtime, airing: Span) -> Bool {
+  day = airing.from.floor_div(1440)
+  airtime.season.first_day <= day <= airtime.season.last_day
+    and airtime.weekdays[(day + 3).floor_mod(7)]
+    and airing.from == day * 1440 + airtime.start
+    and airing.to == airing.from + airtime.length
+}
+
 // Returns each airing that overlaps the span, whole and in order.
 pub fn Airtime.airings(self, span: Span) -> List<Span> {
+  claim every airing: Span {
+    result.has(airing)
+      == (is_airing(self, airing) and airing.from < span.to and span.from < airing.to)
+  }
+
+  claim result.is_empty() == not airs_during(self, span)
+
   var found = List<Span>()
   for day in day_of(span.from) - 1..day_of(span.to) + 1 {
+    invariant every airing: Span {
+      found.has(airing)
+        == (is_airing(self, airing)
+          and airing.from < day * 1440
+          and airing.from < span.to
+          and span.from < airing.to)
+    }
+
+    invariant found.is_empty()
+      == not any earlier in @season.first_day..min(day, @season.last_day + 1) {
+        day_reaches(self, earlier, span)
+      }
+
     if @starts_on(day) and @airing_on(day).overlaps(span) { found.push(@airing_on(day)) }
   }
 

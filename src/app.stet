@@ -23,6 +23,20 @@ pub type App {
   claim form.is_converted(@reading.report.heard, @form, @read_at)
   claim @candidates.value == ranking.rank(@reading.report, @transmissions.value)
   claim is_in_dial_order(@transmissions.value)
+  claim @is_out_of_season
+    == (not @reading.report.heard.is_empty()
+      and not is_covered(@transmissions.value, @reading.report.heard))
+
+// Whether any of the time that was heard is between the start of a season's first day and the end
+// of its last.
+spec fn is_covered(transmissions: [Transmission], heard: [Span]) -> Bool {
+  any transmission in transmissions {
+    any span in heard {
+      span.from < (transmission.airtime.season.last_day + 1) * 1440
+        and transmission.airtime.season.first_day * 1440 < span.to
+    }
+  }
+}
 
 spec fn is_in_dial_order(transmissions: [Transmission]) -> Bool {
   every later in 0..transmissions.size {
@@ -94,6 +108,8 @@ fn App.rank(edit self, take typed: Form, take reading: Reading, now: ProofOnly<M
 }
 
 fn has_season(transmissions: [Transmission], heard: [Span]) -> Bool {
+  claim result == is_covered(transmissions, heard)
+
   transmissions.any(transmission => {
     season = transmission.airtime.season
     heard.any(

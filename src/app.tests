@@ -124,3 +124,30 @@ test "between equal scores the nearer frequency is first, then the lower, then t
   expect listed
     == ["8995 0700-2000", "8995 1900-2000", "9005 0600-2000", "9005 1800-2000", "9010 0500-2000"]
 }
+
+// B26 is from 25 October 2026 to 27 March 2027. The other season is a single day.
+fn is_date_covered(date: Str, time: Str, zone: Str) -> Bool {
+  special = airs("daily", "1200", "1300", "2027-07-04..2027-07-04")
+  var app = App.new([on(9420), Transmission { ..on(9500), airtime: special }])
+  for (field, text) in [(Field.date, date), (Field.time, time), (Field.zone, zone)] {
+    app.set_field(field, text, now)
+  }
+
+  not app.is_out_of_season
+}
+
+test is_date_covered {
+  "2026-10-24", "23:59", "UTC" => false
+  "2026-10-25", "00:00", "UTC" => true
+  "2027-03-27", "23:59", "UTC" => true
+  "2027-03-28", "00:00", "UTC" => false
+  "2027-03-28", "08:59", "+9"  => true
+  "2027-03-27", "19:00", "-5"  => false
+  "2026-10-24", "", "UTC"      => false
+  "2026-10-24", "", "-0:01"    => true
+  "2027-03-27", "", "UTC"      => true
+  "2027-03-28", "", "UTC"      => false
+  "2027-03-28", "", "+0:01"    => true
+  "2027-07-04", "03:00", "UTC" => true
+  "2030-01-01", "03:00", "?"   => true  // Nothing is said about a date that isn't used.
+}

@@ -1,6 +1,6 @@
 // The transmissions that are shown beside one that's been opened.
 import unicode
-import ./airtime { Airtime, Span, day_of }
+import ./airtime { Airtime, Span, airs_during, day_of }
 import ./schedule { Transmission }
 
 // How much of the opened airing another frequency carries.
@@ -13,11 +13,46 @@ pub table Overlap | title: Str {
 // Another frequency with the same program.
 pub data Outlet { index: Size, overlap: Overlap }
 
+// Whether it has the program on another frequency, during the airing or in a season that has the
+// day on which the airing starts.
+spec fn is_outlet(opened: Transmission, airing: Span, other: Transmission) -> Bool {
+  season = other.airtime.season
+  other.khz != opened.khz
+    and is_same_program(opened, other)
+    and (airs_during(other.airtime, airing)
+      or season.first_day * 1440 <= airing.from < (season.last_day + 1) * 1440)
+}
+
 // Returns the other frequencies that carry the program during this airing of it, and then those
 // that carry it at other times in the same season.
 pub fn outlets(opened: Transmission, airing: Span, transmissions: [Transmission]) -> List<Outlet> {
+  require airing.from < airing.to
+
+  claim every index, other in transmissions {
+    if is_outlet(opened, airing, other) {
+      any outlet in result { outlet.index == index }
+    }
+  }
+
+  claim every outlet in result {
+    outlet.index < transmissions.size
+      and is_outlet(opened, airing, transmissions[outlet.index])
+      and (outlet.overlap is not :repeat)
+        == airs_during(transmissions[outlet.index].airtime, airing)
+  }
+
+  claim every lower in 0..result.size {
+    every upper in 0..lower { Int(result[upper].overlap) <= Int(result[lower].overlap) }
+  }
+
   var found = List<Outlet>()
   for index, other in transmissions {
+    invariant every earlier in 0..index {
+      if is_outlet(opened, airing, transmissions[earlier]) {
+        any outlet in found { outlet.index == earlier }
+      }
+    }
+
     if other.khz == opened.khz or not is_same_program(opened, other) { continue }
     overlap = overlap_with(airing, other.airtime)
     if overlap is not :repeat or other.airtime.season.has(day_of(airing.from)) {
@@ -29,6 +64,8 @@ pub fn outlets(opened: Transmission, airing: Span, transmissions: [Transmission]
 }
 
 fn overlap_with(airing: Span, other: Airtime) -> Overlap {
+  claim if airing.from < airing.to { (result is not :repeat) == airs_during(other, airing) }
+
   shared = other.airings(airing).sum(span => min(span.to, airing.to) - max(span.from, airing.from))
   if shared == airing.to - airing.from { :whole } else if shared > 0 { :part } else { :repeat }
 }
@@ -45,6 +82,14 @@ const neighbor_khz = 15
 // Returns the indexes of the others that are on the air in the window, on its channel or one
 // nearby.
 pub fn neighbors(opened: Size, window: Span, transmissions: [Transmission]) -> List<Size> {
+  claim every index: Size {
+    result.has(index)
+      == (index < transmissions.size
+        and index != opened
+        and -15 <= transmissions[index].khz - transmissions[opened].khz <= 15
+        and airs_during(transmissions[index].airtime, window))
+  }
+
   khz = transmissions[opened].khz
   var found = List<Size>()
   for index, other in transmissions {

@@ -31,6 +31,33 @@ test "another station, program, language or season isn't" {
   expect outlets(late_show, friday, others).is_empty()
 }
 
+test "repeats are those of the season in which the airing starts, though it ends in the next" {
+  last_night = Transmission { ..on(5875), airtime: airs("Sat", "2330", "0030", "B26") }
+  airing = Span { from: minute("2027-03-27 23:30"), to: minute("2027-03-28 00:30") }
+  others = [
+    Transmission { ..on(6195), airtime: airs("Mon", "1200", "1300", "B26") },
+    Transmission { ..on(7325), airtime: airs("Mon", "1200", "1300", "A27") },
+    Transmission { ..on(9410), airtime: airs("Sun", "0000", "0100", "A27") },
+  ]
+
+  expect outlets(last_night, airing, others)
+    == [Outlet { index: 2, overlap: :part }, Outlet { index: 0, overlap: :repeat }]
+}
+
+test "a frequency carries the whole airing only if it misses no minute" {
+  expect overlap_with(friday, airs("Fri", "2330", "0030")) == :whole
+  expect overlap_with(friday, airs("Fri Sat", "0000", "2400")) == :whole
+  expect overlap_with(friday, airs("Fri", "2331", "0030")) == :part
+  expect overlap_with(friday, airs("Fri", "2300", "0029")) == :part
+  expect overlap_with(friday, airs("Fri", "2300", "2331")) == :part
+  expect overlap_with(friday, airs("Fri", "2300", "2330")) == :repeat
+}
+
+test "the same languages are the same program in any order, and some of them aren't" {
+  expect is_same_program(on(5875, "Spanish/English"), on(9410, "english / spanish"))
+  expect not is_same_program(on(5875, "Spanish/English"), on(9410, "Spanish"))
+}
+
 test "neighbors are within three channels, and on the air in the window" {
   band = [
     on(5855),
