@@ -118,11 +118,58 @@ pub fn Airtime.airings(self, span: Span) -> List<Span> {
   found
 }
 
+// From the last minute of the earlier span to the first of the later, or 0 if they share one.
+pub spec fn minutes_apart(a: Span, b: Span) -> Int {
+  if a.to <= b.from { return b.from - (a.to - 1) }
+  if b.to <= a.from { a.from - (b.to - 1) } else { 0 }
+}
+
 // Returns none only if none of its weekdays falls in its season.
 pub fn Airtime.nearest_airing(self, span: Span) -> Span? {
+  claim if result is some(nearest) { is_airing(self, nearest) }
+  claim every airing: Span {
+    if is_airing(self, airing) and span.from < span.to {
+      result is some(nearest) and minutes_apart(nearest, span) <= minutes_apart(airing, span)
+    }
+  }
+
   day = min(max(day_of(span.from), @season.first_day), @season.last_day)
   fortnight = Span { from: (day - 7) * day_minutes, to: (day + 8) * day_minutes }
-  @airings(fortnight).min_by(airing => airing.distance(span))
+  nearby = @airings(fortnight)
+  prove every airing: Span {
+    if is_airing(self, airing) and span.from < span.to {
+      nearby.has(moved_near(airing, day))
+        and minutes_apart(moved_near(airing, day), span) <= minutes_apart(airing, span)
+    }
+  } by {
+    a_fortnight_is_enough(self, span, day, airing)
+  }
+
+  nearby.min_by(airing => airing.distance(span))
+}
+
+// Moves an airing by whole weeks, until it starts within a week of the day.
+spec fn moved_near(airing: Span, day: Int) -> Span {
+  days_after = airing.from.floor_div(1440) - day
+  weeks = if days_after > 7 {
+    (days_after - 1) / 7
+  } else if days_after < -7 {
+    -((-days_after - 1) / 7)
+  } else {
+    0
+  }
+
+  Span { from: airing.from - weeks * 10_080, to: airing.to - weeks * 10_080 }
+}
+
+proof fn a_fortnight_is_enough(airtime: Airtime, span: Span, day: Int, airing: Span) {
+  require is_airing(airtime, airing), span.from < span.to
+  require day
+    == min(max(span.from.floor_div(1440), airtime.season.first_day), airtime.season.last_day)
+
+  spec moved = moved_near(airing, day)
+  claim is_airing(airtime, moved) and (day - 7) * 1440 <= moved.from < (day + 8) * 1440
+  claim minutes_apart(moved, span) <= minutes_apart(airing, span)
 }
 
 pub fn Airtime.ever_airs(self) -> Bool { @nearest_airing(Span { from: 0, to: 1 }) is not none }

@@ -1,5 +1,5 @@
 // What's shown about a candidate that has been opened.
-import ./airtime { Airtime, Span }
+import ./airtime { Airtime, Span, is_airing, minutes_apart }
 import ./local_time
 import ./ranking { Candidate }
 import ./related { Outlet }
@@ -19,12 +19,37 @@ pub type Opened {
   pub readonly neighbors: Frozen<List<Size>>,
 }
 
+spec fn is_nearest(airing: Span, meant: Span, airtime: Airtime, heard: [Span]) -> Bool {
+  every span in heard {
+    every other: Span {
+      if is_airing(airtime, other) { minutes_apart(airing, meant) <= minutes_apart(other, span) }
+    }
+  }
+}
+
 pub fn Opened.new(
   candidate: Candidate,
   transmissions: [Transmission],
   heard: [Span],
   now: Moment,
 ) -> Opened {
+  spec scheduled = transmissions[candidate.index].airtime
+  claim result.candidate == candidate and is_airing(scheduled, result.airing)
+
+  // **Nearest.** No airing is nearer to any time that the listener may have meant.
+  claim if not heard.is_empty() and every span in heard { span.from < span.to } {
+    any meant in heard { is_nearest(result.airing, meant, scheduled, heard) }
+  }
+
+  spec this_minute = Span { from: local_time.minute_of(now), to: local_time.minute_of(now) + 1 }
+  claim if heard.is_empty() {
+    is_nearest(result.airing, this_minute, scheduled, [this_minute])
+  }
+
+  claim result.outlets.value
+    == related.outlets(transmissions[candidate.index], result.airing, transmissions)
+  claim result.neighbors.value == related.neighbors(candidate.index, result.window, transmissions)
+
   transmission = transmissions[candidate.index]
   airtime = transmission.airtime
   minute = local_time.minute_of(now)
@@ -52,6 +77,8 @@ pub fn Opened.new(
 }
 
 pub fn Opened.move_window(edit self, hours: Int, transmissions: [Transmission]) {
+  claim @neighbors.value == related.neighbors(@candidate.index, @window, transmissions)
+
   @window = window_from(@window.from + hours * 60)
   @neighbors = Frozen.of(related.neighbors(@candidate.index, @window, transmissions))
 }

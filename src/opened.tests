@@ -1,0 +1,53 @@
+import ./fixtures { airs, instant, minute, now, on }
+import ./ranking { Report }
+
+fn opened(airtime: Airtime, heard: [Span]) -> Opened {
+  transmissions = [Transmission { ..on(9420), airtime }]
+  Opened.new(ranking.rank(Report {}, transmissions)[0], transmissions, heard, now)
+}
+
+// Returns when the airing that's shown starts, and when the timeline does.
+fn shown(airtime: Airtime, heard: [Span]) -> Text {
+  found = opened(airtime, heard)
+  "{local_time.universal_text(found.airing.from)}, {local_time.universal_text(found.window.from)}"
+}
+
+// Berlin's clocks showed 2:30 at both of these.
+const twice = [instant("2026-10-25 00:30"), instant("2026-10-25 01:30")]
+
+fn shown_for_twice(start: Str, end: Str) -> Text {
+  shown(airs("daily", start, end, "2026-10-01..2026-10-31"), twice)
+}
+
+test shown_for_twice {
+  "0000", "0045" => "Sun 25 Oct 0000, Sat 24 Oct 2300"
+  "0115", "0200" => "Sun 25 Oct 0115, Sun 25 Oct 0000"
+  "0115", "0020" => "Sun 25 Oct 0115, Sun 25 Oct 0000"  // Saturday's is nearer to the first.
+  "0140", "0025" => "Sat 24 Oct 0140, Sat 24 Oct 2300"
+  "0135", "0020" => "Sun 25 Oct 0135, Sun 25 Oct 0000"
+}
+
+test "both times are marked, and a whole day isn't" {
+  nightly = airs("daily", "0115", "0200")
+  expect opened(nightly, twice).heard == [minute("2026-10-25 00:30"), minute("2026-10-25 01:30")]
+  expect opened(nightly, [friday]).heard.is_empty()
+}
+
+const friday = Span { from: minute("2027-01-08 00:00"), to: minute("2027-01-09 00:00") }
+
+test "the timeline is around the listener's time, even if the transmission was off then" {
+  expect shown(airs("Sat", "1800", "1900"), [instant("2027-01-08 18:29")])
+    == "Sat 9 Jan 1800, Fri 8 Jan 1600"
+}
+
+test "with a date and no time, it's around that day's airing" {
+  expect shown(airs("daily", "1800", "1900"), [friday]) == "Fri 8 Jan 1800, Fri 8 Jan 1600"
+  expect shown(airs("Thu", "2000", "0300"), [friday]) == "Thu 7 Jan 2000, Thu 7 Jan 2200"
+}
+
+test "with neither, it's around the airing that's nearest to now" {
+  expect shown(airs("daily", "0600", "0700"), []) == "Fri 8 Jan 0600, Fri 8 Jan 0400"
+  expect shown(airs("daily", "1200", "1300"), []) == "Thu 7 Jan 1200, Thu 7 Jan 1100"
+  expect shown(airs("daily", "0000", "2400"), []) == "Thu 7 Jan 0000, Thu 7 Jan 1700"
+  expect shown(airs("Mon", "1200", "1300", "A27"), []) == "Mon 29 Mar 1200, Mon 29 Mar 1000"
+}
