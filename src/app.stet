@@ -22,6 +22,8 @@ pub type App {
   // **Converted first.** The list is always the ranking for the form's time, in universal time.
   claim form.is_converted(@reading.report.heard, @form, @read_at)
   claim @candidates.value == ranking.rank(@reading.report, @transmissions.value)
+  claim form.has_details(@reading.report, @form, @languages.value)
+  claim form.is_all_noted(@reading, @form)
   claim is_in_dial_order(@transmissions.value)
   claim @is_out_of_season
     == (not @reading.report.heard.is_empty()
@@ -99,6 +101,8 @@ pub fn App.close(edit self) { @opened = none }
 
 fn App.rank(edit self, take typed: Form, take reading: Reading, now: ProofOnly<Moment>) {
   proved require form.is_converted(reading.report.heard, typed, now)
+  proved require form.has_details(reading.report, typed, @languages.value)
+  proved require form.is_all_noted(reading, typed)
 
   @is_out_of_season = not reading.report.heard.is_empty()
     and not has_season(@transmissions.value, reading.report.heard)

@@ -65,10 +65,47 @@ spec fn is_converted_from(known: Zone?, heard: [Span], form: Form, now: Moment) 
   }
 }
 
+spec fn tuning_meant(form: Form) -> Tuning? { tuning.parse(try form.typed(:frequency)) }
+
+spec fn guess_meant(form: Form, languages: [Text]) -> Guess? {
+  language.guess(try form.typed(:language), languages)
+}
+
+// Whether the report has the frequency, the language and the position that were typed.
+pub spec fn has_details(report: Report, form: Form, languages: [Text]) -> Bool {
+  report.tuning == tuning_meant(form)
+    and report.guess == guess_meant(form, languages)
+    and identical(report.listener, place_meant(form)?.point)
+}
+
+// Whether the field is blank, or else its note says truly whether it was used.
+spec fn is_noted(form: Form, field: Field, notes: Map<Field, Note>, is_used: Bool) -> Bool {
+  form.typed(field) is none
+    or (notes.get(field) is some(note) and (note is :understood(_)) == is_used)
+}
+
+spec fn changes_only(fields: [Field], before: Map<Field, Note>, after: Map<Field, Note>) -> Bool {
+  every other: Field { fields.has(other) or after.get(other) == before.get(other) }
+}
+
+pub spec fn is_all_noted(reading: Reading, form: Form) -> Bool {
+  Reading { report, notes } = reading
+  is_noted(form, :frequency, notes, report.tuning is not none)
+    and is_noted(form, :language, notes, report.guess is not none)
+    and is_noted(form, :time, notes, not report.heard.is_empty() and clock_meant(form) is not none)
+    and is_noted(form, :date, notes, not report.heard.is_empty())
+    and is_noted(form, :place, notes, report.listener is not none)
+    and is_noted(form, :zone, notes, zone_meant(form) is not none)
+}
+
 // `languages` are the keys of those in the schedules.
 pub fn Form.read(self, languages: [Text], now: Moment) -> Reading {
   // **Conversion.** The only times in a report are converted ones.
   claim is_converted(result.report.heard, self, now)
+  claim has_details(result.report, self, languages)
+
+  // **Nothing dropped.** Whatever was typed and isn't in the report is flagged.
+  claim is_all_noted(result, self)
 
   var notes = Map<Field, Note>()
   listener = @read_place(edit notes)
@@ -98,6 +135,9 @@ fn Form.read_field<T: Owned>(
 }
 
 fn Form.read_tuning(self, edit notes: Map<Field, Note>) -> Tuning? {
+  claim is_noted(self, :frequency, notes, result is not none)
+    and changes_only([:frequency], old notes, notes)
+
   @read_field(
     :frequency,
     edit notes,
@@ -108,6 +148,9 @@ fn Form.read_tuning(self, edit notes: Map<Field, Note>) -> Tuning? {
 }
 
 fn Form.read_language(self, languages: [Text], edit notes: Map<Field, Note>) -> Guess? {
+  claim is_noted(self, :language, notes, result is not none)
+    and changes_only([:language], old notes, notes)
+
   advice = "no schedule has that language"
   @read_field(
     :language,
@@ -119,6 +162,8 @@ fn Form.read_language(self, languages: [Text], edit notes: Map<Field, Note>) -> 
 }
 
 fn Form.read_place(self, edit notes: Map<Field, Note>) -> Place? {
+  claim is_noted(self, :place, notes, result is not none)
+    and changes_only([:place], old notes, notes)
   claim identical(result, place_meant(self))
 
   names = place.suggestions(try @typed(:place))
@@ -134,6 +179,7 @@ fn Form.read_place(self, edit notes: Map<Field, Note>) -> Place? {
 // A zone that's typed overrides the city's. Times are in UTC if there's neither a zone nor a place,
 // but once a place is given, its clocks can't be assumed to show that.
 fn Form.read_zone(self, listener: Place?, edit notes: Map<Field, Note>) -> Zone? {
+  claim is_noted(self, :zone, notes, result is not none) and changes_only([:zone], old notes, notes)
   claim if identical(listener, place_meant(self)) { identical(result, zone_meant(self)) }
 
   if @typed(:zone) is not none {
@@ -162,6 +208,9 @@ fn Form.read_when(
   edit notes: Map<Field, Note>,
 ) -> List<Span> {
   claim is_converted_from(local_zone, result, self, now)
+  claim is_noted(self, :time, notes, not result.is_empty() and clock_meant(self) is not none)
+  claim is_noted(self, :date, notes, not result.is_empty())
+  claim changes_only([:time, :date], old notes, notes)
 
   clock =
     @read_field(:time, edit notes, "try 19:30 or 7:30pm", local_time.parse_time, found => "{found}")
@@ -200,6 +249,8 @@ fn at_time(
   clock: TimeOfDay,
   edit notes: Map<Field, Note>,
 ) -> List<Span> {
+  claim not result.is_empty() and notes.get(:time) is some(:understood(_))
+  claim changes_only([:time], old notes, notes)
   claim if local_time.is_ordinary(date) {
     local_time.converts_time(result, local_zone, LocalTime { date, time: clock })
   }
@@ -211,6 +262,8 @@ fn at_time(
 }
 
 fn whole_day(local_zone: Zone, date: Date, edit notes: Map<Field, Note>) -> List<Span> {
+  claim notes.get(:date) is some(note) and (note is :problem(_)) == result.is_empty()
+  claim changes_only([:date], old notes, notes)
   claim result.size <= 1
   claim if local_time.is_ordinary(date) {
     local_time.converts_day(result.first(), local_zone, date)

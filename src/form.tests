@@ -36,6 +36,15 @@ test "a time isn't matched if it can't be converted" {
   expect unconverted.report.heard.is_empty() and unconverted.notes.get(:time) is some(:problem(_))
 }
 
+test "a date isn't matched if it can't be converted" {
+  unconverted = reading([(:date, "2011-12-30"), (:place, each("?", "40.7N 74W", "Apia"))])
+  expect unconverted.report.heard.is_empty() and unconverted.notes.get(:date) is some(:problem(_))
+}
+
+test "a zone that can't be read isn't replaced by the city's" {
+  expect reading([(:time, "19:15"), (:place, "New York"), (:zone, "EST")]).report.heard.is_empty()
+}
+
 test "a city gives its zone unless one is typed, and a bare position gives none" {
   evening: List<(Field, Str)> = [(Field.time, "19:15"), (Field.date, "2027-01-08")]
   in_city = evening + [(Field.place, "New York")]

@@ -38,6 +38,20 @@ test "every schedule is shown, Ctrl-Q quits, and the terminal is put back" {
   expect last_screen().contains("Winter Radio") and last_screen().contains("Summer Radio")
 }
 
+test "rows that repeat each other are all kept" {
+  run_as_written()
+  Fs.files["a27.csv"] = concat(["{header}\n{winter_row}\n{winter_row}\n"])
+  Stdin.after(1s, "\x11")
+  expect main() == 0 and last_screen().contains("3 of 3 transmissions")
+}
+
+test "one bad schedule stops it, wherever it comes among good ones" {
+  run_as_written()
+  file = each("b26.csv", "a27.csv")
+  Fs.files[file] = concat(["{header}\n{winter_row}\n{summer_row.replace("Kranji", "")}\n"])
+  expect main() == 1 and Stdout.out.is_empty() and Log.lines == ["{file}:3: site is empty"]
+}
+
 test "Ctrl-C isn't a success" {
   run_as_written()
   Stdin.after(1s, "\x03")

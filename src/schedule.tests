@@ -61,3 +61,41 @@ test "a missing column or broken CSV is reported" {
   expect mistakes_in("").size == 1
   expect mistakes_in("{header}\n{good_row}\n9410,\"open").map(it => it.cut(':').0) == ["3"]
 }
+
+type Column = Int where 0 <= it < 11
+type Line = good | blank | separators | emptied(Column) | cut_short(Column)
+type Lines = List<Line> where it.size <= 8
+
+fn line_text(line: Line) -> Text {
+  var cells = good_row.split(',').map(text => "{text}")
+  match line {
+    :good => {}
+    :blank => cells = []
+    :separators => cells = cells.map(_ => "")
+    :emptied(column) => cells[column] = ""
+    :cut_short(column) => cells.truncate(max(column, 1))
+  }
+
+  cells.join(",")
+}
+
+test "every row is loaded, or else the bad ones are named" (lines: Lines) {
+  text = "{header}\n{lines.map(line_text).join("\n")}"
+  var bad = List<Text>()
+  for at, line in lines {
+    if line is :emptied(_) | :cut_short(_) { bad.push("{at + 2}") }
+    if line is :cut_short(_) { break }  // The CSV can't be read past this.
+  }
+
+  expect mistakes_in(text).map(mistake => "{mistake.cut(':').0}") == bad
+  if bad.is_empty() {
+    expect parse(text).size == lines.count(line => line is :good)
+  }
+}
+
+test "a row is accepted if its season has just one of its days, at either end" {
+  expect mistakes_with(
+    "B26",
+    each("2027-01-08..2027-01-08", "2027-01-08..2027-01-14", "2027-01-09..2027-01-15"),
+  ).is_empty()
+}
