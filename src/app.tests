@@ -1,9 +1,12 @@
 // Compares the whole way from a schedule's text and a typed report to the list with a plain model,
 // which writes out every minute that's on the air.
 import time { Date }
-import ./fixtures { airs, now, on }
+import zone
+import ./airtime { MinuteOfDay }
+import ./clock_model { Clocks, Night, typed_time }
+import ./fixtures { airs, minute, now, on }
 
-type Weekday = mon | tue | wed | thu | fri | sat | sun
+type Days = mon | tue | wed | thu | fri | sat | sun | daily
 type Spoken = spanish | portuguese | english
 type Channel = Int where 0 <= it <= 14
 type HalfHour = Int where 0 <= it < 48
@@ -13,94 +16,197 @@ data Row {
   channel: Channel,
   start: HalfHour,
   end: HalfHour,
-  day: Weekday,
+  days: Days,
   spoken: Spoken,
   beam: Degrees,
 }
 
 type Rows = List<Row> where it.size <= 8
-type DayOfMonth = Int where 3 <= it <= 16
-type Hours = Int where -12 <= it <= 14
 
-data Letter { channel: Channel, spoken: Spoken, day: DayOfMonth, time: HalfHour, east: Hours }
+// The listener's `day` and `time` are on their own clock, and `typed_at` is in universal time.
+data Letter {
+  channel: Channel,
+  spoken: Spoken,
+  day: Int?,
+  time: Int?,
+  typed_at: Int,
+  place: Text,
+  zone: Text,
+}
 
-fn clock(half_hour: HalfHour) -> Text { "{half_hour / 2}:{(half_hour % 2 * 30).zero_pad(2)}" }
+// The season's ten days begin on `first_day`. Every site is due south of the listener.
+data World { first_day: Int, site: Text, clocks: Clocks }
 
-// Each row's station is its position. Its site is due south of the listener.
-fn schedule_text(rows: [Row]) -> Text {
+// Each row's station is its position.
+fn schedule_text(rows: [Row], world: World) -> Text {
+  season = "{Date.from_day_number(world.first_day)}..{Date.from_day_number(world.first_day + 9)}"
   var text = "station,khz,start,end,days,language,beam,season,program,site,location\n"
   for at, row in rows {
-    text.add("{at},{9400 + row.channel * 5},{clock(row.start)},{clock(row.end)},{row.day.name},")
-    text.add("{row.spoken.name},{row.beam},2027-01-05..2027-01-14,News,Site,0N 0E\n")
+    text.add(
+      "{at},{9400 + row.channel * 5},{typed_time(row.start * 30)},{typed_time(row.end * 30)},"
+    )
+    text.add("{row.days.name},{row.spoken.name},{row.beam},{season},News,Site,{world.site}\n")
   }
 
   text
 }
 
-// Minutes are counted from the midnight before 31 December 2026, so that day 1 is 1 January.
-fn minutes_on(row: Row) -> Set<Int> {
+fn minutes_on(row: Row, world: World) -> Set<Int> {
   var minutes = Set<Int>()
-  for day in 5..=14 {
-    if Date.of(2027, 1, day)?.weekday() != some(Int(row.day) + 1) { continue }
-    var minute = day * 1440 + row.start * 30
+  for day in world.first_day..=world.first_day + 9 {
+    if row.days != :daily and Date.from_day_number(day).weekday() != Int(row.days) + 1 { continue }
+    var at = day * 1440 + row.start * 30
     loop {
-      _ = minutes.add(minute)
-      minute += 1
-      if minute % 1440 == row.end * 30 { break }
+      _ = minutes.add(at)
+      at += 1
+      if at % 1440 == row.end * 30 { break }
     }
   }
 
   minutes
 }
 
-// Returns the score that README.md describes, or none if the row shouldn't be listed.
-fn expected_score(row: Row, letter: Letter, is_language_used: Bool) -> Int? {
-  khz_off = (row.channel - letter.channel).abs() * 5
-  if khz_off > 50 { return none }
-
-  heard = letter.day * 1440 + letter.time * 30 - letter.east * 60
-  minutes = minutes_on(row)
-  for_language = if row.spoken == letter.spoken or not is_language_used {
-    0
-  } else if row.spoken != :english and letter.spoken != :english {
-    10
-  } else {
-    50
-  }
-
-  score = 100 - khz_off * 2 / 5 - for_language - min(min(row.beam, 360 - row.beam), 90) / 6
-  if minutes.has(heard) { return score }
-  if for_language == 50 { return none }
+// Returns none if it wasn't on near any minute that was heard.
+fn lost_for_time(minutes: Set<Int>, heard: [Int]) -> Int? {
+  if heard.is_empty() or heard.any(at => minutes.has(at)) { return 0 }
+  ends = [heard[0], heard[heard.size - 1]]
   for gap in 0..=90 {
-    if minutes.has(heard + gap) or minutes.has(heard - 1 - gap) { return score - 36 - gap / 15 }
+    if ends.any(at => minutes.has(at + gap) or minutes.has(at - 1 - gap)) { return 36 + gap / 15 }
   }
 
-  if minutes.has(heard - 1440) or minutes.has(heard + 1440) { score - 45 } else { none }
+  if heard.any(at => minutes.has(at - 1440) or minutes.has(at + 1440)) { 45 } else { none }
 }
 
-test "the list agrees with a plain model" (rows: Rows, letter: Letter) {
-  var app = App.new(schedule.parse(schedule_text(rows)))
-  app.set_field(:frequency, "{9400 + letter.channel * 5}", now)
-  app.set_field(:language, letter.spoken.name, now)
-  app.set_field(:time, clock(letter.time), now)
-  app.set_field(:date, "{letter.day} Jan 2027", now)
-  app.set_field(:place, "40N 0E", now)
-  app.set_field(:zone, if letter.east < 0 { "{letter.east}" } else { "+{letter.east}" }, now)
-
+// Returns the rows in the order that README.md and NOTES.md describe, each with its score.
+fn expected_list(rows: [Row], letter: Letter, world: World, heard: [Int]) -> List<(Text, Int)> {
   // English is known only if a schedule has it, since nothing else sounds like it.
   is_language_used = letter.spoken != :english or rows.any(row => row.spoken == :english)
-  var expected = List<(Text, Int)>()
+  var found = List<(Int, Int, Int, Int, Int)>()
   for at, row in rows {
-    if expected_score(row, letter, is_language_used) is some(score) {
-      expected.push(("{at}", score))
+    khz_off = (row.channel - letter.channel).abs() * 5
+    if khz_off > 50 { continue }
+    for_time = lost_for_time(minutes_on(row, world), heard) else continue
+    for_language = if row.spoken == letter.spoken or not is_language_used {
+      0
+    } else if row.spoken != :english and letter.spoken != :english {
+      10
+    } else {
+      50
     }
+
+    if for_language == 50 and (for_time > 0 or heard.is_empty()) { continue }
+    lost = khz_off * 2 / 5 + for_language + for_time + min(min(row.beam, 360 - row.beam), 90) / 6
+    found.push((lost, khz_off, row.channel, row.start, at))
   }
 
+  found.sorted().map(((lost, _, _, _, at)) => ("{at}", 100 - lost))
+}
+
+fn compare_with_model(rows: [Row], letter: Letter, world: World) {
+  var app = App.new(schedule.parse(schedule_text(rows, world)))
+  typed_at = Moment.from_ms(letter.typed_at * 60_000)
+  app.set_field(:frequency, "{9400 + letter.channel * 5}", typed_at)
+  app.set_field(:language, letter.spoken.name, typed_at)
+  if letter.time is some(hour) { app.set_field(:time, typed_time(hour), typed_at) }
+  if letter.day is some(day) {
+    app.set_field(
+      :date,
+      zone.format("%-d %b %Y", Date.from_day_number(day).start_of_day()),
+      typed_at,
+    )
+  }
+
+  app.set_field(:place, letter.place, typed_at)
+  app.set_field(:zone, letter.zone, typed_at)
+
+  heard = world.clocks.minutes_meant(letter.day, letter.time, letter.typed_at)
   listed = app.candidates.value.map(
     found => ("{app.transmission(found.index).station}", found.fit.score())
   )
-  expect listed.sorted() == expected.sorted()
-  expect listed.map(found => -found.1).is_sorted()
+  expect listed == expected_list(rows, letter, world, heard)
+
+  is_covered = not rows.is_empty() and heard.any(at => 0 <= at / 1440 - world.first_day < 10)
+  expect app.is_out_of_season == (not heard.is_empty() and not is_covered)
+}
+
+// It's counted from the season's first day, and reaches two days past each end.
+type SeasonDay = Int where -2 <= it <= 11
+type QuarterHours = Int where -48 <= it <= 56
+
+// What the listener left out. With no date, the letter is typed on the day that it's about.
+type Omitted = nothing | date | time | both
+
+fn leaving_out(omitted: Omitted, take letter: Letter) -> Letter {
+  if omitted is :date | :both { letter.day = none }
+  if omitted is :time | :both { letter.time = none }
+  letter
+}
+
+test "the list agrees with a plain model" (
+  rows: Rows,
+  channel: Channel,
+  spoken: Spoken,
+  season_day: SeasonDay,
+  hour: MinuteOfDay,
+  typed_hour: MinuteOfDay,
+  east: QuarterHours,
+) {
+  ahead = east * 15
+  world = World {
+    first_day: minute("2027-01-05 00:00") / 1440,
+    site: "0N 0E",
+    clocks: Clocks { before: ahead, after: ahead, change: 0 },
+  }
+
+  day = world.first_day + season_day
+  sign = if east < 0 { "-" } else { "+" }
+  letter = Letter {
+    channel,
+    spoken,
+    day,
+    time: hour,
+    typed_at: day * 1440 + typed_hour - ahead,
+    place: "40N 0E",
+    zone: if east % 4 == 0 { "{sign}{east.abs() / 4}" } else { "{sign}{typed_time(ahead.abs())}" },
+  }
+
+  for omitted in Omitted.all {
+    compare_with_model(rows, leaving_out(omitted, letter), world)
+  }
+}
+
+// In quarter hours from what the clocks showed as they were changed.
+type NearChange = Int where -6 <= it <= 6
+
+test "the list agrees with a plain model in a city whose clocks change that night" (
+  rows: Rows,
+  channel: Channel,
+  spoken: Spoken,
+  season_day: SeasonDay,
+  night: Night,
+  quarters: NearChange,
+) {
+  clocks = night.clocks()
+  world = World {
+    first_day: clocks.change / 1440 - season_day,
+    site: "80S {night.longitude}",
+    clocks,
+  }
+
+  wall = clocks.change + clocks.before + quarters * 15
+  letter = Letter {
+    channel,
+    spoken,
+    day: wall / 1440,
+    time: wall % 1440,
+    typed_at: clocks.change,
+    place: night.city,
+    zone: "",
+  }
+
+  for omitted in Omitted.all {
+    compare_with_model(rows, leaving_out(omitted, letter), world)
+  }
 }
 
 test "between equal scores the nearer frequency is first, then the lower, then the earlier start" {
@@ -126,10 +232,10 @@ test "between equal scores the nearer frequency is first, then the lower, then t
 }
 
 // B26 is from 25 October 2026 to 27 March 2027. The other season is a single day.
-fn is_date_covered(date: Str, time: Str, zone: Str) -> Bool {
+fn is_date_covered(date: Str, time: Str, zone_name: Str) -> Bool {
   special = airs("daily", "1200", "1300", "2027-07-04..2027-07-04")
   var app = App.new([on(9420), Transmission { ..on(9500), airtime: special }])
-  for (field, text) in [(Field.date, date), (Field.time, time), (Field.zone, zone)] {
+  for (field, text) in [(Field.date, date), (Field.time, time), (Field.zone, zone_name)] {
     app.set_field(field, text, now)
   }
 
