@@ -116,6 +116,34 @@ test "Left and Right move the timeline, and its neighbors change with it" {
   expect screen_after("{keys}\x1b[C\x1b[D") == screen_after(keys)
 }
 
+// Returns the style of the lowest text on the screen that has this in it.
+fn style_after(keys: Str, text: Str) -> tui.Style {
+  runs = frame_after(keys, (80, 40)).runs().join([])
+  (runs.last_where(run => run.text.contains(text)) else panic("{text} isn't shown")).style
+}
+
+test "on the timeline, the opened transmission is green, and others on its channel are red" {
+  keys = "9410\tEnglish\t19:40\t10 Jan 2027\r"
+  expect style_after(keys, "9410 Radio Meridian").color == :green
+  earlier = keys + "\x1b[D".repeat(7)
+  expect style_after(earlier, "9410 Formosa").color == :red
+  expect style_after(keys, "9405 Radio Carpathia").color == :usual
+}
+
+test "the list dims what was off the air, and says how each one fits" {
+  expect style_after(letter, "5885").dim and not style_after(letter, "5850").dim
+  expect screen_after(letter)
+    .contains("77  5850 2300-0500 MTWTFSS Gulf Coast Radio   English    on air     aside")
+  expect screen_after(letter)
+    .contains("38  5885 2300-0100 ·····SS Gulf Coast Radio   Spanish/E… wrong day  away")
+}
+
+test "the timeline marks both times of an hour that was skipped, and which was on the air" {
+  keys = "6195\t\t2:30\t28 Mar 2027\tBerlin\r"
+  expect bar_after(keys, "6195 Radio")
+    == cells([("■", 18), ("█", 1), ("■", 5), ("·", 6), ("│", 1), ("·", 17)])
+}
+
 test "the columns suit the width of the screen" {
   expect frame_after("5850", (120, 24)).text().contains("Night Owls")
   expect frame_after("5850", (120, 24)).text().contains("Okeechobee")
