@@ -53,6 +53,11 @@ test nearest_friday_night {
   "2030-01-01 00:00" => minute("2027-03-26 23:30")
 }
 
+test "the last airing is found after its season, however early in the week it was" {
+  expect airs("Sun", "1200", "1300").nearest_airing(instant("2030-01-01 00:00"))?.from
+    == minute("2027-03-21 12:00")
+}
+
 test parse_clock {
   "0530"  => 330
   "5:30"  => 330

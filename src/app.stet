@@ -89,6 +89,10 @@ pub fn App.set_field(edit self, field: Field, text: Str, now: Moment) {
 pub fn App.clear_form(edit self) { @rank(Form {}, Reading {}, @read_at) }
 
 pub fn App.open(edit self, now: Moment) {
+  claim if @candidates.value.get(@selected) is some(chosen) {
+    @opened == Opened.new(chosen, @transmissions.value, @reading.report.heard, now)
+  }
+
   candidate = @candidates.value.get(@selected) else return
   @opened = Opened.new(candidate, @transmissions.value, @reading.report.heard, now)
 }

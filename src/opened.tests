@@ -48,6 +48,7 @@ test "with a date and no time, it's around that day's airing" {
 test "with neither, it's around the airing that's nearest to now" {
   expect shown(airs("daily", "0600", "0700"), []) == "Fri 8 Jan 0600, Fri 8 Jan 0400"
   expect shown(airs("daily", "1200", "1300"), []) == "Thu 7 Jan 1200, Thu 7 Jan 1100"
+  expect shown(airs("daily", "1200", "1230"), []) == "Thu 7 Jan 1200, Thu 7 Jan 1000"
   expect shown(airs("daily", "0000", "2400"), []) == "Thu 7 Jan 0000, Thu 7 Jan 1700"
   expect shown(airs("Mon", "1200", "1300", "A27"), []) == "Mon 29 Mar 1200, Mon 29 Mar 1000"
 }

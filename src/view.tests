@@ -77,6 +77,13 @@ test "Enter opens a candidate, with its score and its other frequencies" {
   expect screen.contains("9410 1930-2000 ······S other time  Ascension")
 }
 
+test "Enter opens the candidate that's selected, with its site and its beam" {
+  screen = screen_after("{letter}\x1b[B\r")
+  expect screen.contains("5850 kHz, Gulf Coast Radio") and screen.contains("Score 77: ")
+  expect screen.contains("From Okeechobee (27.5N 80.9W), beam 315°")
+  expect screen.contains("None this season.")
+}
+
 test "Esc goes back to the same report and selection" {
   expect screen_after("{letter}\x1b[B\r\x1b") == screen_after("{letter}\x1b[B")
   expect selection_after("{letter}\x1b[B\r\x1b") == selection_after("{letter}\x1b[B")
@@ -136,6 +143,28 @@ test "the list dims what was off the air, and says how each one fits" {
     .contains("77  5850 2300-0500 MTWTFSS Gulf Coast Radio   English    on air     aside")
   expect screen_after(letter)
     .contains("38  5885 2300-0100 ·····SS Gulf Coast Radio   Spanish/E… wrong day  away")
+}
+
+test "with no time or place, the list gives each one's season and beam" {
+  expect selection_after("5850").contains("English    B26        315°")
+  expect selection_after("6015").contains("Swahili    B26        ND")
+}
+
+test "repeats are dimmed, and frequencies that carry the airing aren't" {
+  expect style_after("{letter}\r", "other time").dim
+  expect not style_after("{letter}\r", "same time").dim
+}
+
+test "the listener's mark is for their very minute, though its cell is wider" {
+  header = sample.lines()[0]
+  var app = App.new(
+    schedule.parse("{header}\n9410,1800,1902,daily,B26,Meridian,News,English,Kranji,0 0,ND")
+  )
+  var session = ui.Session.new((80, 24))
+  (typed, mark) = each(("19:01", "■█·"), ("19:02", "■│·"))
+  session.send_keys("\t\t{typed}\r")
+  frame = session.render((edit provider) => with ui.View = edit provider { show(edit app, now) })
+  expect frame.text().contains(mark)
 }
 
 test "the timeline marks both times of an hour that was skipped, and which was on the air" {
