@@ -22,7 +22,7 @@ test "a broadcast that crosses midnight is in the season in which it starts" {
 }
 
 test "a broadcast may last a whole day" {
-  expect airs("Fri", "0000", "2400").length == 1440
+  expect airs("Fri", "0000", each("2400", "24:00")).length == 1440
   expect airs("Fri", "0500", "0500").is_on(instant("2027-01-09 04:59"))
   expect not airs("Fri", "0000", "2400").is_on(instant("2027-01-09 00:00"))
 }
@@ -73,6 +73,7 @@ test "days are read and shown" {
   expect airs("daily", "0000", "0100").days_text() == "MTWTFSS"
   expect airs("fri-MON", "0000", "0100").days_text() == "M···FSS"
   expect airs("Mon, Wed-Thu", "0000", "0100").days_text() == "M·WT···"
+  expect airs("Sat/Sun", "0000", "0100").days_text() == "·····SS"
   expect parse_weekdays(each("", ",", "12345", "Mon-", "Mon - Fri", "Someday")) is none
 }
 

@@ -257,3 +257,9 @@ test is_date_covered {
   "2027-07-04", "03:00", "UTC" => true
   "2030-01-01", "03:00", "?"   => true  // Nothing is said about a date that isn't used.
 }
+
+test "a language can be typed even if it's only ever a transmission's second" {
+  var app = App.new([on(9420, "English/Hausa"), on(9425, "English")])
+  app.set_field(:language, "Hausa", now)
+  expect app.candidates.value.map(found => found.index) == [0]
+}

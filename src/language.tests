@@ -12,6 +12,7 @@ test understood {
   "Persian" => "persian"
   "far"     => "persian"
   "éWÉ"     => "éwé"
+  "ish"     => none
   "Klingon" => none
 }
 
@@ -20,4 +21,24 @@ test "a transmission in several languages is as like as its best" {
   expect spanish.likeness(keys("Portuguese / Spanish")) == :same
   expect spanish.likeness(keys("English/Portuguese")) == :similar
   expect spanish.likeness(keys("English")) == :other
+}
+
+test "languages that sound alike are found by any of their names" {
+  expect guess("Chinese", keys("Cantonese"))?.similar == ["cantonese"]
+  for group in sound_alikes {
+    for typed in group {
+      heard = guess(typed, keys(group.join("/"))) else panic("{typed} is known")
+      for spoken in group {
+        expect heard.likeness(keys(spoken)) == if spoken == typed { :same } else { :similar }
+      }
+    }
+  }
+}
+
+test "each name of a language finds the others" {
+  for group in synonyms {
+    for typed in group {
+      expect group.all(spoken => guess(typed, keys(spoken))?.likeness(keys(spoken)) == :same)
+    }
+  }
 }

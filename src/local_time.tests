@@ -10,6 +10,7 @@ test clock {
   "7:30 PM" => "19:30"
   "12am"    => "00:00"
   "12:15pm" => "12:15"
+  "1am"     => "01:00"
   "13pm"    => none
   "0am"     => none
   "pm"      => none
@@ -22,7 +23,23 @@ test "dates are read only if they can't be misread" {
 }
 
 test "a zone that could be misread is refused" {
-  expect parse_zone(each("EST", "IST", "5", "+", "+15", "+5.5", "Europe/Atlantis", "é")) is none
+  expect parse_zone(each("EST", "IST", "5", "+", "+15", "+14:01", "+5.5", "Europe/Atlantis", "é"))
+    is none
+}
+
+test "every minute of the day is read, on a 12-hour clock or a 24-hour one" {
+  for at in 0..1440 {
+    (hour, minutes) = (at / 60, (at % 60).zero_pad(2))
+    expected = TimeOfDay.from_ms_since_midnight(at * 60_000)
+    half = if hour < 12 { "am" } else { "pm" }
+    for typed in [
+      "{hour}:{minutes}",
+      "{hour.zero_pad(2)}{minutes}",
+      "{(hour + 11) % 12 + 1}:{minutes}{half}",
+    ] {
+      expect parse_time(typed) == expected
+    }
+  }
 }
 
 fn converted(zone_name: Str, date: Str, hours: Str) -> Text? {

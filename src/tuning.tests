@@ -8,6 +8,9 @@ test understood {
   "9"                       => "within 1000 kHz of 9000"
   "9400 - 9500"             => "9400 to 9500 kHz"
   "9.4-9.5 MHz"             => "9400 to 9500 kHz"
+  "9420-9420"               => "9420 to 9420 kHz"
+  "100"                     => "within 50 kHz of 100"
+  "30"                      => "within 1000 kHz of 30000"
   "31 m"                    => "9250 to 10000 kHz"
   "32m"                     => none
   "94"                      => none
