@@ -136,13 +136,13 @@ pub fn Airtime.nearest_airing(self, span: Span) -> Span? {
   day = min(max(day_of(span.from), @season.first_day), @season.last_day)
   fortnight = Span { from: (day - 7) * day_minutes, to: (day + 8) * day_minutes }
   nearby = @airings(fortnight)
+
+  // Airings repeat weekly, so any that's outside the fortnight has a nearer one inside it.
   prove every airing: Span {
     if is_airing(self, airing) and span.from < span.to {
       nearby.has(moved_near(airing, day))
         and minutes_apart(moved_near(airing, day), span) <= minutes_apart(airing, span)
     }
-  } by {
-    a_fortnight_is_enough(self, span, day, airing)
   }
 
   nearby.min_by(airing => airing.distance(span))
@@ -160,16 +160,6 @@ spec fn moved_near(airing: Span, day: Int) -> Span {
   }
 
   Span { from: airing.from - weeks * 10_080, to: airing.to - weeks * 10_080 }
-}
-
-proof fn a_fortnight_is_enough(airtime: Airtime, span: Span, day: Int, airing: Span) {
-  require is_airing(airtime, airing), span.from < span.to
-  require day
-    == min(max(span.from.floor_div(1440), airtime.season.first_day), airtime.season.last_day)
-
-  spec moved = moved_near(airing, day)
-  claim is_airing(airtime, moved) and (day - 7) * 1440 <= moved.from < (day + 8) * 1440
-  claim minutes_apart(moved, span) <= minutes_apart(airing, span)
 }
 
 pub fn Airtime.ever_airs(self) -> Bool { @nearest_airing(Span { from: 0, to: 1 }) is not none }

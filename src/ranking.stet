@@ -184,7 +184,7 @@ spec fn is_beamed_as_well(report: Report, near: Transmission, far: Transmission)
   }
 }
 
-// Whether the first is beamed at least 6° more nearly at the listener, and not away from them.
+// Whether the first is beamed at least 6° more nearly at the listener. Past 90°, all are alike.
 spec fn is_beamed_better(report: Report, near: Transmission, far: Transmission) -> Bool {
   listener = report.listener else return false
   smaller = beam.degrees_off(near.beam, near.location, listener) else return false
@@ -244,6 +244,7 @@ pub fn rank(report: Report, transmissions: [Transmission]) -> List<Candidate> {
     every upper in 0..lower { not result[lower].fit.beats(result[upper].fit) }
   }
 
+  // Those that tie keep their order.
   claim every lower in 0..result.size {
     every upper in 0..lower {
       if ties(result[upper].fit, result[lower].fit) { result[upper].index < result[lower].index }
