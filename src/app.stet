@@ -29,6 +29,9 @@ pub type App {
     == (not @reading.report.heard.is_empty()
       and not is_covered(@transmissions.value, @reading.report.heard))
 
+  // Nothing that the staff do changes the schedules.
+  claim every method { identical(@transmissions, old @transmissions) }
+
 // Whether any of the time that was heard is between the start of a season's first day and the end
 // of its last.
 spec fn is_covered(transmissions: [Transmission], heard: [Span]) -> Bool {
