@@ -17,13 +17,15 @@
 ## Other rules
 - A local time that happened twice, or was skipped, when the clocks changed is tried at both of its possible universal times. Being on at either counts as on the air.
 - A time isn't matched at all while its date or its zone is unknown. Coordinates give no zone.
+- For a time with no date, "today" is the listener's day when the form was last changed. It doesn't move on at midnight by itself.
 - Forms that could be misread are refused: `1/8/2027`, zone abbreviations such as `EST`, and in a schedule, days as digits and times with their leading zeros lost.
 - A city has to be named in full. A language may be cut short, and then means each one that begins that way.
 - A schedule's frequencies are whole kHz from 100 to 30,000. A row none of whose days falls in its season is refused.
+- Each row with a bad cell is reported. A row that isn't valid CSV, or has the wrong number of cells, is the last one that's reported for its file.
 - Rows from several files are all kept, even if their seasons overlap or they repeat each other.
 - A transmission is on the air in its starting minute, and off in its ending minute.
 - Between equal scores the nearer frequency is first, and then the lower frequency and the earlier start.
 - Beams are compared with the shorter great circle. "toward" is within 30°, "aside" is within 75°, and the rest is "away". A listener within about 60 km of the site, or of the point opposite it, has no direction, and that shows as "all", as an ND aerial does.
-- The list says so if no loaded season covers the report's date.
+- The list says so if no loaded season covers the report's date, in UTC. A broadcast from a season's last night may still be listed below that warning.
 - An opened transmission is shown at its airing that's nearest to the listener's time, or to now if there's none. Its other frequencies include repeats in the same season, after those that carry all or part of that airing.
 - On the timeline, the opened transmission is green and others on its very channel are red.

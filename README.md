@@ -64,12 +64,32 @@ A schedule is a CSV file with these columns, in any order. Other columns are ign
 If a row is wrong, the program prints its file, its line and the reason, and doesn't start.
 
 ## What's proved
-These hold for any loaded transmissions and any report, once its time is in UTC.
+These hold for any loaded transmissions and anything that's typed. They start from what each field and each row is read as, and end before the screen is drawn.
+
+**The report**
+- The list is always ranked by the details that are in the form, with the listener's time converted, date included. That's the minute in which their zone's clocks showed it, or the first and the last if they showed it twice. A time that was skipped is tried at the two minutes that the zone library gives.
+- A time with no date is on the listener's today, and a date with no time runs from its start in their zone to the start of the next. Neither is matched while the zone is unknown, or the date can't be read.
+- A detail that's typed is flagged exactly when it isn't used.
+- The list warns that no schedule covers the date exactly when none of the converted time is on a day of a loaded season.
+
+The conversion is proved for the years 1 to 9997, and relies on the zone library's own proofs. That a city or a typed zone has the right clocks is only tested.
+
+**The list**
 - A transmission counts as on the air exactly when it started on one of its weekdays, in its season, and hasn't ended. So one that crosses midnight belongs to the day on which it starts.
 - A transmission that was off the air never ranks above one that was on and whose language fits as well, whatever their frequencies and beams.
 - Every transmission that was on the air, within reach of the frequency, and in the language or one that's taken to be like it, is listed. None is listed twice, and none that's out of reach is listed.
-- With all else the same, a nearer frequency ranks higher, and a beam at a smaller angle from the listener never scores less. Working out that angle is only tested.
+- A beam's angle is between the transmission's own heading and the bearing from its own site to the listener. Working out that bearing is only tested.
+- With all else the same, a nearer frequency ranks higher, and a beam at a smaller angle never scores less. Among those that weren't off the air, a beam that's 6° nearer ranks higher, where any angle over 90° counts as 90°.
+- Between equal scores the nearer frequency is first, and then the lower frequency and the earlier start.
 
-The rest is only tested: reading the schedules and the form, converting the listener's time, which languages are alike, which near misses are listed, the exact scores, the other frequencies, the timeline and the screens. One test compares the whole list, from the typed text on, with a plain model. Another runs the built program on 200,000 transmissions.
+**An opened transmission**
+- It's the one that was selected, at the airing that's nearest to any time that the listener may have meant, or to now if there's none.
+- Its other frequencies are exactly those with the same program that are on during that airing, or whose season has the day on which it starts. Those that are on come first. Telling whether two programs are the same, and whether a frequency carries all of the airing or a part, is only tested.
+- Its neighbors are exactly the others within 15 kHz that are on the air in the timeline's hours. Choosing those hours is only tested.
+
+## What's only tested
+The rest is only tested: reading the schedules and each field's text, which languages are alike, which near misses are listed, the exact scores, the keys and the screens. A plain model, with its own clocks, checks the whole list from the typed text on. It covers offsets in quarter hours, clock changes in real cities, and letters with no date or no time. A script runs the built program on 200,000 transmissions.
+
+It isn't proved that the program never panics. Indexes, arithmetic and a few assumptions, such as that every loaded row airs at some time, are checked as it runs.
 
 Time zone rules are built in, so a country's new rules need a new build. Until then, type the offset.
