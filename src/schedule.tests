@@ -99,3 +99,9 @@ test "a row is accepted if its season has just one of its days, at either end" {
     each("2027-01-08..2027-01-08", "2027-01-08..2027-01-14", "2027-01-09..2027-01-15"),
   ).is_empty()
 }
+
+test "ditto marks don't join two rows into one" {
+  rows = [good_row.replace("Letterbox", `"`), good_row.replace("Letterbox", `"`)]
+  expect mistakes_in("{header}\n{good_row}\n{rows.join("\n")}")
+    == ["3: a quote isn't closed until a later row"]
+}
