@@ -105,3 +105,32 @@ test "ditto marks don't join two rows into one" {
   expect mistakes_in("{header}\n{good_row}\n{rows.join("\n")}")
     == ["3: a quote isn't closed until a later row"]
 }
+
+// The last of its twelve cells is a note.
+fn row_with(column: Size, cell_text: Str) -> Text {
+  var cells = "{good_row},new".split(',').map(text => "{text}")
+  cells[column] = cell_text.replace("…", cells[column])
+  cells.join(",")
+}
+
+test "wherever two quotes fall, every row is loaded or the file is refused" {
+  separator = each(",", ";", "\t")
+  (opening, closing) = (each(`"`, `"…`), each(`"`, `…"`))
+  between = "{good_row},new\n".repeat(each(0, 1))
+  for first in 0..12 {
+    for second in 0..12 {
+      rows = "{row_with(first, opening)}\n{between}{row_with(second, closing)}"
+      loaded = parse("{header},notes\n{rows}".replace(",", separator)) catch _ { continue }
+      expect loaded.size == rows.lines().size
+    }
+  }
+}
+
+test "a quote in the header doesn't swallow the first row" {
+  expect mistakes_in("{header},\"notes\n{good_row},new\"\n{good_row},new").size == 1
+}
+
+test "a name or a note may be quoted over several lines" {
+  row = row_with(each(5, 6, 8, 11), "\"…,\nor so, we hear\"")
+  expect parse("{header},notes\n{row}\n{row}").size == 2
+}
