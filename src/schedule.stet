@@ -44,16 +44,26 @@ pub fn parse(text: Str) -> List<Transmission> {
 }
 
 fn read_rows(text: Str, edit transmissions: List<Transmission>, edit mistakes: List<Mistake>) {
-  var reader = csv.named_reader(text, csv.guess_separator(text))
+  separator = csv.guess_separator(text)
+  var reader = csv.named_reader(text, separator)
   reader.rename_columns(name => name.trim().lower_ascii())
   missing = columns.filter(column => not reader.names.any(name => name == column))
   if not missing.is_empty() {
     return mistakes.push(Mistake { line: 1, message: "the header lacks {missing.join(", ")}" })
   }
 
+  if hides_a_row(reader.names, separator) {
+    return mistakes.push(Mistake { line: 1, message: unclosed_quote })
+  }
+
   while reader.next() {
     // Spreadsheets save an empty row as a line of separators.
     if reader.row.all(cell => cell.is_blank()) { continue }
+    if hides_a_row(reader.row, separator) {
+      mistakes.push(Mistake { line: reader.line, message: unclosed_quote })
+      continue
+    }
+
     transmission = read_row(reader) catch bad {
       mistakes.push(Mistake { line: reader.line, message: bad.message })
       continue
@@ -61,6 +71,16 @@ fn read_rows(text: Str, edit transmissions: List<Transmission>, edit mistakes: L
 
     transmissions.push(transmission)
   }
+}
+
+const unclosed_quote = "a quote isn't closed until a later row"
+
+// Two stray quotes in one column, such as ditto marks, make one valid cell of all that's between
+// them. That cell has a line break, and the separators of at least one whole row.
+fn hides_a_row(cells: [Text], separator: csv.Separator) -> Bool {
+  cells.any(text => {
+    text.has('\n') and text.bytes.count(byte => byte == separator) >= columns.size - 1
+  })
 }
 
 fn read_row(row: csv.Reader) -> Transmission {

@@ -113,15 +113,14 @@ fn row_with(column: Size, cell_text: Str) -> Text {
   cells.join(",")
 }
 
-test "wherever two quotes fall, every row is loaded or the file is refused" {
+test "a file is refused wherever two stray quotes fall in its rows" {
   separator = each(",", ";", "\t")
   (opening, closing) = (each(`"`, `"…`), each(`"`, `…"`))
   between = "{good_row},new\n".repeat(each(0, 1))
   for first in 0..12 {
     for second in 0..12 {
       rows = "{row_with(first, opening)}\n{between}{row_with(second, closing)}"
-      loaded = parse("{header},notes\n{rows}".replace(",", separator)) catch _ { continue }
-      expect loaded.size == rows.lines().size
+      expect not mistakes_in("{header},notes\n{rows}".replace(",", separator)).is_empty()
     }
   }
 }
