@@ -263,3 +263,16 @@ test "a language can be typed even if it's only ever a transmission's second" {
   app.set_field(:language, "Hausa", now)
   expect app.candidates.value.map(found => found.index) == [0]
 }
+
+test "a transmission is found by its language, though the schedule says more than the name" {
+  (scheduled, typed) = each(
+    ("Mandarin Chinese", "Mandarin"),
+    ("Portuguese (Brazil)", "Portuguese"),
+    ("Spanish, English", "Spanish"),
+    ("Spanish/English", "Spanish/English"),
+  )
+
+  var app = App.new([on(9420, scheduled), on(9425, "Greek")])
+  app.set_field(:language, typed, now)
+  expect app.candidates.value.map(found => (found.index, found.fit.score())) == [(0, 100)]
+}
