@@ -42,3 +42,26 @@ test "each name of a language finds the others" {
     }
   }
 }
+
+fn likeness_of(typed: Str, cell: Str) -> Likeness? {
+  known = keys("{cell}/Greek/Hausa/Spanish/Persian")
+  guess(typed, known)?.likeness(keys(cell))
+}
+
+// Each * is the name of a language.
+const dialects: [Str; 5] = ["* (Northern)", "Northern *", "Northern-*", "*, Northern", "Ewe (*)"]
+const lists: [Str; 7] = ["*/Ewe", "Ewe / *", "*, Ewe", "Ewe;*", "* & Ewe", "Ewe+*", "Ewe and *"]
+
+test "a cell is found by each language that it names, at each letter, and not by another" {
+  name = each("Hausa", "Spanish", "Farsi")
+  cell = each(dialects[..] + lists[..]).replace("*", name)
+  for letters in 1..=name.size { expect likeness_of(name[..letters], cell) == :same }
+  expect likeness_of(cell, cell) == :same
+  expect likeness_of("Greek", cell) == :other
+}
+
+test "typing a dialect keeps its language in the list" {
+  name = each("Hausa", "Spanish", "Farsi")
+  dialect = each(dialects).replace("*", name)
+  expect guess(dialect, keys("{dialect}/{name}"))?.likeness(keys(name)) is some(:same | :similar)
+}
