@@ -32,7 +32,7 @@ Every field is optional. Beside each is how it was understood, or why it isn't b
 | Field | Examples | |
 |-|-|-|
 | Frequency | `9420`, `9.4`, `9400-9500`, `31m` | It reaches 50 kHz each way, or 100 for `9.4` and 1,000 for `9`. A range or a band is exact. |
-| Language | `Hausa`, `spa` | Languages that sound like it stay in, lower down. |
+| Language | `Hausa`, `spa`, `Hindi/Urdu` | Languages that sound like it stay in, lower down. |
 | Local time | `19:30`, `1930`, `7:30pm` | With no date, it's on the listener's today. |
 | Local date | `8 Jan 2027`, `2027-01-08` | With no time, it's that whole day. |
 | Place | `Kano`, `6.5N 3.4E` | Some 160 large cities are known, each with its time zone. |
@@ -58,7 +58,7 @@ A schedule is a CSV file with these columns, in any order. Other columns are ign
 - `start` and `end` are in UTC. An end that isn't after the start is on the next day.
 - `days` are those on which it starts, such as `daily`, `Mon-Fri` or `Sat Sun`.
 - `season` is a broadcasting season, such as `B26` or `A27`, or dates, such as `2026-12-24..2026-12-26`. An A season begins on the last Sunday in March, and a B season on the last Sunday in October.
-- `language` may be several, as in `Spanish/English`.
+- `language` may be several, as in `Spanish/English`. A name such as `Portuguese (Brazil)` is found by any of its words.
 - `beam` is in degrees from true north, so 0 is north. Write `ND` for no direction.
 
 If a row is wrong, the program prints its file, its line and the reason, and doesn't start.

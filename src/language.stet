@@ -39,11 +39,26 @@ pub type Likeness = same | similar | other
 // Its names are keys, as `keys` gives them.
 pub data Guess { same: List<Text>, similar: List<Text> }
 
-// Returns the form in which a schedule's languages are compared. "Spanish/English" is two of them.
+const between_names = ascii_set("/,;&+")
+const between_words = ascii_set(" ()-")
+
+// "Spanish/English" is two names.
+fn names_in(languages: Str) -> List<Text> {
+  languages.split_in(between_names).map(unicode.name_key).filter(name => not name.is_empty())
+}
+
+// Returns the form in which a schedule's languages are compared. Each word of a name is a key too,
+// so that "Portuguese (Brazil)" is Portuguese.
 pub fn keys(languages: Str) -> List<Text> {
-  languages.split('/')
-    .map(name => usual_name(unicode.name_key(name)))
-    .filter(key => not key.is_empty())
+  var found = List<Text>()
+  for name in names_in(languages) {
+    _ = found.push_unique(usual_name(name))
+    for word in name.split_in(between_words) {
+      if not word.is_empty() { _ = found.push_unique(usual_name(word)) }
+    }
+  }
+
+  found
 }
 
 fn usual_name(key: Str) -> Text {
@@ -55,21 +70,27 @@ fn usual_name(key: Str) -> Text {
 }
 
 // A whole name means that language alone, so Malay isn't Malayalam. Anything else means each
-// language that begins with it. Returns none if there's no such language.
+// language that begins with it. Returns none if any name that was typed has no such language.
 pub fn guess(typed: Str, scheduled: [Text]) -> Guess? {
-  key = unicode.name_key(typed)
   known = scheduled + synonyms.join([]) + sound_alikes.join([])
-  meant = if known.has(key) {
-    known.filter(name => name == key)
-  } else {
-    known.filter(name => name.starts_with(key))
+  var same = Set<Text>()
+  for start in names_in(typed) {
+    is_whole = known.has(start)
+    meant = known.filter(name => if is_whole { name == start } else { name.starts_with(start) })
+    if meant.is_empty() { return none }
+    same.extend(meant.map(name => usual_name(name)))
   }
 
-  if meant.is_empty() { return none }
+  if same.is_empty() { return none }
 
-  same = Set.of(meant.map(name => usual_name(name))).keys()
-  alike = sound_alikes.filter(group => group.any(name => same.has(name))).join([])
-  Guess { same, similar: alike.filter(name => scheduled.has(name) and not same.has(name)) }
+  // Each word that was typed counts as similar, so a dialect keeps its language in the list.
+  words = keys(typed)
+  related = sound_alikes.filter(group => group.any(name => same.has(name) or words.has(name)))
+  alike = Set.of(words + related.join([])).keys()
+  Guess {
+    same: same.keys(),
+    similar: alike.filter(name => scheduled.has(name) and not same.has(name)),
+  }
 }
 
 pub fn Guess.likeness(self, languages: [Text]) -> Likeness {

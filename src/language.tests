@@ -65,3 +65,8 @@ test "typing a dialect keeps its language in the list" {
   dialect = each(dialects).replace("*", name)
   expect guess(dialect, keys("{dialect}/{name}"))?.likeness(keys(name)) is some(:same | :similar)
 }
+
+test "several languages mean any of them, and each has to be known" {
+  expect understood("English / Polish/") == "english, polish"
+  expect understood(each("English/Klingon", "/")) is none
+}
