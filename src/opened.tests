@@ -52,3 +52,7 @@ test "with neither, it's around the airing that's nearest to now" {
   expect shown(airs("daily", "0000", "2400"), []) == "Thu 7 Jan 0000, Thu 7 Jan 1700"
   expect shown(airs("Mon", "1200", "1300", "A27"), []) == "Mon 29 Mar 1200, Mon 29 Mar 1000"
 }
+
+test "a nightly broadcast opens on the date that was typed, and not on the night before" {
+  expect shown(airs("daily", "2330", "0030"), [friday]) == "Fri 8 Jan 2330, Fri 8 Jan 2200"
+}
