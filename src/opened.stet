@@ -41,6 +41,16 @@ pub fn Opened.new(
     any meant in heard { is_nearest(result.airing, meant, scheduled, heard) }
   }
 
+  // **Midnight.** A date opens an airing that starts on it, if there is one, and not the night
+  // before's.
+  claim every other: Span {
+    if heard.size == 1
+        and is_airing(scheduled, other)
+        and heard[0].from <= other.from < heard[0].to {
+      heard[0].from <= result.airing.from < heard[0].to
+    }
+  }
+
   spec this_minute = Span { from: local_time.minute_of(now), to: local_time.minute_of(now) + 1 }
   claim if heard.is_empty() {
     is_nearest(result.airing, this_minute, scheduled, [this_minute])
