@@ -83,7 +83,7 @@ The conversion is proved for the years 1 to 9997, and relies on the zone library
 - Between equal scores the nearer frequency is first, and then the lower frequency and the earlier start.
 
 **An opened transmission**
-- It's the one that was selected, at the airing that's nearest to any time that the listener may have meant, or to now if there's none.
+- It's the one that was selected, at the airing that's nearest to any time that the listener may have meant, or to now if there's none. For a date with no time, that's an airing that starts on that date, if it has one.
 - Its other frequencies are exactly those with the same program that are on during that airing, or whose season has the day on which it starts. Those that are on come first. Telling whether two programs are the same, and whether a frequency carries all of the airing or a part, is only tested.
 - Its neighbors are exactly the others within 15 kHz that are on the air in the timeline's hours. Choosing those hours is only tested.
 

@@ -26,6 +26,8 @@ pub proof fn weekdays_follow_the_calendar(date: Date) {
   claim weekday(date.day_number()) + 1 == date.weekday()
 }
 
+pub fn Span.has(self, minute: Int) -> Bool { @from <= minute < @to }
+
 pub fn Span.overlaps(self, other: Span) -> Bool { @from < other.to and other.from < @to }
 
 // It's 0 if they overlap, and 1 if one ends as the other begins.
@@ -124,12 +126,19 @@ pub spec fn minutes_apart(a: Span, b: Span) -> Int {
   if b.to <= a.from { a.from - (b.to - 1) } else { 0 }
 }
 
-// Returns none only if none of its weekdays falls in its season.
+// One that starts in the span is preferred to one that runs into it. Returns none only if none of
+// its weekdays falls in its season.
 pub fn Airtime.nearest_airing(self, span: Span) -> Span? {
   claim if result is some(nearest) { is_airing(self, nearest) }
   claim every airing: Span {
     if is_airing(self, airing) and span.from < span.to {
       result is some(nearest) and minutes_apart(nearest, span) <= minutes_apart(airing, span)
+    }
+  }
+
+  claim every airing: Span {
+    if is_airing(self, airing) and span.has(airing.from) {
+      result is some(nearest) and span.has(nearest.from)
     }
   }
 
@@ -145,7 +154,8 @@ pub fn Airtime.nearest_airing(self, span: Span) -> Span? {
     }
   }
 
-  nearby.min_by(airing => airing.distance(span))
+  nearby.first_where(airing => span.has(airing.from))
+    else nearby.min_by(airing => airing.distance(span))
 }
 
 // Moves an airing by whole weeks, until it starts within a week of the day.
