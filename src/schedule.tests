@@ -133,3 +133,13 @@ test "a name or a note may be quoted over several lines" {
   row = row_with(each(5, 6, 8, 11), "\"…,\nor so, we hear\"")
   expect parse("{header},notes\n{row}\n{row}").size == 2
 }
+
+test "a row with too many cells doesn't hide the mistakes after it" {
+  rows = [good_row.replace("Fri", "Mon,Fri"), good_row.replace("Kranji", "")]
+  expect mistakes_in("{header}\n{rows.join("\n")}").map(it => it.cut(':').0) == ["2", "3"]
+}
+
+test "other columns are ignored even if they share a name, and so is a line of spaces" {
+  saved = each("{header},notes,Notes\n{good_row},new,\n", "{header}\n{good_row}\n  \n")
+  expect mistakes_in(saved).is_empty()
+}
