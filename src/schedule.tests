@@ -63,7 +63,16 @@ test "a missing column or broken CSV is reported" {
 }
 
 type Column = Int where 0 <= it < 11
-type Line = good | blank | separators | emptied(Column) | cut_short(Column)
+
+type Line =
+  | good
+  | blank
+  | spaces
+  | separators(Column)
+  | emptied(Column)
+  | cut_short(Column)
+  | too_long
+
 type Lines = List<Line> where it.size <= 8
 
 fn line_text(line: Line) -> Text {
@@ -71,9 +80,11 @@ fn line_text(line: Line) -> Text {
   match line {
     :good => {}
     :blank => cells = []
-    :separators => cells = cells.map(_ => "")
+    :spaces => cells = ["  "]
+    :separators(column) => cells = List.filled(column + 1, "")
     :emptied(column) => cells[column] = ""
     :cut_short(column) => cells.truncate(max(column, 1))
+    :too_long => cells.push("13")
   }
 
   cells.join(",")
@@ -83,8 +94,7 @@ test "every row is loaded, or else the bad ones are named" (lines: Lines) {
   text = "{header}\n{lines.map(line_text).join("\n")}"
   var bad = List<Text>()
   for at, line in lines {
-    if line is :emptied(_) | :cut_short(_) { bad.push("{at + 2}") }
-    if line is :cut_short(_) { break }  // The CSV can't be read past this.
+    if line is :emptied(_) | :cut_short(_) | :too_long { bad.push("{at + 2}") }
   }
 
   expect mistakes_in(text).map(mistake => "{mistake.cut(':').0}") == bad
@@ -142,4 +152,18 @@ test "a row with too many cells doesn't hide the mistakes after it" {
 test "other columns are ignored even if they share a name, and so is a line of spaces" {
   saved = each("{header},notes,Notes\n{good_row},new,\n", "{header}\n{good_row}\n  \n")
   expect mistakes_in(saved).is_empty()
+}
+
+test "a header may repeat any name but those that are read" {
+  (before, after) = (each("", "notes", "x"), each("", "notes", "NOTES ", "beam", " KHZ"))
+  text = "{before},{header},{after}\n1,{good_row},2"
+  if after is "beam" | " KHZ" {
+    expect mistakes_in(text).map(it => it.cut(':').0) == ["1"]
+  } else {
+    expect parse(text) == parse("{header}\n{good_row}")
+  }
+}
+
+test "a mistake in the header is reported at its own line" {
+  expect mistakes_in("\n\n{header.replace("site,", "")}") == ["3: the header lacks site"]
 }
