@@ -22,7 +22,7 @@
 - A city has to be named in full. A language may be cut short, and then means each one that begins that way.
 - Several languages are separated by `/`, `,`, `;`, `&` or `+`. In the form they mean any of those, and aren't used if one is unknown. If a name of several words is typed, languages that share a word with it count as similar.
 - A schedule's frequencies are whole kHz from 100 to 30,000. A row none of whose days falls in its season is refused.
-- Each row with a bad cell is reported. A row that isn't valid CSV, or has the wrong number of cells, is the last one that's reported for its file.
+- Each bad row is reported, with its first mistake. A misplaced quote or anything else that isn't valid CSV ends the report for its file, since the rows after it can't be told apart.
 - A quoted cell may run over several lines. If it also has ten or more separators it's refused, since that's how two stray quotes or ditto marks hide a row.
 - Rows from several files are all kept, even if their seasons overlap or they repeat each other.
 - A transmission is on the air in its starting minute, and off in its ending minute.

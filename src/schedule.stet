@@ -26,7 +26,8 @@ pub data Mistake { line: Size, message: Text }
 // A schedule is refused whole, since a row that was skipped could be the one that a listener heard.
 pub data Refused { mistakes: List<Mistake> }
 
-type BadCell { message: Text }
+type Row { names: [Text], cells: [Text] }
+type BadRow { message: Text }
 
 const columns = [
   "khz", "start", "end", "days", "season", "station", "program", "language", "site", "location",
@@ -43,28 +44,19 @@ pub fn parse(text: Str) -> List<Transmission> {
   transmissions
 }
 
+// csv.named_reader would stop at a row of the wrong length, and refuse any repeated name.
 fn read_rows(text: Str, edit transmissions: List<Transmission>, edit mistakes: List<Mistake>) {
   separator = csv.guess_separator(text)
-  var reader = csv.named_reader(text, separator)
-  reader.rename_columns(name => name.trim().lower_ascii())
-  missing = columns.filter(column => not reader.names.any(name => name == column))
-  if not missing.is_empty() {
-    return mistakes.push(Mistake { line: 1, message: "the header lacks {missing.join(", ")}" })
-  }
-
-  if hides_a_row(reader.names, separator) {
-    return mistakes.push(Mistake { line: 1, message: unclosed_quote })
+  var reader = csv.reader(text, separator)
+  _ = reader.next()
+  names = read_header(reader.row, separator) catch bad {
+    return mistakes.push(Mistake { line: reader.line, message: bad.message })
   }
 
   while reader.next() {
     // Spreadsheets save an empty row as a line of separators.
     if reader.row.all(cell => cell.is_blank()) { continue }
-    if hides_a_row(reader.row, separator) {
-      mistakes.push(Mistake { line: reader.line, message: unclosed_quote })
-      continue
-    }
-
-    transmission = read_row(reader) catch bad {
+    transmission = read_row(Row { names, cells: reader.row }, separator) catch bad {
       mistakes.push(Mistake { line: reader.line, message: bad.message })
       continue
     }
@@ -73,17 +65,41 @@ fn read_rows(text: Str, edit transmissions: List<Transmission>, edit mistakes: L
   }
 }
 
-const unclosed_quote = "a quote isn't closed until a later row"
+// Returns the columns' names. Each one that's read is there just once.
+fn read_header(cells: [Text], separator: csv.Separator) -> List<Text> {
+  check_quotes(cells, separator)
+  names = cells.map(name => name.trim().lower_ascii())
+  missing = columns.filter(column => not names.any(name => name == column))
+  if not missing.is_empty() {
+    fail BadRow { message: "the header lacks {missing.join(", ")}" }
+  }
+
+  for column in columns {
+    if names.count(name => name == column) > 1 {
+      fail BadRow { message: "two columns are named {column}" }
+    }
+  }
+
+  names
+}
 
 // Two stray quotes in one column, such as ditto marks, make one valid cell of all that's between
 // them. That cell has a line break, and the separators of at least one whole row.
-fn hides_a_row(cells: [Text], separator: csv.Separator) -> Bool {
-  cells.any(text => {
-    text.has('\n') and text.bytes.count(byte => byte == separator) >= columns.size - 1
-  })
+fn check_quotes(cells: [Text], separator: csv.Separator) {
+  for text in cells {
+    if text.has('\n') and text.bytes.count(byte => byte == separator) >= columns.size - 1 {
+      fail BadRow { message: "a quote isn't closed until a later row" }
+    }
+  }
 }
 
-fn read_row(row: csv.Reader) -> Transmission {
+fn read_row(row: Row, separator: csv.Separator) -> Transmission {
+  check_quotes(row.cells, separator)
+  if row.cells.size != row.names.size {
+    found = row.cells.size.with_noun("cell", "cells")
+    fail BadRow { message: "it has {found}, but the header has {row.names.size}" }
+  }
+
   Transmission {
     khz: read_cell(row, "khz", "a whole number from 100 to 30000", parse_khz),
     airtime: read_airtime(row),
@@ -97,7 +113,7 @@ fn read_row(row: csv.Reader) -> Transmission {
   }
 }
 
-fn read_airtime(row: csv.Reader) -> Airtime {
+fn read_airtime(row: Row) -> Airtime {
   start = read_cell(row, "start", "a time such as 0530", airtime.parse_clock)
   end = read_cell(row, "end", "a time such as 0530", airtime.parse_end)
   scheduled = Airtime {
@@ -107,27 +123,21 @@ fn read_airtime(row: csv.Reader) -> Airtime {
     season: read_cell(row, "season", "like B26 or 2026-12-24..2026-12-26", season.parse),
   }
 
-  if not scheduled.ever_airs() {
-    fail BadCell { message: "none of its days is in its season" }
-  }
+  if not scheduled.ever_airs() { fail BadRow { message: "none of its days is in its season" } }
 
   scheduled
 }
 
-fn cell(row: csv.Reader, column: Str) -> Text {
-  text = unicode.trim(row.get(column) else panic("the header has every column"))
-  if text.is_empty() { fail BadCell { message: "{column} is empty" } }
+fn cell(row: Row, column: Str) -> Text {
+  at = row.names.find_where(name => name == column) else panic("the header has every column")
+  text = unicode.trim(row.cells[at])
+  if text.is_empty() { fail BadRow { message: "{column} is empty" } }
   text
 }
 
-fn read_cell<T: Owned>(
-  row: csv.Reader,
-  column: Str,
-  expected: Str,
-  parse_cell: fn(Str) -> T?,
-) -> T {
+fn read_cell<T: Owned>(row: Row, column: Str, expected: Str, parse_cell: fn(Str) -> T?) -> T {
   text = cell(row, column)
-  parse_cell(text) else fail BadCell { message: "{column} is \"{text}\", but should be {expected}" }
+  parse_cell(text) else fail BadRow { message: "{column} is \"{text}\", but should be {expected}" }
 }
 
 fn parse_khz(text: Str) -> Khz? { Khz.of(try text.parse_digits(10)) }
