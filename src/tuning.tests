@@ -39,3 +39,5 @@ test "the distance is from the nearer end" {
 test "any text is read or refused" (typed: Text) {
   expect parse(typed).map(tuning => tuning.low <= tuning.high) else true
 }
+
+test "a range whose end is cut short doesn't end in MHz" { expect understood("9400-20") is none }
