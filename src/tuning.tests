@@ -41,3 +41,12 @@ test "any text is read or refused" (typed: Text) {
 }
 
 test "a range whose end is cut short doesn't end in MHz" { expect understood("9400-20") is none }
+
+test "a range in kHz is read as it was meant, or refused if its end is cut short" (a: Khz, b: Khz) {
+  (low, high) = (min(a, b), max(a, b))
+  meant = Tuning { low, high, reach: 0 }
+  start = "{low}{each("", " kHz")}"
+  expect parse("{start}-{high}") == meant
+  expect parse("{start}-{high / 1000}.{(high % 1000).zero_pad(3)} MHz") == meant
+  expect parse("{start}-{"{high}".last_bytes(each(1, 2))}") is none
+}
