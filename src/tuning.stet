@@ -38,28 +38,33 @@ pub fn parse(typed: Str) -> Tuning? {
   }
 
   (first, second) = text.cut('-')
-  (low, reach) = try parse_frequency(first)
-  rest = second else return Tuning { low, high: low, reach }
-  (high, _) = try parse_frequency(rest)
-  if low <= high { Tuning { low, high, reach: 0 } } else { none }
+  low = try parse_frequency(first)
+  rest = second else return Tuning { low: low.khz, high: low.khz, reach: low.reach }
+  high = try parse_frequency(rest)
+
+  // The end of 9400-20 is cut short, and isn't 20 MHz.
+  if high.is_mhz and not low.is_mhz and not rest.ends_with("mhz") { return none }
+  if low.khz <= high.khz { Tuning { low: low.khz, high: high.khz, reach: 0 } } else { none }
 }
+
+data Frequency { khz: Khz, reach: Reach, is_mhz: Bool }
 
 // A number with no unit is in MHz if it's too small to be in kHz. The fewer its decimals, the
 // rougher it's taken to be.
-fn parse_frequency(typed: Str) -> (Khz, Reach)? {
+fn parse_frequency(typed: Str) -> Frequency? {
   text = typed.trim()
   digits = text.trim_suffix("khz").trim_suffix("mhz").trim()
   if not digits.bytes.all(byte => byte.is_digit() or byte == '.') { return none }
   number = try digits.to_float()
   is_mhz = text.ends_with("mhz") or (not text.ends_with("khz") and number < 100.0)
   khz = try Khz.of(try (if is_mhz { number * 1000.0 } else { number }).round().to_int())
-  if not is_mhz { return (khz, dial_error) }
-
-  match digits.cut('.').1?.size else 0 {
-    0 => (khz, 1000)
-    1 => (khz, 100)
-    else => (khz, dial_error)
+  reach = match digits.cut('.').1?.size else 0 {
+    0 if is_mhz => 1000
+    1 if is_mhz => 100
+    else => dial_error
   }
+
+  Frequency { khz, reach, is_mhz }
 }
 
 pub fn Tuning.text(self) -> Text {
