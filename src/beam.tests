@@ -80,3 +80,5 @@ test parse_beam {
   "361" => none
   "-5"  => none
 }
+
+test "minutes aren't joined to the degrees before them" { expect parse_point("6°5N 3°4E") is none }
