@@ -82,3 +82,21 @@ test parse_beam {
 }
 
 test "minutes aren't joined to the degrees before them" { expect parse_point("6°5N 3°4E") is none }
+
+test "a mark among a position's digits never moves it somewhere else" {
+  mark = each("°", "'", " ", ",", "-")
+  for degrees in 0..20 {
+    for minutes in 0..60 {
+      typed = "{degrees}{mark}{minutes}"
+      expect parse_point("{typed}N 3E") is none and parse_point("3N {typed}W") is none
+    }
+  }
+}
+
+test "any position is read back, with degree signs or without" (north: Latitude, east: Longitude) {
+  point = Point { latitude: F64(north) + 0.5, longitude: F64(east) / 2.0 }
+  sign = each("", "°")
+  expect parse_point("{point.latitude}{sign}, {point.longitude}{sign}") == point
+  lettered = point.text().words().map(word => "{word[..word.size - 1]}{sign}{word.last_bytes(1)}")
+  expect parse_point(lettered.join(" ")) == point
+}

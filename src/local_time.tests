@@ -82,3 +82,11 @@ test "a whole day runs between the listener's own midnights" {
     == Span { from: minute("2027-03-27 23:00"), to: minute("2027-03-28 22:00") }
   expect day_in("Pacific/Apia", "2011-12-30") is none
 }
+
+test "an offset may have spaces around its sign, but its digits aren't joined across one" {
+  start = "{each("", "UTC", "gmt ")}{each("+", "-")}{each("", " ")}"
+  for hours in 0..15 {
+    expect parse_zone("{start}{hours}")?.offset_at(fixtures.now).seconds.abs() == hours * 3600
+    expect parse_zone("{start}{hours / 10} {hours % 10}") is none
+  }
+}
