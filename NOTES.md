@@ -18,7 +18,7 @@
 - A local time that happened twice, or was skipped, when the clocks changed is tried at both of its possible universal times. Being on at either counts as on the air.
 - A time isn't matched at all while its date or its zone is unknown. Coordinates give no zone.
 - For a time with no date, "today" is the listener's day when the form was last changed. It doesn't move on at midnight by itself.
-- Forms that could be misread are refused: `1/8/2027`, `9400-20`, zone abbreviations such as `EST`, and in a schedule, days as digits and times with their leading zeros lost.
+- Forms that could be misread are refused: `1/8/2027`, `9400-20`, degrees and minutes such as `6°5N`, zone abbreviations such as `EST`, and in a schedule, days as digits and times with their leading zeros lost.
 - A city has to be named in full. A language may be cut short, and then means each one that begins that way.
 - Several languages are separated by `/`, `,`, `;`, `&` or `+`. In the form they mean any of those, and aren't used if one is unknown. If a name of several words is typed, languages that share a word with it count as similar.
 - A schedule's frequencies are whole kHz from 100 to 30,000. A row none of whose days falls in its season is refused.

@@ -60,9 +60,9 @@ pub fn parse_beam(text: Str) -> Beam? {
   if degrees <= 360 { :directed(Int(degrees % 360)) } else { none }
 }
 
-// Reads "52.3N 2.7W" or "52.3, -2.7".
+// Reads "52.3N 2.7W", "52.3°N 2.7°W" or "52.3, -2.7". It refuses degrees and minutes.
 pub fn parse_point(typed: Str) -> Point? {
-  text = typed.upper_ascii().replace(",", " ").replace("°", "")
+  text = typed.upper_ascii().replace(",", " ")
   [latitude, longitude] = text.words().list() else return none
   Point {
     latitude: try parse_degrees(latitude, "N", "S", 90.0),
@@ -72,7 +72,7 @@ pub fn parse_point(typed: Str) -> Point? {
 
 fn parse_degrees(text: Str, positive: Str, negative: Str, limit: F64) -> F64? {
   reversed = text.strip_suffix(negative) else text.strip_prefix("-")
-  digits = reversed else text.trim_suffix(positive)
+  digits = (reversed else text.trim_suffix(positive)).trim_suffix("°")
   if not digits.bytes.all(byte => byte.is_digit() or byte == '.') { return none }
   degrees = try digits.to_float()
   if degrees > limit { return none }

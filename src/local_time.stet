@@ -34,11 +34,11 @@ pub fn parse_zone(typed: Str) -> Zone? {
     return tzdata.load(try names.first_where(name => name.equals_no_case_ascii(wanted)))
   }
 
-  text = typed.lower_ascii().replace(" ", "")
-  offset = text.strip_prefix("utc") else text.strip_prefix("gmt") else text[..]
+  text = typed.lower_ascii()
+  offset = (text.strip_prefix("utc") else text.strip_prefix("gmt") else text[..]).trim()
   if offset.is_empty() { return utc() }
   if offset[0] is not '+' | '-' { return none }
-  digits = offset[1..]
+  digits = offset[1..].trim()
   minutes = try airtime.parse_clock(if digits.size <= 2 { "{digits}:00" } else { digits })
   if minutes > 14 * 60 { return none }
   name = "UTC{offset[..1]}{minutes / 60}:{(minutes % 60).zero_pad(2)}"
