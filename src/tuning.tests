@@ -30,6 +30,33 @@ test "each meter band is near its wavelength" {
   }
 }
 
+// The broadcasting bands, as the ITU allocates them.
+const allocated: List<(Int, Khz, Khz)> = [
+  (120, 2300, 2495),
+  (90, 3200, 3400),
+  (75, 3900, 4000),
+  (60, 4750, 5060),
+  (49, 5900, 6200),
+  (41, 7200, 7450),
+  (31, 9400, 9900),
+  (25, 11_600, 12_100),
+  (22, 13_570, 13_870),
+  (19, 15_100, 15_800),
+  (16, 17_480, 17_900),
+  (15, 18_900, 19_020),
+  (13, 21_450, 21_850),
+  (11, 25_670, 26_100),
+]
+
+test "each meter band has all of its allocation, and none of another's" {
+  for (meters, _, _) in allocated {
+    typed = parse("{meters}m") else panic("{meters}m is a band")
+    for (other, low, high) in allocated {
+      expect [low, high].all(edge => (typed.distance(edge) == 0) == (other == meters))
+    }
+  }
+}
+
 test "the distance is from the nearer end" {
   range = Tuning { low: 9400, high: 9500, reach: 0 }
   expect range.distance(9395) == 5 and range.distance(9510) == 10
