@@ -24,7 +24,7 @@ To try it, type `5880`, `English`, `7:15pm`, `8 Jan 2027` and `New York`, with T
     │   38  5885 2300-0100 ·····SS Gulf Coast Radio   Spanish/E… wrong day  away   │
     ╰──────────────────────────────────────────────────────────────────────────────╯
 
-Up and Down choose a candidate, and Enter opens it. That shows why it scored as it did, the other frequencies with its program, and a timeline of the stations within 15 kHz, with the listener's time marked. Left and Right move the timeline by an hour, and Esc goes back. Ctrl-N clears the form for the next letter, and Ctrl-Q quits.
+Up and Down choose a candidate, and Enter opens it. That shows why it scored as it did, the other frequencies with its program, and a timeline of the stations within 15 kHz, with the listener's time marked. Left and Right move the timeline by an hour, and Esc goes back to the list. There, Ctrl-N clears the form for the next letter. Ctrl-Q quits.
 
 ## The report
 Every field is optional. Beside each is how it was understood, or why it isn't being used.
@@ -77,7 +77,7 @@ The conversion is proved for the years 1 to 9997, and relies on the zone library
 **The list**
 - A transmission counts as on the air exactly when it started on one of its weekdays, in its season, and hasn't ended. So one that crosses midnight belongs to the day on which it starts.
 - A transmission that was off the air never ranks above one that was on and whose language fits as well, whatever their frequencies and beams.
-- Every transmission that was on the air, within reach of the frequency, and in the language or one that's taken to be like it, is listed. None is listed twice, and none that's out of reach is listed.
+- Every transmission that was on the air, within reach of the frequency, and in the language or one that's taken to be like it, is listed. No row is listed twice, and none that's out of reach is listed.
 - A beam's angle is between the transmission's own heading and the bearing from its own site to the listener. Working out that bearing is only tested.
 - With all else the same, a nearer frequency ranks higher, and a beam at a smaller angle never scores less. Among those that weren't off the air, a beam that's 6° nearer ranks higher, where any angle over 90° counts as 90°.
 - Between equal scores the nearer frequency is first, and then the lower frequency and the earlier start.
@@ -88,7 +88,7 @@ The conversion is proved for the years 1 to 9997, and relies on the zone library
 - Its neighbors are exactly the others within 15 kHz that are on the air in the timeline's hours. Choosing those hours is only tested.
 
 ## What's only tested
-The rest is only tested: reading the schedules and each field's text, which languages are alike, which near misses are listed, the exact scores, the keys and the screens. A plain model, with its own clocks, checks the whole list from the typed text on. It covers offsets in quarter hours, clock changes in real cities, and letters with no date or no time. A script runs the built program on 200,000 transmissions.
+The rest is only tested: reading the schedules and each field's text, which languages a name means and which are alike, which near misses are listed, the exact scores, the keys and the screens. A plain model, with its own clocks, checks the whole list from the typed text on. It covers offsets in quarter hours, clock changes in real cities, and letters with no date or no time. A script runs the built program on 200,000 transmissions.
 
 It isn't proved that the program never panics. Indexes, arithmetic and a few assumptions, such as that every loaded row airs at some time, are checked as it runs.
 
