@@ -1,13 +1,7 @@
 # Notes
 
 ## Open questions about the spec
-- **What does "fits the same details" cover?** It's read widely. An off-air transmission never ranks above a listed on-air one whose language fits as well, however much better its frequency and beam are. It can only come first by fitting the language better.
-- **Whose weekday is a broadcast's?** Schedules are in universal time, so it's the UTC day on which it starts. The same day decides which season it's in.
-- **What does a schedule file look like?** The spec gives no format, so it's a CSV file with a row for each transmission.
-- **What is "the same program"?** The same station, program name and language.
-- **What day is a letter about if it gives a time and no date?** It's taken to be the listener's today, as of the last change to the form, so it doesn't move on at midnight by itself. A Sunday broadcast is then missing from the list on a Thursday. The alternative is to match that time on any day of the past week.
-- **When should the list warn that a schedule is missing?** It warns only if no loaded row's season has any of the report's time, in UTC. So there's no warning for a day that's partly covered, for a season's first hours, when last night's broadcasts belong to the season before, or for any date that one row with a long season covers. And a broadcast from a season's last night may be listed below the warning. The alternative is to warn unless all of that time and the day before are covered.
-- **Should a revised schedule replace the old one?** Rows from several files are all kept, even if their seasons overlap or they repeat each other. A repeated row is listed twice, and is its own red neighbor on the timeline. The alternative is to drop exact repeats, or to let the later file win.
+None.
 
 ## Rules that must always hold
 1. A broadcast that crosses midnight belongs to the weekday on which it starts.
@@ -16,20 +10,32 @@
 4. A transmission that fits the report is never missing from the list.
 5. Being closer in frequency, or beamed more nearly at the listener, never counts against a transmission.
 6. A schedule row or a typed detail that can't be read is never dropped without a word.
+7. With a time and no date, a transmission that fits the report and was on at that local time on any of the seven days is listed as on the air.
+8. If a broadcast that was on at the report's time could have started on a day that no loaded schedule covers, the list says so.
+9. Loading the same rows again changes nothing on any screen, and a row that differs from all others is never lost.
 
 ## Other rules
+- "Fits the same details" is read widely. An off-air transmission never ranks above a listed on-air one whose language fits as well, however much better its frequency and beam are. It can only come first by fitting the language better.
+- A broadcast's weekday is the UTC day on which it starts. The same day decides which season it's in.
+- A schedule is a CSV file with a row for each transmission.
+- "The same program" is the same station, program name and language.
+- A time with no date means that time on the listener's today, or on any of their six days before, each converted by its own date's clocks. "Today" is as of the last change to the form. A transmission that was on at none of those times is listed by its nearest miss, and never as "wrong day".
+- For a time with no date, the note beside the date names the first and the last of the seven days. The note beside the time gives each different UTC time once, in the order of those days.
+- For a time with no date, a transmission opens at the latest of those times at which it was on, or else the latest at which it came nearest, and the timeline is around that time. Misses are measured as the list shows them, so "in 15m" and "15m ago" are equally near. The list names the earlier of two such misses.
+- A UTC day is covered if it's in the season of any loaded row. The list warns unless every UTC day that the report's time touches is covered, and so is the day before each. The warning names the latest that isn't, and doesn't change the list. With no time and no date there's none.
+- Rows whose eleven columns are all read the same are one transmission, in one file or several. `Sat Sun` and `Sat-Sun` are the same days. Names must match letter for letter, and `B26` isn't the same as its dates written out. Rows that differ in any of the eleven are all kept, and no file overrides another.
 - A local time that happened twice, or was skipped, when the clocks changed is tried at both of its possible universal times. Being on at either counts as on the air.
-- A time isn't matched at all while its date or its zone is unknown. Coordinates give no zone.
+- A time isn't matched at all while its date can't be read or its zone is unknown. Coordinates give no zone.
 - Forms that could be misread are refused: `1/8/2027`, `9400-20`, degrees and minutes such as `6°5N`, zone abbreviations such as `EST`, and in a schedule, days as digits and times with their leading zeros lost.
 - A zone's name means what it does in the tz database, so `Etc/GMT+5` is five hours behind UTC, though `GMT+5` is five ahead.
 - A city has to be named in full. A language may be cut short, and then means each one that begins that way.
 - Several languages are separated by `/`, `,`, `;`, `&` or `+`. In the form they mean any of those, and aren't used if one is unknown. If a name of several words is typed, languages that share a word with it count as similar.
 - A schedule's frequencies are whole kHz from 100 to 30,000. A row none of whose days falls in its season is refused.
-- Each bad row is reported, with its first mistake. A misplaced quote or anything else that isn't valid CSV ends the report for its file, since the rows after it can't be told apart.
+- Each bad row is reported wherever it appears, with its first mistake. A misplaced quote or anything else that isn't valid CSV ends the report for its file, since the rows after it can't be told apart.
 - A quoted cell may run over several lines. If it also has ten or more separators it's refused, since that's how two stray quotes or ditto marks hide a row.
 - A transmission is on the air in its starting minute, and off in its ending minute.
 - A time that's halfway between two airings is listed by the one that ended, and opens at the one that's about to start.
 - Between equal scores the nearer frequency is first, and then the lower frequency and the earlier start.
 - Beams are compared with the shorter great circle. "toward" is within 30°, "aside" is within 75°, and the rest is "away". A listener within about 60 km of the site, or of the point opposite it, has no direction, and that shows as "all", as an ND aerial does.
-- An opened transmission is shown at its airing that's nearest to the listener's time, or to now if there's none. Its other frequencies include repeats in the same season, after those that carry all or part of that airing.
+- For a report with a date, an opened transmission is shown at its airing that's nearest to the listener's time. With no time and no date, it's the one nearest to now. Its other frequencies include repeats in the same season, after those that carry all or part of that airing.
 - On the timeline, the opened transmission is green and others on its very channel are red.
