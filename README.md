@@ -33,7 +33,7 @@ Every field is optional. Beside each is how it was understood, or why it isn't b
 |-|-|-|
 | Frequency | `9420`, `9.4`, `9400-9500`, `31m` | It reaches 50 kHz each way, or 100 for `9.4` and 1,000 for `9`. A range or a band is exact. |
 | Language | `Hausa`, `spa`, `Hindi/Urdu` | Languages that sound like it stay in, lower down. |
-| Local time | `19:30`, `1930`, `7:30pm` | With no date, it's on the listener's today. |
+| Local time | `19:30`, `1930`, `7:30pm` | With no date, it's on the listener's today or any of their six days before. |
 | Local date | `8 Jan 2027`, `2027-01-08` | With no time, it's that whole day. |
 | Place | `Kano`, `6.5N 3.4E` | Some 160 large cities are known, each with its time zone. |
 | Time zone | `UTC`, `+5:30`, `Asia/Tokyo` | It overrides the city's. With no zone and no place, times are in UTC. |
@@ -45,7 +45,7 @@ A score starts at 100, and loses points for each detail that doesn't quite fit. 
 | Frequency | up to 20, at the edge of its reach |
 | Beam | 1 for each 6° away from the listener, up to 15, or 6 if it has no direction |
 | Off the air, by up to 90 minutes | 36, and 1 more for each 15 minutes |
-| On at that time only on the day before or after | 45 |
+| On at that time only on the day before or after the date that was given | 45 |
 | A similar language | 10 |
 | Another language | 50, and it's listed only if it was on the air and near a frequency that was given |
 

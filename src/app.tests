@@ -67,13 +67,14 @@ fn minutes_on(row: Row, world: World) -> Set<Int> {
 }
 
 // Returns none if it wasn't on near any minute that was heard.
-fn lost_for_time(minutes: Set<Int>, heard: [Int]) -> Int? {
+fn lost_for_time(minutes: Set<Int>, heard: [Int], has_date: Bool) -> Int? {
   if heard.is_empty() or heard.any(at => minutes.has(at)) { return 0 }
-  ends = [heard[0], heard[heard.size - 1]]
+  ends = if has_date { [heard[0], heard[heard.size - 1]][..] } else { heard }
   for gap in 0..=90 {
     if ends.any(at => minutes.has(at + gap) or minutes.has(at - 1 - gap)) { return 36 + gap / 15 }
   }
 
+  if not has_date { return none }
   if heard.any(at => minutes.has(at - 1440) or minutes.has(at + 1440)) { 45 } else { none }
 }
 
@@ -85,7 +86,7 @@ fn expected_list(rows: [Row], letter: Letter, world: World, heard: [Int]) -> Lis
   for at, row in rows {
     khz_off = (row.channel - letter.channel).abs() * 5
     if khz_off > 50 { continue }
-    for_time = lost_for_time(minutes_on(row, world), heard) else continue
+    for_time = lost_for_time(minutes_on(row, world), heard, letter.day is not none) else continue
     for_language = if row.spoken == letter.spoken or not is_language_used {
       0
     } else if row.spoken != :english and letter.spoken != :english {
@@ -129,11 +130,11 @@ fn compare_with_model(rows: [Row], letter: Letter, world: World) {
   expect app.is_out_of_season == (not heard.is_empty() and not is_covered)
 }
 
-// It's counted from the season's first day, and reaches two days past each end.
-type SeasonDay = Int where -2 <= it <= 11
+// It's counted from the season's first day, and reaches two days before it and eight past its last.
+type SeasonDay = Int where -2 <= it <= 17
 type QuarterHours = Int where -48 <= it <= 56
 
-// What the listener left out. With no date, the letter is typed on the day that it's about.
+// What the listener left out. With no date, the letter is matched by the day on which it's typed.
 type Omitted = nothing | date | time | both
 
 fn leaving_out(omitted: Omitted, take letter: Letter) -> Letter {
@@ -177,6 +178,7 @@ test "the list agrees with a plain model" (
 
 // In quarter hours from what the clocks showed as they were changed.
 type NearChange = Int where -6 <= it <= 6
+type DaysLater = Int where 0 <= it <= 7
 
 test "the list agrees with a plain model in a city whose clocks change that night" (
   rows: Rows,
@@ -185,6 +187,7 @@ test "the list agrees with a plain model in a city whose clocks change that nigh
   season_day: SeasonDay,
   night: Night,
   quarters: NearChange,
+  days_later: DaysLater,
 ) {
   clocks = night.clocks()
   world = World {
@@ -199,7 +202,7 @@ test "the list agrees with a plain model in a city whose clocks change that nigh
     spoken,
     day: wall / 1440,
     time: wall % 1440,
-    typed_at: clocks.change,
+    typed_at: clocks.change + days_later * 1440,
     place: night.city,
     zone: "",
   }

@@ -30,8 +30,14 @@ pub fn Clocks.shown_at(self, universal: Int) -> Int {
 
 // Returns each universal minute that a letter may mean, in order.
 pub fn Clocks.minutes_meant(self, day: Int?, time: Int?, now: Int) -> List<Int> {
-  if day is none and time is none { return [] }
-  midnight = (day else @shown_at(now) / 1440) * 1440
+  if day is some(given) { return @minutes_on(given, time) }
+  if time is none { return [] }
+  today = @shown_at(now) / 1440
+  [6, 5, 4, 3, 2, 1, 0].flat_map(back => @minutes_on(today - back, time))
+}
+
+fn Clocks.minutes_on(self, day: Int, time: Int?) -> List<Int> {
+  midnight = day * 1440
   nearby = List.filled_by(3 * 1440, at => midnight - 1440 + at)
   hour = time else return nearby.filter(at => midnight <= @shown_at(at) < midnight + 1440)
   shown = nearby.filter(at => @shown_at(at) == midnight + hour)

@@ -43,21 +43,21 @@ spec fn zone_meant(form: Form) -> Zone? {
 
 spec fn clock_meant(form: Form) -> TimeOfDay? { local_time.parse_time(try form.typed(:time)) }
 
-// The date that was typed. A time with none is on the listener's today.
-spec fn date_meant(form: Form, local_zone: Zone, now: Moment) -> Date? {
-  if form.typed(:date) is some(typed) { return local_time.parse_date(typed) }
-  if clock_meant(form) is none { none } else { local_zone.to_local(now).date }
-}
+spec fn date_meant(form: Form) -> Date? { local_time.parse_date(try form.typed(:date)) }
 
-// Whether `heard` is the listener's date and time, in universal time. It's empty if their zone or
-// their date isn't known.
+// Whether `heard` is the listener's date and time, in universal time. It's empty if their zone
+// isn't known or their date can't be read. A time with no date is on each day of the past week.
 pub spec fn is_converted(heard: [Span], form: Form, now: Moment) -> Bool {
   is_converted_from(zone_meant(form), heard, form, now)
 }
 
 spec fn is_converted_from(known: Zone?, heard: [Span], form: Form, now: Moment) -> Bool {
   local_zone = known else return heard.is_empty()
-  date = date_meant(form, local_zone, now) else return heard.is_empty()
+  if form.typed(:date) is none and clock_meant(form) is some(clock) {
+    return local_time.converts_week(heard, local_zone, local_zone.to_local(now).date, clock)
+  }
+
+  date = date_meant(form) else return heard.is_empty()
   if not local_time.is_ordinary(date) { return true }
   match clock_meant(form) {
     some(clock) => local_time.converts_time(heard, local_zone, LocalTime { date, time: clock })
@@ -71,11 +71,13 @@ spec fn guess_meant(form: Form, languages: [Text]) -> Guess? {
   language.guess(try form.typed(:language), languages)
 }
 
-// Whether the report has the frequency, the language and the position that were typed.
+// Whether the report has the frequency, the language and the position that were typed, and knows
+// whether its time came with no date.
 pub spec fn has_details(report: Report, form: Form, languages: [Text]) -> Bool {
   report.tuning == tuning_meant(form)
     and report.guess == guess_meant(form, languages)
     and identical(report.listener, place_meant(form)?.point)
+    and report.is_undated == (not report.heard.is_empty() and form.typed(:date) is none)
 }
 
 // Whether the field is blank, or else its note says truly whether it was used.
@@ -110,10 +112,12 @@ pub fn Form.read(self, languages: [Text], now: Moment) -> Reading {
   var notes = Map<Field, Note>()
   listener = @read_place(edit notes)
   local_zone = @read_zone(listener, edit notes)
+  heard = @read_when(local_zone, now, edit notes)
   report = Report {
     tuning: @read_tuning(edit notes),
     guess: @read_language(languages, edit notes),
-    heard: @read_when(local_zone, now, edit notes),
+    heard,
+    is_undated: not heard.is_empty() and @typed(:date) is none,
     listener: listener?.point,
   }
 
@@ -200,7 +204,8 @@ fn Form.read_zone(self, listener: Place?, edit notes: Map<Field, Note>) -> Zone?
 fn zone_name(named: Zone) -> Text { named.name() else panic("each zone that's read has a name") }
 
 // A time is used only if its zone and its date are known, since a guess at either would match the
-// wrong broadcasts. A time with no date is today's, and a date with no time is the whole day.
+// wrong broadcasts. A time with no date is on any day of the past week, since a letter is days old
+// when it's opened. A date with no time is the whole day.
 fn Form.read_when(
   self,
   local_zone: Zone?,
@@ -235,12 +240,26 @@ fn Form.read_when(
       notes[:time] = :problem("it needs a date")
       []
     }
-    (none, some(hour)) => {
-      today = known_zone.to_local(now).date
-      notes[:date] = :understood("today, {local_time.date_text(today)}")
-      at_time(known_zone, today, hour, edit notes)
-    }
+    (none, some(hour)) => in_past_week(known_zone, known_zone.to_local(now).date, hour, edit notes)
   }
+}
+
+fn in_past_week(
+  local_zone: Zone,
+  today: Date,
+  clock: TimeOfDay,
+  edit notes: Map<Field, Note>,
+) -> List<Span> {
+  claim not result.is_empty() and local_time.converts_week(result, local_zone, today, clock)
+  claim notes.get(:time) is some(:understood(_)) and notes.get(:date) is some(:understood(_))
+  claim changes_only([:time, :date], old notes, notes)
+
+  heard = local_time.times_in_week(local_zone, today, clock)
+  shown = Set.of(heard.map(span => airtime.clock_text(span.from))).keys().join(" or ")
+  notes[:time] = :understood("{shown} UTC")
+  first = local_time.short_date_text(local_time.week_ending(today)[0])
+  notes[:date] = :understood("any day from {first} to {local_time.short_date_text(today)}")
+  heard
 }
 
 fn at_time(

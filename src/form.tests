@@ -19,11 +19,35 @@ test "every field that can't be read is flagged and left out" {
   expect reading([(field, "?")]).report == Report {}
 }
 
-test "a time with no date is on the listener's today" {
-  expect reading([(:time, "4:00")]).report.heard == [instant("2027-01-07 04:00")]
+// Returns that minute and the same one on each of the six days after.
+fn daily_from(first: Str) -> List<Span> {
+  List.filled_by(7, days => {
+    Span { from: minute(first) + days * 1440, to: minute(first) + days * 1440 + 1 }
+  })
+}
+
+test "a time with no date is on the listener's today, or any of their six days before" {
+  expect reading([(:time, "4:00")]).report
+    == Report { heard: daily_from("2027-01-01 04:00"), is_undated: true }
   tokyo = reading([(:time, "4:00"), (:zone, "Asia/Tokyo")])
-  expect tokyo.report.heard == [instant("2027-01-07 19:00")]
-  expect tokyo.notes.get(:date) == some(:understood("today, Friday 8 January 2027"))
+  expect tokyo.report.heard == daily_from("2027-01-01 19:00")
+  expect tokyo.notes.get(:date) == some(:understood("any day from Sat 2 Jan to Fri 8 Jan"))
+}
+
+// Berlin's clocks showed 2:30 twice on 25 October 2026, and skipped it on 28 March 2027.
+fn undated_note(today: Str) -> Note? {
+  typed_at = Moment.from_ms(minute("{today} 12:00") * 60_000)
+  reading([(:time, "2:30"), (:place, "Berlin")], typed_at).notes.get(:time)
+}
+
+test undated_note {
+  "2026-10-24" => :understood("0030 UTC")
+  "2026-10-25" => :understood("0030 or 0130 UTC")
+  "2026-10-31" => :understood("0030 or 0130 UTC")
+  "2026-11-01" => :understood("0130 UTC")
+  "2027-03-28" => :understood("0130 or 0030 UTC")
+  "2027-04-03" => :understood("0030 or 0130 UTC")
+  "2027-04-04" => :understood("0030 UTC")
 }
 
 test "a date with no time is the listener's whole day" {
@@ -75,11 +99,13 @@ test "each minute beside a clock change is converted as a plain clock would, dat
     dated = undated + [(Field.date, "{Date.from_day_number(day)}")]
     expect minutes_in(reading(dated).report.heard) == expected
 
-    // Today is the same from the listener's first minute of it to their last.
-    today = clocks.minutes_meant(day, none, 0)
-    for typed_at in [today[0], today[today.size - 1]] {
-      expect minutes_in(reading(undated, Moment.from_ms(typed_at * 60_000)).report.heard)
-        == expected
+    // The week is the same from the listener's first minute of today to their last.
+    for days_later in [0, 3, 6, 7] {
+      today = clocks.minutes_meant(day + days_later, none, 0)
+      week = clocks.minutes_meant(none, hour, today[0])
+      for typed_at in [today[0], today[today.size - 1]] {
+        expect minutes_in(reading(undated, Moment.from_ms(typed_at * 60_000)).report.heard) == week
+      }
     }
   }
 }

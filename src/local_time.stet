@@ -117,6 +117,28 @@ pub fn universal_times(local_zone: Zone, wall: LocalTime) -> List<Span> {
   moments.map(moment => Span { from: minute_of(moment), to: minute_of(moment) + 1 })
 }
 
+// Whether `heard` is that time on `today` and on each of the six days before, by each day's clocks.
+pub spec fn converts_week(heard: [Span], local_zone: Zone, today: Date, clock: TimeOfDay) -> Bool {
+  every span: Span {
+    heard.has(span) == any back in 0..7 {
+      today.plus_days(-back) is some(date)
+        and universal_times(local_zone, LocalTime { date, time: clock }).has(span)
+    }
+  }
+}
+
+// Returns the listener's today and their six days before, with the earliest first.
+pub fn week_ending(today: Date) -> List<Date> {
+  List.filled_by(7, at => today.plus_days(at - 6) else panic("the clock is past the year 0"))
+}
+
+// Returns the minutes at which the listener's clock showed that time in the week, day by day.
+pub fn times_in_week(local_zone: Zone, today: Date, clock: TimeOfDay) -> List<Span> {
+  claim converts_week(result, local_zone, today, clock)
+
+  week_ending(today).flat_map(date => universal_times(local_zone, LocalTime { date, time: clock }))
+}
+
 // Returns none for a day that the zone left out, and for the calendar's last.
 pub fn whole_day(local_zone: Zone, date: Date) -> Span? {
   claim if is_ordinary(date) { converts_day(result, local_zone, date) }
@@ -136,5 +158,8 @@ pub fn minute_of(moment: Moment) -> Int {
 pub fn universal_text(minute: Int) -> Text {
   zone.format("%a %-d %b %H%M", Moment.from_ms(minute * 60_000))
 }
+
+// Such as "Fri 1 Jan".
+pub fn short_date_text(date: Date) -> Text { zone.format("%a %-d %b", date.start_of_day()) }
 
 pub fn date_text(date: Date) -> Text { zone.format("%A %-d %B %Y", date.start_of_day()) }

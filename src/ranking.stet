@@ -10,8 +10,10 @@ import ./tuning { Reach, Tuning }
 pub data Report {
   tuning: Tuning? = none,
   guess: Guess? = none,
-  // In universal time. There are two spans if the clocks changed that night.
+  // In universal time. A time of day has two spans if the clocks changed that night.
   heard: List<Span> = [],
+  // The letter gave a time and no date, so `heard` has that time on each day of the past week.
+  is_undated: Bool = false,
   listener: Point? = none,
 }
 
@@ -111,6 +113,7 @@ spec fn describes(fit: Fit, report: Report, transmission: Transmission) -> Bool 
     and Int(fit.likeness) == language_distance(report, transmission)
     and (fit.timing is none) == report.heard.is_empty()
     and (fit.timing == some(:on_air)) == was_on(report, transmission)
+    and not (report.is_undated and fit.timing is some(:other_day))
     and is_aim_at_listener(fit.aim, report, transmission)
 }
 
@@ -128,7 +131,9 @@ fn Report.fit(self, transmission: Transmission) -> Fit? {
   if khz_off > reach { return none }
   likeness = if @guess is some(guess) { guess.likeness(transmission.language_keys) } else { :same }
   var compared: Timing? = none
-  if not @heard.is_empty() { compared = try timing.compare(transmission.airtime, @heard) }
+  if not @heard.is_empty() {
+    compared = try timing.compare(transmission.airtime, @heard, @is_undated)
+  }
 
   // Listeners mistake languages, so one that was on at the right frequency and time stays in.
   if likeness is :other and (@tuning is none or compared != some(:on_air)) { return none }

@@ -7,15 +7,17 @@ pub const longest_gap = 90
 pub type Gap = Int where 0 <= it <= longest_gap
 
 // `other_day` means that it was on at that time on the day before or the day after, so the listener
-// may have given the wrong date.
+// may have given the wrong date. That can't be so if they gave none.
 pub type Timing = on_air | starts_in(Gap) | ended_ago(Gap) | other_day
 
 // `heard` has each span that the listener may have meant. Returns none if it wasn't on near any.
-pub fn compare(airtime: Airtime, heard: [Span]) -> Timing? {
+pub fn compare(airtime: Airtime, heard: [Span], is_undated: Bool = false) -> Timing? {
   claim (result == some(:on_air)) == any span in heard { airs_during(airtime, span) }
+  claim if is_undated { result != some(:other_day) }
 
   if heard.any(span => airtime.is_on(span)) { return :on_air }
   if nearest_miss(airtime, heard) is some(miss) { return miss }
+  if is_undated { return none }
   is_a_day_out =
     heard.any(span => airtime.is_on(shifted(span, -1)) or airtime.is_on(shifted(span, 1)))
   if is_a_day_out { :other_day } else { none }
@@ -26,7 +28,7 @@ fn shifted(span: Span, days: Int) -> Span {
 }
 
 fn nearest_miss(airtime: Airtime, heard: [Span]) -> Timing? {
-  claim result != some(:on_air)
+  claim result != some(:on_air) and result != some(:other_day)
 
   var nearest: Timing? = none, smallest = longest_gap + 1
   for span in heard {

@@ -1,14 +1,14 @@
 import extra/tui
-import ./fixtures { now }
+import ./fixtures { minute, now }
 import ./schedule
 
 const sample: Str = embed "../sample/b26.csv"
 
 // Returns the frame that's on the screen after these keys are typed.
-fn frame_after(keys: Str, size: (Int, Int) = (80, 24)) -> tui.Frame {
+fn frame_after(keys: Str, size: (Int, Int) = (80, 24), clock: Moment = now) -> tui.Frame {
   var app = App.new(schedule.parse(sample)), session = ui.Session.new(size)
   session.send_keys(keys)
-  session.render((edit provider) => with ui.View = edit provider { show(edit app, now) })
+  session.render((edit provider) => with ui.View = edit provider { show(edit app, clock) })
 }
 
 fn screen_after(keys: Str) -> Text { frame_after(keys).text() }
@@ -67,6 +67,66 @@ test "a city's name is suggested, and gives the position and the zone" {
 }
 
 const letter = "5880\tEnglish\t7:15pm\t8 Jan 2027\tNew York"
+
+// The clock is at noon in UTC, and the screen is wide enough to show the programs.
+fn screen_on(today: Str, keys: Str) -> Text {
+  frame_after(keys, (110, 30), Moment.from_ms(minute("{today} 12:00") * 60_000)).text()
+}
+
+// Returns each row of the list, as in "100 5875 Letterbox, on air".
+fn rows_of(screen: Str) -> List<Text> {
+  lines = screen.lines().map(line => line.char_list())
+  header = lines.find_where(line => cut_out(line, 1, 6) == "Score") else return []
+  (program, spoken, when) =
+    (column_of(screen, "Program"), column_of(screen, "Language"), column_of(screen, "When"))
+
+  lines[header + 1..].filter(line => cut_out(line, 1, 6).to_int() is not none).map(line => {
+    name = "{cut_out(line, 1, 6)} {cut_out(line, 7, 12)} {cut_out(line, program, spoken)}"
+    "{name}, {cut_out(line, when, when + 10)}"
+  })
+}
+
+fn column_of(screen: Str, title: Str) -> Int {
+  header = screen.lines().first_where(line => line.contains("Score")) else panic("there's no list")
+  header.cut_text(title).0.char_count()
+}
+
+fn cut_out(line: [Char], from: Int, to: Int) -> Text {
+  line.first_items(to)[min(from, line.size)..].map(char => "{char}").join("").trim()
+}
+
+const undated = "5875\tEnglish\t7:15pm\t\tNew York"
+
+test "a time with no date matches any day of the past week, by each day's clocks" {
+  (today, times, days) = each(
+    ("2027-01-07", "0015", "Fri 1 Jan to Thu 7 Jan"),
+    ("2027-03-16", "0015 or 2315", "Wed 10 Mar to Tue 16 Mar"),
+  )
+
+  screen = screen_on(today, undated)
+  expect screen.contains("  {times} UTC  ") and screen.contains("  any day from {days}  ")
+  expect not screen.contains("No loaded schedule")
+  expect rows_of(screen) == [
+    "100 5875 Letterbox, on air",
+    "81 5885 Mundo DX, on air",
+    "79 5850 Night Owls, on air",
+    "38 5875 Panorama, on air",
+  ]
+}
+
+test "one that was on at none of the week's times is listed by its nearest miss" {
+  screen = screen_on("2027-03-20", undated)
+  expect screen.contains("  2315 UTC  ")
+  expect rows_of(screen)
+    == ["81 5885 Mundo DX, on air", "79 5850 Night Owls, on air", "63 5875 Letterbox, in 15m"]
+}
+
+const to_ships = "7335\tEnglish\t2145"
+
+test "the week has seven days, and the days beside it aren't wrong days" {
+  expect rows_of(screen_on("2027-01-01", to_ships)) == ["100 7335 Greetings to Ships, on air"]
+  expect screen_on(each("2027-01-02", "2026-12-23"), to_ships).contains("0 of 48 transmissions")
+}
 
 test "Enter opens a candidate, with its score and its other frequencies" {
   screen = screen_after("{letter}\r")
