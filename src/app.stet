@@ -93,11 +93,11 @@ pub fn App.clear_form(edit self) { @rank(Form {}, Reading {}, @read_at) }
 
 pub fn App.open(edit self, now: Moment) {
   claim if @candidates.value.get(@selected) is some(chosen) {
-    @opened == Opened.new(chosen, @transmissions.value, @reading.report.heard, now)
+    @opened == Opened.new(chosen, @transmissions.value, @reading.report, now)
   }
 
   candidate = @candidates.value.get(@selected) else return
-  @opened = Opened.new(candidate, @transmissions.value, @reading.report.heard, now)
+  @opened = Opened.new(candidate, @transmissions.value, @reading.report, now)
 }
 
 pub fn App.move_timeline(edit self, hours: Int) {

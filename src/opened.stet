@@ -1,15 +1,17 @@
 // What's shown about a candidate that has been opened.
 import ./airtime { Airtime, Span, is_airing, minutes_apart }
 import ./local_time
-import ./ranking { Candidate }
+import ./ranking { Candidate, Report }
 import ./related { Outlet }
 import ./schedule { Transmission }
+import ./timing
 
 pub const timeline_hours = 4
 
 pub type Opened {
   pub readonly candidate: Candidate,
-  // The one that's nearest to the listener's time, or to now if they gave none.
+  // The one that's nearest to the listener's time, or to now if they gave none. A time with no
+  // date is taken on the latest day that fits it best.
   pub readonly airing: Span,
   pub readonly outlets: Frozen<List<Outlet>>,
   // The minutes that the listener may have meant. It's empty if they gave no time of day.
@@ -27,32 +29,63 @@ spec fn is_nearest(airing: Span, meant: Span, airtime: Airtime, heard: [Span]) -
   }
 }
 
+// The minutes that the list would show for a miss, or -1 if the airing was on at that minute.
+spec fn missed_by(airing: Span, minute: Int) -> Int {
+  if minute < airing.from { return airing.from - minute }
+  if minute < airing.to { -1 } else { minute - airing.to }
+}
+
+spec fn is_latest_of_nearest(airing: Span, meant: Int, airtime: Airtime, heard: [Span]) -> Bool {
+  every span in heard {
+    every other: Span {
+      if is_airing(airtime, other) {
+        missed_by(airing, meant) < missed_by(other, span.from)
+          or (missed_by(airing, meant) == missed_by(other, span.from) and span.from <= meant)
+      }
+    }
+  }
+}
+
 pub fn Opened.new(
   candidate: Candidate,
   transmissions: [Transmission],
-  heard: [Span],
+  report: Report,
   now: Moment,
 ) -> Opened {
   spec scheduled = transmissions[candidate.index].airtime
   claim result.candidate == candidate and is_airing(scheduled, result.airing)
 
   // **Nearest.** No airing is nearer to any time that the listener may have meant.
-  claim if not heard.is_empty() and every span in heard { span.from < span.to } {
-    any meant in heard { is_nearest(result.airing, meant, scheduled, heard) }
+  spec times = report.heard
+  claim if not report.is_undated
+      and not times.is_empty()
+      and every span in times { span.from < span.to } {
+    any meant in times { is_nearest(result.airing, meant, scheduled, times) }
+  }
+
+  // **Latest.** With no date, it's the latest time at which it was on, or else came nearest. That
+  // time is within half an hour of the timeline's middle.
+  claim if report.is_undated
+      and not times.is_empty()
+      and every span in times { span.to == span.from + 1 } {
+    any meant in times {
+      is_latest_of_nearest(result.airing, meant.from, scheduled, times)
+        and result.window.from + 90 <= meant.from < result.window.to - 90
+    }
   }
 
   // **Midnight.** A date opens an airing that starts on it, if there is one, and not the night
   // before's.
   claim every other: Span {
-    if heard.size == 1
+    if times.size == 1
         and is_airing(scheduled, other)
-        and heard[0].from <= other.from < heard[0].to {
-      heard[0].from <= result.airing.from < heard[0].to
+        and times[0].from <= other.from < times[0].to {
+      times[0].from <= result.airing.from < times[0].to
     }
   }
 
   spec this_minute = Span { from: local_time.minute_of(now), to: local_time.minute_of(now) + 1 }
-  claim if heard.is_empty() {
+  claim if times.is_empty() {
     is_nearest(result.airing, this_minute, scheduled, [this_minute])
   }
 
@@ -63,10 +96,9 @@ pub fn Opened.new(
   transmission = transmissions[candidate.index]
   airtime = transmission.airtime
   minute = local_time.minute_of(now)
-  listening = heard.min_by(span => nearest(airtime, span).distance(span))
-    else Span { from: minute, to: minute + 1 }
+  listening = likeliest_time(airtime, report) else Span { from: minute, to: minute + 1 }
   airing = nearest(airtime, listening)
-  exact_times = heard.filter(span => span.to - span.from == 1).map(span => span.from)
+  exact_times = report.heard.filter(span => span.to - span.from == 1).map(span => span.from)
 
   // The listener's time is in the middle even if this was off then, to show what was on instead.
   middle = if exact_times.is_empty() {
@@ -91,6 +123,18 @@ pub fn Opened.move_window(edit self, hours: Int, transmissions: [Transmission]) 
 
   @window = window_from(@window.from + hours * 60)
   @neighbors = Frozen.of(related.neighbors(@candidate.index, @window, transmissions))
+}
+
+// Which of the times that the listener may have meant fits best. Returns none if they gave none.
+fn likeliest_time(airtime: Airtime, report: Report) -> Span? {
+  if not report.is_undated {
+    return report.heard.min_by(span => nearest(airtime, span).distance(span))
+  }
+
+  report.heard.min_by(span => {
+    airing = nearest(airtime, span)
+    (not airing.overlaps(span), timing.gap_between(airing, span), -span.from)
+  })
 }
 
 fn window_from(from: Int) -> Span { Span { from, to: from + timeline_hours * 60 } }

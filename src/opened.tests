@@ -1,14 +1,18 @@
 import ./fixtures { airs, instant, minute, now, on }
-import ./ranking { Report }
 
-fn opened(airtime: Airtime, heard: [Span]) -> Opened {
+fn opened(airtime: Airtime, heard: [Span], is_undated: Bool = false) -> Opened {
   transmissions = [Transmission { ..on(9420), airtime }]
-  Opened.new(ranking.rank(Report {}, transmissions)[0], transmissions, heard, now)
+  Opened.new(
+    ranking.rank(Report {}, transmissions)[0],
+    transmissions,
+    Report { heard, is_undated },
+    now,
+  )
 }
 
 // Returns when the airing that's shown starts, and when the timeline does.
-fn shown(airtime: Airtime, heard: [Span]) -> Text {
-  found = opened(airtime, heard)
+fn shown(airtime: Airtime, heard: [Span], is_undated: Bool = false) -> Text {
+  found = opened(airtime, heard, is_undated)
   "{local_time.universal_text(found.airing.from)}, {local_time.universal_text(found.window.from)}"
 }
 
@@ -55,4 +59,33 @@ test "with neither, it's around the airing that's nearest to now" {
 
 test "a nightly broadcast opens on the date that was typed, and not on the night before" {
   expect shown(airs("daily", "2330", "0030"), [friday]) == "Fri 8 Jan 2330, Fri 8 Jan 2200"
+}
+
+// This is 7:15pm in New York, in the week in which its clocks went back.
+const autumn_week = [
+  instant("2026-10-28 23:15"),
+  instant("2026-10-29 23:15"),
+  instant("2026-10-30 23:15"),
+  instant("2026-10-31 23:15"),
+  instant("2026-11-02 00:15"),
+  instant("2026-11-03 00:15"),
+  instant("2026-11-04 00:15"),
+]
+
+fn shown_for_week(days: Str, start: Str, end: Str) -> Text {
+  shown(airs(days, start, end), autumn_week, is_undated: true)
+}
+
+test shown_for_week {
+  "daily", "2300", "0100"   => "Tue 3 Nov 2300, Tue 3 Nov 2200"
+  "Wed Thu", "2300", "0100" => "Thu 29 Oct 2300, Thu 29 Oct 2100"
+  "daily", "2300", "0015"   => "Sat 31 Oct 2300, Sat 31 Oct 2100"  // Later, it had just ended.
+  "daily", "2320", "2400"   => "Sat 31 Oct 2320, Sat 31 Oct 2100"  // in 5m, and later 15m ago
+  "daily", "2330", "2400"   => "Tue 3 Nov 2330, Tue 3 Nov 2200"    // in 15m, and later 15m ago
+  "Thu Fri", "2200", "2300" => "Fri 30 Oct 2200, Fri 30 Oct 2100"
+}
+
+test "each of the week's times is marked, so that the timeline can be moved to it" {
+  expect opened(airs("daily", "2300", "0100"), autumn_week, is_undated: true).heard
+    == autumn_week.map(span => span.from)
 }

@@ -23,6 +23,11 @@ pub fn compare(airtime: Airtime, heard: [Span], is_undated: Bool = false) -> Tim
   if is_a_day_out { :other_day } else { none }
 }
 
+// The minutes until the airing starts, or since it ended. It's 0 if it's on, or has just ended.
+pub fn gap_between(airing: Span, span: Span) -> Int {
+  max(max(airing.from - (span.to - 1), span.from - airing.to), 0)
+}
+
 fn shifted(span: Span, days: Int) -> Span {
   Span { from: span.from + days * day_minutes, to: span.to + days * day_minutes }
 }
@@ -34,11 +39,10 @@ fn nearest_miss(airtime: Airtime, heard: [Span]) -> Timing? {
   for span in heard {
     around = Span { from: span.from - longest_gap - 1, to: span.to + longest_gap }
     for airing in airtime.airings(around) {
-      is_later = airing.from >= span.to
-      gap = if is_later { airing.from - (span.to - 1) } else { span.from - airing.to }
+      gap = gap_between(airing, span)
       if gap >= smallest { continue }
       smallest = gap
-      nearest = if is_later { :starts_in(gap) } else { :ended_ago(gap) }
+      nearest = if airing.from >= span.to { :starts_in(gap) } else { :ended_ago(gap) }
     }
   }
 

@@ -128,6 +128,25 @@ test "the week has seven days, and the days beside it aren't wrong days" {
   expect screen_on(each("2027-01-02", "2026-12-23"), to_ships).contains("0 of 48 transmissions")
 }
 
+fn opens_at(today: Str, keys: Str) -> Text {
+  rest = screen_on(today, "{keys}\r").cut_text(", nearest ").1 else panic("nothing was opened")
+  rest.cut_text("  ").0
+}
+
+test opens_at {
+  "2027-01-07", undated                 => "Fri 1 Jan 2330"
+  "2027-01-07", "{undated}\x1b[B\x1b[B" => "Thu 7 Jan 2300"
+  "2027-03-16", undated                 => "Fri 12 Mar 2330"
+  "2027-03-20", "{undated}\x1b[B\x1b[B" => "Fri 19 Mar 2330"
+  "2027-01-01", to_ships                => "Sat 26 Dec 2130"
+}
+
+test "with no date, the timeline is around the time at which it was on" {
+  expect screen_after("{undated}\r").contains("from Fri 1 Jan 2200 UTC")
+  expect bar_after("{undated}\r", "5875 Radio")
+    == cells([("·", 18), ("■", 9), ("█", 1), ("■", 2), ("·", 18)])
+}
+
 test "Enter opens a candidate, with its score and its other frequencies" {
   screen = screen_after("{letter}\r")
   expect screen.contains("5875 kHz, Radio Meridian") and screen.contains("Letterbox, in English")
