@@ -49,6 +49,8 @@ A score starts at 100, and loses points for each detail that doesn't quite fit. 
 | A similar language | 10 |
 | Another language | 50, and it's listed only if it was on the air and near a frequency that was given |
 
+The list warns that broadcasts may be missing unless the loaded schedules cover every UTC day that the report's time touches, and the day before each, when a broadcast that crosses midnight would have begun. It names the latest day that isn't covered. A day is covered if it's in the season of any loaded row, so one row with a long season covers all of its days, even if the rest of their schedule isn't loaded.
+
 ## Schedules
 A schedule is a CSV file with these columns, in any order. Other columns are ignored.
 

@@ -1,5 +1,5 @@
 // The state of the interface, and what the user can do to it. It knows nothing about the screen.
-import ./airtime { Span, day_of }
+import ./airtime { Airtime, Span, day_of, is_airing }
 import ./form { Field, Form, Reading }
 import ./opened { Opened }
 import ./ranking { Candidate, Report }
@@ -14,8 +14,8 @@ pub type App {
   // When the form was last read, which decides what "today" is.
   read_at: ProofOnly<Moment> = proof_only(Moment.epoch()),
   pub readonly candidates: Frozen<List<Candidate>>,
-  // No loaded schedule covers the date of the report.
-  pub readonly is_out_of_season: Bool = false,
+  // The latest UTC day that the report needs a schedule for, and that no loaded one covers.
+  pub readonly uncovered_day: Int? = none,
   pub selected: Size = 0,
   pub readonly opened: Opened? = none,
 }
@@ -25,22 +25,40 @@ pub type App {
   claim form.has_details(@reading.report, @form, @languages.value)
   claim form.is_all_noted(@reading, @form)
   claim is_in_dial_order(@transmissions.value)
-  claim @is_out_of_season
-    == (not @reading.report.heard.is_empty()
-      and not is_covered(@transmissions.value, @reading.report.heard))
+  claim is_latest_uncovered(@uncovered_day, @transmissions.value, @reading.report.heard)
 
   // Nothing that the staff do changes the schedules.
   claim every method { identical(@transmissions, old @transmissions) }
 
-// Whether any of the time that was heard is between the start of a season's first day and the end
-// of its last.
-spec fn is_covered(transmissions: [Transmission], heard: [Span]) -> Bool {
+spec fn is_covered(day: Int, transmissions: [Transmission]) -> Bool {
   any transmission in transmissions {
-    any span in heard {
-      span.from < (transmission.airtime.season.last_day + 1) * 1440
-        and transmission.airtime.season.first_day * 1440 < span.to
-    }
+    transmission.airtime.season.first_day <= day <= transmission.airtime.season.last_day
   }
+}
+
+// Whether any of the time that was heard is on that day or the next.
+spec fn is_needed(day: Int, heard: [Span]) -> Bool {
+  any span in heard { span.from < (day + 2) * 1440 and day * 1440 < span.to }
+}
+
+spec fn is_latest_uncovered(named: Int?, transmissions: [Transmission], heard: [Span]) -> Bool {
+  latest = named else return every day: Int {
+    if is_needed(day, heard) { is_covered(day, transmissions) }
+  }
+
+  is_needed(latest, heard) and not is_covered(latest, transmissions) and every day: Int {
+    if day > latest and is_needed(day, heard) { is_covered(day, transmissions) }
+  }
+}
+
+// **No false silence.** If any broadcast at all, loaded or not, could have been on at the report's
+// time after starting on a day that no loaded schedule covers, the list warns.
+pub proof fn a_missing_schedule_is_noticed(app: App, missing: Airtime, airing: Span) {
+  require is_airing(missing, airing)
+  require any span in app.reading.report.heard { airing.from < span.to and span.from < airing.to }
+  require not is_covered(airing.from.floor_div(1440), app.transmissions.value)
+
+  claim app.uncovered_day is not none
 }
 
 spec fn is_in_dial_order(transmissions: [Transmission]) -> Bool {
@@ -111,20 +129,20 @@ fn App.rank(edit self, take typed: Form, take reading: Reading, now: ProofOnly<M
   proved require form.has_details(reading.report, typed, @languages.value)
   proved require form.is_all_noted(reading, typed)
 
-  @is_out_of_season = not reading.report.heard.is_empty()
-    and not has_season(@transmissions.value, reading.report.heard)
+  @uncovered_day = latest_uncovered(@transmissions.value, reading.report.heard)
   (@form, @reading, @read_at) = (typed, reading, now)
   @candidates = Frozen.of(ranking.rank(@reading.report, @transmissions.value))
   @selected = 0
 }
 
-fn has_season(transmissions: [Transmission], heard: [Span]) -> Bool {
-  claim result == is_covered(transmissions, heard)
+// The day before counts too, since a broadcast that crosses midnight is in that day's season.
+fn latest_uncovered(transmissions: [Transmission], heard: [Span]) -> Int? {
+  claim is_latest_uncovered(result, transmissions, heard)
 
-  transmissions.any(transmission => {
-    season = transmission.airtime.season
-    heard.any(
-      span => day_of(span.from) <= season.last_day and season.first_day <= day_of(span.to - 1)
-    )
-  })
+  var needed = List<Int>()
+  for span in heard {
+    for day in day_of(span.from) - 1..day_of(span.to - 1) + 1 { _ = needed.push_unique(day) }
+  }
+
+  needed.filter(day => not transmissions.any(loaded => loaded.airtime.season.has(day))).max()
 }

@@ -126,8 +126,9 @@ fn compare_with_model(rows: [Row], letter: Letter, world: World) {
   )
   expect listed == expected_list(rows, letter, world, heard)
 
-  is_covered = not rows.is_empty() and heard.any(at => 0 <= at / 1440 - world.first_day < 10)
-  expect app.is_out_of_season == (not heard.is_empty() and not is_covered)
+  days = heard.flat_map(at => [at / 1440 - 1, at / 1440])
+  uncovered = days.filter(day => rows.is_empty() or not (0 <= day - world.first_day < 10))
+  expect app.uncovered_day == uncovered.max()
 }
 
 // It's counted from the season's first day, and reaches two days before it and eight past its last.
@@ -234,31 +235,40 @@ test "between equal scores the nearer frequency is first, then the lower, then t
     == ["8995 0700-2000", "8995 1900-2000", "9005 0600-2000", "9005 1800-2000", "9010 0500-2000"]
 }
 
-// B26 is from 25 October 2026 to 27 March 2027. The other season is a single day.
-fn is_date_covered(date: Str, time: Str, zone_name: Str) -> Bool {
-  special = airs("daily", "1200", "1300", "2027-07-04..2027-07-04")
-  var app = App.new([on(9420), Transmission { ..on(9500), airtime: special }])
+// B26 is from 25 October 2026 to 27 March 2027. The others are 4 July and 5 July, a day each.
+fn day_warned_of(date: Str, time: Str, zone_name: Str) -> Text? {
+  specials = ["2027-07-04", "2027-07-05"].map(day => {
+    Transmission { ..on(9500), airtime: airs("daily", "1200", "1300", "{day}..{day}") }
+  })
+
+  var app = App.new([on(9420)] + specials)
   for (field, text) in [(Field.date, date), (Field.time, time), (Field.zone, zone_name)] {
     app.set_field(field, text, now)
   }
 
-  not app.is_out_of_season
+  app.uncovered_day.map(day => "{Date.from_day_number(day)}")
 }
 
-test is_date_covered {
-  "2026-10-24", "23:59", "UTC" => false
-  "2026-10-25", "00:00", "UTC" => true
-  "2027-03-27", "23:59", "UTC" => true
-  "2027-03-28", "00:00", "UTC" => false
-  "2027-03-28", "08:59", "+9"  => true
-  "2027-03-27", "19:00", "-5"  => false
-  "2026-10-24", "", "UTC"      => false
-  "2026-10-24", "", "-0:01"    => true
-  "2027-03-27", "", "UTC"      => true
-  "2027-03-28", "", "UTC"      => false
-  "2027-03-28", "", "+0:01"    => true
-  "2027-07-04", "03:00", "UTC" => true
-  "2030-01-01", "03:00", "?"   => true  // Nothing is said about a date that isn't used.
+test day_warned_of {
+  "2026-10-24", "23:59", "UTC" => "2026-10-24"
+  "2026-10-25", "00:00", "UTC" => "2026-10-24"
+  "2026-10-25", "23:59", "UTC" => "2026-10-24"
+  "2026-10-26", "00:00", "UTC" => none
+  "2027-03-27", "23:59", "UTC" => none
+  "2027-03-28", "00:00", "UTC" => "2027-03-28"
+  "2027-03-28", "08:59", "+9"  => none
+  "2027-03-27", "19:00", "-5"  => "2027-03-28"
+  "2026-10-24", "", "UTC"      => "2026-10-24"
+  "2026-10-24", "", "-0:01"    => "2026-10-24"
+  "2026-10-26", "", "UTC"      => none
+  "2026-10-26", "", "+0:01"    => "2026-10-24"
+  "2027-03-27", "", "UTC"      => none
+  "2027-03-27", "", "-0:01"    => "2027-03-28"
+  "2027-03-28", "", "UTC"      => "2027-03-28"
+  "2027-03-28", "", "+0:01"    => "2027-03-28"
+  "2027-07-04", "03:00", "UTC" => "2027-07-03"
+  "2027-07-05", "03:00", "UTC" => none
+  "2030-01-01", "03:00", "?"   => none  // Nothing is said about a date that isn't used.
 }
 
 test "a language can be typed even if it's only ever a transmission's second" {

@@ -3,6 +3,7 @@ import extra/term_ui as ui
 import extra/tui { Style }
 import ./app { App }
 import ./form { Field }
+import ./local_time
 import ./ranking { Candidate }
 import ./wording { aim_text, timing_text }
 
@@ -53,8 +54,12 @@ fn candidate_panel(edit app: App) {
   count = app.candidates.value.size
   total = app.transmissions.value.size.with_noun("transmission", "transmissions")
   ui.panel("{count} of {total}", height: :fill, () => {
-    if app.is_out_of_season {
-      ui.label("No loaded schedule covers that date.", style: ui.theme().error)
+    if app.uncovered_day is some(day) {
+      named = local_time.universal_day_text(day)
+      ui.text(
+        "No loaded schedule covers {named} UTC, so broadcasts may be missing.",
+        style: ui.theme().error,
+      )
     }
 
     if count == 0 { return ui.label("Nothing in the loaded schedules fits.") }

@@ -159,6 +159,11 @@ pub fn universal_text(minute: Int) -> Text {
   zone.format("%a %-d %b %H%M", Moment.from_ms(minute * 60_000))
 }
 
+// Such as "Sat 24 Oct 2026".
+pub fn universal_day_text(day: Int) -> Text {
+  zone.format("%a %-d %b %Y", Moment.from_ms(day * 86_400_000))
+}
+
 // Such as "Fri 1 Jan".
 pub fn short_date_text(date: Date) -> Text { zone.format("%a %-d %b", date.start_of_day()) }
 

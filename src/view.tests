@@ -50,8 +50,13 @@ test "a local time is shown in UTC, and ranks what was on" {
 }
 
 test "it says when no schedule covers the date" {
-  expect screen_after("\t\t19:00\t8 Jul 2027").contains("No loaded schedule covers that date.")
+  expect screen_after("\t\t19:00\t8 Jul 2027")
+    .contains("No loaded schedule covers Thu 8 Jul 2027 UTC, so broadcasts may be missing.")
   expect not screen_after("\t\t19:00\t8 Jan 2027").contains("No loaded schedule")
+}
+
+test "the whole warning is shown on a narrow screen" {
+  expect frame_after("\t\t19:00\t8 Jul 2027", (60, 24)).text().contains("may be missing.")
 }
 
 test "the listener's place decides between two transmissions on one frequency" {
@@ -145,6 +150,28 @@ test "with no date, the timeline is around the time at which it was on" {
   expect screen_after("{undated}\r").contains("from Fri 1 Jan 2200 UTC")
   expect bar_after("{undated}\r", "5875 Radio")
     == cells([("·", 18), ("■", 9), ("█", 1), ("■", 2), ("·", 18)])
+}
+
+fn warns_of(today: Str, keys: Str) -> Text? {
+  (try screen_on(today, keys).cut_text("No loaded schedule covers ").1).cut_text(" UTC").0
+}
+
+test warns_of {
+  "2027-01-07", "6195\tEnglish\t0030\t25 Oct 2026\t\tUTC" => "Sat 24 Oct 2026"
+  "2027-01-07", "6195\tEnglish\t0030\t26 Oct 2026\t\tUTC" => none
+  "2026-10-27", "6195\tEnglish\t0030\t\t\tUTC"            => "Sat 24 Oct 2026"
+  "2027-01-07", "\t\t\t27 Mar 2027"                       => none
+  "2027-01-07", "\t\t\t27 Mar 2027\tNew York"             => "Sun 28 Mar 2027"
+  "2027-01-07", "\t\t7:15pm\t9 Apr 2027\tNew York"        => "Fri 9 Apr 2027"
+  "2030-01-01", "6195\tEnglish"                           => none
+  "2027-01-07", "\t\t\t9 Apr 2027\x0e"                    => none
+}
+
+test "the warning doesn't change the list" {
+  expect rows_of(screen_on("2027-01-07", "6195\tEnglish\t0030\t25 Oct 2026\t\tUTC"))
+    == ["55 6195 Asia Morning, wrong day"]
+  expect rows_of(screen_on("2026-10-27", "6195\tEnglish\t0030\t\t\tUTC"))[0]
+    == "100 6195 Asia Morning, on air"
 }
 
 test "Enter opens a candidate, with its score and its other frequencies" {
