@@ -63,6 +63,8 @@ A schedule is a CSV file with these columns, in any order. Other columns are ign
 - `language` may be several, as in `Spanish/English`. A name such as `Portuguese (Brazil)` is found by any of its words.
 - `beam` is in degrees from true north, so 0 is north. Write `ND` for no direction.
 
+Rows whose eleven columns are all read the same are one transmission, in one file or several. Rows that differ in any of them are all kept, and no file overrides another. So load a revision in place of the old file, or the rows that it changed or dropped will still be listed.
+
 If a row is wrong, the program prints its file, its line and the reason, and doesn't start.
 
 ## What's proved

@@ -85,9 +85,10 @@ pub proof fn ties_are_in_dial_order(app: App, upper: Size, lower: Size) {
   )
 }
 
-pub fn App.new(take transmissions: List<Transmission>) -> App {
-  claim is_permutation(result.transmissions.value, old transmissions)
+pub fn App.new(take rows: List<Transmission>) -> App {
+  claim is_permutation(result.transmissions.value, schedule.without_repeats(old rows))
 
+  var transmissions = schedule.without_repeats(rows)
   transmissions.sort_by(transmission => (transmission.khz, transmission.airtime.start))
   languages = Frozen.of(schedule.languages(transmissions))
   candidates = Frozen.of(ranking.rank(Report {}, transmissions))

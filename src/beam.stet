@@ -76,7 +76,9 @@ fn parse_degrees(text: Str, positive: Str, negative: Str, limit: F64) -> F64? {
   if not digits.bytes.all(byte => byte.is_digit() or byte == '.') { return none }
   degrees = try digits.to_float()
   if degrees > limit { return none }
-  if reversed is none { degrees } else { -degrees }
+
+  // Negating would give -0 for 0W, and then a row with it wouldn't repeat one with 0E.
+  if reversed is none { degrees } else { 0.0 - degrees }
 }
 
 pub fn Point.text(self) -> Text {

@@ -38,11 +38,20 @@ test "every schedule is shown, Ctrl-Q quits, and the terminal is put back" {
   expect last_screen().contains("Winter Radio") and last_screen().contains("Summer Radio")
 }
 
-test "rows that repeat each other are all kept" {
+test "rows that repeat each other count once, in one file or several" {
   run_as_written()
-  Fs.files["a27.csv"] = concat(["{header}\n{winter_row}\n{winter_row}\n"])
+  Fs.files["a27.csv"] = concat(["{header}\n{winter_row}\n{summer_row}\n{summer_row}\n"])
   Stdin.after(1s, "\x11")
-  expect main() == 0 and last_screen().contains("3 of 3 transmissions")
+  expect main() == 0 and last_screen().contains("2 of 2 transmissions")
+}
+
+test "a bad row is reported wherever it's repeated" {
+  run_as_written()
+  bad_row = winter_row.replace("Kranji", "")
+  Fs.files["b26.csv"] = concat(["{header}\n{bad_row}\n{bad_row}\n"])
+  Env.arguments = ["b26.csv", "b26.csv"]
+  expect main() == 1
+  expect Log.lines == [2, 3, 2, 3].map(line => "b26.csv:{line}: site is empty")
 }
 
 test "one bad schedule stops it, wherever it comes among good ones" {

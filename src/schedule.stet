@@ -147,6 +147,48 @@ fn parse_languages(text: Str) -> List<Text>? {
   if keys.is_empty() { none } else { keys }
 }
 
+// All that's read from a row, in a form that a Set can hold.
+type Identity {
+  khz: Khz,
+  airtime: read Airtime,
+  station: Str,
+  program: Str,
+  language: Str,
+  language_keys: [Text],
+  site: Str,
+  location: (u64, u64),
+  beam: Beam,
+}
+
+fn Transmission.identity(self) -> Identity {
+  Identity {
+    khz: @khz,
+    airtime: @airtime,
+    station: @station,
+    program: @program,
+    language: @language,
+    language_keys: @language_keys,
+    site: @site,
+    location: (@location.latitude.bits(), @location.longitude.bits()),
+    beam: @beam,
+  }
+}
+
+// Keeps the first of each set of rows that were read the same, in their order.
+pub fn without_repeats(take rows: List<Transmission>) -> List<Transmission> {
+  var seen = Set<Identity>(), is_first = List<Bool>()
+  seen.reserve(rows.size)
+  for row in rows { is_first.push(seen.put(row.identity())) }
+
+  var kept = List<Transmission>()
+  kept.reserve(seen.size)
+  for at, row in take rows {
+    if is_first[at] { kept.push(row) }
+  }
+
+  kept
+}
+
 // Returns the key of each language that any of them is in.
 pub fn languages(transmissions: [Transmission]) -> List<Text> {
   var keys = Set<Text>()

@@ -5,8 +5,13 @@ import ./schedule
 const sample: Str = embed "../sample/b26.csv"
 
 // Returns the frame that's on the screen after these keys are typed.
-fn frame_after(keys: Str, size: (Int, Int) = (80, 24), clock: Moment = now) -> tui.Frame {
-  var app = App.new(schedule.parse(sample)), session = ui.Session.new(size)
+fn frame_after(
+  keys: Str,
+  size: (Int, Int) = (80, 24),
+  clock: Moment = now,
+  files: [Str] = [sample],
+) -> tui.Frame {
+  var app = App.new(files.flat_map(file => schedule.parse(file))), session = ui.Session.new(size)
   session.send_keys(keys)
   session.render((edit provider) => with ui.View = edit provider { show(edit app, clock) })
 }
@@ -172,6 +177,31 @@ test "the warning doesn't change the list" {
     == ["55 6195 Asia Morning, wrong day"]
   expect rows_of(screen_on("2026-10-27", "6195\tEnglish\t0030\t\t\tUTC"))[0]
     == "100 6195 Asia Morning, on air"
+}
+
+test "loading the same rows again, in any order, changes nothing on any screen" {
+  lines = sample.lines()
+  backward = "{lines[0]}\n{lines[1..].reversed().join("\n")}"
+  keys = each("", letter, "{letter}\r", "{undated}\r", "9410\r")
+  twice = frame_after(keys, (120, 60), files: [sample, each(sample, backward[..])])
+  expect twice.runs() == frame_after(keys, (120, 60)).runs()
+}
+
+test "a revised row is listed beside the old one, and a repeated one isn't" {
+  revision = """
+    {sample.lines()[0]}
+    5885,2300,0100,Sat-Sun,B26,Gulf Coast Radio,Mundo DX,Spanish/English,Okeechobee,27.5N 80.9W,160
+    5875,2330,0030,Fri,B26,Radio Meridian,Letterbox,English,Woofferton,52.3N 2.7W,114
+    """
+  screen = frame_after(letter, (110, 30), files: [sample, revision]).text()
+  expect screen.contains("4 of 49 transmissions")
+  expect rows_of(screen) == [
+    "98 5875 Letterbox, on air",
+    "83 5875 Letterbox, on air",
+    "77 5850 Night Owls, on air",
+    "38 5885 Mundo DX, wrong day",
+  ]
+  expect frame_after(letter, files: [sample, sample]).text().contains("3 of 48 transmissions")
 }
 
 test "Enter opens a candidate, with its score and its other frequencies" {

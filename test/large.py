@@ -27,11 +27,13 @@ with open("large.csv", "w") as file:
         ]
         file.write(",".join(map(str, cells)) + "\n")
 
-with Terminal("large.csv") as terminal:
+# Every row of the second copy is a repeat.
+with Terminal("large.csv", "large.csv") as terminal:
     for step, keys, text in [
-        ("load", "", "transmissions"),
+        ("load", "", f"{ROWS} of {ROWS:,} transmissions"),
         ("rank all by beam", "\t\t\t\tKano", "Africa/Lagos"),
-        ("type the rest", "\t\t9421\tHausa\t20:10\t8 Jan 2027", "Fri 8 Jan 1910 UTC"),
+        ("rank all by a week", "\t\t\t\t20:10", "1910 UTC"),
+        ("type the rest", "\t8 Jan 2027\t\t\t9421\tHausa", "hausa"),
         ("open", "\r", "Needle, in Hausa"),
     ]:
         began = time.monotonic()
