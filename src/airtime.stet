@@ -98,6 +98,9 @@ pub fn Airtime.airings(self, span: Span) -> List<Span> {
   }
 
   claim result.is_empty() == not airs_during(self, span)
+  claim every later in 0..result.size {
+    every earlier in 0..later { result[earlier].from < result[later].from }
+  }
 
   var found = List<Span>()
   for day in day_of(span.from) - 1..day_of(span.to) + 1 {
@@ -113,6 +116,11 @@ pub fn Airtime.airings(self, span: Span) -> List<Span> {
       == not any earlier in @season.first_day..min(day, @season.last_day + 1) {
         day_reaches(self, earlier, span)
       }
+
+    invariant every later in 0..found.size {
+      found[later].from < day * 1440
+        and every earlier in 0..later { found[earlier].from < found[later].from }
+    }
 
     if @starts_on(day) and @airing_on(day).overlaps(span) { found.push(@airing_on(day)) }
   }
@@ -139,6 +147,15 @@ pub fn Airtime.nearest_airing(self, span: Span) -> Span? {
   claim every airing: Span {
     if is_airing(self, airing) and span.has(airing.from) {
       result is some(nearest) and span.has(nearest.from)
+    }
+  }
+
+  // One that's still to come is chosen only if it's nearer than all that have ended.
+  claim every airing: Span {
+    if is_airing(self, airing)
+        and result is some(nearest)
+        and airing.to <= span.from < span.to <= nearest.from {
+      minutes_apart(nearest, span) < minutes_apart(airing, span)
     }
   }
 

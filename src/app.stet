@@ -1,6 +1,8 @@
 // The state of the interface, and what the user can do to it. It knows nothing about the screen.
+import time { Date }
 import ./airtime { Airtime, Span, day_of, is_airing }
 import ./form { Field, Form, Reading }
+import ./local_time
 import ./opened { Opened }
 import ./ranking { Candidate, Report }
 import ./schedule { Transmission }
@@ -26,6 +28,21 @@ pub type App {
   claim form.is_all_noted(@reading, @form)
   claim is_in_dial_order(@transmissions.value)
   claim is_latest_uncovered(@uncovered_day, @transmissions.value, @reading.report.heard)
+
+  // **A letter is days old.** With a time and no date, whatever fits the report and was on at that
+  // local time on any of the seven days is listed as on the air.
+  claim every date: Date {
+    every moment: Moment {
+      if form.is_in_past_week(moment, date, @form, @read_at) {
+        ranking.lists_all_on_at(
+          @candidates.value,
+          local_time.minute_of(moment),
+          @reading.report,
+          @transmissions.value,
+        )
+      }
+    }
+  }
 
   // Nothing that the staff do changes the schedules.
   claim every method { identical(@transmissions, old @transmissions) }
@@ -86,7 +103,7 @@ pub proof fn ties_are_in_dial_order(app: App, upper: Size, lower: Size) {
 }
 
 pub fn App.new(take rows: List<Transmission>) -> App {
-  claim is_permutation(result.transmissions.value, schedule.without_repeats(old rows))
+  claim is_permutation(result.transmissions.value, schedule.first_appearances(old rows))
 
   var transmissions = schedule.without_repeats(rows)
   transmissions.sort_by(transmission => (transmission.khz, transmission.airtime.start))
@@ -134,16 +151,50 @@ fn App.rank(edit self, take typed: Form, take reading: Reading, now: ProofOnly<M
   (@form, @reading, @read_at) = (typed, reading, now)
   @candidates = Frozen.of(ranking.rank(@reading.report, @transmissions.value))
   @selected = 0
+
+  prove every date: Date {
+    every moment: Moment {
+      if form.is_in_past_week(moment, date, @form, @read_at) {
+        @reading.report.heard.has(Span {
+          from: local_time.minute_of(moment),
+          to: local_time.minute_of(moment) + 1,
+        })
+      }
+    }
+  } by {
+    form.the_past_week_is_heard(@reading.report.heard, moment, date, @form, @read_at)
+  }
 }
 
-// The day before counts too, since a broadcast that crosses midnight is in that day's season.
 fn latest_uncovered(transmissions: [Transmission], heard: [Span]) -> Int? {
   claim is_latest_uncovered(result, transmissions, heard)
 
-  var needed = List<Int>()
-  for span in heard {
-    for day in day_of(span.from) - 1..day_of(span.to - 1) + 1 { _ = needed.push_unique(day) }
+  days_needed(heard).filter(day => not has_season(transmissions, day)).max()
+}
+
+// The day before counts too, since a broadcast that crosses midnight is in that day's season.
+fn days_needed(heard: [Span]) -> List<Int> {
+  claim every day: Int { result.has(day) == is_needed(day, heard) }
+
+  var days = List<Int>()
+  for at, span in heard {
+    invariant every other: Int { days.has(other) == is_needed(other, heard[..at]) }
+
+    first = day_of(span.from) - 1
+    for day in first..day_of(span.to - 1) + 1 {
+      invariant every other: Int {
+        days.has(other) == (is_needed(other, heard[..at]) or first <= other < day)
+      }
+
+      _ = days.push_unique(day)
+    }
   }
 
-  needed.filter(day => not transmissions.any(loaded => loaded.airtime.season.has(day))).max()
+  days
+}
+
+fn has_season(transmissions: [Transmission], day: Int) -> Bool {
+  claim result == is_covered(day, transmissions)
+
+  transmissions.any(transmission => transmission.airtime.season.has(day))
 }

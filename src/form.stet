@@ -65,6 +65,41 @@ spec fn is_converted_from(known: Zone?, heard: [Span], form: Form, now: Moment) 
   }
 }
 
+// Whether the form has a time and no date, and the listener's clocks showed that time at this
+// moment, on a date that's their today or one of the six before.
+pub spec fn is_in_past_week(moment: Moment, date: Date, form: Form, now: Moment) -> Bool {
+  local_zone = zone_meant(form) else return false
+  clock = clock_meant(form) else return false
+  form.typed(:date) is none
+    and 0 <= local_zone.to_local(now).date.day_number() - date.day_number() <= 6
+    and local_time.is_ordinary(date)
+    and local_time.is_showing(moment, local_zone, LocalTime { date, time: clock })
+}
+
+pub proof fn the_past_week_is_heard(
+  heard: [Span],
+  moment: Moment,
+  date: Date,
+  form: Form,
+  now: Moment,
+) {
+  spec minute = local_time.minute_of(moment)
+
+  require is_converted(heard, form, now), is_in_past_week(moment, date, form, now)
+
+  claim heard.has(Span { from: minute, to: minute + 1 })
+
+  local_zone = zone_meant(form) else return
+  clock = clock_meant(form) else return
+  local_time.each_showing_is_in_the_week(
+    heard,
+    local_zone,
+    local_zone.to_local(now).date,
+    LocalTime { date, time: clock },
+    moment,
+  )
+}
+
 spec fn tuning_meant(form: Form) -> Tuning? { tuning.parse(try form.typed(:frequency)) }
 
 spec fn guess_meant(form: Form, languages: [Text]) -> Guess? {

@@ -109,6 +109,12 @@ pub spec fn converts_day(day: Span?, local_zone: Zone, date: Date) -> Bool {
 pub fn universal_times(local_zone: Zone, wall: LocalTime) -> List<Span> {
   claim if is_ordinary(wall.date) { converts_time(result, local_zone, wall) }
 
+  claim every moment: Moment {
+    if is_ordinary(wall.date) and is_showing(moment, local_zone, wall) {
+      result.has(Span { from: minute_of(moment), to: minute_of(moment) + 1 })
+    }
+  }
+
   moments: List<Moment> = match local_zone.to_moment(wall) {
     :unique(moment) => [moment]
     :ambiguous(first, second) | :skipped(first, second) => [first, second]
@@ -125,6 +131,37 @@ pub spec fn converts_week(heard: [Span], local_zone: Zone, today: Date, clock: T
         and universal_times(local_zone, LocalTime { date, time: clock }).has(span)
     }
   }
+}
+
+// Whether this is the first or the last moment at which the zone's clocks showed that date and
+// time.
+pub spec fn is_showing(moment: Moment, local_zone: Zone, wall: LocalTime) -> Bool {
+  local_zone.shows(moment, wall)
+    and ((every other: Moment {
+      if local_zone.shows(other, wall) { moment <= other }
+    })
+      or (every other: Moment {
+        if local_zone.shows(other, wall) { other <= moment }
+      }))
+}
+
+pub proof fn each_showing_is_in_the_week(
+  heard: [Span],
+  local_zone: Zone,
+  today: Date,
+  wall: LocalTime,
+  moment: Moment,
+) {
+  spec back = today.day_number() - wall.date.day_number()
+  spec minute = Span { from: minute_of(moment), to: minute_of(moment) + 1 }
+
+  require converts_week(heard, local_zone, today, wall.time), 0 <= back <= 6
+  require is_ordinary(wall.date), is_showing(moment, local_zone, wall)
+
+  claim heard.has(minute)
+
+  prove today.plus_days(-back) == wall.date
+  prove universal_times(local_zone, wall).has(minute)
 }
 
 // Returns the listener's today and their six days before, with the earliest first.

@@ -127,14 +127,29 @@ pub fn Opened.move_window(edit self, hours: Int, transmissions: [Transmission]) 
 
 // Which of the times that the listener may have meant fits best. Returns none if they gave none.
 fn likeliest_time(airtime: Airtime, report: Report) -> Span? {
-  if not report.is_undated {
-    return report.heard.min_by(span => nearest(airtime, span).distance(span))
+  if report.is_undated { return latest_of_nearest(airtime, report.heard) }
+  report.heard.min_by(span => nearest(airtime, span).distance(span))
+}
+
+fn latest_of_nearest(airtime: Airtime, heard: [Span]) -> Span? {
+  claim if result is some(meant) { heard.has(meant) } else { heard.is_empty() }
+  claim if result is some(meant) and every span in heard { span.to == span.from + 1 } {
+    is_latest_of_nearest(nearest(airtime, meant), meant.from, airtime, heard)
   }
 
-  report.heard.min_by(span => {
-    airing = nearest(airtime, span)
-    (not airing.overlaps(span), timing.gap_between(airing, span), -span.from)
-  })
+  heard.min_by(span => (miss(airtime, span), -span.from))
+}
+
+// The minutes by which it was off the air, or -1 if it was on.
+fn miss(airtime: Airtime, span: Span) -> Int {
+  claim if span.to == span.from + 1 {
+    result == missed_by(nearest(airtime, span), span.from) and every other: Span {
+      if is_airing(airtime, other) { result <= missed_by(other, span.from) }
+    }
+  }
+
+  airing = nearest(airtime, span)
+  if airing.overlaps(span) { -1 } else { timing.gap_between(airing, span) }
 }
 
 fn window_from(from: Int) -> Span { Span { from, to: from + timeline_hours * 60 } }

@@ -97,10 +97,31 @@ spec fn is_aim_at_listener(aim: Aim?, report: Report, transmission: Transmission
   aim is some(found) and beam.is_aim(found, transmission.beam, transmission.location, listener)
 }
 
+// Whether it's within reach of the frequency, and in the language or one like it.
+spec fn fits_frequency_and_language(report: Report, transmission: Transmission) -> Bool {
+  is_within_reach(report, transmission) and language_distance(report, transmission) < 2
+}
+
 spec fn fits_every_detail(report: Report, transmission: Transmission) -> Bool {
-  is_within_reach(report, transmission)
-    and language_distance(report, transmission) < 2
+  fits_frequency_and_language(report, transmission)
     and (report.heard.is_empty() or was_on(report, transmission))
+}
+
+// Whether each transmission that fits, and that was on in that minute, is listed as on the air.
+pub spec fn lists_all_on_at(
+  listed: [Candidate],
+  minute: Int,
+  report: Report,
+  transmissions: [Transmission],
+) -> Bool {
+  every index, transmission in transmissions {
+    if fits_frequency_and_language(report, transmission)
+        and airs_during(transmission.airtime, Span { from: minute, to: minute + 1 }) {
+      any candidate in listed {
+        candidate.index == index and candidate.fit.timing == some(:on_air)
+      }
+    }
+  }
 }
 
 // Whether the fit is true of that transmission.
@@ -242,6 +263,10 @@ pub fn rank(report: Report, transmissions: [Transmission]) -> List<Candidate> {
 
   claim every lower in 0..result.size {
     every upper in 0..lower { result[upper].index != result[lower].index }
+  }
+
+  claim every span in report.heard {
+    if span.to == span.from + 1 { lists_all_on_at(result, span.from, report, transmissions) }
   }
 
   // None is below one that it beats.

@@ -23,9 +23,9 @@ pub fn compare(airtime: Airtime, heard: [Span], is_undated: Bool = false) -> Tim
   if is_a_day_out { :other_day } else { none }
 }
 
-// The minutes until the airing starts, or since it ended. It's 0 if it's on, or has just ended.
+// The minutes until an airing that wasn't on starts, or since it ended.
 pub fn gap_between(airing: Span, span: Span) -> Int {
-  max(max(airing.from - (span.to - 1), span.from - airing.to), 0)
+  max(airing.from - (span.to - 1), span.from - airing.to)
 }
 
 fn shifted(span: Span, days: Int) -> Span {
