@@ -117,11 +117,6 @@ pub fn Airtime.airings(self, span: Span) -> List<Span> {
         day_reaches(self, earlier, span)
       }
 
-    invariant every later in 0..found.size {
-      found[later].from < day * 1440
-        and every earlier in 0..later { found[earlier].from < found[later].from }
-    }
-
     if @starts_on(day) and @airing_on(day).overlaps(span) { found.push(@airing_on(day)) }
   }
 

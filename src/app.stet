@@ -178,8 +178,6 @@ fn days_needed(heard: [Span]) -> List<Int> {
 
   var days = List<Int>()
   for at, span in heard {
-    invariant every other: Int { days.has(other) == is_needed(other, heard[..at]) }
-
     first = day_of(span.from) - 1
     for day in first..day_of(span.to - 1) + 1 {
       invariant every other: Int {

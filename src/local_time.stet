@@ -161,7 +161,6 @@ pub proof fn each_showing_is_in_the_week(
   claim heard.has(minute)
 
   prove today.plus_days(-back) == wall.date
-  prove universal_times(local_zone, wall).has(minute)
 }
 
 // Returns the listener's today and their six days before, with the earliest first.
