@@ -26,6 +26,8 @@ To try it, type `5880`, `English`, `7:15pm`, `8 Jan 2027` and `New York`, with T
 
 Up and Down choose a candidate, and Enter opens it. That shows why it scored as it did, the other frequencies with its program, and a timeline of the stations within 15 kHz, with the listener's time marked. Left and Right move the timeline by an hour, and Esc goes back to the list. There, Ctrl-N clears the form for the next letter. Ctrl-Q quits.
 
+A letter is days old when it's opened, so a time with no date is tried on each of the listener's last seven days, today included. A transmission then opens at the latest of those times at which it was on, or else came nearest.
+
 ## The report
 Every field is optional. Beside each is how it was understood, or why it isn't being used.
 
@@ -70,11 +72,14 @@ If a row is wrong, the program prints its file, its line and the reason, and doe
 ## What's proved
 These hold for any loaded transmissions and anything that's typed. They start from what each field and each row is read as, and end before the screen is drawn.
 
+**The schedules**
+- Every row that's read is kept, just once, and nothing else is. Loading any of them again leaves the same transmissions. That their order and the screens stay the same is only tested, and so is which spellings are read the same.
+
 **The report**
 - The list is always ranked by the details that are in the form, with the listener's time converted, date included. That's the minute in which their zone's clocks showed it, or the first and the last if they showed it twice. A time that was skipped is tried at the two minutes that the zone library gives.
-- A time with no date is on the listener's today, and a date with no time runs from its start in their zone to the start of the next. Neither is matched while the zone is unknown, or the date can't be read.
+- A time with no date is on the listener's today and on each of their six days before, by that day's own clocks, and on no other. A date with no time runs from its start in their zone to the start of the next. Neither is matched while the zone is unknown, or the date can't be read.
 - A detail that's typed is flagged exactly when it isn't used.
-- The list warns that no schedule covers the date exactly when none of the converted time is on a day of a loaded season.
+- The list warns exactly when a UTC day that the converted time touches, or the day before one, is in no loaded row's season, and it picks the latest such day. So it warns whenever a broadcast that was on then could have started on a day that no loaded schedule covers.
 
 The conversion is proved for the years 1 to 9997, and relies on the zone library's own proofs. That a city or a typed zone has the right clocks is only tested.
 
@@ -82,17 +87,19 @@ The conversion is proved for the years 1 to 9997, and relies on the zone library
 - A transmission counts as on the air exactly when it started on one of its weekdays, in its season, and hasn't ended. So one that crosses midnight belongs to the day on which it starts.
 - A transmission that was off the air never ranks above one that was on and whose language fits as well, whatever their frequencies and beams.
 - Every transmission that was on the air, within reach of the frequency, and in the language or one that's taken to be like it, is listed. No row is listed twice, and none that's out of reach is listed.
+- With a time and no date, such a transmission is listed as on the air if it was on at that local time on any of the seven days. Nothing is then listed as "wrong day".
 - A beam's angle is between the transmission's own heading and the bearing from its own site to the listener. Working out that bearing is only tested.
 - With all else the same, a nearer frequency ranks higher, and a beam at a smaller angle never scores less. Among those that weren't off the air, a beam that's 6° nearer ranks higher, where any angle over 90° counts as 90°.
 - Between equal scores the nearer frequency is first, and then the lower frequency and the earlier start.
 
 **An opened transmission**
-- It's the one that was selected, at the airing that's nearest to any time that the listener may have meant, or to now if there's none. For a date with no time, that's an airing that starts on that date, if it has one.
+- It's the one that was selected, at the airing that's nearest to any time that a letter with a date may mean, or to now if there's no date and no time. For a date with no time, that's an airing that starts on that date, if it has one.
+- For a time with no date, it's at the latest of the week's times at which it was on, or else the latest at which it came nearest. That time is within half an hour of the timeline's middle.
 - Its other frequencies are exactly those with the same program that are on during that airing, or whose season has the day on which it starts. Those that are on come first. Telling whether two programs are the same, and whether a frequency carries all of the airing or a part, is only tested.
-- Its neighbors are exactly the others within 15 kHz that are on the air in the timeline's hours. Choosing those hours is only tested.
+- Its neighbors are exactly the others within 15 kHz that are on the air in the timeline's hours. Choosing those hours is otherwise only tested.
 
 ## What's only tested
-The rest is only tested: reading the schedules and each field's text, which languages a name means and which are alike, which near misses are listed, the exact scores, the keys and the screens. A plain model, with its own clocks, checks the whole list from the typed text on. It covers offsets in quarter hours, clock changes in real cities, and letters with no date or no time. A script runs the built program on 200,000 transmissions.
+The rest is only tested: reading the schedules and each field's text, which languages a name means and which are alike, which near misses are listed, the exact scores, the wording of the notes and the warning, the keys and the screens. A plain model, with its own clocks, checks the whole list from the typed text on. It covers offsets in quarter hours, clock changes in real cities, and letters with no date or no time. A script runs the built program on 200,000 transmissions, loaded twice.
 
 It isn't proved that the program never panics. Indexes, arithmetic and a few assumptions, such as that every loaded row airs at some time, are checked as it runs.
 
