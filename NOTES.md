@@ -1,7 +1,7 @@
 # Notes
 
 ## Open questions about the spec
-None.
+- How should a range be scored when the clocks change partway through it, as in `12:30-1:30am`? The ticket only shows one that's wholly in the repeated hour. For now it has two readings, each with all of the range's minutes: one takes the earlier universal time of every minute that has two, and one the later. Either way, whatever was on in any of those minutes is listed.
 
 ## Rules that must always hold
 1. A broadcast that crosses midnight belongs to the weekday on which it starts.
@@ -13,15 +13,26 @@ None.
 7. With a time and no date, a transmission that fits the report and was on at that local time on any of the seven days is listed as on the air.
 8. If a broadcast that was on at the report's time could have started on a day that no loaded schedule covers, the list says so.
 9. Loading the same rows again changes nothing on any screen, and a row that differs from all others is never lost.
+10. A transmission that fits the report, and was on in any minute that its rough time and date may mean, is listed as "on air" or "partly on".
 
 ## Other rules
 - "Fits the same details" is read widely. An off-air transmission never ranks above a listed on-air one whose language fits as well, however much better its frequency and beam are. It can only come first by fitting the language better.
 - A broadcast's weekday is the UTC day on which it starts. The same day decides which season it's in.
 - A schedule is a CSV file with a row for each transmission.
 - "The same program" is the same station, program name and language.
+- A weekday, or a date with no year, is the latest such day that isn't after the listener's today. It then counts as a date that was given, and its note gives it in full. Weekdays, like months, may be cut to three letters or more.
+- A weekday before a date only checks it, so `Fri 8 Jan` isn't taken back to a year in which that was a Friday. If they disagree the date isn't used, and its note gives the true weekday.
+- An hour from 1 to 12 with no am or pm is read as both, unless it has a leading zero or is four digits with nothing between them. So `10:30` is both, and `1030` isn't.
+- A range is every minute from its start up to its end. It starts on the date, may run past midnight, and may end at `2400` or `24:00`. It has each reading of its ends that lasts from a minute to under 12 hours on the listener's clock, and is refused if it has none, or if it runs past the year 9999.
+- `morning` is 0500-1200, `afternoon` 1200-1800, `evening` 1700-2300 and `night` 2100-0500, which runs into the next day.
+- Each minute of a rough time is converted as it would be alone. Being on in any of them is being on the air, and near misses, "wrong day" and the warning are found from all of them.
+- The note for a range or a part of the day gives each unbroken stretch of its universal minutes, in order, as in `Sat 0000-0100 UTC`. It has no weekday if there's no date, and a stretch that ends at midnight ends at `2400`.
+- A range costs 10 times the share of its minutes in which the transmission was off, rounded up, in its best reading. One that was on for only some of them shows as "partly on", and is on the air for every other rule. A part of the day never costs those points.
+- For a rough time, a transmission opens in the latest of the readings that it fits best. That's the one with the fewest of a range's minutes off, or else any in which it was on, or else the nearest miss that the list would show, or else one that makes it "wrong day".
+- Within that reading, the airing and the timeline are at the first minute in which it was on, or else the last at which it came nearest. The timeline marks the minutes of every reading, except for a part of the day.
 - A time with no date means that time on the listener's today, or on any of their six days before, each converted by its own date's clocks. "Today" is as of the last change to the form. A transmission that was on at none of those times is listed by its nearest miss, and never as "wrong day".
 - For a time with no date, the note beside the date names the first and the last of the seven days. The note beside the time gives each different UTC time once, in the order of those days.
-- For a time with no date, a transmission opens at the latest of those times at which it was on, or else the latest at which it came nearest, and the timeline is around that time. Misses are measured as the list shows them, so "in 15m" and "15m ago" are equally near. The list names the earlier of two such misses.
+- For an exact time with no date, a transmission opens at the latest of those times at which it was on, or else the latest at which it came nearest, and the timeline is around that time. Misses are measured as the list shows them, so "in 15m" and "15m ago" are equally near. The list names the earlier of two such misses.
 - A UTC day is covered if it's in the season of any loaded row. The list warns unless every UTC day that the report's time touches is covered, and so is the day before each. The warning names the latest that isn't, and doesn't change the list. With no time and no date there's none.
 - Rows whose eleven columns are all read the same are one transmission, in one file or several. `Sat Sun` and `Sat-Sun` are the same days. Names must match letter for letter, and `B26` isn't the same as its dates written out. Rows that differ in any of the eleven are all kept, and no file overrides another.
 - A local time that happened twice, or was skipped, when the clocks changed is tried at both of its possible universal times. Being on at either counts as on the air.
@@ -37,5 +48,5 @@ None.
 - A time that's halfway between two airings is listed by the one that ended, and opens at the one that's about to start.
 - Between equal scores the nearer frequency is first, and then the lower frequency and the earlier start.
 - Beams are compared with the shorter great circle. "toward" is within 30°, "aside" is within 75°, and the rest is "away". A listener within about 60 km of the site, or of the point opposite it, has no direction, and that shows as "all", as an ND aerial does.
-- For a report with a date, an opened transmission is shown at its airing that's nearest to the listener's time. With no time and no date, it's the one nearest to now. Its other frequencies include repeats in the same season, after those that carry all or part of that airing.
+- For a report with a date and no rough time, an opened transmission is shown at its airing that's nearest to the listener's time. With no time and no date, it's the one nearest to now. Its other frequencies include repeats in the same season, after those that carry all or part of that airing.
 - On the timeline, the opened transmission is green and others on its very channel are red.
