@@ -8,12 +8,13 @@ import ./local_time
 import ./place { Place }
 import ./ranking { Report }
 import ./tuning { Tuning }
+import ./written_date
 
 pub table Field | title: Str   | example: Str {
   frequency     | "Frequency"  | "9420, 9.4, 31m"
   language      | "Language"   | "Hausa"
   time          | "Local time" | "19:30, 7:30pm"
-  date          | "Local date" | "8 Jan 2027"
+  date          | "Local date" | "Friday or 5 Jan"
   place         | "Place"      | "Lagos, 6.5N 3.4E"
   zone          | "Time zone"  | "+1, Asia/Tokyo"
 }
@@ -43,7 +44,12 @@ spec fn zone_meant(form: Form) -> Zone? {
 
 spec fn clock_meant(form: Form) -> TimeOfDay? { local_time.parse_time(try form.typed(:time)) }
 
-spec fn date_meant(form: Form) -> Date? { local_time.parse_date(try form.typed(:date)) }
+// It's none if a weekday was typed that isn't the date's.
+spec fn date_meant(form: Form, today: Date?) -> Date? {
+  written = try written_date.parse(try form.typed(:date))
+  date = try written.date(today)
+  if written.weekday is some(weekday) and weekday != date.weekday() { none } else { date }
+}
 
 // Whether `heard` is the listener's date and time, in universal time. It's empty if their zone
 // isn't known or their date can't be read. A time with no date is on each day of the past week.
@@ -57,7 +63,7 @@ spec fn is_converted_from(known: Zone?, heard: [Span], form: Form, now: Moment) 
     return local_time.converts_week(heard, local_zone, local_zone.to_local(now).date, clock)
   }
 
-  date = date_meant(form) else return heard.is_empty()
+  date = date_meant(form, local_zone.to_local(now).date) else return heard.is_empty()
   if not local_time.is_ordinary(date) { return true }
   match clock_meant(form) {
     some(clock) => local_time.converts_time(heard, local_zone, LocalTime { date, time: clock })
@@ -238,6 +244,29 @@ fn Form.read_zone(self, listener: Place?, edit notes: Map<Field, Note>) -> Zone?
 
 fn zone_name(named: Zone) -> Text { named.name() else panic("each zone that's read has a name") }
 
+fn Form.read_date(self, today: Date?, edit notes: Map<Field, Note>) -> Date? {
+  claim is_noted(self, :date, notes, result is not none) and changes_only([:date], old notes, notes)
+  claim result == date_meant(self, today)
+
+  written = written_date.parse(try @typed(:date)) else {
+    notes[:date] = :problem("try Friday, 5 Jan or 8 Jan 2027")
+    return none
+  }
+
+  date = written.date(today) else {
+    notes[:date] = :problem("it needs a time zone")
+    return none
+  }
+
+  if not written.agrees_with(date) {
+    notes[:date] = :problem(written_date.true_weekday_text(date))
+    return none
+  }
+
+  notes[:date] = :understood(local_time.date_text(date))
+  date
+}
+
 // A time is used only if its zone and its date are known, since a guess at either would match the
 // wrong broadcasts. A time with no date is on any day of the past week, since a letter is days old
 // when it's opened. A date with no time is the whole day.
@@ -254,13 +283,7 @@ fn Form.read_when(
 
   clock =
     @read_field(:time, edit notes, "try 19:30 or 7:30pm", local_time.parse_time, found => "{found}")
-  date = @read_field(
-    :date,
-    edit notes,
-    "try 8 Jan 2027 or 2027-01-08",
-    local_time.parse_date,
-    local_time.date_text,
-  )
+  date = @read_date(local_zone.map(known => known.to_local(now).date), edit notes)
   known_zone = local_zone else {
     if clock is not none { notes[:time] = :problem("it needs a time zone") }
     if date is not none { notes[:date] = :problem("it needs a time zone") }

@@ -55,6 +55,35 @@ test "a date with no time is the listener's whole day" {
     == [Span { from: minute("2027-01-07 15:00"), to: minute("2027-01-08 15:00") }]
 }
 
+const noon = Moment.from_ms(minute("2027-01-07 12:00") * 60_000)
+
+fn date_note(date: Str, city: Str) -> Note? {
+  reading([(:time, "19:00"), (:date, date), (:place, city)], noon).notes.get(:date)
+}
+
+// It's already Friday in Auckland.
+test date_note {
+  "8 Jan", "London"             => :understood("Thursday 8 January 2026")
+  "Thursday", "London"          => :understood("Thursday 7 January 2027")
+  "29 Feb", "London"            => :understood("Thursday 29 February 2024")
+  "8 Jan", "Auckland"           => :understood("Friday 8 January 2027")
+  "Friday", "Auckland"          => :understood("Friday 8 January 2027")
+  "Sat 8 Jan 2027", "London"    => :problem("8 Jan 2027 is a Friday")
+  "Sat 8 Jan 2027", "6.5N 3.4E" => :problem("8 Jan 2027 is a Friday")
+  "30 Feb", "London"            => :problem("try Friday, 5 Jan or 8 Jan 2027")
+  "Friday", "6.5N 3.4E"         => :problem("it needs a time zone")
+}
+
+test "a weekday or a date with no year counts as the full date, with a time or without" {
+  others: List<(Field, Str)> = [(Field.time, each("", "19:00")), (Field.place, "New York")]
+  expect reading(others + [(Field.date, each("Tue", "5 Jan", "Tuesday 5 Jan"))])
+    == reading(others + [(Field.date, "2027-01-05")])
+}
+
+test "a date whose weekday is wrong isn't used, and nor is its time" {
+  expect reading([(:time, each("", "19:00")), (:date, "Sat 8 Jan 2027")]).report == Report {}
+}
+
 test "a time isn't matched if it can't be converted" {
   unconverted = reading([(:time, "19:00"), (each(Field.date, :place, :zone), "?")])
   expect unconverted.report.heard.is_empty() and unconverted.notes.get(:time) is some(:problem(_))

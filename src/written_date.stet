@@ -1,0 +1,86 @@
+// A date as a listener writes it, which may leave out the year, or give only the weekday.
+import time { Date }
+import zone
+import ./local_time
+
+// Monday is 1.
+pub type Weekday = Int where 1 <= it <= 7
+
+pub type Day = full(Date) | yearless(time.Month, time.Day) | weekday(Weekday)
+
+// `weekday` is one that came before a date, and only serves to check it.
+pub data WrittenDate { day: Day, weekday: Weekday? = none }
+
+const weekday_names: [Str; 7] = [
+  "Monday", "Tuesday", "Wednesday", "Thursday", "Friday", "Saturday", "Sunday",
+]
+
+// Reads Friday, 8 Jan, 8 Jan 2027 or 2027-01-08. A weekday may come before any of the dates.
+pub fn parse(typed: Str) -> WrittenDate? {
+  words = typed.words().list()
+  weekday = parse_weekday(try words.first()) else return WrittenDate { day: try parse_day(words) }
+  if words.size == 1 { return WrittenDate { day: :weekday(weekday) } }
+  WrittenDate { day: try parse_day(words[1..]), weekday }
+}
+
+fn parse_weekday(word: Str) -> Weekday? {
+  if word.size < 3 { return none }
+  1 + try weekday_names.find_where(name => name.lower_ascii().starts_with(word.lower_ascii()))
+}
+
+fn parse_day(words: [Str]) -> Day? {
+  [day, month] = words else return some(:full(try local_time.parse_date(words.join(" "))))
+
+  // A leap year has every day that any year has.
+  date = try local_time.parse_date("{day} {month} 2000")
+  :yearless(date.month, date.day)
+}
+
+spec fn is_such_a_day(date: Date, day: Day) -> Bool {
+  match day {
+    :full(given) => date == given
+    :yearless(month, of_month) => date.month == month and date.day == of_month
+    :weekday(weekday) => date.weekday() == weekday
+  }
+}
+
+// Returns none if that depends on the listener's today, and it isn't known.
+pub fn WrittenDate.date(self, today: Date?) -> Date? {
+  claim (result is none) == (today is none and @day is not :full(_))
+  claim if result is some(date) { is_such_a_day(date, @day) }
+
+  // **Never to come.** It's the latest such day that isn't after today.
+  claim if @day is not :full(_) and result is some(date) and today is some(last) {
+    not date.is_after(last) and every other: Date {
+      if is_such_a_day(other, @day) and not other.is_after(last) { not other.is_after(date) }
+    }
+  }
+
+  match @day {
+    :full(date) => date
+    :yearless(month, day) => latest_anniversary(month, day, try today)
+    :weekday(weekday) => latest_weekday(weekday, try today)
+  }
+}
+
+fn latest_anniversary(month: time.Month, day: time.Day, today: Date) -> Date {
+  for year in reverse 0..today.year + 1 {
+    if Date.of(year, month, day) is some(date) and not date.is_after(today) { return date }
+  }
+
+  panic("the clock is past the year 0, which has every day")
+}
+
+fn latest_weekday(weekday: Weekday, today: Date) -> Date {
+  days_ago = (today.weekday() - weekday).floor_mod(7)
+  today.plus_days(-days_ago) else panic("the clock is past the year 0")
+}
+
+pub fn WrittenDate.agrees_with(self, date: Date) -> Bool {
+  @weekday is none or @weekday == date.weekday()
+}
+
+// Such as "8 Jan 2027 is a Friday".
+pub fn true_weekday_text(date: Date) -> Text {
+  zone.format("%-d %b %Y is a %A", date.start_of_day())
+}
