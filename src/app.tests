@@ -3,7 +3,7 @@
 import time { Date }
 import zone
 import ./airtime { MinuteOfDay }
-import ./clock_model { Clocks, Night, typed_time }
+import ./clock_model { Clocks, Night, exact_time, typed_time }
 import ./fixtures { airs, minute, now, on }
 
 type Days = mon | tue | wed | thu | fri | sat | sun | daily
@@ -108,7 +108,7 @@ fn compare_with_model(rows: [Row], letter: Letter, world: World) {
   typed_at = Moment.from_ms(letter.typed_at * 60_000)
   app.set_field(:frequency, "{9400 + letter.channel * 5}", typed_at)
   app.set_field(:language, letter.spoken.name, typed_at)
-  if letter.time is some(hour) { app.set_field(:time, typed_time(hour), typed_at) }
+  if letter.time is some(hour) { app.set_field(:time, exact_time(hour), typed_at) }
   if letter.day is some(day) {
     app.set_field(
       :date,

@@ -44,4 +44,9 @@ fn Clocks.minutes_on(self, day: Int, time: Int?) -> List<Int> {
   if shown.is_empty() { [midnight + hour - @after, midnight + hour - @before] } else { shown }
 }
 
+// The leading zero keeps it to the 24-hour clock, as a missing colon does from 10 to 12.
+pub fn exact_time(time: Int) -> Text {
+  "{(time / 60).zero_pad(2)}{if 10 <= time / 60 <= 12 { "" } else { ":" }}{(time % 60).zero_pad(2)}"
+}
+
 pub fn typed_time(time: Int) -> Text { "{time / 60}:{(time % 60).zero_pad(2)}" }

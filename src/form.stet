@@ -9,6 +9,7 @@ import ./place { Place }
 import ./ranking { Report }
 import ./tuning { Tuning }
 import ./written_date
+import ./written_time { Converted, RoughTime, WrittenTime }
 
 pub table Field | title: Str   | example: Str {
   frequency     | "Frequency"  | "9420, 9.4, 31m"
@@ -42,7 +43,11 @@ spec fn zone_meant(form: Form) -> Zone? {
   local_time.parse_zone(try (try place_meant(form)).zone_name)
 }
 
-spec fn clock_meant(form: Form) -> TimeOfDay? { local_time.parse_time(try form.typed(:time)) }
+spec fn time_meant(form: Form) -> WrittenTime? { written_time.parse(try form.typed(:time)) }
+
+spec fn clock_meant(form: Form) -> TimeOfDay? {
+  if time_meant(form) is some(:exact(clock)) { clock } else { none }
+}
 
 // It's none if a weekday was typed that isn't the date's.
 spec fn date_meant(form: Form, today: Date?) -> Date? {
@@ -59,6 +64,7 @@ pub spec fn is_converted(heard: [Span], form: Form, now: Moment) -> Bool {
 
 spec fn is_converted_from(known: Zone?, heard: [Span], form: Form, now: Moment) -> Bool {
   local_zone = known else return heard.is_empty()
+  if time_meant(form) is some(:rough(_)) { return true }
   if form.typed(:date) is none and clock_meant(form) is some(clock) {
     return local_time.converts_week(heard, local_zone, local_zone.to_local(now).date, clock)
   }
@@ -135,7 +141,7 @@ pub spec fn is_all_noted(reading: Reading, form: Form) -> Bool {
   Reading { report, notes } = reading
   is_noted(form, :frequency, notes, report.tuning is not none)
     and is_noted(form, :language, notes, report.guess is not none)
-    and is_noted(form, :time, notes, not report.heard.is_empty() and clock_meant(form) is not none)
+    and is_noted(form, :time, notes, not report.heard.is_empty() and time_meant(form) is not none)
     and is_noted(form, :date, notes, not report.heard.is_empty())
     and is_noted(form, :place, notes, report.listener is not none)
     and is_noted(form, :zone, notes, zone_meant(form) is not none)
@@ -153,11 +159,12 @@ pub fn Form.read(self, languages: [Text], now: Moment) -> Reading {
   var notes = Map<Field, Note>()
   listener = @read_place(edit notes)
   local_zone = @read_zone(listener, edit notes)
-  heard = @read_when(local_zone, now, edit notes)
+  When { heard, rough } = @read_when(local_zone, now, edit notes)
   report = Report {
     tuning: @read_tuning(edit notes),
     guess: @read_language(languages, edit notes),
     heard,
+    rough,
     is_undated: not heard.is_empty() and @typed(:date) is none,
     listener: listener?.point,
   }
@@ -267,39 +274,71 @@ fn Form.read_date(self, today: Date?, edit notes: Map<Field, Note>) -> Date? {
   date
 }
 
+// The part of a report that comes from its time and its date.
+data When { heard: List<Span> = [], rough: Converted? = none }
+
 // A time is used only if its zone and its date are known, since a guess at either would match the
 // wrong broadcasts. A time with no date is on any day of the past week, since a letter is days old
 // when it's opened. A date with no time is the whole day.
-fn Form.read_when(
-  self,
-  local_zone: Zone?,
-  now: Moment,
-  edit notes: Map<Field, Note>,
-) -> List<Span> {
-  claim is_converted_from(local_zone, result, self, now)
-  claim is_noted(self, :time, notes, not result.is_empty() and clock_meant(self) is not none)
-  claim is_noted(self, :date, notes, not result.is_empty())
+fn Form.read_when(self, local_zone: Zone?, now: Moment, edit notes: Map<Field, Note>) -> When {
+  claim is_converted_from(local_zone, result.heard, self, now)
+  claim is_noted(self, :time, notes, not result.heard.is_empty() and time_meant(self) is not none)
+  claim is_noted(self, :date, notes, not result.heard.is_empty())
   claim changes_only([:time, :date], old notes, notes)
 
-  clock =
-    @read_field(:time, edit notes, "try 19:30 or 7:30pm", local_time.parse_time, found => "{found}")
+  // A time's note is replaced below, once it has been converted.
+  written = @read_field(:time, edit notes, "try 19:30 or 7:30pm", written_time.parse, _ => "")
   date = @read_date(local_zone.map(known => known.to_local(now).date), edit notes)
   known_zone = local_zone else {
-    if clock is not none { notes[:time] = :problem("it needs a time zone") }
+    if written is not none { notes[:time] = :problem("it needs a time zone") }
     if date is not none { notes[:date] = :problem("it needs a time zone") }
-    return []
+    return When {}
   }
 
-  match (date, clock) {
-    (none, none) => []
-    (some(day), none) => whole_day(known_zone, day, edit notes)
-    (some(day), some(hour)) => at_time(known_zone, day, hour, edit notes)
+  today = known_zone.to_local(now).date
+  match (date, written) {
+    (none, none) => When {}
+    (some(day), none) => When { heard: whole_day(known_zone, day, edit notes) }
+    (some(day), some(:exact(clock))) => When { heard: at_time(known_zone, day, clock, edit notes) }
+    (some(day), some(:rough(rough))) => roughly(known_zone, [day], rough, edit notes)
     (none, some(_)) if @typed(:date) is not none => {
       notes[:time] = :problem("it needs a date")
-      []
+      When {}
     }
-    (none, some(hour)) => in_past_week(known_zone, known_zone.to_local(now).date, hour, edit notes)
+    (none, some(:exact(clock))) => When {
+      heard: in_past_week(known_zone, today, clock, edit notes),
+    }
+    (none, some(:rough(rough))) => {
+      notes[:date] = week_note(today)
+      roughly(known_zone, local_time.week_ending(today), rough, edit notes)
+    }
   }
+}
+
+// `dates` is the one that was given, or else the past week's.
+fn roughly(
+  local_zone: Zone,
+  dates: [Date],
+  rough: RoughTime,
+  edit notes: Map<Field, Note>,
+) -> When {
+  converted = rough.convert(local_zone, dates)
+  heard = converted.heard()
+  notes[:time] = minutes_note(heard, has_date: dates.size == 1)
+  When { heard, rough: converted }
+}
+
+fn minutes_note(heard: [Span], has_date: Bool) -> Note {
+  times_note(heard.map(span => {
+    if has_date { local_time.universal_text(span.from) } else { airtime.clock_text(span.from) }
+  }))
+}
+
+fn times_note(times: [Text]) -> Note { :understood("{Set.of(times).keys().join(" or ")} UTC") }
+
+fn week_note(today: Date) -> Note {
+  first = local_time.short_date_text(local_time.week_ending(today)[0])
+  :understood("any day from {first} to {local_time.short_date_text(today)}")
 }
 
 fn in_past_week(
@@ -313,10 +352,8 @@ fn in_past_week(
   claim changes_only([:time, :date], old notes, notes)
 
   heard = local_time.times_in_week(local_zone, today, clock)
-  shown = Set.of(heard.map(span => airtime.clock_text(span.from))).keys().join(" or ")
-  notes[:time] = :understood("{shown} UTC")
-  first = local_time.short_date_text(local_time.week_ending(today)[0])
-  notes[:date] = :understood("any day from {first} to {local_time.short_date_text(today)}")
+  notes[:time] = minutes_note(heard, has_date: false)
+  notes[:date] = week_note(today)
   heard
 }
 
@@ -333,8 +370,7 @@ fn at_time(
   }
 
   heard = local_time.universal_times(local_zone, LocalTime { date, time: clock })
-  shown = heard.map(span => local_time.universal_text(span.from)).join(" or ")
-  notes[:time] = :understood("{shown} UTC")
+  notes[:time] = minutes_note(heard, has_date: true)
   heard
 }
 

@@ -1,4 +1,4 @@
-import ./clock_model { Night, typed_time }
+import ./clock_model { Night, exact_time }
 import ./fixtures { instant, minute, now }
 
 fn reading(typed: [(Field, Str)], typed_at: Moment = now) -> Reading {
@@ -27,9 +27,9 @@ fn daily_from(first: Str) -> List<Span> {
 }
 
 test "a time with no date is on the listener's today, or any of their six days before" {
-  expect reading([(:time, "4:00")]).report
+  expect reading([(:time, "04:00")]).report
     == Report { heard: daily_from("2027-01-01 04:00"), is_undated: true }
-  tokyo = reading([(:time, "4:00"), (:zone, "Asia/Tokyo")])
+  tokyo = reading([(:time, "04:00"), (:zone, "Asia/Tokyo")])
   expect tokyo.report.heard == daily_from("2027-01-01 19:00")
   expect tokyo.notes.get(:date) == some(:understood("any day from Sat 2 Jan to Fri 8 Jan"))
 }
@@ -37,7 +37,7 @@ test "a time with no date is on the listener's today, or any of their six days b
 // Berlin's clocks showed 2:30 twice on 25 October 2026, and skipped it on 28 March 2027.
 fn undated_note(today: Str) -> Note? {
   typed_at = Moment.from_ms(minute("{today} 12:00") * 60_000)
-  reading([(:time, "2:30"), (:place, "Berlin")], typed_at).notes.get(:time)
+  reading([(:time, "02:30"), (:place, "Berlin")], typed_at).notes.get(:time)
 }
 
 test undated_note {
@@ -108,9 +108,22 @@ test "a city gives its zone unless one is typed, and a bare position gives none"
 
 test "a time that happened twice or was skipped is tried at both of its universal times" {
   (date, shown) = each(("2026-10-25", "Sun 25 Oct"), ("2027-03-28", "Sun 28 Mar"))
-  berlin = reading([(:time, "2:30"), (:date, date), (:place, "Berlin")])
+  berlin = reading([(:time, "02:30"), (:date, date), (:place, "Berlin")])
   expect berlin.report.heard == [instant("{date} 00:30"), instant("{date} 01:30")]
   expect berlin.notes.get(:time) == some(:understood("{shown} 0030 or {shown} 0130 UTC"))
+}
+
+fn time_note(time: Str, date: Str, city: Str) -> Note? {
+  reading([(:time, time), (:date, date), (:place, city)], noon).notes.get(:time)
+}
+
+test time_note {
+  "8:45", "5 Jan", "Kano"     => :understood("Tue 5 Jan 0745 or Tue 5 Jan 1945 UTC")
+  "8:45", "", "Kano"          => :understood("0745 or 1945 UTC")
+  "8:45", "", "New York"      => :understood("1345 or 0145 UTC")
+  "1:30", "1 Nov", "New York" => :understood("Sun 1 Nov 0530 or Sun 1 Nov 0630 or Sun 1 Nov 1830 UTC")
+  "8:45", "30 Feb", "Kano"    => :problem("it needs a date")
+  "8:45", "", "6.5N 3.4E"     => :problem("it needs a time zone")
 }
 
 fn minutes_in(heard: [Span]) -> List<Int> {
@@ -124,7 +137,7 @@ test "each minute beside a clock change is converted as a plain clock would, dat
     wall = clocks.change + clocks.before + step
     (day, hour) = (wall / 1440, wall % 1440)
     expected = clocks.minutes_meant(day, hour, 0)
-    undated: List<(Field, Str)> = [(Field.place, night.city), (Field.time, typed_time(hour))]
+    undated: List<(Field, Str)> = [(Field.place, night.city), (Field.time, exact_time(hour))]
     dated = undated + [(Field.date, "{Date.from_day_number(day)}")]
     expect minutes_in(reading(dated).report.heard) == expected
 

@@ -5,13 +5,16 @@ import ./language { Guess, Likeness }
 import ./schedule { Transmission }
 import ./timing { Timing }
 import ./tuning { Reach, Tuning }
+import ./written_time { Converted }
 
 // A detail that the listener didn't give rules nothing out, and costs no points.
 pub data Report {
   tuning: Tuning? = none,
   guess: Guess? = none,
-  // In universal time. A time of day has two spans if the clocks changed that night.
+  // Every universal minute that may be meant. An exact time has two if the clocks changed then.
   heard: List<Span> = [],
+  // If the time is a rough one, this has the same minutes, reading by reading.
+  rough: Converted? = none,
   // The letter gave a time and no date, so `heard` has that time on each day of the past week.
   is_undated: Bool = false,
   listener: Point? = none,

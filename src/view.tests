@@ -157,6 +157,19 @@ test "with no date, the timeline is around the time at which it was on" {
     == cells([("·", 18), ("■", 9), ("█", 1), ("■", 2), ("·", 18)])
 }
 
+// These letters are opened on Thursday 7 January 2027.
+fn rows_for(keys: Str) -> List<Text> { rows_of(screen_on("2027-01-07", keys)) }
+
+test "an hour with no am or pm is read as both" {
+  screen = screen_on("2027-01-07", "9440\tHausa\t8:45\t5 Jan\tKano")
+  expect screen.contains("  Tue 5 Jan 0745 or Tue 5 Jan 1945 UTC  ")
+  expect screen.contains("  Tuesday 5 January 2027  ")
+  expect rows_of(screen).size == 5 and rows_of(screen)[0] == "99 9440 Labarai, on air"
+  expect rows_for("9440\tHausa\t8:45\t\tKano").size == 6
+  expect rows_for("9440\tHausa\t{each("0845", "08:45", "8:45am")}\t5 Jan\tKano")
+    == ["18 9395 Oldies Hour, on air"]
+}
+
 fn warns_of(today: Str, keys: Str) -> Text? {
   (try screen_on(today, keys).cut_text("No loaded schedule covers ").1).cut_text(" UTC").0
 }
@@ -304,7 +317,7 @@ test "the listener's mark is for their very minute, though its cell is wider" {
 }
 
 test "the timeline marks both times of an hour that was skipped, and which was on the air" {
-  keys = "6195\t\t2:30\t28 Mar 2027\tBerlin\r"
+  keys = "6195\t\t02:30\t28 Mar 2027\tBerlin\r"
   expect bar_after(keys, "6195 Radio")
     == cells([("■", 18), ("█", 1), ("■", 5), ("·", 6), ("│", 1), ("·", 17)])
 }
