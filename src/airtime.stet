@@ -244,9 +244,10 @@ pub fn Airtime.days_text(self) -> Text {
 }
 
 // Such as "2330-0030".
-pub fn Airtime.hours_text(self) -> Text {
-  end = @start + @length
-  "{clock_text(@start)}-{if end == day_minutes { "2400" } else { clock_text(end) }}"
+pub fn Airtime.hours_text(self) -> Text { Span { from: @start, to: @start + @length }.hours_text() }
+
+pub fn Span.hours_text(self) -> Text {
+  "{clock_text(@from)}-{if @to.floor_mod(day_minutes) == 0 { "2400" } else { clock_text(@to) }}"
 }
 
 pub fn clock_text(minute: Int) -> Text {

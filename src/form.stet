@@ -14,7 +14,7 @@ import ./written_time { Converted, RoughTime, WrittenTime }
 pub table Field | title: Str   | example: Str {
   frequency     | "Frequency"  | "9420, 9.4, 31m"
   language      | "Language"   | "Hausa"
-  time          | "Local time" | "19:30, 7:30pm"
+  time          | "Local time" | "7pm, 7-8pm, night"
   date          | "Local date" | "Friday or 5 Jan"
   place         | "Place"      | "Lagos, 6.5N 3.4E"
   zone          | "Time zone"  | "+1, Asia/Tokyo"
@@ -251,6 +251,17 @@ fn Form.read_zone(self, listener: Place?, edit notes: Map<Field, Note>) -> Zone?
 
 fn zone_name(named: Zone) -> Text { named.name() else panic("each zone that's read has a name") }
 
+// The note for a time that's read is written later, once it has been converted.
+fn Form.read_time(self, edit notes: Map<Field, Note>) -> WrittenTime? {
+  advice = if (try @typed(:time)).has('-') {
+    "try 7-8pm, and under 12 hours"
+  } else {
+    "try 19:30, 7-8pm or evening"
+  }
+
+  @read_field(:time, edit notes, advice, written_time.parse, _ => "")
+}
+
 fn Form.read_date(self, today: Date?, edit notes: Map<Field, Note>) -> Date? {
   claim is_noted(self, :date, notes, result is not none) and changes_only([:date], old notes, notes)
   claim result == date_meant(self, today)
@@ -286,8 +297,7 @@ fn Form.read_when(self, local_zone: Zone?, now: Moment, edit notes: Map<Field, N
   claim is_noted(self, :date, notes, not result.heard.is_empty())
   claim changes_only([:time, :date], old notes, notes)
 
-  // A time's note is replaced below, once it has been converted.
-  written = @read_field(:time, edit notes, "try 19:30 or 7:30pm", written_time.parse, _ => "")
+  written = @read_time(edit notes)
   date = @read_date(local_zone.map(known => known.to_local(now).date), edit notes)
   known_zone = local_zone else {
     if written is not none { notes[:time] = :problem("it needs a time zone") }
@@ -322,15 +332,32 @@ fn roughly(
   rough: RoughTime,
   edit notes: Map<Field, Note>,
 ) -> When {
-  converted = rough.convert(local_zone, dates)
+  converted = rough.convert(local_zone, dates) else {
+    notes[:time] = :problem("it runs past the year 9999")
+    notes[:date] = :problem("it runs past the year 9999")
+    return When {}
+  }
+
   heard = converted.heard()
-  notes[:time] = minutes_note(heard, has_date: dates.size == 1)
+  has_date = dates.size == 1
+  notes[:time] = if rough.kind is :am_or_pm {
+    minutes_note(heard, has_date)
+  } else {
+    hours_note(heard, has_date)
+  }
+
   When { heard, rough: converted }
 }
 
 fn minutes_note(heard: [Span], has_date: Bool) -> Note {
   times_note(heard.map(span => {
     if has_date { local_time.universal_text(span.from) } else { airtime.clock_text(span.from) }
+  }))
+}
+
+fn hours_note(heard: [Span], has_date: Bool) -> Note {
+  times_note(heard.map(span => {
+    if has_date { local_time.universal_hours_text(span) } else { span.hours_text() }
   }))
 }
 

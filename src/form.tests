@@ -118,12 +118,28 @@ fn time_note(time: Str, date: Str, city: Str) -> Note? {
 }
 
 test time_note {
-  "8:45", "5 Jan", "Kano"     => :understood("Tue 5 Jan 0745 or Tue 5 Jan 1945 UTC")
-  "8:45", "", "Kano"          => :understood("0745 or 1945 UTC")
-  "8:45", "", "New York"      => :understood("1345 or 0145 UTC")
-  "1:30", "1 Nov", "New York" => :understood("Sun 1 Nov 0530 or Sun 1 Nov 0630 or Sun 1 Nov 1830 UTC")
-  "8:45", "30 Feb", "Kano"    => :problem("it needs a date")
-  "8:45", "", "6.5N 3.4E"     => :problem("it needs a time zone")
+  "8:45", "5 Jan", "Kano"            => :understood("Tue 5 Jan 0745 or Tue 5 Jan 1945 UTC")
+  "8:45", "", "Kano"                 => :understood("0745 or 1945 UTC")
+  "8:45", "", "New York"             => :understood("1345 or 0145 UTC")
+  "1:30", "1 Nov", "New York"        => :understood("Sun 1 Nov 0530 or Sun 1 Nov 0630 or Sun 1 Nov 1830 UTC")
+  "7-8pm", "Friday", "New York"      => :understood("Sat 0000-0100 UTC")
+  "7-8", "Fri 1 Jan", "New York"     => :understood("Fri 1200-1300 or Sat 0000-0100 UTC")
+  "7-8", "", "New York"              => :understood("1200-1300 or 0000-0100 UTC")
+  "evening", "", "Kano"              => :understood("1600-2200 UTC")
+  "night", "Fri", "London"           => :understood("Fri 2100-0500 UTC")
+  "2300-2400", "Fri", "London"       => :understood("Fri 2300-2400 UTC")
+  "1:15-1:45am", "1 Nov", "New York" => :understood("Sun 0515-0545 or Sun 0615-0645 UTC")
+  "night", "31 Oct", "New York"      => :understood("Sun 0100-1000 UTC")
+  "0600-1800", "", "London"          => :problem("try 7-8pm, and under 12 hours")
+  "noonish", "", "London"            => :problem("try 19:30, 7-8pm or evening")
+  "8:45", "30 Feb", "Kano"           => :problem("it needs a date")
+  "8:45", "", "6.5N 3.4E"            => :problem("it needs a time zone")
+}
+
+test "a time that runs off the end of the calendar is flagged, and so is its date" {
+  last_night = reading([(:time, "night"), (:date, "9999-12-31")])
+  expect last_night.report == Report {}
+    and last_night.notes.get(each(Field.time, :date)) is some(:problem(_))
 }
 
 fn minutes_in(heard: [Span]) -> List<Int> {

@@ -195,6 +195,11 @@ pub fn universal_text(minute: Int) -> Text {
   zone.format("%a %-d %b %H%M", Moment.from_ms(minute * 60_000))
 }
 
+// Such as "Sat 0000-0100".
+pub fn universal_hours_text(span: Span) -> Text {
+  "{zone.format("%a", Moment.from_ms(span.from * 60_000))} {span.hours_text()}"
+}
+
 // Such as "Sat 24 Oct 2026".
 pub fn universal_day_text(day: Int) -> Text {
   zone.format("%a %-d %b %Y", Moment.from_ms(day * 86_400_000))

@@ -170,6 +170,29 @@ test "an hour with no am or pm is read as both" {
     == ["18 9395 Oldies Hour, on air"]
 }
 
+test "a part of the day lists what was on in any of it, and a night runs into the next day" {
+  evening = rows_for("9440\tHausa\tevening\t\tKano")
+  expect evening.size == 10 and evening.all(row => row.ends_with(", on air"))
+  expect evening[..2] == ["99 9440 Labarai, on air", "42 9425 Le Journal, on air"]
+  expect rows_for("5875\tEnglish\tnight\tFri\tLondon")
+    == ["85 5875 Letterbox, on air", "76 5850 Night Owls, on air", "36 5885 Mundo DX, wrong day"]
+  expect rows_for("5875\tEnglish\tnight\tSat\tLondon")
+    == ["81 5885 Mundo DX, on air", "76 5850 Night Owls, on air", "40 5875 Letterbox, wrong day"]
+}
+
+test "a time or a date that's refused is flagged, and the list is as if it weren't there" {
+  screen = screen_on(
+    "2027-01-07",
+    "9395\t\t{each("19:30-19:00", "1900-1900", "0600-1800", "7pm-", "\t30 Feb")}",
+  )
+  expect screen.contains("Not used: try ") and rows_of(screen) == rows_for("9395")
+}
+
+test "the form's hints show the rough forms, whole" {
+  expect screen_after("").contains("e.g. 7pm, 7-8pm, night")
+    and screen_after("").contains("e.g. Friday or 5 Jan")
+}
+
 fn warns_of(today: Str, keys: Str) -> Text? {
   (try screen_on(today, keys).cut_text("No loaded schedule covers ").1).cut_text(" UTC").0
 }
@@ -181,6 +204,9 @@ test warns_of {
   "2027-01-07", "\t\t\t27 Mar 2027"                       => none
   "2027-01-07", "\t\t\t27 Mar 2027\tNew York"             => "Sun 28 Mar 2027"
   "2027-01-07", "\t\t7:15pm\t9 Apr 2027\tNew York"        => "Fri 9 Apr 2027"
+  "2027-01-07", "9395\tEnglish\t2300-2400\t27 Mar 2027"   => none
+  "2027-01-07", "9395\tEnglish\t2300-0001\t27 Mar 2027"   => "Sun 28 Mar 2027"
+  "2027-01-07", "\t\t8:45\t27 Mar 2027\tNew York"         => "Sun 28 Mar 2027"
   "2030-01-01", "6195\tEnglish"                           => none
   "2027-01-07", "\t\t\t9 Apr 2027\x0e"                    => none
 }

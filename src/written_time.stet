@@ -1,13 +1,15 @@
 // A time as a listener writes it, which may have several readings, and their universal times.
 import time { Date, TimeOfDay }
 import zone { LocalTime, Zone }
-import ./airtime { MinuteOfDay, Span }
+import ./airtime { Length, MinuteOfDay, Span, day_minutes }
 import ./local_time
 
-pub type Kind = am_or_pm
+// A range says how long the listener heard it, and a part of the day only says roughly when.
+pub type Kind = am_or_pm | range | part_of_day
 
 // It has a reading for each of `starts`, which are on the listener's clock, earliest first.
-pub data RoughTime { kind: Kind, starts: List<MinuteOfDay> } where not starts.is_empty()
+pub data RoughTime { kind: Kind, starts: List<MinuteOfDay>, length: Length }
+  where not starts.is_empty()
 
 pub type WrittenTime = exact(TimeOfDay) | rough(RoughTime)
 
@@ -15,15 +17,55 @@ pub type WrittenTime = exact(TimeOfDay) | rough(RoughTime)
 // clock.
 pub type TimeReading = List<Span>
 
-// A rough time's readings on each day that it may be on, earliest first.
-pub data Converted { kind: Kind, readings: List<TimeReading> }
+// A rough time's readings on each day that it may be on, earliest first. Each has `length` minutes.
+pub data Converted { kind: Kind, length: Length, readings: List<TimeReading> }
 
 const half_day = 720
 
+table PartOfDay | first_hour: Int | hours: Int {
+  morning       | 5               | 7
+  afternoon     | 12              | 6
+  evening       | 17              | 6
+  night         | 21              | 8
+}
+
+// Reads 19:30, 7:30pm, 8:45, 7-8pm or evening.
 pub fn parse(typed: Str) -> WrittenTime? {
+  if PartOfDay.from_name(typed.lower_ascii()) is some(part) {
+    starts: List<MinuteOfDay> = [part.first_hour * 60]
+    return some(:rough(RoughTime { kind: :part_of_day, starts, length: part.hours * 60 }))
+  }
+
+  if typed.cut('-') is (start, some(end)) {
+    return some(:rough(try parse_range(start.trim(), end.trim())))
+  }
+
   starts = clock_readings(typed)
-  if starts.size == 2 { return some(:rough(RoughTime { kind: :am_or_pm, starts })) }
+  if starts.size == 2 {
+    return some(:rough(RoughTime { kind: :am_or_pm, starts, length: 1 }))
+  }
+
   :exact(try local_time.parse_time(typed))
+}
+
+// Readings of an end are 12 hours apart, so all that last less than that are equally long.
+fn parse_range(first: Str, last: Str) -> RoughTime? {
+  ends: List<MinuteOfDay> = if last == "2400" or last == "24:00" {
+    [0]
+  } else {
+    clock_readings(last)
+  }
+
+  var starts = List<MinuteOfDay>(), length: Length? = none
+  for start in clock_readings(first) {
+    for end in ends {
+      if airtime.length_between(start, end) >= half_day { continue }
+      starts.push(start)
+      length = airtime.length_between(start, end)
+    }
+  }
+
+  RoughTime { kind: :range, length: try length, starts }
 }
 
 // An hour from 1 to 12 is both am and pm, unless it says which or is written as only a 24-hour
@@ -37,17 +79,63 @@ fn clock_readings(typed: Str) -> List<MinuteOfDay> {
   [minute % half_day, minute % half_day + half_day]
 }
 
-pub fn RoughTime.convert(self, local_zone: Zone, dates: [Date]) -> Converted {
+// Returns none if it runs past the calendar's last day.
+pub fn RoughTime.convert(self, local_zone: Zone, dates: [Date]) -> Converted? {
   var readings = List<TimeReading>()
   for date in dates {
     for start in @starts {
-      wall = LocalTime { date, time: TimeOfDay.from_ms_since_midnight(start * 60_000) }
-      for span in local_time.universal_times(local_zone, wall) { readings.push([span]) }
+      readings.append(try readings_from(local_zone, date, start, @length))
     }
   }
 
-  Converted { kind: @kind, readings }
+  Converted { kind: @kind, length: @length, readings }
 }
 
-// Returns every minute of every reading, in order.
-pub fn Converted.heard(self) -> List<Span> { @readings.join([]) }
+// A minute has two universal times if the clocks repeated or skipped it. One reading then takes the
+// earlier of each such minute's times, and another takes the later.
+fn readings_from(
+  local_zone: Zone,
+  date: Date,
+  start: MinuteOfDay,
+  length: Length,
+) -> List<TimeReading>? {
+  var earlier = List<Int>(), later = List<Int>()
+  for at in start..start + length {
+    times = local_time.universal_times(local_zone, try wall_time(date, at))
+    earlier.push(times[0].from)
+    later.push(times[times.size - 1].from)
+  }
+
+  if earlier == later { [runs(earlier)] } else { [runs(earlier), runs(later)] }
+}
+
+// What the clock shows once its hands have moved this far from the date's midnight.
+fn wall_time(date: Date, minutes: Size) -> LocalTime? {
+  LocalTime {
+    date: try date.plus_days(minutes / day_minutes),
+    time: TimeOfDay.from_ms_since_midnight(minutes % day_minutes * 60_000),
+  }
+}
+
+// Joins each run of consecutive minutes into a span.
+fn runs(minutes: [Int]) -> List<Span> {
+  var spans = List<Span>()
+  for minute in minutes {
+    if spans.last() is some(last) and last.to == minute {
+      spans[spans.size - 1].to = minute + 1
+    } else {
+      spans.push(Span { from: minute, to: minute + 1 })
+    }
+  }
+
+  spans
+}
+
+// Returns every minute of every reading, once and in order.
+pub fn Converted.heard(self) -> List<Span> {
+  runs(Set.of(@readings.flat_map(reading => minutes_of(reading))).keys().sorted())
+}
+
+pub fn minutes_of(spans: [Span]) -> List<Int> {
+  spans.flat_map(span => List.filled_by(span.to - span.from, at => span.from + at))
+}

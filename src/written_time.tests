@@ -3,27 +3,73 @@ import ./airtime { clock_text }
 fn read_as(typed: Str) -> Text? {
   match try parse(typed) {
     :exact(clock) => "just {clock_text(clock.hour * 60 + clock.minute)}"
-    :rough(rough) => rough.starts.map(start => clock_text(start)).join(" or ")
+    :rough(rough) => rough.starts
+      .map(start => {
+        if rough.kind is :am_or_pm { return clock_text(start) }
+        Span { from: start, to: start + rough.length }.hours_text()
+      })
+      .join(" or ")
   }
 }
 
 test read_as {
-  "8:45"   => "0845 or 2045"
-  "8.45"   => "0845 or 2045"
-  "8"      => "0800 or 2000"
-  "1"      => "0100 or 1300"
-  "10:30"  => "1030 or 2230"
-  "12"     => "0000 or 1200"
-  "12:59"  => "0059 or 1259"
-  "08:45"  => "just 0845"
-  "08"     => "just 0800"
-  "0:45"   => "just 0045"
-  "1030"   => "just 1030"
-  "1230"   => "just 1230"
-  "13"     => "just 1300"
-  "13:00"  => "just 1300"
-  "8:45am" => "just 0845"
-  "12 PM"  => "just 1200"
-  "845"    => none
-  "2400"   => none
+  "8:45"      => "0845 or 2045"
+  "8.45"      => "0845 or 2045"
+  "8"         => "0800 or 2000"
+  "1"         => "0100 or 1300"
+  "10:30"     => "1030 or 2230"
+  "12"        => "0000 or 1200"
+  "12:59"     => "0059 or 1259"
+  "08:45"     => "just 0845"
+  "08"        => "just 0800"
+  "0:45"      => "just 0045"
+  "1030"      => "just 1030"
+  "1230"      => "just 1230"
+  "13"        => "just 1300"
+  "13:00"     => "just 1300"
+  "8:45am"    => "just 0845"
+  "12 PM"     => "just 1200"
+  "845"       => none
+  "2400"      => none
+  "morning"   => "0500-1200"
+  "Afternoon" => "1200-1800"
+  "evening"   => "1700-2300"
+  "NIGHT"     => "2100-0500"
+  "1900-1930" => "1900-1930"
+  "1900-1901" => "1900-1901"
+  "7-8pm"     => "1900-2000"
+  "7pm - 8"   => "1900-2000"
+  "7-8"       => "0700-0800 or 1900-2000"
+  "8-7"       => "0800-1900 or 2000-0700"
+  "12-1"      => "0000-0100 or 1200-1300"
+  "11-1"      => "1100-1300 or 2300-0100"
+  "11-1am"    => "2300-0100"
+  "11pm-1am"  => "2300-0100"
+  "2300-2400" => "2300-2400"
+  "11-24:00"  => "2300-2400"
+  "0600-1759" => "0600-1759"
+}
+
+test "a range is refused unless it has two ends, and lasts from a minute to under 12 hours" {
+  expect parse(each("19:30-19:00", "1900-1900", "0600-1800", "7-7", "0000-2400", "12-2400")) is none
+  expect parse(each("7pm-", "-7pm", "-", "7-8-9", "2400-0100", "2300-2401", "evening-night"))
+    is none
+}
+
+// Returns the readings on one date, with a plus between the spans of each.
+fn readings_in(zone_name: Str, date: Str, typed: Str) -> Text? {
+  :rough(rough) = try parse(typed) else return none
+  converted = try rough.convert(try local_time.parse_zone(zone_name), [try Date.parse(date)])
+  converted.readings.map(spans => spans.map(span => span.hours_text()).join("+")).join(" or ")
+}
+
+// New York showed the hour from 1:00 twice, and Berlin skipped the one from 2:00.
+test readings_in {
+  "America/New_York", "2026-11-01", "1:15-1:45am"  => "0515-0545 or 0615-0645"
+  "America/New_York", "2026-11-01", "12:30-1:30am" => "0430-0530 or 0430-0500+0600-0630"
+  "America/New_York", "2026-10-31", "night"        => "0100-0600+0700-1000 or 0100-0500+0600-1000"
+  "Europe/Berlin", "2027-03-28", "2:15-2:45am"     => "0015-0045 or 0115-0145"
+  "Europe/Berlin", "2027-03-28", "1:30-2:30am"     => "0030-0100+0000-0030 or 0030-0130"
+  "UTC", "9999-12-31", "2300-2400"                 => "2300-2400"
+  "UTC", "9999-12-31", "2300-0001"                 => none
 }
