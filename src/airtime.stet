@@ -123,6 +123,21 @@ pub fn Airtime.airings(self, span: Span) -> List<Span> {
   found
 }
 
+// Counts the span's minutes in which it's on, which may be in more than one airing.
+pub fn Airtime.minutes_on(self, span: Span) -> Int {
+  claim if span.from < span.to { (result > 0) == airs_during(self, span) }
+
+  var total = 0
+  for day in day_of(span.from) - 1..day_of(span.to) + 1 {
+    if @starts_on(day) {
+      airing = @airing_on(day)
+      total += max(min(airing.to, span.to) - max(airing.from, span.from), 0)
+    }
+  }
+
+  total
+}
+
 // From the last minute of the earlier span to the first of the later, or 0 if they share one.
 pub spec fn minutes_apart(a: Span, b: Span) -> Int {
   if a.to <= b.from { return b.from - (a.to - 1) }

@@ -5,7 +5,7 @@ import ./app { App }
 import ./form { Field }
 import ./local_time
 import ./ranking { Candidate }
-import ./wording { aim_text, timing_text }
+import ./wording { aim_text, when_text }
 
 // A column is shown if the list is at least `shown_from` cells wide.
 table Column | title: Str | width: ui.Length | align: ui.Align | shown_from: Size {
@@ -95,7 +95,7 @@ fn cell_text(app: App, candidate: Candidate, column: Column) -> Text {
     :program => transmission.program
     :site => transmission.site
     :language => transmission.language
-    :timing => candidate.fit.timing.map(timing_text) else transmission.airtime.season.name
+    :timing => when_text(candidate.fit) else transmission.airtime.season.name
     :beam => candidate.fit.aim.map(aim_text) else transmission.beam.text()
   }
 }

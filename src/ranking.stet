@@ -3,7 +3,7 @@ import ./airtime { Span, airs_during }
 import ./beam { Aim, Point }
 import ./language { Guess, Likeness }
 import ./schedule { Transmission }
-import ./timing { Timing }
+import ./timing { Absence, Timing }
 import ./tuning { Reach, Tuning }
 import ./written_time { Converted }
 
@@ -21,7 +21,15 @@ pub data Report {
 }
 
 // How one transmission compares with each detail of a report.
-pub data Fit { khz_off: Size, reach: Reach, likeness: Likeness, timing: Timing?, aim: Aim? }
+pub data Fit {
+  khz_off: Size,
+  reach: Reach,
+  likeness: Likeness,
+  timing: Timing?,
+  // It's none unless the time is a range.
+  absence: Absence? = none,
+  aim: Aim?,
+}
 
 // `index` is its place in the list that was ranked.
 pub data Candidate { index: Size, fit: Fit }
@@ -30,11 +38,17 @@ pub data Candidate { index: Size, fit: Fit }
 const perfect_score = 100
 const most_for_frequency = 20
 const most_for_beam = 15
+const most_for_absence = 10
 
-// Being off the air costs more than the worst frequency and the worst beam together.
+// Being off the air costs more than the worst frequency and the worst beam together. With a range
+// it also costs the most for absence, so it's still below one that was on for a single minute.
 const least_for_off_air = most_for_frequency + most_for_beam + 1
 
 pub fn Fit.is_off_air(self) -> Bool { @timing is some(compared) and compared is not :on_air }
+
+pub fn Fit.is_partly_on(self) -> Bool {
+  @timing is some(:on_air) and @absence is some(absence) and absence.minutes > 0
+}
 
 pub fn Fit.frequency_penalty(self) -> Int {
   if @khz_off == 0 { return 0 }
@@ -58,6 +72,11 @@ pub fn Fit.time_penalty(self) -> Int {
   }
 }
 
+pub fn Fit.absence_penalty(self) -> Int {
+  absence = @absence else return 0
+  (most_for_absence * absence.minutes).ceil_div(absence.out_of)
+}
+
 // A beam that's a right angle away or more gives the listener little of its power. An all-round
 // aerial gives less than a beam that points at them, and more than one that points away.
 pub fn Fit.beam_penalty(self) -> Int {
@@ -69,7 +88,12 @@ pub fn Fit.beam_penalty(self) -> Int {
 }
 
 pub fn Fit.score(self) -> Int {
-  perfect_score - @frequency_penalty() - @language_penalty() - @time_penalty() - @beam_penalty()
+  perfect_score
+    - @frequency_penalty()
+    - @language_penalty()
+    - @time_penalty()
+    - @absence_penalty()
+    - @beam_penalty()
 }
 
 spec fn was_on(report: Report, transmission: Transmission) -> Bool {
@@ -162,7 +186,15 @@ fn Report.fit(self, transmission: Transmission) -> Fit? {
   // Listeners mistake languages, so one that was on at the right frequency and time stays in.
   if likeness is :other and (@tuning is none or compared != some(:on_air)) { return none }
   aim = @listener.map(listener => transmission.beam.aim(transmission.location, listener))
-  Fit { khz_off, reach, likeness, timing: compared, aim }
+  absence = @absence(transmission, was_on: compared is some(:on_air))
+  Fit { khz_off, reach, likeness, timing: compared, absence, aim }
+}
+
+fn Report.absence(self, transmission: Transmission, was_on: Bool) -> Absence? {
+  rough = try @rough
+  if rough.kind is not :range { return none }
+  if was_on { return timing.least_absence(transmission.airtime, rough) }
+  Absence { minutes: rough.length, out_of: rough.length }
 }
 
 // Between equal scores, the closer frequency is first.
@@ -176,6 +208,7 @@ pub spec fn ties(a: Fit, b: Fit) -> Bool { a.score() == b.score() and a.khz_off 
 // a nearer frequency always ranks higher.
 pub proof fn closer_is_never_worse(near: Fit, far: Fit) {
   require near.reach == far.reach, near.likeness == far.likeness, near.timing == far.timing
+  require near.absence == far.absence
   require near.khz_off <= far.khz_off
   require near.aim == far.aim
     or (near.aim is some(:off_by(a)) and far.aim is some(:off_by(b)) and a <= b)

@@ -108,3 +108,15 @@ test "the worst fit that's on the air beats the best that's off it" {
   report = Report { ..near("9420"), heard: [evening], listener: due_north }
   expect order(report, channels) == [1, 0] and scores(report, channels) == [65, 64]
 }
+
+test "the worst fit that's on for a minute of a range beats the best that just missed it" {
+  channels = [
+    beamed(:directed(0), between("1800", "1900", on(9420))),
+    beamed(:directed(180), between("1800", "1901", on(9470))),
+  ]
+
+  hour = Span { from: evening.from, to: evening.from + 60 }
+  rough = Converted { kind: :range, length: 60, readings: [[hour]] }
+  report = Report { ..near("9420"), heard: [hour], rough, listener: due_north }
+  expect order(report, channels) == [1, 0] and scores(report, channels) == [55, 54]
+}

@@ -66,7 +66,7 @@ pub fn outlets(opened: Transmission, airing: Span, transmissions: [Transmission]
 fn overlap_with(airing: Span, other: Airtime) -> Overlap {
   claim if airing.from < airing.to { (result is not :repeat) == airs_during(other, airing) }
 
-  shared = other.airings(airing).sum(span => min(span.to, airing.to) - max(span.from, airing.from))
+  shared = other.minutes_on(airing)
   if shared == airing.to - airing.from { :whole } else if shared > 0 { :part } else { :repeat }
 }
 

@@ -1,5 +1,6 @@
 // How a transmission's airtime compares with when the listener was listening.
-import ./airtime { Airtime, Span, airs_during, day_minutes }
+import ./airtime { Airtime, Length, Span, airs_during, day_minutes }
+import ./written_time { Converted }
 
 // This covers a clock that's an hour out, in a letter that rounds to the half hour.
 pub const longest_gap = 90
@@ -9,6 +10,9 @@ pub type Gap = Int where 0 <= it <= longest_gap
 // `other_day` means that it was on at that time on the day before or the day after, so the listener
 // may have given the wrong date. That can't be so if they gave none.
 pub type Timing = on_air | starts_in(Gap) | ended_ago(Gap) | other_day
+
+// How many of a range's minutes a transmission was off for.
+pub data Absence { minutes: Size, out_of: Length } where minutes <= out_of
 
 // `heard` has each span that the listener may have meant. Returns none if it wasn't on near any.
 pub fn compare(airtime: Airtime, heard: [Span], is_undated: Bool = false) -> Timing? {
@@ -21,6 +25,17 @@ pub fn compare(airtime: Airtime, heard: [Span], is_undated: Bool = false) -> Tim
   is_a_day_out =
     heard.any(span => airtime.is_on(shifted(span, -1)) or airtime.is_on(shifted(span, 1)))
   if is_a_day_out { :other_day } else { none }
+}
+
+// It's for the reading in which the transmission was on for longest.
+pub fn least_absence(airtime: Airtime, range: Converted) -> Absence {
+  var longest = 0
+  for reading in range.readings { longest = max(longest, minutes_on(airtime, reading)) }
+  Absence { minutes: range.length - longest, out_of: range.length }
+}
+
+pub fn minutes_on(airtime: Airtime, reading: [Span]) -> Int {
+  reading.sum(span => airtime.minutes_on(span))
 }
 
 // The minutes until an airing that wasn't on starts, or since it ended.

@@ -180,6 +180,38 @@ test "a part of the day lists what was on in any of it, and a night runs into th
     == ["81 5885 Mundo DX, on air", "76 5850 Night Owls, on air", "40 5875 Letterbox, wrong day"]
 }
 
+fn list_for(keys: Str) -> Text { rows_for(keys).join("; ") }
+
+test "a range costs points for the share of it that was missed, in its best reading" {
+  expect rows_for("5875\tEnglish\t{each("7-8pm\tFriday", "7-8\tFri 1 Jan")}\tNew York")
+    == ["95 5875 Letterbox, partly on", "79 5850 Night Owls, on air", "26 5885 Mundo DX, wrong day"]
+  expect rows_for("5875\tEnglish\t6:30-7:30pm\tFriday\tNew York")[0] == "100 5875 Letterbox, on air"
+  expect rows_for("6015\tSwahili\t1:15-1:45am\t1 Nov\tNew York")
+    == ["94 6015 Habari, on air", "14 5975 Labarai, partly on"]
+}
+
+test list_for {
+  "7445\tEnglish\t1830-1903\tTue 5 Jan 2027" => "99 7445 Africa Tonight, partly on"
+  "7445\tEnglish\t1859-1959\tTue 5 Jan 2027" => "90 7445 Africa Tonight, partly on"
+  "7445\tEnglish\t1900-1901\tTue 5 Jan 2027" => "54 7445 Africa Tonight, just ended"
+  "7445\tEnglish\t1930-2000\tTue 5 Jan 2027" => "52 7445 Africa Tonight, 30m ago"
+  "7445\tEnglish\t1800-1900\tSun"            => "45 7445 Africa Tonight, wrong day"
+  "7445\tEnglish\t1800-1900"                 => "100 7445 Africa Tonight, on air"
+}
+
+test "a range may take in two airings, or run past the season's last" {
+  expect rows_for(
+    "9395\tEnglish\t{each("2330-0030\tWed", "11-1am\tWed", "2300-2400\t27 Mar 2027")}"
+  )[0] == "100 9395 Oldies Hour, on air"
+  expect rows_for("9395\tEnglish\t2300-0001\t27 Mar 2027")[0] == "99 9395 Oldies Hour, partly on"
+}
+
+test "one that was partly on isn't dimmed, and its points are explained" {
+  keys = "5875\tEnglish\t7-8pm\tFriday\tNew York"
+  expect not style_after("{keys}\x1b[B", "partly on").dim
+  expect screen_after("{keys}\r").contains("Score 95: off for 30 of 60 minutes (-5)")
+}
+
 test "a time or a date that's refused is flagged, and the list is as if it weren't there" {
   screen = screen_on(
     "2027-01-07",

@@ -3,7 +3,12 @@ import ./beam { Aim }
 import ./ranking { Fit }
 import ./timing { Timing }
 
-pub fn timing_text(timing: Timing) -> Text {
+// Returns none if the report has no time and no date.
+pub fn when_text(fit: Fit) -> Text? {
+  if fit.is_partly_on() { "partly on" } else { fit.timing.map(timing_text) }
+}
+
+fn timing_text(timing: Timing) -> Text {
   match timing {
     :on_air => "on air"
     :starts_in(gap) => "in {gap}m"
@@ -26,10 +31,13 @@ pub fn aim_text(aim: Aim) -> Text {
 pub fn score_explained(fit: Fit) -> Text {
   language = if fit.likeness is :similar { "a similar language" } else { "another language" }
   beam = if fit.aim is some(:off_by(angle)) { "beam {angle}° off" } else { "no direction" }
+  absence =
+    fit.absence.map(off => "off for {off.minutes} of {off.out_of.with_noun("minute", "minutes")}")
   costs: List<(Text, Int)> = [
     ("{fit.khz_off} kHz off", fit.frequency_penalty()),
     (language, fit.language_penalty()),
     ("off the air", fit.time_penalty()),
+    (absence else "", fit.absence_penalty()),
     (beam, fit.beam_penalty()),
   ]
 

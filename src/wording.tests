@@ -33,3 +33,15 @@ test "a score's explanation names each thing that cost points, and nothing else"
   expect score_explained(poor)
     == "Score 32: 25 kHz off (-10), a similar language (-10), off the air (-38), beam 60° off (-10)"
 }
+
+test "a range's points are explained, whether it was off for some of it or all" {
+  partly = Fit { ..perfect, absence: timing.Absence { minutes: 3, out_of: 33 } }
+  expect score_explained(partly) == "Score 99: off for 3 of 33 minutes (-1)"
+  ended = Fit {
+    ..perfect,
+    timing: :ended_ago(30),
+    absence: timing.Absence { minutes: 30, out_of: 30 },
+  }
+
+  expect score_explained(ended) == "Score 52: off the air (-38), off for 30 of 30 minutes (-10)"
+}
