@@ -5,17 +5,19 @@ import ./ranking { Candidate, Report }
 import ./related { Outlet }
 import ./schedule { Transmission }
 import ./timing
+import ./written_time { Converted, minutes_of }
 
 pub const timeline_hours = 4
 
 pub type Opened {
   pub readonly candidate: Candidate,
-  // The one that's nearest to the listener's time, or to now if they gave none. A time with no
-  // date is taken on the latest day that fits it best.
+  // The one that's nearest to the listener's time, or to now if they gave none. A rough time, or
+  // one with no date, is taken in the latest reading that fits it best.
   pub readonly airing: Span,
   pub readonly outlets: Frozen<List<Outlet>>,
-  // The minutes that the listener may have meant. It's empty if they gave no time of day.
-  pub readonly heard: List<Int>,
+  // The minutes that the listener may have meant. It's empty if they gave no time, or only a part
+  // of the day.
+  pub readonly marked: List<Span>,
   // The hours that the timeline shows, and the indexes of the transmissions in it.
   pub readonly window: Span,
   pub readonly neighbors: Frozen<List<Size>>,
@@ -57,7 +59,8 @@ pub fn Opened.new(
 
   // **Nearest.** No airing is nearer to any time that the listener may have meant.
   spec times = report.heard
-  claim if not report.is_undated
+  claim if report.rough is none
+      and not report.is_undated
       and not times.is_empty()
       and every span in times { span.from < span.to } {
     any meant in times { is_nearest(result.airing, meant, scheduled, times) }
@@ -65,7 +68,8 @@ pub fn Opened.new(
 
   // **Latest.** With no date, it's the latest time at which it was on, or else came nearest. That
   // time is within half an hour of the timeline's middle.
-  claim if report.is_undated
+  claim if report.rough is none
+      and report.is_undated
       and not times.is_empty()
       and every span in times { span.to == span.from + 1 } {
     any meant in times {
@@ -77,7 +81,8 @@ pub fn Opened.new(
   // **Midnight.** A date opens an airing that starts on it, if there is one, and not the night
   // before's.
   claim every other: Span {
-    if times.size == 1
+    if report.rough is none
+        and times.size == 1
         and is_airing(scheduled, other)
         and times[0].from <= other.from < times[0].to {
       times[0].from <= result.airing.from < times[0].to
@@ -85,7 +90,7 @@ pub fn Opened.new(
   }
 
   spec this_minute = Span { from: local_time.minute_of(now), to: local_time.minute_of(now) + 1 }
-  claim if times.is_empty() {
+  claim if report.rough is none and times.is_empty() {
     is_nearest(result.airing, this_minute, scheduled, [this_minute])
   }
 
@@ -98,21 +103,17 @@ pub fn Opened.new(
   minute = local_time.minute_of(now)
   listening = likeliest_time(airtime, report) else Span { from: minute, to: minute + 1 }
   airing = nearest(airtime, listening)
-  exact_times = report.heard.filter(span => span.to - span.from == 1).map(span => span.from)
 
   // The listener's time is in the middle even if this was off then, to show what was on instead.
-  middle = if exact_times.is_empty() {
-    listening.from.clamp(airing.from, airing.to - 1)
-  } else {
-    listening.from
-  }
+  has_time = report.rough is not none or report.heard.any(span => span.to - span.from == 1)
+  middle = if has_time { listening.from } else { listening.from.clamp(airing.from, airing.to - 1) }
 
   window = window_from((middle + 30).floor_div(60) * 60 - timeline_hours * 30)
   Opened {
     candidate,
     airing,
     outlets: Frozen.of(related.outlets(transmission, airing, transmissions)),
-    heard: exact_times,
+    marked: marked_times(report),
     window,
     neighbors: Frozen.of(related.neighbors(candidate.index, window, transmissions)),
   }
@@ -125,10 +126,45 @@ pub fn Opened.move_window(edit self, hours: Int, transmissions: [Transmission]) 
   @neighbors = Frozen.of(related.neighbors(@candidate.index, @window, transmissions))
 }
 
+fn marked_times(report: Report) -> List<Span> {
+  match report.rough?.kind {
+    none | some(:am_or_pm) => report.heard.filter(span => span.to - span.from == 1)
+    some(:range) => report.heard
+    some(:part_of_day) => []
+  }
+}
+
 // Which of the times that the listener may have meant fits best. Returns none if they gave none.
 fn likeliest_time(airtime: Airtime, report: Report) -> Span? {
+  if report.rough is some(rough) {
+    return best_minute(airtime, try best_reading(airtime, rough, report.is_undated))
+  }
+
   if report.is_undated { return latest_of_nearest(airtime, report.heard) }
   report.heard.min_by(span => nearest(airtime, span).distance(span))
+}
+
+// It's the latest of those that fit equally well.
+fn best_reading(airtime: Airtime, rough: Converted, is_undated: Bool) -> List<Span>? {
+  rough.readings.reversed().min_by(reading => shortfall(airtime, reading, rough, is_undated))
+}
+
+// How badly one reading fits, as the list would show it if that were the only one.
+fn shortfall(airtime: Airtime, reading: [Span], rough: Converted, is_undated: Bool) -> (Int, Int) {
+  match timing.compare(airtime, reading, is_undated) {
+    some(:on_air) if rough.kind is :range => (0, rough.length - timing.minutes_on(airtime, reading))
+    some(:on_air) => (0, 0)
+    some(:starts_in(gap)) | some(:ended_ago(gap)) => (1, gap)
+    some(:other_day) => (2, 0)
+    none => (3, 0)
+  }
+}
+
+// The first minute in which it was on, or else the last at which it came nearest.
+fn best_minute(airtime: Airtime, reading: [Span]) -> Span? {
+  minutes = minutes_of(reading).map(minute => Span { from: minute, to: minute + 1 })
+  minutes.filter(minute => airtime.is_on(minute)).min_by(minute => minute.from)
+    else latest_of_nearest(airtime, minutes)
 }
 
 fn latest_of_nearest(airtime: Airtime, heard: [Span]) -> Span? {

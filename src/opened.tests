@@ -1,3 +1,4 @@
+import ./form { Form }
 import ./fixtures { airs, instant, minute, now, on }
 
 fn opened(airtime: Airtime, heard: [Span], is_undated: Bool = false) -> Opened {
@@ -33,8 +34,8 @@ test shown_for_twice {
 
 test "both times are marked, and a whole day isn't" {
   nightly = airs("daily", "0115", "0200")
-  expect opened(nightly, twice).heard == [minute("2026-10-25 00:30"), minute("2026-10-25 01:30")]
-  expect opened(nightly, [friday]).heard.is_empty()
+  expect opened(nightly, twice).marked == twice
+  expect opened(nightly, [friday]).marked.is_empty()
 }
 
 const friday = Span { from: minute("2027-01-08 00:00"), to: minute("2027-01-09 00:00") }
@@ -86,6 +87,36 @@ test shown_for_week {
 }
 
 test "each of the week's times is marked, so that the timeline can be moved to it" {
-  expect opened(airs("daily", "2300", "0100"), autumn_week, is_undated: true).heard
-    == autumn_week.map(span => span.from)
+  expect opened(airs("daily", "2300", "0100"), autumn_week, is_undated: true).marked == autumn_week
+}
+
+// The listener is in New York, five hours behind UTC in January.
+fn shown_for_rough(hours: Str, time: Str, date: Str) -> Text {
+  [days, start, end] = hours.words().list() else panic("{hours} aren't days and hours")
+  transmissions = [Transmission { ..on(9420), airtime: airs(days, start, end) }]
+  report = Form { texts: ["", "", time, date, "New York", ""] }.read([], now).report
+  found = Opened.new(ranking.rank(report, transmissions)[0], transmissions, report, now)
+  "{local_time.universal_text(found.airing.from)}, {local_time.universal_text(found.window.from)}"
+}
+
+test shown_for_rough {
+  // Of readings that fit equally well, it's the latest.
+  "daily 0000 2400", "8:45", "Tue"          => "Wed 6 Jan 0000, Wed 6 Jan 0000"
+  "daily 0000 2400", "1:15-1:45am", "1 Nov" => "Sun 1 Nov 0000, Sun 1 Nov 0400"
+  "daily 1400 0130", "8:45", "Tue"          => "Tue 5 Jan 1400, Wed 6 Jan 0000"  // in 15m, and later 15m ago
+
+  // A range fits best where it was on for longest, and a part of the day wherever it was on.
+  "daily 1200 0059", "7-8", "Tue"           => "Tue 5 Jan 1200, Tue 5 Jan 1000"
+  "Mon 1600 1100", "0500-1200", ""          => "Mon 4 Jan 1600, Tue 5 Jan 0800"  // an hour on each day
+  "Mon 1100 1030", "0500-1200", ""          => "Mon 4 Jan 1100, Mon 4 Jan 0900"
+  "Mon 1100 1030", "morning", ""            => "Mon 4 Jan 1100, Tue 5 Jan 0800"
+
+  // It's at the first minute in which it was on, or else at the end that came nearer.
+  "daily 0000 2400", "evening", "Tue"       => "Tue 5 Jan 0000, Tue 5 Jan 2000"
+  "daily 1800 1900", "morning", "Tue"       => "Tue 5 Jan 1800, Tue 5 Jan 1500"
+  "daily 0800 0900", "morning", "Tue"       => "Tue 5 Jan 0800, Tue 5 Jan 0800"
+  "daily 1729 0930", "morning", "Tue"       => "Tue 5 Jan 1729, Tue 5 Jan 1500"  // 30m ago, and in 30m
+
+  // It's the evening that makes this one "wrong day", though the morning is nearer to it.
+  "Tue 0130 0200", "8:45", "Tue"            => "Tue 5 Jan 0130, Wed 6 Jan 0000"
 }

@@ -13,8 +13,8 @@ const narrowest_name = 24
 const widest_name = 48
 const scrollbar_width = 2
 
-// Where things go at one size of screen. `heard` has the minutes that the listener may have meant.
-data Scale { window: Span, cell_minutes: Int, name_width: Size, heard: List<Int> }
+// Where things go at one size of screen. `marked` has the minutes that the listener may have meant.
+data Scale { window: Span, cell_minutes: Int, name_width: Size, marked: List<Span> }
 
 pub fn show(app: App, opened: Opened) {
   title = "Neighboring channels, from {local_time.universal_text(opened.window.from)} UTC"
@@ -47,7 +47,7 @@ fn Scale.new(opened: Opened, columns: Size) -> Scale {
     window: opened.window,
     cell_minutes: 60 / hour_width,
     name_width: (room - hour_width * timeline_hours).clamp(5, widest_name),
-    heard: opened.heard,
+    marked: opened.marked,
   }
 }
 
@@ -77,11 +77,15 @@ fn ruler(scale: Scale) -> List<Run> {
 }
 
 // The listener's time has shapes of its own, so that it shows without color. Its cell says whether
-// the station was on at that very minute.
+// the station was on in those very minutes.
 fn bar(scale: Scale, scheduled: Airtime) -> List<Run> {
   scale.cells().map(cell => {
-    if scale.heard.first_where(minute => cell.from <= minute < cell.to) is some(minute) {
-      was_on = scheduled.is_on(Span { from: minute, to: minute + 1 })
+    heard = scale.marked.filter(span => span.overlaps(cell))
+    if not heard.is_empty() {
+      was_on = heard.any(span => {
+        scheduled.is_on(Span { from: max(span.from, cell.from), to: min(span.to, cell.to) })
+      })
+
       return Run { text: if was_on { "█" } else { "│" }, style: Style { color: :yellow } }
     }
 

@@ -144,11 +144,15 @@ fn opens_at(today: Str, keys: Str) -> Text {
 }
 
 test opens_at {
-  "2027-01-07", undated                 => "Fri 1 Jan 2330"
-  "2027-01-07", "{undated}\x1b[B\x1b[B" => "Thu 7 Jan 2300"
-  "2027-03-16", undated                 => "Fri 12 Mar 2330"
-  "2027-03-20", "{undated}\x1b[B\x1b[B" => "Fri 19 Mar 2330"
-  "2027-01-01", to_ships                => "Sat 26 Dec 2130"
+  "2027-01-07", undated                                  => "Fri 1 Jan 2330"
+  "2027-01-07", "{undated}\x1b[B\x1b[B"                  => "Thu 7 Jan 2300"
+  "2027-03-16", undated                                  => "Fri 12 Mar 2330"
+  "2027-03-20", "{undated}\x1b[B\x1b[B"                  => "Fri 19 Mar 2330"
+  "2027-01-01", to_ships                                 => "Sat 26 Dec 2130"
+  "2027-01-07", "9440\tHausa\t8:45\t5 Jan\tKano"         => "Tue 5 Jan 1930"
+  "2027-01-07", "5875\tEnglish\t7-8pm\tFriday\tNew York" => "Fri 1 Jan 2330"
+  "2027-01-07", "7445\tEnglish\t1800-1900"               => "Thu 7 Jan 1800"
+  "2027-01-07", "9440\tHausa\tevening\t\tKano"           => "Thu 7 Jan 1930"
 }
 
 test "with no date, the timeline is around the time at which it was on" {
@@ -321,6 +325,22 @@ test "the timeline runs across midnight, and marks the listener's time" {
   expect bar_after(keys, "5885 Gulf") == "" and screen_after(keys).contains("Nothing else")
 }
 
+test "the timeline marks a range's minutes, and both times of an hour, but not a part of the day" {
+  range = "5875\tEnglish\t7-8pm\tFriday\tNew York\r"
+  expect screen_after(range).contains("from Fri 1 Jan 2200 UTC")
+  expect bar_after(range, "5875 Radio")
+    == cells([("·", 18), ("■", 6), ("█", 6), ("│", 6), ("·", 12)])
+
+  hour = "9440\tHausa\t8:45\t5 Jan\tKano\r"
+  expect bar_after(hour, "9440 Radio").contains("█")
+  expect bar_after(hour + "\x1b[D".repeat(12), "9440 Radio")
+    == cells([("·", 21), ("│", 1), ("·", 26)])
+
+  evening = "9440\tHausa\tevening\t\tKano\r"
+  expect screen_after(evening).contains("from Thu 7 Jan 1800 UTC")
+  expect bar_after(evening, "9440 Radio") == cells([("·", 18), ("■", 6), ("·", 24)])
+}
+
 test "Left and Right move the timeline, and its neighbors change with it" {
   keys = "9410\tEnglish\t19:10\t8 Jan 2027\r"
   expect bar_after(keys, "9425 Radio")
@@ -368,7 +388,8 @@ test "the listener's mark is for their very minute, though its cell is wider" {
     schedule.parse("{header}\n9410,1800,1902,daily,B26,Meridian,News,English,Kranji,0 0,ND")
   )
   var session = ui.Session.new((80, 24))
-  (typed, mark) = each(("19:01", "■█·"), ("19:02", "■│·"))
+  (typed, mark) =
+    each(("19:01", "■█·"), ("19:02", "■│·"), ("1901-1904", "■█·"), ("1902-1904", "■│·"))
   session.send_keys("\t\t{typed}\r")
   frame = session.render((edit provider) => with ui.View = edit provider { show(edit app, now) })
   expect frame.text().contains(mark)
