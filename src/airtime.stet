@@ -55,12 +55,17 @@ spec fn day_reaches(airtime: Airtime, day: Int, span: Span) -> Bool {
     and span.from < day * 1440 + airtime.start + airtime.length
 }
 
-// The search begins a day early, for an airing that crosses midnight.
+// An airing overlaps the span only if it starts between these days, of which the first is the day
+// before the span's if it crosses midnight. Every row is searched at every key, for each of a rough
+// time's readings, so they leave no day to spare.
+fn Airtime.first_day_in(self, span: Span) -> Int { day_of(span.from - @start - @length) + 1 }
+fn Airtime.last_day_in(self, span: Span) -> Int { day_of(span.to - 1 - @start) }
+
 pub fn Airtime.is_on(self, span: Span) -> Bool {
   claim result == airs_during(self, span)
 
-  for day in day_of(span.from) - 1..day_of(span.to) + 1 {
-    if @starts_on(day) and @airing_on(day).overlaps(span) { return true }
+  for day in @first_day_in(span)..@last_day_in(span) + 1 {
+    if @starts_on(day) { return true }
   }
 
   false
@@ -103,7 +108,7 @@ pub fn Airtime.airings(self, span: Span) -> List<Span> {
   }
 
   var found = List<Span>()
-  for day in day_of(span.from) - 1..day_of(span.to) + 1 {
+  for day in @first_day_in(span)..@last_day_in(span) + 1 {
     invariant every airing: Span {
       found.has(airing)
         == (is_airing(self, airing)
@@ -117,7 +122,7 @@ pub fn Airtime.airings(self, span: Span) -> List<Span> {
         day_reaches(self, earlier, span)
       }
 
-    if @starts_on(day) and @airing_on(day).overlaps(span) { found.push(@airing_on(day)) }
+    if @starts_on(day) { found.push(@airing_on(day)) }
   }
 
   found
@@ -128,10 +133,10 @@ pub fn Airtime.minutes_on(self, span: Span) -> Int {
   claim if span.from < span.to { (result > 0) == airs_during(self, span) }
 
   var total = 0
-  for day in day_of(span.from) - 1..day_of(span.to) + 1 {
+  for day in @first_day_in(span)..@last_day_in(span) + 1 {
     if @starts_on(day) {
       airing = @airing_on(day)
-      total += max(min(airing.to, span.to) - max(airing.from, span.from), 0)
+      total += min(airing.to, span.to) - max(airing.from, span.from)
     }
   }
 

@@ -19,6 +19,9 @@ pub fn compare(airtime: Airtime, heard: [Span], is_undated: Bool = false) -> Tim
   claim (result == some(:on_air)) == any span in heard { airs_during(airtime, span) }
   claim if is_undated { result != some(:other_day) }
 
+  // Most rows are of other seasons, and this spares them a search for each span.
+  reach = season_reach(airtime)
+  if not heard.any(span => span.overlaps(reach)) { return none }
   if heard.any(span => airtime.is_on(span)) { return :on_air }
   if nearest_miss(airtime, heard) is some(miss) { return miss }
   if is_undated { return none }
@@ -30,7 +33,11 @@ pub fn compare(airtime: Airtime, heard: [Span], is_undated: Bool = false) -> Tim
 // It's for the reading in which the transmission was on for longest.
 pub fn least_absence(airtime: Airtime, range: Converted) -> Absence {
   var longest = 0
-  for reading in range.readings { longest = max(longest, minutes_on(airtime, reading)) }
+  for reading in range.readings {
+    longest = max(longest, minutes_on(airtime, reading))
+    if longest == range.length { break }
+  }
+
   Absence { minutes: range.length - longest, out_of: range.length }
 }
 
@@ -41,6 +48,14 @@ pub fn minutes_on(airtime: Airtime, reading: [Span]) -> Int {
 // The minutes until an airing that wasn't on starts, or since it ended.
 pub fn gap_between(airing: Span, span: Span) -> Int {
   max(airing.from - (span.to - 1), span.from - airing.to)
+}
+
+// From a day before the season's first airing could start to a day after its last could end.
+fn season_reach(airtime: Airtime) -> Span {
+  Span {
+    from: (airtime.season.first_day - 1) * day_minutes,
+    to: (airtime.season.last_day + 3) * day_minutes,
+  }
 }
 
 fn shifted(span: Span, days: Int) -> Span {

@@ -30,3 +30,14 @@ test "it's enough to be on at one of the times that the listener may have meant"
   expect compare(airs("Sun", "0115", "0200"), heard) == :on_air
   expect compare(airs("Sun", "0100", "0125"), heard) == :ended_ago(5)
 }
+
+fn beside_one_day_season(start: Str, when: Str) -> Timing? {
+  compare(airs("daily", start, start, "2027-01-08..2027-01-08"), [instant(when)])
+}
+
+test beside_one_day_season {
+  "0000", "2027-01-06 23:59" => none
+  "0000", "2027-01-07 00:00" => :other_day
+  "2359", "2027-01-10 23:58" => :other_day
+  "2359", "2027-01-10 23:59" => none
+}

@@ -33,8 +33,13 @@ with Terminal("large.csv", "large.csv") as terminal:
         ("load", "", f"{ROWS} of {ROWS:,} transmissions"),
         ("rank all by beam", "\t\t\t\tKano", "Africa/Lagos"),
         ("rank all by a week", "\t\t\t\t20:10", "1910 UTC"),
-        ("type the rest", "\t8 Jan 2027\t\t\t9421\tHausa", "hausa"),
+        ("rank all by an hour", "\x158:10", "0710 or 1910 UTC"),
+        ("rank all by a range", "\x151-12:59", "0000-1159 or 1200-2359 UTC"),
+        ("rank all by the night", "\x15night", "2000-0400 UTC"),
+        ("type the rest", "\x1520:10\t8 Jan 2027\t\t\t9421\tHausa", "hausa"),
         ("open", "\r", "Needle, in Hausa"),
+        ("go back to the first field", "\x1b[27u", "Reception report"),
+        ("open a range", "\t\t\x158-8:30\r", "Needle, in Hausa"),
     ]:
         began = time.monotonic()
         terminal.expect(keys, text)
