@@ -44,6 +44,14 @@ fn Clocks.minutes_on(self, day: Int, time: Int?) -> List<Int> {
   if shown.is_empty() { [midnight + hour - @after, midnight + hour - @before] } else { shown }
 }
 
+// Returns the first and the last universal minute at which the clocks showed this, or those by the
+// clocks on either side of the change if they never did.
+pub fn Clocks.first_and_last(self, wall: Int) -> (Int, Int) {
+  either = [wall - @before, wall - @after].sorted()
+  shown = either.filter(at => @shown_at(at) == wall)
+  if shown.size == 1 { (shown[0], shown[0]) } else { (either[0], either[1]) }
+}
+
 // The leading zero keeps it to the 24-hour clock, as a missing colon does from 10 to 12.
 pub fn exact_time(time: Int) -> Text {
   "{(time / 60).zero_pad(2)}{if 10 <= time / 60 <= 12 { "" } else { ":" }}{(time % 60).zero_pad(2)}"
