@@ -5,6 +5,7 @@ import zone
 import ./airtime { MinuteOfDay }
 import ./clock_model { Clocks, Night, exact_time, typed_time }
 import ./fixtures { airs, minute, now, on }
+import ./written_time
 
 type Days = mon | tue | wed | thu | fri | sat | sun | daily
 type Spoken = spanish | portuguese | english
@@ -317,6 +318,9 @@ test "a rough time and date agree with a plain model, in the list and when they'
     rough = rough_time(wording, wall % 1440, length)
     app.set_field(:time, rough.typed, typed_at)
     readings = readings_of(rough, days, clocks)
+    report = app.reading.report
+    expect report.rough?.readings.map(spans => written_time.minutes_of(spans)) == readings
+    expect written_time.minutes_of(report.heard) == Set.of(readings.join([])).keys().sorted()
     for at, minutes in airing_minutes {
       verdicts =
         readings.filter_map(reading => verdict(minutes, reading, rough, dating is not :undated))

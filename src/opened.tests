@@ -117,6 +117,7 @@ test shown_for_rough {
   "daily 0800 0900", "morning", "Tue"       => "Tue 5 Jan 0800, Tue 5 Jan 0800"
   "daily 1729 0930", "morning", "Tue"       => "Tue 5 Jan 1729, Tue 5 Jan 1500"  // 30m ago, and in 30m
 
-  // It's the evening that makes this one "wrong day", though the morning is nearer to it.
+  // It's the reading that makes it "wrong day", though the other is nearer to its airing.
+  "Wed 1330 1400", "8:45", "Tue"            => "Wed 6 Jan 1330, Tue 5 Jan 1200"
   "Tue 0130 0200", "8:45", "Tue"            => "Tue 5 Jan 0130, Wed 6 Jan 0000"
 }
