@@ -28,6 +28,10 @@ pub proof fn weekdays_follow_the_calendar(date: Date) {
 
 pub fn Span.has(self, minute: Int) -> Bool { @from <= minute < @to }
 
+pub spec fn has_minute(spans: [Span], minute: Int) -> Bool {
+  any span in spans { span.from <= minute < span.to }
+}
+
 pub fn Span.overlaps(self, other: Span) -> Bool { @from < other.to and other.from < @to }
 
 // It's 0 if they overlap, and 1 if one ends as the other begins.
@@ -134,6 +138,13 @@ pub fn Airtime.minutes_on(self, span: Span) -> Int {
 
   var total = 0
   for day in @first_day_in(span)..@last_day_in(span) + 1 {
+    invariant if span.from < span.to {
+      total >= 0
+        and (total > 0) == any earlier in @season.first_day..min(day, @season.last_day + 1) {
+          day_reaches(self, earlier, span)
+        }
+    }
+
     if @starts_on(day) {
       airing = @airing_on(day)
       total += min(airing.to, span.to) - max(airing.from, span.from)

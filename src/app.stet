@@ -1,6 +1,6 @@
 // The state of the interface, and what the user can do to it. It knows nothing about the screen.
 import time { Date }
-import ./airtime { Airtime, Span, day_of, is_airing }
+import ./airtime { Airtime, Span, day_of, has_minute, is_airing }
 import ./form { Field, Form, Reading }
 import ./local_time
 import ./opened { Opened }
@@ -41,6 +41,14 @@ pub type App {
           @transmissions.value,
         )
       }
+    }
+  }
+
+  // **Rough times.** Whatever fits the report, and was on in any minute that its time and date may
+  // mean, is listed as on the air, which it shows as "on air" or "partly on".
+  claim every minute: Int {
+    if form.may_roughly_mean(minute, @form, @read_at) or has_minute(@reading.report.heard, minute) {
+      ranking.lists_all_on_at(@candidates.value, minute, @reading.report, @transmissions.value)
     }
   }
 

@@ -2,7 +2,7 @@
 import time { Date, TimeOfDay }
 import unicode
 import zone { LocalTime, Zone }
-import ./airtime { Span }
+import ./airtime { Span, has_minute }
 import ./language { Guess }
 import ./local_time
 import ./place { Place }
@@ -64,7 +64,10 @@ pub spec fn is_converted(heard: [Span], form: Form, now: Moment) -> Bool {
 
 spec fn is_converted_from(known: Zone?, heard: [Span], form: Form, now: Moment) -> Bool {
   local_zone = known else return heard.is_empty()
-  if time_meant(form) is some(:rough(_)) { return true }
+  if time_meant(form) is some(:rough(rough)) {
+    return converts_rough(heard, rough, local_zone, form, local_zone.to_local(now).date)
+  }
+
   if form.typed(:date) is none and clock_meant(form) is some(clock) {
     return local_time.converts_week(heard, local_zone, local_zone.to_local(now).date, clock)
   }
@@ -77,8 +80,53 @@ spec fn is_converted_from(known: Zone?, heard: [Span], form: Form, now: Moment) 
   }
 }
 
-// Whether the form has a time and no date, and the listener's clocks showed that time at this
-// moment, on a date that's their today or one of the six before.
+// The date that was given, or with none, the listener's today and their six days before.
+spec fn may_be_on(date: Date, form: Form, today: Date) -> Bool {
+  if form.typed(:date) is none { return 0 <= today.day_number() - date.day_number() <= 6 }
+  date_meant(form, today) == date
+}
+
+// Whether `heard` has every minute that the time may mean, and no other.
+spec fn converts_rough(
+  heard: [Span],
+  rough: RoughTime,
+  local_zone: Zone,
+  form: Form,
+  today: Date,
+) -> Bool {
+  opaque
+
+  if heard.is_empty() and any date: Date {
+    may_be_on(date, form, today) and not local_time.is_ordinary(date)
+  } {
+    return true
+  }
+
+  every minute: Int {
+    has_minute(heard, minute) == any date: Date {
+      may_be_on(date, form, today) and written_time.may_mean(minute, rough, local_zone, date)
+    }
+  }
+}
+
+// Whether the form has a rough time, and this universal minute is in one of its readings, on a day
+// that the form may mean.
+pub spec fn may_roughly_mean(minute: Int, form: Form, now: Moment) -> Bool {
+  opaque
+
+  local_zone = zone_meant(form) else return false
+  some(:rough(rough)) = time_meant(form) else return false
+  today = local_zone.to_local(now).date
+  (every date: Date {
+    if may_be_on(date, form, today) { local_time.is_ordinary(date) }
+  })
+    and any date: Date {
+      may_be_on(date, form, today) and written_time.may_mean(minute, rough, local_zone, date)
+    }
+}
+
+// Whether the form has an exact time and no date, and the listener's clocks showed that time at
+// this moment, on a date that's their today or one of the six before.
 pub spec fn is_in_past_week(moment: Moment, date: Date, form: Form, now: Moment) -> Bool {
   local_zone = zone_meant(form) else return false
   clock = clock_meant(form) else return false
@@ -119,12 +167,21 @@ spec fn guess_meant(form: Form, languages: [Text]) -> Guess? {
 }
 
 // Whether the report has the frequency, the language and the position that were typed, and knows
-// whether its time came with no date.
+// what kind of time it has, and whether that came with no date.
 pub spec fn has_details(report: Report, form: Form, languages: [Text]) -> Bool {
   report.tuning == tuning_meant(form)
     and report.guess == guess_meant(form, languages)
     and identical(report.listener, place_meant(form)?.point)
     and report.is_undated == (not report.heard.is_empty() and form.typed(:date) is none)
+    and has_kind(report.rough, report.heard, form)
+}
+
+spec fn has_kind(converted: Converted?, heard: [Span], form: Form) -> Bool {
+  if not heard.is_empty() and time_meant(form) is some(:rough(rough)) {
+    converted?.kind == rough.kind
+  } else {
+    converted is none
+  }
 }
 
 // Whether the field is blank, or else its note says truly whether it was used.
@@ -253,6 +310,9 @@ fn zone_name(named: Zone) -> Text { named.name() else panic("each zone that's re
 
 // The note for a time that's read is written later, once it has been converted.
 fn Form.read_time(self, edit notes: Map<Field, Note>) -> WrittenTime? {
+  claim is_noted(self, :time, notes, result is not none) and changes_only([:time], old notes, notes)
+  claim result == time_meant(self)
+
   advice = if (try @typed(:time)).has('-') {
     "try 7-8pm, and under 12 hours"
   } else {
@@ -293,6 +353,7 @@ data When { heard: List<Span> = [], rough: Converted? = none }
 // when it's opened. A date with no time is the whole day.
 fn Form.read_when(self, local_zone: Zone?, now: Moment, edit notes: Map<Field, Note>) -> When {
   claim is_converted_from(local_zone, result.heard, self, now)
+  claim has_kind(result.rough, result.heard, self)
   claim is_noted(self, :time, notes, not result.heard.is_empty() and time_meant(self) is not none)
   claim is_noted(self, :date, notes, not result.heard.is_empty())
   claim changes_only([:time, :date], old notes, notes)
@@ -332,6 +393,25 @@ fn roughly(
   rough: RoughTime,
   edit notes: Map<Field, Note>,
 ) -> When {
+  require not dates.is_empty()
+
+  claim if result.heard.is_empty() {
+    result.rough is none
+      and (any date in dates { not local_time.is_ordinary(date) })
+      and notes.get(:time) is some(:problem(_))
+      and notes.get(:date) is some(:problem(_))
+  } else {
+    result.rough?.kind == rough.kind
+      and notes.get(:time) is some(:understood(_))
+      and changes_only([:time], old notes, notes)
+      and every minute: Int {
+        has_minute(result.heard, minute)
+          == any date in dates { written_time.may_mean(minute, rough, local_zone, date) }
+      }
+  }
+
+  claim changes_only([:time, :date], old notes, notes)
+
   converted = rough.convert(local_zone, dates) else {
     notes[:time] = :problem("it runs past the year 9999")
     notes[:date] = :problem("it runs past the year 9999")

@@ -115,6 +115,8 @@ pub fn universal_times(local_zone: Zone, wall: LocalTime) -> List<Span> {
     }
   }
 
+  claim 1 <= result.size <= 2 and every span in result { span.to == span.from + 1 }
+
   moments: List<Moment> = match local_zone.to_moment(wall) {
     :unique(moment) => [moment]
     :ambiguous(first, second) | :skipped(first, second) => [first, second]
@@ -165,6 +167,10 @@ pub proof fn each_showing_is_in_the_week(
 
 // Returns the listener's today and their six days before, with the earliest first.
 pub fn week_ending(today: Date) -> List<Date> {
+  claim result.size == 7 and every date: Date {
+    result.has(date) == (0 <= today.day_number() - date.day_number() <= 6)
+  }
+
   List.filled_by(7, at => today.plus_days(at - 6) else panic("the clock is past the year 0"))
 }
 

@@ -1,5 +1,5 @@
 // Which transmissions a reception report may describe, and which of them is likeliest.
-import ./airtime { Span, airs_during }
+import ./airtime { Span, airs_during, has_minute }
 import ./beam { Aim, Point }
 import ./language { Guess, Likeness }
 import ./schedule { Transmission }
@@ -73,6 +73,12 @@ pub fn Fit.time_penalty(self) -> Int {
 }
 
 pub fn Fit.absence_penalty(self) -> Int {
+  claim if @absence is some(off) {
+    (result - 1) * off.out_of < 10 * off.minutes <= result * off.out_of and 0 <= result <= 10
+  } else {
+    result == 0
+  }
+
   absence = @absence else return 0
   (most_for_absence * absence.minutes).ceil_div(absence.out_of)
 }
@@ -151,6 +157,24 @@ pub spec fn lists_all_on_at(
   }
 }
 
+// It's all of a range that it was never on in, and none of any other kind of time.
+spec fn minutes_missed(report: Report, transmission: Transmission) -> Int {
+  rough = report.rough else return 0
+  if rough.kind is not :range { return 0 }
+  if not was_on(report, transmission) { return rough.length }
+  timing.least_absence(transmission.airtime, rough).minutes
+}
+
+spec fn is_absence(absence: Absence?, report: Report, transmission: Transmission) -> Bool {
+  if report.rough is some(rough) and rough.kind is :range {
+    absence is some(found)
+      and found.out_of == rough.length
+      and found.minutes == minutes_missed(report, transmission)
+  } else {
+    absence is none
+  }
+}
+
 // Whether the fit is true of that transmission.
 spec fn describes(fit: Fit, report: Report, transmission: Transmission) -> Bool {
   opaque
@@ -162,6 +186,7 @@ spec fn describes(fit: Fit, report: Report, transmission: Transmission) -> Bool 
     and (fit.timing is none) == report.heard.is_empty()
     and (fit.timing == some(:on_air)) == was_on(report, transmission)
     and not (report.is_undated and fit.timing is some(:other_day))
+    and is_absence(fit.absence, report, transmission)
     and is_aim_at_listener(fit.aim, report, transmission)
 }
 
@@ -226,11 +251,12 @@ spec fn wrongly_above(report: Report, upper: Transmission, lower: Transmission) 
 }
 
 // Whether the first wasn't off the air, and is as near in frequency as the second, as like in
-// language and beamed as nearly at the listener.
+// language, on for as much of a range and beamed as nearly at the listener.
 spec fn is_as_close(report: Report, near: Transmission, far: Transmission) -> Bool {
   (report.heard.is_empty() or was_on(report, near))
     and khz_from_report(report, near) <= khz_from_report(report, far)
     and language_distance(report, near) <= language_distance(report, far)
+    and minutes_missed(report, near) <= minutes_missed(report, far)
     and is_beamed_as_well(report, near, far)
 }
 
@@ -281,6 +307,11 @@ proof fn scores_follow_the_rules(
 
   claim not wrongly_above(report, transmissions[upper.index], transmissions[lower.index])
   claim not is_closer(report, transmissions[lower.index], transmissions[upper.index])
+
+  prove if minutes_missed(report, transmissions[lower.index])
+      <= minutes_missed(report, transmissions[upper.index]) {
+    lower.fit.absence_penalty() <= upper.fit.absence_penalty()
+  }
 }
 
 // The likeliest is first, and those that tie keep their order.
@@ -301,8 +332,8 @@ pub fn rank(report: Report, transmissions: [Transmission]) -> List<Candidate> {
     every upper in 0..lower { result[upper].index != result[lower].index }
   }
 
-  claim every span in report.heard {
-    if span.to == span.from + 1 { lists_all_on_at(result, span.from, report, transmissions) }
+  claim every minute: Int {
+    if has_minute(report.heard, minute) { lists_all_on_at(result, minute, report, transmissions) }
   }
 
   // None is below one that it beats.

@@ -44,6 +44,12 @@ spec fn is_such_a_day(date: Date, day: Day) -> Bool {
   }
 }
 
+spec fn is_latest(date: Date, day: Day, today: Date) -> Bool {
+  is_such_a_day(date, day) and not date.is_after(today) and every other: Date {
+    if is_such_a_day(other, day) and not other.is_after(today) { not other.is_after(date) }
+  }
+}
+
 // Returns none if that depends on the listener's today, and it isn't known.
 pub fn WrittenDate.date(self, today: Date?) -> Date? {
   claim (result is none) == (today is none and @day is not :full(_))
@@ -51,9 +57,7 @@ pub fn WrittenDate.date(self, today: Date?) -> Date? {
 
   // **Never to come.** It's the latest such day that isn't after today.
   claim if @day is not :full(_) and result is some(date) and today is some(last) {
-    not date.is_after(last) and every other: Date {
-      if is_such_a_day(other, @day) and not other.is_after(last) { not other.is_after(date) }
-    }
+    is_latest(date, @day, last)
   }
 
   match @day {
@@ -64,7 +68,13 @@ pub fn WrittenDate.date(self, today: Date?) -> Date? {
 }
 
 fn latest_anniversary(month: time.Month, day: time.Day, today: Date) -> Date {
+  claim is_latest(result, :yearless(month, day), today)
+
   for year in reverse 0..today.year + 1 {
+    invariant every other: Date {
+      if other.month == month and other.day == day and other.year >= year { other.is_after(today) }
+    }
+
     if Date.of(year, month, day) is some(date) and not date.is_after(today) { return date }
   }
 
@@ -72,6 +82,8 @@ fn latest_anniversary(month: time.Month, day: time.Day, today: Date) -> Date {
 }
 
 fn latest_weekday(weekday: Weekday, today: Date) -> Date {
+  claim is_latest(result, :weekday(weekday), today)
+
   days_ago = (today.weekday() - weekday).floor_mod(7)
   today.plus_days(-days_ago) else panic("the clock is past the year 0")
 }

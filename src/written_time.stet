@@ -1,7 +1,7 @@
 // A time as a listener writes it, which may have several readings, and their universal times.
 import time { Date, TimeOfDay }
 import zone { LocalTime, Zone }
-import ./airtime { Length, MinuteOfDay, Span, day_minutes }
+import ./airtime { Length, MinuteOfDay, Span, day_minutes, has_minute }
 import ./local_time
 
 // A range says how long the listener heard it, and a part of the day only says roughly when.
@@ -79,16 +79,107 @@ fn clock_readings(typed: Str) -> List<MinuteOfDay> {
   [minute % half_day, minute % half_day + half_day]
 }
 
+// Whether the time that's `at` minutes after the date's midnight gives that universal minute, when
+// it's converted alone.
+spec fn converts_to(minute: Int, local_zone: Zone, date: Date, at: Size) -> Bool {
+  wall_time(date, at) is some(wall)
+    and has_minute(local_time.universal_times(local_zone, wall), minute)
+}
+
+spec fn is_in_reading(
+  minute: Int,
+  local_zone: Zone,
+  date: Date,
+  start: MinuteOfDay,
+  length: Length,
+) -> Bool {
+  opaque
+
+  any at in start..start + length { converts_to(minute, local_zone, date, at) }
+}
+
+// Whether the universal minute is in any of the time's readings on that date.
+pub spec fn may_mean(minute: Int, rough: RoughTime, local_zone: Zone, date: Date) -> Bool {
+  opaque
+
+  any start in rough.starts { is_in_reading(minute, local_zone, date, start, rough.length) }
+}
+
+pub spec fn is_in_any(minute: Int, readings: [TimeReading]) -> Bool {
+  opaque
+
+  any reading in readings { has_minute(reading, minute) }
+}
+
 // Returns none if it runs past the calendar's last day.
 pub fn RoughTime.convert(self, local_zone: Zone, dates: [Date]) -> Converted? {
-  var readings = List<TimeReading>()
-  for date in dates {
-    for start in @starts {
-      readings.append(try readings_from(local_zone, date, start, @length))
+  claim if every date in dates { local_time.is_ordinary(date) } { result is not none }
+  claim if result is some(converted) and not dates.is_empty() {
+    any minute: Int { is_in_any(minute, converted.readings) }
+  }
+
+  claim if result is some(converted) {
+    converted.kind == @kind and every minute: Int {
+      is_in_any(minute, converted.readings)
+        == any date in dates { may_mean(minute, self, local_zone, date) }
     }
   }
 
+  var readings = List<TimeReading>()
+  for at, date in dates {
+    invariant if at > 0 {
+      any minute: Int { is_in_any(minute, readings) }
+    }
+
+    invariant every minute: Int {
+      is_in_any(minute, readings)
+        == any earlier in 0..at { may_mean(minute, self, local_zone, dates[earlier]) }
+    }
+
+    more = try @readings_on(local_zone, date)
+    proof joining_keeps_minutes(readings, more)
+    readings.append(more)
+  }
+
   Converted { kind: @kind, length: @length, readings }
+}
+
+fn RoughTime.readings_on(self, local_zone: Zone, date: Date) -> List<TimeReading>? {
+  claim if local_time.is_ordinary(date) { result is not none }
+  claim if result is some(readings) {
+    any minute: Int { is_in_any(minute, readings) }
+  }
+
+  claim if result is some(readings) {
+    every minute: Int {
+      is_in_any(minute, readings) == may_mean(minute, self, local_zone, date)
+    }
+  }
+
+  var readings = List<TimeReading>()
+  for at, start in @starts {
+    invariant if at > 0 {
+      any minute: Int { is_in_any(minute, readings) }
+    }
+
+    invariant every minute: Int {
+      is_in_any(minute, readings) == any earlier in 0..at {
+        is_in_reading(minute, local_zone, date, @starts[earlier], @length)
+      }
+    }
+
+    more = try readings_from(local_zone, date, start, @length)
+    proof joining_keeps_minutes(readings, more)
+    readings.append(more)
+  }
+
+  readings
+}
+
+proof fn joining_keeps_minutes(first: [TimeReading], second: [TimeReading]) {
+  claim every minute: Int {
+    is_in_any(minute, first + second) == (is_in_any(minute, first) or is_in_any(minute, second))
+  }
 }
 
 // A minute has two universal times if the clocks repeated or skipped it. One reading then takes the
@@ -99,8 +190,24 @@ fn readings_from(
   start: MinuteOfDay,
   length: Length,
 ) -> List<TimeReading>? {
+  claim if local_time.is_ordinary(date) { result is not none }
+  claim if result is some(readings) {
+    any minute: Int { is_in_any(minute, readings) }
+  }
+
+  claim if result is some(readings) {
+    every minute: Int {
+      is_in_any(minute, readings) == is_in_reading(minute, local_zone, date, start, length)
+    }
+  }
+
   var earlier = List<Int>(), later = List<Int>()
   for at in start..start + length {
+    invariant every minute: Int {
+      (earlier.has(minute) or later.has(minute))
+        == any done in start..at { converts_to(minute, local_zone, date, done) }
+    }
+
     times = local_time.universal_times(local_zone, try wall_time(date, at))
     earlier.push(times[0].from)
     later.push(times[times.size - 1].from)
@@ -111,6 +218,10 @@ fn readings_from(
 
 // What the clock shows once its hands have moved this far from the date's midnight.
 fn wall_time(date: Date, minutes: Size) -> LocalTime? {
+  claim if result is some(wall) {
+    wall.date.at(wall.time).ms() == date.start_of_day().ms() + minutes * 60_000
+  }
+
   LocalTime {
     date: try date.plus_days(minutes / day_minutes),
     time: TimeOfDay.from_ms_since_midnight(minutes % day_minutes * 60_000),
@@ -119,8 +230,13 @@ fn wall_time(date: Date, minutes: Size) -> LocalTime? {
 
 // Joins each run of consecutive minutes into a span.
 fn runs(minutes: [Int]) -> List<Span> {
+  claim every minute: Int { has_minute(result, minute) == minutes.has(minute) }
+
   var spans = List<Span>()
-  for minute in minutes {
+  for at, minute in minutes {
+    invariant every span in spans { span.from < span.to }
+    invariant every other: Int { has_minute(spans, other) == minutes[..at].has(other) }
+
     if spans.last() is some(last) and last.to == minute {
       spans[spans.size - 1].to = minute + 1
     } else {
@@ -133,9 +249,13 @@ fn runs(minutes: [Int]) -> List<Span> {
 
 // Returns every minute of every reading, once and in order.
 pub fn Converted.heard(self) -> List<Span> {
+  claim every minute: Int { has_minute(result, minute) == is_in_any(minute, @readings) }
+
   runs(Set.of(@readings.flat_map(reading => minutes_of(reading))).keys().sorted())
 }
 
 pub fn minutes_of(spans: [Span]) -> List<Int> {
+  claim every minute: Int { result.has(minute) == has_minute(spans, minute) }
+
   spans.flat_map(span => List.filled_by(span.to - span.from, at => span.from + at))
 }
