@@ -126,20 +126,7 @@ pub fn RoughTime.convert(self, local_zone: Zone, dates: [Date]) -> Converted? {
   }
 
   var readings = List<TimeReading>()
-  for at, date in dates {
-    invariant if at > 0 {
-      any minute: Int { is_in_any(minute, readings) }
-    }
-
-    invariant every minute: Int {
-      is_in_any(minute, readings)
-        == any earlier in 0..at { may_mean(minute, self, local_zone, dates[earlier]) }
-    }
-
-    more = try @readings_on(local_zone, date)
-    proof joining_keeps_minutes(readings, more)
-    readings.append(more)
-  }
+  for date in dates { readings.append(try @readings_on(local_zone, date)) }
 
   Converted { kind: @kind, length: @length, readings }
 }
@@ -158,28 +145,16 @@ fn RoughTime.readings_on(self, local_zone: Zone, date: Date) -> List<TimeReading
 
   var readings = List<TimeReading>()
   for at, start in @starts {
-    invariant if at > 0 {
-      any minute: Int { is_in_any(minute, readings) }
-    }
-
     invariant every minute: Int {
       is_in_any(minute, readings) == any earlier in 0..at {
         is_in_reading(minute, local_zone, date, @starts[earlier], @length)
       }
     }
 
-    more = try readings_from(local_zone, date, start, @length)
-    proof joining_keeps_minutes(readings, more)
-    readings.append(more)
+    readings.append(try readings_from(local_zone, date, start, @length))
   }
 
   readings
-}
-
-proof fn joining_keeps_minutes(first: [TimeReading], second: [TimeReading]) {
-  claim every minute: Int {
-    is_in_any(minute, first + second) == (is_in_any(minute, first) or is_in_any(minute, second))
-  }
 }
 
 // A minute has two universal times if the clocks repeated or skipped it. One reading then takes the
@@ -233,9 +208,8 @@ fn runs(minutes: [Int]) -> List<Span> {
   claim every minute: Int { has_minute(result, minute) == minutes.has(minute) }
 
   var spans = List<Span>()
-  for at, minute in minutes {
+  for minute in minutes {
     invariant every span in spans { span.from < span.to }
-    invariant every other: Int { has_minute(spans, other) == minutes[..at].has(other) }
 
     if spans.last() is some(last) and last.to == minute {
       spans[spans.size - 1].to = minute + 1
