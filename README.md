@@ -28,6 +28,8 @@ Up and Down choose a candidate, and Enter opens it. That shows why it scored as 
 
 A letter is days old when it's opened, so a time with no date is tried on each of the listener's last seven days, today included. A transmission then opens at the latest of those times at which it was on, or else came nearest.
 
+A time and a date may be as rough as the listener wrote them, such as `7-8pm` and `Friday`. A weekday, or a date with no year, is the latest such day that isn't after the listener's today, so **an older letter needs its full date**.
+
 ## The report
 Every field is optional. Beside each is how it was understood, or why it isn't being used.
 
@@ -35,10 +37,18 @@ Every field is optional. Beside each is how it was understood, or why it isn't b
 |-|-|-|
 | Frequency | `9420`, `9.4`, `9400-9500`, `31m` | It reaches 50 kHz each way, or 100 for `9.4` and 1,000 for `9`. A range or a band is exact. |
 | Language | `Hausa`, `spa`, `Hindi/Urdu` | Languages that sound like it stay in, lower down. |
-| Local time | `19:30`, `1930`, `7:30pm` | With no date, it's on the listener's today or any of their six days before. |
-| Local date | `8 Jan 2027`, `2027-01-08` | With no time, it's that whole day. |
+| Local time | `19:30`, `1930`, `7:30pm`, `8:45`, `7-8pm`, `1900-1930`, `evening` | With no date, it's on the listener's today or any of their six days before. |
+| Local date | `8 Jan 2027`, `2027-01-08`, `5 Jan`, `Friday`, `Fri 8 Jan 2027` | With no time, it's that whole day. It isn't used if its weekday is wrong. |
 | Place | `Kano`, `6.5N 3.4E` | Some 160 large cities are known, each with its time zone. |
 | Time zone | `UTC`, `+5:30`, `Asia/Tokyo` | It overrides the city's. With no zone and no place, times are in UTC. |
+
+A rough time may have several readings, and a transmission is on the air if it was on in any minute of them.
+
+- An hour from 1 to 12 with no am or pm, such as `8:45` or `8`, is both. `08:45` and `1030` are on the 24-hour clock.
+- A range runs from its start up to its end, which may be `2400` or past midnight. It has each reading that lasts from a minute to under 12 hours, so `7-8pm` and `11-1am` have one, and `7-8` has two. A transmission that was on for only some of it shows as "partly on".
+- `morning` is 0500-1200, `afternoon` 1200-1800, `evening` 1700-2300 and `night` 2100-0500, so Friday night runs into Saturday. These only say roughly when, so any minute of one will do.
+
+A transmission opens in the latest of the readings that it fits best, at the first minute in which it was on, or else at its nearest miss. The timeline marks a range's minutes, but not a part of the day.
 
 A score starts at 100, and loses points for each detail that doesn't quite fit. It orders the candidates, and isn't a probability.
 
@@ -48,6 +58,7 @@ A score starts at 100, and loses points for each detail that doesn't quite fit. 
 | Beam | 1 for each 6° away from the listener, up to 15, or 6 if it has no direction |
 | Off the air, by up to 90 minutes | 36, and 1 more for each 15 minutes |
 | On at that time only on the day before or after the date that was given | 45 |
+| Off for some or all of a range | 10 times that share of it, rounded up, in its best reading, besides the two above |
 | A similar language | 10 |
 | Another language | 50, and it's listed only if it was on the air and near a frequency that was given |
 
@@ -77,7 +88,9 @@ These hold for any loaded transmissions and anything that's typed. They start fr
 
 **The report**
 - The list is always ranked by the details that are in the form, with the listener's time converted, date included. That's the minute in which their zone's clocks showed it, or the first and the last if they showed it twice. A time that was skipped is tried at the two minutes that the zone library gives.
-- A time with no date is on the listener's today and on each of their six days before, by that day's own clocks, and on no other. A date with no time runs from its start in their zone to the start of the next. Neither is matched while the zone is unknown, or the date can't be read.
+- An exact time with no date is on the listener's today and on each of their six days before, by that day's own clocks, and on no other. A date with no time runs from its start in their zone to the start of the next. Neither is matched while the zone is unknown, or the date can't be read.
+- A rough time is every minute of each of its readings, converted as that minute would be alone, on the date or on each of the seven days, and is no other minute. Which readings its text has is only tested.
+- A weekday, or a date with no year, is the latest such day that isn't after the listener's today. A date isn't used if the weekday before it is wrong.
 - A detail that's typed is flagged exactly when it isn't used.
 - The list warns exactly when a UTC day that the converted time touches, or the day before one, is in no loaded row's season, and it picks the latest such day. So it warns whenever a broadcast that was on then could have started on a day that no loaded schedule covers.
 
@@ -85,21 +98,24 @@ The conversion is proved for the years 1 to 9997, and relies on the zone library
 
 **The list**
 - A transmission counts as on the air exactly when it started on one of its weekdays, in its season, and hasn't ended. So one that crosses midnight belongs to the day on which it starts.
-- A transmission that was off the air never ranks above one that was on and whose language fits as well, whatever their frequencies and beams.
+- A transmission that was off the air never ranks above one that was on and whose language fits as well, whatever their frequencies and beams, and however little of a range it was on for.
 - Every transmission that was on the air, within reach of the frequency, and in the language or one that's taken to be like it, is listed. No row is listed twice, and none that's out of reach is listed.
-- With a time and no date, such a transmission is listed as on the air if it was on at that local time on any of the seven days. Nothing is then listed as "wrong day".
+- Such a transmission is listed as on the air if it was on in any minute that the time and date may mean, however rough they are. That it then reads "on air" or "partly on" is only tested.
+- With a time and no date, that's at that local time on any of the seven days. Nothing is then listed as "wrong day".
+- Only a range costs points for a share that was missed, and one that was off throughout loses all 10. Counting the minutes that the others missed is only tested.
 - A beam's angle is between the transmission's own heading and the bearing from its own site to the listener. Working out that bearing is only tested.
 - With all else the same, a nearer frequency ranks higher, and a beam at a smaller angle never scores less. Among those that weren't off the air, a beam that's 6° nearer ranks higher, where any angle over 90° counts as 90°.
 - Between equal scores the nearer frequency is first, and then the lower frequency and the earlier start.
 
 **An opened transmission**
-- It's the one that was selected, at the airing that's nearest to any time that a letter with a date may mean, or to now if there's no date and no time. For a date with no time, that's an airing that starts on that date, if it has one.
-- For a time with no date, it's at the latest of the week's times at which it was on, or else the latest at which it came nearest. That time is within half an hour of the timeline's middle.
+- It's the one that was selected, at one of its airings. For a rough time, which airing that is and what the timeline marks are only tested.
+- Otherwise it's at the airing that's nearest to any time that a letter with a date may mean, or to now if there's no date and no time. For a date with no time, that's an airing that starts on that date, if it has one.
+- For an exact time with no date, it's at the latest of the week's times at which it was on, or else the latest at which it came nearest. That time is within half an hour of the timeline's middle.
 - Its other frequencies are exactly those with the same program that are on during that airing, or whose season has the day on which it starts. Those that are on come first. Telling whether two programs are the same, and whether a frequency carries all of the airing or a part, is only tested.
 - Its neighbors are exactly the others within 15 kHz that are on the air in the timeline's hours. Choosing those hours is otherwise only tested.
 
 ## What's only tested
-The rest is only tested: reading the schedules and each field's text, which languages a name means and which are alike, which near misses are listed, the exact scores, the wording of the notes and the warning, the keys and the screens. A plain model, with its own clocks, checks the whole list from the typed text on. It covers offsets in quarter hours, clock changes in real cities, and letters with no date or no time. A script runs the built program on 200,000 transmissions, loaded twice.
+The rest is only tested: reading the schedules and each field's text, which languages a name means and which are alike, which near misses are listed, the exact scores, the wording of the notes and the warning, the keys and the screens. A plain model, with its own clocks, checks the whole list from the typed text on. It covers offsets in quarter hours, clock changes in real cities, letters with no date or no time, and rough times and dates, for which it also checks where each row opens. A script runs the built program on 200,000 transmissions, loaded twice.
 
 It isn't proved that the program never panics. Indexes, arithmetic and a few assumptions, such as that every loaded row airs at some time, are checked as it runs.
 
