@@ -1,7 +1,7 @@
 # Notes
 
 ## Open questions about the spec
-- How should a range be scored when the clocks change partway through it, as in `12:30-1:30am`? The ticket only shows one that's wholly in the repeated hour. For now it has two readings, each with all of the range's minutes: one takes the earlier universal time of every minute that has two, and one the later. Either way, whatever was on in any of those minutes is listed.
+- With `--ours`, may one of ours that was off the air rank above another station that was on? The 15 points alone would allow it, and rule 3 forbids it. For now rule 3 wins: both keep their scores, and ours is listed lower, though its score may be higher.
 
 ## Rules that must always hold
 1. A broadcast that crosses midnight belongs to the weekday on which it starts.
@@ -14,6 +14,7 @@
 8. If a broadcast that was on at the report's time could have started on a day that no loaded schedule covers, the list says so.
 9. Loading the same rows again changes nothing on any screen, and a row that differs from all others is never lost.
 10. A transmission that fits the report, and was on in any minute that its rough time and date may mean, is listed as "on air" or "partly on".
+11. Naming our station never adds a transmission to the list, or takes one from it.
 
 ## Other rules
 - "Fits the same details" is read widely. An off-air transmission never ranks above a listed on-air one whose language fits as well, however much better its frequency and beam are. It can only come first by fitting the language better.
@@ -26,6 +27,7 @@
 - A range is every minute from its start up to its end. It starts on the date, may run past midnight, and may end at `2400` or `24:00`. It has each reading of its ends that lasts from a minute to under 12 hours on the listener's clock, and is refused if it has none, or if it runs past the year 9999.
 - `morning` is 0500-1200, `afternoon` 1200-1800, `evening` 1700-2300 and `night` 2100-0500, which runs into the next day.
 - Each minute of a rough time is converted as it would be alone. Being on in any of them is being on the air, and near misses, "wrong day" and the warning are found from all of them.
+- A range that the clocks change partway through has two readings, one with each minute's earlier universal time and one with its later.
 - The note for a range or a part of the day gives each unbroken stretch of its universal minutes, in order, as in `Sat 0000-0100 UTC`. It has no weekday if there's no date, and a stretch that ends at midnight ends at `2400`.
 - A range costs 10 times the share of its minutes in which the transmission was off, rounded up, in its best reading. One that was on for only some of them shows as "partly on", and is on the air for every other rule. A part of the day never costs those points.
 - For a rough time, a transmission opens in the latest of the readings that it fits best. That's the one with the fewest of a range's minutes off, or else any in which it was on, or else the nearest miss that the list would show, or else one that makes it "wrong day".
@@ -47,6 +49,9 @@
 - A transmission is on the air in its starting minute, and off in its ending minute.
 - A time that's halfway between two airings is listed by the one that ended, and opens at the one that's about to start.
 - Between equal scores the nearer frequency is first, and then the lower frequency and the earlier start.
+- `--ours` names our station, and may be given several times. Every other station's transmissions then lose 15 points, for every report and for an empty form, until the program ends. Their explanations end with `another station (-15)`, and their scores may be below zero.
+- Where scores and ties would put an off-air transmission above an on-air one whose language fits as well, it's listed just below the last of those instead. Several that are moved to one place keep their order, and so does the rest of the list. This only happens to ours, with `--ours`.
+- A name given with `--ours` is a station's whole name, and means every spelling of it that differs only in case, in spaces at either end, or in how an accent is encoded. Accents count. If any names are in no loaded row, the program prints each and exits with 1 without starting. They aren't checked until every schedule can be read.
 - Beams are compared with the shorter great circle. "toward" is within 30°, "aside" is within 75°, and the rest is "away". A listener within about 60 km of the site, or of the point opposite it, has no direction, and that shows as "all", as an ND aerial does.
 - For a report with a date and no rough time, an opened transmission is shown at its airing that's nearest to the listener's time. With no time and no date, it's the one nearest to now. Its other frequencies include repeats in the same season, after those that carry all or part of that airing.
 - On the timeline, the opened transmission is green and others on its very channel are red.
