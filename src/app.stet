@@ -11,6 +11,8 @@ import ./schedule { Transmission }
 pub type App {
   pub readonly transmissions: Frozen<List<Transmission>>,
   languages: Frozen<List<Text>>,
+  // Our station's names, as the schedules spell them. It's empty if the staff gave none.
+  ours: List<Text>,
   pub readonly form: Form = Form {},
   pub readonly reading: Reading = Reading {},
   // When the form was last read, which decides what "today" is.
@@ -23,7 +25,7 @@ pub type App {
 }
   // **Converted first.** The list is always the ranking for the form's time, in universal time.
   claim form.is_converted(@reading.report.heard, @form, @read_at)
-  claim @candidates.value == ranking.rank(@reading.report, @transmissions.value)
+  claim @candidates.value == ranking.rank(@reading.report, @transmissions.value, @ours)
   claim form.has_details(@reading.report, @form, @languages.value)
   claim form.is_all_noted(@reading, @form)
   claim is_in_dial_order(@transmissions.value)
@@ -110,14 +112,14 @@ pub proof fn ties_are_in_dial_order(app: App, upper: Size, lower: Size) {
   )
 }
 
-pub fn App.new(take rows: List<Transmission>) -> App {
+pub fn App.new(take rows: List<Transmission>, take ours: List<Text> = []) -> App {
   claim is_permutation(result.transmissions.value, schedule.first_appearances(old rows))
 
   var transmissions = schedule.without_repeats(rows)
   transmissions.sort_by(transmission => (transmission.khz, transmission.airtime.start))
   languages = Frozen.of(schedule.languages(transmissions))
-  candidates = Frozen.of(ranking.rank(Report {}, transmissions))
-  App { transmissions: Frozen.of(transmissions), languages, candidates }
+  candidates = Frozen.of(ranking.rank(Report {}, transmissions, ours))
+  App { transmissions: Frozen.of(transmissions), languages, ours, candidates }
 }
 
 pub fn App.transmission(self, index: Size) -> read Transmission { @transmissions.value[index] }
@@ -157,7 +159,7 @@ fn App.rank(edit self, take typed: Form, take reading: Reading, now: ProofOnly<M
 
   @uncovered_day = latest_uncovered(@transmissions.value, reading.report.heard)
   (@form, @reading, @read_at) = (typed, reading, now)
-  @candidates = Frozen.of(ranking.rank(@reading.report, @transmissions.value))
+  @candidates = Frozen.of(ranking.rank(@reading.report, @transmissions.value, @ours))
   @selected = 0
 
   prove every date: Date {

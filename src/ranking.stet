@@ -29,6 +29,8 @@ pub data Fit {
   // It's none unless the time is a range.
   absence: Absence? = none,
   aim: Aim?,
+  // The staff have named their own station, and this isn't it.
+  is_another_station: Bool = false,
 }
 
 // `index` is its place in the list that was ranked.
@@ -93,6 +95,10 @@ pub fn Fit.beam_penalty(self) -> Int {
   }
 }
 
+pub fn Fit.station_penalty(self) -> Int {
+  if @is_another_station { 15 } else { 0 }
+}
+
 pub fn Fit.score(self) -> Int {
   perfect_score
     - @frequency_penalty()
@@ -100,6 +106,7 @@ pub fn Fit.score(self) -> Int {
     - @time_penalty()
     - @absence_penalty()
     - @beam_penalty()
+    - @station_penalty()
 }
 
 spec fn was_on(report: Report, transmission: Transmission) -> Bool {
@@ -314,8 +321,9 @@ proof fn scores_follow_the_rules(
   }
 }
 
-// The likeliest is first, and those that tie keep their order.
-pub fn rank(report: Report, transmissions: [Transmission]) -> List<Candidate> {
+// The likeliest is first, and those that tie keep their order. `ours` has our station's names as
+// the schedules spell them, and is empty if the staff gave none.
+pub fn rank(report: Report, transmissions: [Transmission], ours: [Text] = []) -> List<Candidate> {
   claim every candidate in result {
     candidate.index < transmissions.size
       and describes(candidate.fit, report, transmissions[candidate.index])
@@ -376,7 +384,9 @@ pub fn rank(report: Report, transmissions: [Transmission]) -> List<Candidate> {
       every earlier in 0..later { candidates[earlier].index < candidates[later].index }
     }
 
-    if report.fit(transmission) is some(fit) { candidates.push(Candidate { index, fit }) }
+    fit = report.fit(transmission) else continue
+    is_another_station = not ours.is_empty() and not ours.has(transmission.station)
+    candidates.push(Candidate { index, fit: Fit { ..fit, is_another_station } })
   }
 
   candidates.sort_with((a, b) => a.fit.beats(b.fit))

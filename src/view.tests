@@ -10,8 +10,10 @@ fn frame_after(
   size: (Int, Int) = (80, 24),
   clock: Moment = now,
   files: [Str] = [sample],
+  ours: [Text] = [],
 ) -> tui.Frame {
-  var app = App.new(files.flat_map(file => schedule.parse(file))), session = ui.Session.new(size)
+  var app = App.new(files.flat_map(file => schedule.parse(file)), ours)
+  var session = ui.Session.new(size)
   session.send_keys(keys)
   session.render((edit provider) => with ui.View = edit provider { show(edit app, clock) })
 }
@@ -79,8 +81,8 @@ test "a city's name is suggested, and gives the position and the zone" {
 const letter = "5880\tEnglish\t7:15pm\t8 Jan 2027\tNew York"
 
 // The clock is at noon in UTC, and the screen is wide enough to show the programs.
-fn screen_on(today: Str, keys: Str) -> Text {
-  frame_after(keys, (110, 30), Moment.from_ms(minute("{today} 12:00") * 60_000)).text()
+fn screen_on(today: Str, keys: Str, ours: [Text] = []) -> Text {
+  frame_after(keys, (110, 30), Moment.from_ms(minute("{today} 12:00") * 60_000), ours: ours).text()
 }
 
 // Returns each row of the list, as in "100 5875 Letterbox, on air".
@@ -162,7 +164,9 @@ test "with no date, the timeline is around the time at which it was on" {
 }
 
 // These letters are opened on Thursday 7 January 2027.
-fn rows_for(keys: Str) -> List<Text> { rows_of(screen_on("2027-01-07", keys)) }
+fn rows_for(keys: Str, ours: [Text] = []) -> List<Text> {
+  rows_of(screen_on("2027-01-07", keys, ours))
+}
 
 test "an hour with no am or pm is read as both" {
   screen = screen_on("2027-01-07", "9440\tHausa\t8:45\t5 Jan\tKano")
@@ -227,6 +231,71 @@ test "a time or a date that's refused is flagged, and the list is as if it weren
 test "the form's hints show the rough forms, whole" {
   expect screen_after("").contains("e.g. 7pm, 7-8pm, night")
     and screen_after("").contains("e.g. Friday or 5 Jan")
+}
+
+const meridian: List<Text> = ["Radio Meridian"]
+
+test "our station comes first where it fits about as well, and the other's points are explained" {
+  keys = "7.4\tEnglish\tevening\tFri\tVienna"
+  expect rows_for(keys) == ["93 7375 Newsreel, on air", "87 7445 Africa Tonight, on air"]
+  expect rows_for(keys, meridian) == ["87 7445 Africa Tonight, on air", "78 7375 Newsreel, on air"]
+  expect screen_on("2027-01-07", "{keys}\x1b[B\r", meridian)
+    .contains("Score 78: 25 kHz off (-5), beam 14° off (-2), another station (-15)")
+}
+
+test "each of our names counts, and ties are settled as ever" {
+  keys = "9400\tEnglish\t1930\t5 Jan"
+  expect rows_for(keys, meridian) == [
+    "96 9410 Africa Tonight, on air",
+    "83 9395 Oldies Hour, on air",
+    "83 9405 Newsreel, on air",
+    "34 9440 Labarai, on air",
+    "27 9420 Evening Service, on air",
+  ]
+  expect rows_for(keys, ["Radio Meridian", "Radio Carpathia"]) == [
+    "98 9405 Newsreel, on air",
+    "96 9410 Africa Tonight, on air",
+    "83 9395 Oldies Hour, on air",
+    "34 9440 Labarai, on air",
+    "27 9420 Evening Service, on air",
+  ]
+}
+
+test "other stations that fit much better are still first" {
+  expect rows_for("9395\tEnglish\t1930\t5 Jan\tToronto\tUTC", meridian) == [
+    "84 9395 Oldies Hour, on air",
+    "81 9405 Newsreel, on air",
+    "79 9410 Africa Tonight, on air",
+    "24 9420 Evening Service, on air",
+    "17 9440 Labarai, on air",
+  ]
+}
+
+test "our station is favored with no time, at the start and after Ctrl-N" {
+  expect rows_for(each("5980", "9410\x0e5980"), meridian) == [
+    "98 5975 Labarai, B26",
+    "85 5980 Novosti, B26",
+    "81 5990 Novyny, B26",
+    "71 6015 Habari, B26",
+  ]
+
+  rows = rows_of(frame_after(each("", "5980\x0e"), (110, 70), ours: meridian).text())
+  expect rows.size == 48
+  expect rows[..23].all(row => row.starts_with("100 ")) and rows[0] == "100 5875 Panorama, B26"
+  expect rows[23..].all(row => row.starts_with("85 ")) and rows[23] == "85 5850 Night Owls, B26"
+}
+
+test "a range that the clocks change partway through has an earlier reading and a later one" {
+  screen = screen_on("2027-01-07", "5975\t\t1:30-2:30am\t1 Nov\tNew York", meridian)
+  expect screen.contains("  Sun 0530-0600 or Sun 0630-0730 UTC  ")
+  expect rows_of(screen) == ["80 5975 Labarai, partly on", "58 6015 Habari, partly on"]
+}
+
+test "the other frequencies and the timeline are the same, whoever we are" {
+  keys = "9410\tEnglish\t1930\t5 Jan\tLagos\tUTC\r"
+  below_summary = screen_on("2027-01-07", keys).cut_text("Same program").1 else panic("it's opened")
+  ours: Text = each("Radio Meridian", "Voice of the Aegean")
+  expect screen_on("2027-01-07", keys, [ours]).ends_with(below_summary)
 }
 
 fn warns_of(today: Str, keys: Str) -> Text? {

@@ -39,6 +39,7 @@ pub fn score_explained(fit: Fit) -> Text {
     ("off the air", fit.time_penalty()),
     (absence else "", fit.absence_penalty()),
     (beam, fit.beam_penalty()),
+    ("another station", fit.station_penalty()),
   ]
 
   lost = costs.filter(cost => cost.1 > 0).map(((reason, points)) => "{reason} (-{points})")

@@ -45,3 +45,20 @@ test "a range's points are explained, whether it was off for some of it or all" 
 
   expect score_explained(ended) == "Score 52: off the air (-38), off for 30 of 30 minutes (-10)"
 }
+
+test "another station is explained last, and can take a score below zero" {
+  expect score_explained(Fit { ..perfect, is_another_station: true })
+    == "Score 85: another station (-15)"
+  worst = Fit {
+    khz_off: 50,
+    reach: 50,
+    likeness: :similar,
+    timing: :other_day,
+    absence: timing.Absence { minutes: 30, out_of: 30 },
+    aim: :off_by(180),
+    is_another_station: true,
+  }
+
+  expect score_explained(worst).starts_with("Score -15: ")
+  expect score_explained(worst).ends_with("beam 180° off (-15), another station (-15)")
+}
