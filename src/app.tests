@@ -20,6 +20,7 @@ data Row {
   days: Days,
   spoken: Spoken,
   beam: Degrees,
+  is_ours: Bool,
 }
 
 type Rows = List<Row> where it.size <= 8
@@ -79,11 +80,33 @@ fn lost_for_time(minutes: Set<Int>, heard: [Int], has_date: Bool) -> Int? {
   if heard.any(at => minutes.has(at - 1440) or minutes.has(at + 1440)) { 45 } else { none }
 }
 
+data Scored { at: Size, lost: Int, khz_off: Int, for_language: Int, was_off: Bool }
+
+// Takes them in order, but one that was off waits for each that was on in as good a language.
+fn on_air_first(take waiting: List<Scored>) -> List<Scored> {
+  var listed = List<Scored>()
+  while waiting.find_where(row => not must_wait(row, waiting)) is some(next) {
+    listed.push(waiting.remove(next))
+  }
+
+  listed
+}
+
+fn must_wait(row: Scored, waiting: [Scored]) -> Bool {
+  row.was_off and waiting.any(other => not other.was_off and other.for_language <= row.for_language)
+}
+
 // Returns the rows in the order that README.md and NOTES.md describe, each with its score.
-fn expected_list(rows: [Row], letter: Letter, world: World, heard: [Int]) -> List<(Text, Int)> {
+fn expected_list(
+  rows: [Row],
+  letter: Letter,
+  world: World,
+  heard: [Int],
+  ours: [Text],
+) -> List<(Text, Int)> {
   // English is known only if a schedule has it, since nothing else sounds like it.
   is_language_used = letter.spoken != :english or rows.any(row => row.spoken == :english)
-  var found = List<(Int, Int, Int, Int, Int)>()
+  var found = List<Scored>()
   for at, row in rows {
     khz_off = (row.channel - letter.channel).abs() * 5
     if khz_off > 50 { continue }
@@ -97,15 +120,28 @@ fn expected_list(rows: [Row], letter: Letter, world: World, heard: [Int]) -> Lis
     }
 
     if for_language == 50 and (for_time > 0 or heard.is_empty()) { continue }
-    lost = khz_off * 2 / 5 + for_language + for_time + min(min(row.beam, 360 - row.beam), 90) / 6
-    found.push((lost, khz_off, row.channel, row.start, at))
+    for_beam = min(min(row.beam, 360 - row.beam), 90) / 6
+    for_station = if ours.is_empty() or row.is_ours { 0 } else { 15 }
+    lost = khz_off * 2 / 5 + for_language + for_time + for_beam + for_station
+    found.push(Scored { at, lost, khz_off, for_language, was_off: for_time > 0 })
   }
 
-  found.sorted().map(((lost, _, _, _, at)) => ("{at}", 100 - lost))
+  found.sort_by(row => (row.lost, row.khz_off, rows[row.at].channel, rows[row.at].start))
+  on_air_first(found).map(row => ("{row.at}", 100 - row.lost))
 }
 
 fn compare_with_model(rows: [Row], letter: Letter, world: World) {
-  var app = App.new(schedule.parse(schedule_text(rows, world)))
+  var ours = List<Text>()
+  for at, row in rows {
+    if row.is_ours { ours.push("{at}") }
+  }
+
+  compare_as([], rows, letter, world)
+  compare_as(ours, rows, letter, world)
+}
+
+fn compare_as(ours: [Text], rows: [Row], letter: Letter, world: World) {
+  var app = App.new(schedule.parse(schedule_text(rows, world)), ours)
   typed_at = Moment.from_ms(letter.typed_at * 60_000)
   app.set_field(:frequency, "{9400 + letter.channel * 5}", typed_at)
   app.set_field(:language, letter.spoken.name, typed_at)
@@ -125,7 +161,7 @@ fn compare_with_model(rows: [Row], letter: Letter, world: World) {
   listed = app.candidates.value.map(
     found => ("{app.transmission(found.index).station}", found.fit.score())
   )
-  expect listed == expected_list(rows, letter, world, heard)
+  expect listed == expected_list(rows, letter, world, heard, ours)
 
   days = heard.flat_map(at => [at / 1440 - 1, at / 1440])
   uncovered = days.filter(day => rows.is_empty() or not (0 <= day - world.first_day < 10))
@@ -176,6 +212,29 @@ test "the list agrees with a plain model" (
   for omitted in Omitted.all {
     compare_with_model(rows, leaving_out(omitted, letter), world)
   }
+}
+
+// Few rows of the other tests are near the listener's time, so ours seldom have to wait there.
+test "the list agrees with a plain model when ours have just ended, and others are on" (
+  rows: Rows,
+  channel: Channel,
+  spoken: Spoken,
+) {
+  day = minute("2027-01-05 00:00") / 1440
+  world = World { first_day: day, site: "0N 0E", clocks: Clocks { before: 0, after: 0, change: 0 } }
+  letter = Letter {
+    channel,
+    spoken,
+    day,
+    time: 19 * 60,
+    typed_at: day * 1440,
+    place: "40N 0E",
+    zone: "UTC",
+  }
+
+  near =
+    rows.map(row => Row { ..row, days: :daily, start: 36, end: if row.is_ours { 38 } else { 40 } })
+  compare_with_model(near, letter, world)
 }
 
 // In quarter hours from what the clocks showed as they were changed.

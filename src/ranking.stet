@@ -390,5 +390,26 @@ pub fn rank(report: Report, transmissions: [Transmission], ours: [Text] = []) ->
   }
 
   candidates.sort_with((a, b) => a.fit.beats(b.fit))
+
+  // Only the points that another station loses can put it below one that was off the air.
+  if not ours.is_empty() {
+    for likeness in Likeness.all { put_on_air_first(edit candidates, likeness) }
+  }
+
   candidates
+}
+
+// Finds the last that was on the air with this likeness. Those above it that were off the air, and
+// whose language fits no better, move to just below it.
+fn put_on_air_first(edit listed: [Candidate], likeness: Likeness) {
+  last = listed.find_last_where(candidate => candidate.fit.was_on_with(likeness)) else return
+  listed[..last + 1].sort_by(candidate => candidate.fit.gives_way_to(likeness))
+}
+
+fn Fit.was_on_with(self, likeness: Likeness) -> Bool {
+  @timing is some(:on_air) and @likeness == likeness
+}
+
+fn Fit.gives_way_to(self, likeness: Likeness) -> Bool {
+  @is_off_air() and Int(@likeness) >= Int(likeness)
 }

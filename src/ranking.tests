@@ -120,3 +120,53 @@ test "the worst fit that's on for a minute of a range beats the best that just m
   report = Report { ..near("9420"), heard: [hour], rough, listener: due_north }
   expect order(report, channels) == [1, 0] and scores(report, channels) == [55, 54]
 }
+
+fn rival(take transmission: Transmission) -> Transmission {
+  Transmission { ..transmission, station: "Carpathia" }
+}
+
+fn just_ended(take transmission: Transmission) -> Transmission {
+  beamed(:directed(0), between("1800", "1900", transmission))
+}
+
+// Returns each one's index and score, for a letter in Spanish to Meridian.
+fn for_meridian(channels: [Transmission]) -> List<(Size, Int)> {
+  guess = language.guess("Spanish", schedule.languages(channels))
+  report = Report { ..near("9420"), guess, heard: [evening], listener: due_north }
+  rank(report, channels, ["Meridian"]).map(found => (found.index, found.fit.score()))
+}
+
+test "ours that were off the air keep their scores, and come just after the last that was on" {
+  channels = [
+    just_ended(on(9425, "Spanish")),
+    just_ended(on(9420, "Spanish")),
+    rival(beamed(:directed(180), on(9470, "Spanish"))),
+    rival(beamed(:directed(180), on(9460, "Spanish"))),
+    rival(just_ended(on(9420, "Spanish"))),
+  ]
+
+  expect for_meridian(channels) == [(3, 54), (2, 50), (1, 64), (0, 62), (4, 49)]
+}
+
+test "ours that was off the air is only kept below those whose language fits as well" {
+  channels = [
+    just_ended(on(9420, "Spanish")),
+    just_ended(on(9420, "Portuguese")),
+    rival(beamed(:directed(180), on(9470, "Spanish"))),
+    rival(beamed(:directed(180), on(9470, "Portuguese"))),
+    rival(on(9420, "Greek")),
+  ]
+
+  expect for_meridian(channels) == [(2, 50), (0, 64), (3, 40), (1, 54), (4, 29)]
+  expect for_meridian(channels[..3]) == [(2, 50), (0, 64), (1, 54)]
+}
+
+test "a tie doesn't put ours that was off the air first, or move it further than it must" {
+  channels = [
+    just_ended(on(9420, "Spanish")),
+    rival(beamed(:directed(180), on(9435, "Spanish"))),
+    rival(beamed(:directed(30), on(9435, "Portuguese"))),
+  ]
+
+  expect for_meridian(channels) == [(1, 64), (0, 64), (2, 64)]
+}
