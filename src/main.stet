@@ -1,4 +1,4 @@
-// shortwave SCHEDULE...
+// shortwave [--ours STATION]... SCHEDULE...
 //
 // Loads the schedules, and browses them on the terminal until the user quits.
 import cli
@@ -13,12 +13,13 @@ import ./view
 
 // Browses shortwave schedules, and ranks the transmissions that a listener may have heard.
 data Options {
+  ours: List<Text>,  // our station's whole name; other stations lose 15 points
   schedules: Files,  // a season's schedule, as CSV
 }
 
 type Files = List<cli.File> where it.size > 0, "needs at least one file"
 
-Options is cli.Cli { schedules as "SCHEDULE" }
+Options is cli.Cli { ours as "--ours STATION", schedules as "SCHEDULE" }
 
 // How long the program has to finish after a signal such as SIGTERM.
 const time_to_stop = 5s
@@ -45,6 +46,22 @@ fn load(files: [cli.File]) -> List<Transmission>? {
   if is_whole { transmissions } else { none }
 }
 
+// Returns our names as the schedules spell them, or none after printing each that isn't in any.
+fn find_ours(names: [Text], transmissions: [Transmission]) -> List<Text>? {
+  var ours = List<Text>(), is_whole = true
+  for name in names {
+    spellings = schedule.station_spellings(name, transmissions)
+    if spellings.is_empty() {
+      Log.line("shortwave: no loaded schedule has the station {name}")
+      is_whole = false
+    }
+
+    ours.append(spellings)
+  }
+
+  if is_whole { ours } else { none }
+}
+
 // Takes over the terminal, runs the view until it ends, and then puts the terminal back.
 fn run_on_screen(edit app: App) -> ui.Ending {
   (ending, received) = terminal.full_screen(time_to_stop, screen => with ScreenIo = screen.io() {
@@ -61,7 +78,8 @@ fn run_on_screen(edit app: App) -> ui.Ending {
 fn main() -> u8 {
   options = cli.read<Options>("shortwave") catch e { return cli.report(e) }
   transmissions = load(options.schedules) else return 1
-  var app = App.new(transmissions)
+  ours = find_ours(options.ours, transmissions) else return 1
+  var app = App.new(transmissions, ours)
   ending = run_on_screen(edit app) catch e {
     return io.report(1, "shortwave: can't use the terminal: {e}")
   }

@@ -61,6 +61,42 @@ test "one bad schedule stops it, wherever it comes among good ones" {
   expect main() == 1 and Stdout.out.is_empty() and Log.lines == ["{file}:3: site is empty"]
 }
 
+fn run_as(names: [Str]) -> u8 {
+  run_as_written()
+  Env.arguments = names.flat_map(name => ["--ours", "{name}"]) + ["b26.csv", "a27.csv"]
+  Stdin.after(1s, "\x11")
+  main()
+}
+
+test "our name is found in any schedule, in upper or lower case" {
+  expect run_as([each("Summer Radio", "summer RADIO")]) == 0
+  expect last_screen().contains("100 15400") and last_screen().contains("85  9410")
+}
+
+test "every name that's given is ours, and one may be repeated" {
+  expect run_as(["Summer Radio", "winter radio", "Summer Radio"]) == 0
+  expect last_screen().contains("100 15400") and last_screen().contains("100  9410")
+}
+
+test "a name is ours however each schedule spells it" {
+  Fs.files["b26.csv"] = concat(["{header}\n{winter_row.replace("Winter Radio", "RÁDIO SOL")}\n"])
+  Fs.files["a27.csv"] = concat(["{header}\n{summer_row.replace("Summer Radio", "Rádio Sol")}\n"])
+  expect run_as([each("Rádio Sol", "ra\u{301}dio sol")]) == 0
+  expect last_screen().contains("100 15400") and last_screen().contains("100  9410")
+}
+
+test "it doesn't start with part of a name" {
+  expect run_as(["Winter"]) == 1 and Stdout.out.is_empty()
+  expect Log.lines == ["shortwave: no loaded schedule has the station Winter"]
+}
+
+test "each name that's in no schedule is printed, though another is found" {
+  expect run_as(["Winter", "Wínter Radio", "", "Winter Radio"]) == 1 and Stdout.out.is_empty()
+  expect Log.lines == ["Winter", `"Wínter Radio"`, `""`].map(
+    name => "shortwave: no loaded schedule has the station {name}"
+  )
+}
+
 test "Ctrl-C isn't a success" {
   run_as_written()
   Stdin.after(1s, "\x03")

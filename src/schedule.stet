@@ -234,3 +234,11 @@ pub fn languages(transmissions: [Transmission]) -> List<Text> {
   for transmission in transmissions { keys.extend(transmission.language_keys) }
   keys.keys()
 }
+
+// Returns each way that the rows spell the station with this whole name, in upper or lower case.
+pub fn station_spellings(name: Str, transmissions: [Transmission]) -> List<Text> {
+  var stations = Set<Text>()
+  for transmission in transmissions { _ = stations.add(transmission.station) }
+  key = unicode.name_key(name)
+  stations.keys().filter(station => unicode.name_key(station) == key)
+}

@@ -45,3 +45,13 @@ with Terminal("large.csv", "large.csv") as terminal:
         terminal.expect(keys, text)
         print(f"{step}: {time.monotonic() - began:.2f} s")
     terminal.quit()
+
+# Half of the stations are ours.
+ours = [word for number in range(150) for word in ("--ours", f"station {number}")]
+began = time.monotonic()
+with Terminal(*ours, "large.csv") as terminal:
+    terminal.expect("", f"{ROWS} of {ROWS:,} transmissions")
+    terminal.expect("\t\t8-9pm\t\tKano", "1900-2000 UTC")
+    terminal.expect("\x0e9421-9421\r", "Score 85: another station (-15)")
+    terminal.quit()
+print(f"load and rank with 150 names of ours: {time.monotonic() - began:.2f} s")

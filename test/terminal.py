@@ -12,11 +12,11 @@ SAMPLE = os.path.join(os.path.dirname(os.path.abspath(__file__)), "..", "sample"
 
 
 class Terminal:
-    def __init__(self, *schedules):
+    def __init__(self, *arguments):
         self.keyboard, device = pty.openpty()
         fcntl.ioctl(device, termios.TIOCSWINSZ, struct.pack("HHHH", 30, 120, 0, 0))
         self.process = subprocess.Popen(
-            [os.environ["PROGRAM"], *schedules],
+            [os.environ["PROGRAM"], *arguments],
             stdin=device,
             stdout=device,
             stderr=device,
