@@ -54,8 +54,9 @@ pub type App {
     }
   }
 
-  // Nothing that the staff do changes the schedules.
+  // Nothing that the staff do changes the schedules, or which station is ours.
   claim every method { identical(@transmissions, old @transmissions) }
+  claim every method { @ours == old @ours }
 
 spec fn is_covered(day: Int, transmissions: [Transmission]) -> Bool {
   any transmission in transmissions {
@@ -99,12 +100,13 @@ spec fn may_precede(a: Transmission, b: Transmission) -> Bool {
 }
 
 // **Ties.** Between equal scores that are equally near in frequency, the lower frequency is first,
-// and then the earlier start.
+// and then the earlier start, unless one has to follow another that was on the air.
 pub proof fn ties_are_in_dial_order(app: App, upper: Size, lower: Size) {
   spec listed = app.candidates.value
 
   require upper < lower < listed.size
   require ranking.ties(listed[upper].fit, listed[lower].fit)
+  require app.ours.is_empty() or not ranking.is_held_below(listed[lower], listed[upper], listed)
 
   claim may_precede(
     app.transmissions.value[listed[upper].index],
@@ -114,6 +116,7 @@ pub proof fn ties_are_in_dial_order(app: App, upper: Size, lower: Size) {
 
 pub fn App.new(take rows: List<Transmission>, take ours: List<Text> = []) -> App {
   claim is_permutation(result.transmissions.value, schedule.first_appearances(old rows))
+  claim result.ours == old ours
 
   var transmissions = schedule.without_repeats(rows)
   transmissions.sort_by(transmission => (transmission.khz, transmission.airtime.start))

@@ -182,8 +182,12 @@ spec fn is_absence(absence: Absence?, report: Report, transmission: Transmission
   }
 }
 
+spec fn is_anothers(transmission: Transmission, ours: [Text]) -> Bool {
+  ours.size > 0 and every name in ours { name != transmission.station }
+}
+
 // Whether the fit is true of that transmission.
-spec fn describes(fit: Fit, report: Report, transmission: Transmission) -> Bool {
+spec fn describes(fit: Fit, report: Report, transmission: Transmission, ours: [Text]) -> Bool {
   opaque
 
   is_within_reach(report, transmission)
@@ -195,12 +199,13 @@ spec fn describes(fit: Fit, report: Report, transmission: Transmission) -> Bool 
     and not (report.is_undated and fit.timing is some(:other_day))
     and is_absence(fit.absence, report, transmission)
     and is_aim_at_listener(fit.aim, report, transmission)
+    and fit.is_another_station == is_anothers(transmission, ours)
 }
 
 // Returns none if the report rules the transmission out.
 fn Report.fit(self, transmission: Transmission) -> Fit? {
   claim if fits_every_detail(self, transmission) { result is not none }
-  claim if result is some(fit) { describes(fit, self, transmission) }
+  claim if result is some(fit) { describes(fit, self, transmission, []) }
 
   (khz_off, reach) = if @tuning is some(tuning) {
     (tuning.distance(transmission.khz), tuning.reach)
@@ -240,7 +245,7 @@ pub spec fn ties(a: Fit, b: Fit) -> Bool { a.score() == b.score() and a.khz_off 
 // a nearer frequency always ranks higher.
 pub proof fn closer_is_never_worse(near: Fit, far: Fit) {
   require near.reach == far.reach, near.likeness == far.likeness, near.timing == far.timing
-  require near.absence == far.absence
+  require near.absence == far.absence, near.is_another_station == far.is_another_station
   require near.khz_off <= far.khz_off
   require near.aim == far.aim
     or (near.aim is some(:off_by(a)) and far.aim is some(:off_by(b)) and a <= b)
@@ -288,32 +293,78 @@ spec fn is_beamed_better(report: Report, near: Transmission, far: Transmission) 
 }
 
 // Whether it would be wrong to list `near` below `far`.
-spec fn is_closer(report: Report, near: Transmission, far: Transmission) -> Bool {
+spec fn is_closer(report: Report, near: Transmission, far: Transmission, ours: [Text]) -> Bool {
   opaque
 
   is_as_close(report, near, far)
+    and (is_anothers(far, ours) or not is_anothers(near, ours))
     and (khz_from_report(report, near) < khz_from_report(report, far)
       or language_distance(report, near) < language_distance(report, far)
-      or is_beamed_better(report, near, far))
+      or is_beamed_better(report, near, far)
+      or is_anothers(near, ours) != is_anothers(far, ours))
+}
+
+// Whether the first was off the air, and the second was on in a language that fits as well.
+spec fn must_follow(off: Fit, on: Fit) -> Bool {
+  off.is_off_air() and on.timing == some(:on_air) and Int(on.likeness) <= Int(off.likeness)
+}
+
+// Whether the first comes before the second by their scores and the rules for ties.
+spec fn outscores(a: Candidate, b: Candidate) -> Bool {
+  a.fit.beats(b.fit) or (ties(a.fit, b.fit) and a.index < b.index)
+}
+
+// Whether `lower` has to follow one that `upper` needn't, and that doesn't outscore `upper`.
+pub spec fn is_held_below(lower: Candidate, upper: Candidate, listed: [Candidate]) -> Bool {
+  any on in listed {
+    must_follow(lower.fit, on.fit)
+      and not must_follow(upper.fit, on.fit)
+      and not outscores(on, upper)
+  }
+}
+
+spec fn is_in_order(listed: [Candidate]) -> Bool {
+  every lower in 0..listed.size {
+    every upper in 0..lower {
+      outscores(listed[upper], listed[lower]) or is_held_below(listed[lower], listed[upper], listed)
+    }
+  }
+}
+
+// Whether each that was on the air with this likeness is above all that have to follow it.
+spec fn has_on_air_first(listed: [Candidate], likeness: Likeness) -> Bool {
+  every lower in 0..listed.size {
+    every upper in 0..lower {
+      not (listed[lower].fit.likeness == likeness
+        and must_follow(listed[upper].fit, listed[lower].fit))
+    }
+  }
 }
 
 // The prover applies this to each pair in the sorted list.
 proof fn scores_follow_the_rules(
   report: Report,
   transmissions: [Transmission],
+  ours: [Text],
   upper: Candidate,
   lower: Candidate,
 ) {
-  about describes(upper.fit, report, transmissions[upper.index]),
-    describes(lower.fit, report, transmissions[lower.index])
+  about describes(upper.fit, report, transmissions[upper.index], ours),
+    describes(lower.fit, report, transmissions[lower.index], ours)
 
   require upper.index < transmissions.size, lower.index < transmissions.size
-  require describes(upper.fit, report, transmissions[upper.index])
-  require describes(lower.fit, report, transmissions[lower.index])
-  require not lower.fit.beats(upper.fit)
+  require describes(upper.fit, report, transmissions[upper.index], ours)
+  require describes(lower.fit, report, transmissions[lower.index], ours)
 
-  claim not wrongly_above(report, transmissions[upper.index], transmissions[lower.index])
-  claim not is_closer(report, transmissions[lower.index], transmissions[upper.index])
+  claim wrongly_above(report, transmissions[upper.index], transmissions[lower.index])
+    == must_follow(upper.fit, lower.fit)
+  claim if must_follow(upper.fit, lower.fit) and not lower.fit.beats(upper.fit) {
+    not ours.is_empty() and lower.fit.is_another_station and not upper.fit.is_another_station
+  }
+
+  claim if is_closer(report, transmissions[lower.index], transmissions[upper.index], ours) {
+    lower.fit.beats(upper.fit) and not lower.fit.is_off_air()
+  }
 
   prove if minutes_missed(report, transmissions[lower.index])
       <= minutes_missed(report, transmissions[upper.index]) {
@@ -326,7 +377,12 @@ proof fn scores_follow_the_rules(
 pub fn rank(report: Report, transmissions: [Transmission], ours: [Text] = []) -> List<Candidate> {
   claim every candidate in result {
     candidate.index < transmissions.size
-      and describes(candidate.fit, report, transmissions[candidate.index])
+      and describes(candidate.fit, report, transmissions[candidate.index], ours)
+  }
+
+  // The report alone decides which are listed.
+  claim every index, transmission in transmissions {
+    is_listed(index, result) == (report.fit(transmission) is not none)
   }
 
   // **Nothing missed.** Each transmission that fits is listed, and none is listed twice.
@@ -344,15 +400,16 @@ pub fn rank(report: Report, transmissions: [Transmission], ours: [Text] = []) ->
     if has_minute(report.heard, minute) { lists_all_on_at(result, minute, report, transmissions) }
   }
 
-  // None is below one that it beats.
-  claim every lower in 0..result.size {
-    every upper in 0..lower { not result[lower].fit.beats(result[upper].fit) }
-  }
+  // None is below one that it beats, and those that tie keep their order, except where that would
+  // put one that was off the air above one that it has to follow.
+  claim is_in_order(result)
 
-  // Those that tie keep their order.
+  // That exception is only ever made for ours.
   claim every lower in 0..result.size {
     every upper in 0..lower {
-      if ties(result[upper].fit, result[lower].fit) { result[upper].index < result[lower].index }
+      if ours.is_empty() or result[lower].fit.is_another_station {
+        outscores(result[upper], result[lower])
+      }
     }
   }
 
@@ -368,16 +425,23 @@ pub fn rank(report: Report, transmissions: [Transmission], ours: [Text] = []) ->
   }
 
   // **Closer first.** This is about the transmissions themselves, and not about their scores.
+  // One of ours counts as closer than another station's that fits no better.
   claim every lower in 0..result.size {
     every upper in 0..lower {
-      not is_closer(report, transmissions[result[lower].index], transmissions[result[upper].index])
+      not is_closer(
+        report,
+        transmissions[result[lower].index],
+        transmissions[result[upper].index],
+        ours,
+      )
     }
   }
 
   var candidates = List<Candidate>()
   for index, transmission in transmissions {
     invariant every candidate in candidates {
-      candidate.index < index and describes(candidate.fit, report, transmissions[candidate.index])
+      candidate.index < index
+        and describes(candidate.fit, report, transmissions[candidate.index], ours)
     }
 
     invariant every later in 0..candidates.size {
@@ -393,17 +457,67 @@ pub fn rank(report: Report, transmissions: [Transmission], ours: [Text] = []) ->
 
   // Only the points that another station loses can put it below one that was off the air.
   if not ours.is_empty() {
-    for likeness in Likeness.all { put_on_air_first(edit candidates, likeness) }
+    spec by_score = candidates
+    for at, likeness in Likeness.all {
+      invariant is_permutation(candidates, by_score) and is_in_order(candidates)
+      invariant every done: Likeness {
+        if Int(done) < at { has_on_air_first(candidates, done) }
+      }
+
+      put_on_air_first(edit candidates, likeness)
+    }
   }
 
   candidates
 }
 
+spec fn is_listed(index: Size, listed: [Candidate]) -> Bool {
+  any candidate in listed { candidate.index == index }
+}
+
+// **The same list.** Naming our station never adds a transmission, or takes one away.
+pub proof fn naming_ours_lists_the_same(
+  report: Report,
+  transmissions: [Transmission],
+  ours: [Text],
+  index: Size,
+) {
+  claim if rank(report, transmissions, ours) returns named
+      and rank(report, transmissions) returns unnamed {
+    is_listed(index, named) == is_listed(index, unnamed)
+  }
+}
+
 // Finds the last that was on the air with this likeness. Those above it that were off the air, and
 // whose language fits no better, move to just below it.
 fn put_on_air_first(edit listed: [Candidate], likeness: Likeness) {
+  proved require is_in_order(listed)
+
+  claim is_permutation(listed, old listed) and is_in_order(listed)
+  claim every other: Likeness {
+    if other == likeness or has_on_air_first(old listed, other) { has_on_air_first(listed, other) }
+  }
+
   last = listed.find_last_where(candidate => candidate.fit.was_on_with(likeness)) else return
+  spec on = listed[last]
+  spec before = listed
+  prove every at in 0..=last { not outscores(on, listed[at]) }
   listed[..last + 1].sort_by(candidate => candidate.fit.gives_way_to(likeness))
+
+  prove is_permutation(listed, before)
+  prove every lower in 0..=last {
+    every upper in 0..lower {
+      outscores(listed[upper], listed[lower]) or is_held_below(listed[lower], listed[upper], before)
+    }
+  } by {
+    cases must_follow(listed[lower].fit, on.fit) == must_follow(listed[upper].fit, on.fit)
+  }
+
+  prove every lower in last + 1..listed.size {
+    every upper in 0..lower {
+      outscores(listed[upper], listed[lower]) or is_held_below(listed[lower], listed[upper], before)
+    }
+  }
 }
 
 fn Fit.was_on_with(self, likeness: Likeness) -> Bool {
