@@ -509,8 +509,6 @@ fn put_on_air_first(edit listed: [Candidate], likeness: Likeness) {
     every upper in 0..lower {
       outscores(listed[upper], listed[lower]) or is_held_below(listed[lower], listed[upper], before)
     }
-  } by {
-    cases must_follow(listed[lower].fit, on.fit) == must_follow(listed[upper].fit, on.fit)
   }
 
   prove every lower in last + 1..listed.size {
