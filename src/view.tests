@@ -271,6 +271,21 @@ test "other stations that fit much better are still first" {
   ]
 }
 
+test "ours that had just ended is below another station that was on, though it's nearer" {
+  expect rows_for("5875\tEnglish\t7:30pm\tFriday\tNew York", meridian) == [
+    "64 5850 Night Owls, on air",
+    "64 5875 Letterbox, just ended",
+    "21 5885 Mundo DX, wrong day",
+  ]
+}
+
+test "a long explanation still ends with the other station's points, in 80 columns" {
+  keys = "5875\tEnglish\t0030-0130\t2 Jan\tLagos\tUTC\x1b[B\x1b[B\r"
+  expect frame_after(keys, ours: meridian)
+    .text()
+    .contains("beam 73° off (-12), another station (-15)")
+}
+
 test "our station is favored with no time, at the start and after Ctrl-N" {
   expect rows_for(each("5980", "9410\x0e5980"), meridian) == [
     "98 5975 Labarai, B26",
