@@ -1,7 +1,7 @@
 # Notes
 
 ## Open questions about the spec
-- With `--ours`, may one of ours that was off the air rank above another station that was on? The 15 points alone would allow it, and rule 3 forbids it. For now rule 3 wins: both keep their scores, and ours is listed lower, though its score may be higher.
+- With `--ours`, may one of ours that was off the air rank above another station that was on? The 15 points alone would allow it, and rule 3 forbids it. For now rule 3 wins: both keep their scores, and ours is listed lower, though its score may be higher. With the sample, `5875`, `English`, `7:30pm`, `1 Jan 2027`, `New York` puts Night Owls above Radio Meridian's Letterbox, which had just ended.
 
 ## Rules that must always hold
 1. A broadcast that crosses midnight belongs to the weekday on which it starts.

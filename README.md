@@ -30,6 +30,15 @@ A letter is days old when it's opened, so a time with no date is tried on each o
 
 A time and a date may be as rough as the listener wrote them, such as `7-8pm` and `Friday`. A weekday, or a date with no year, is the latest such day that isn't after the listener's today, so **an older letter needs its full date**.
 
+## Our station
+A listener who writes to you has most likely heard you. Say who you are, before the schedules:
+
+    tmp/main --ours "Radio Meridian" sample/b26.csv
+
+Every other station then loses 15 points, for every report and for an empty form, so yours come first where they fit about as well. The others are all still listed. Give `--ours` once for each name that you broadcast under. It has to be a station's whole name, in upper or lower case. If no loaded schedule has it, the program says so and exits with 1.
+
+Those points never put one of yours that was off the air above a transmission that was on and whose language fits as well. Yours keeps its score and is listed just below the last of those, so **the scores aren't always in order**.
+
 ## The report
 Every field is optional. Beside each is how it was understood, or why it isn't being used.
 
@@ -50,7 +59,7 @@ A rough time may have several readings, and a transmission is on the air if it w
 
 A transmission opens in the latest of the readings that it fits best, at the first minute in which it was on, or else at its nearest miss. The timeline marks a range's minutes, but not a part of the day.
 
-A score starts at 100, and loses points for each detail that doesn't quite fit. It orders the candidates, and isn't a probability.
+A score starts at 100, and loses points for each detail that doesn't quite fit. It orders the candidates, and isn't a probability. With `--ours`, it can be below zero.
 
 | | Points lost |
 |-|-|
@@ -61,6 +70,7 @@ A score starts at 100, and loses points for each detail that doesn't quite fit. 
 | Off for some or all of a range | 10 times that share of it, rounded up, in its best reading, besides the two above |
 | A similar language | 10 |
 | Another language | 50, and it's listed only if it was on the air and near a frequency that was given |
+| Another station, if `--ours` was given | 15 |
 
 The list warns that broadcasts may be missing unless the loaded schedules cover every UTC day that the report's time touches, and the day before each, when a broadcast that crosses midnight would have begun. It names the latest day that isn't covered. A day is covered if it's in the season of any loaded row, so one row with a long season covers all of its days, even if the rest of their schedule isn't loaded.
 
@@ -98,14 +108,16 @@ The conversion is proved for the years 1 to 9997, and relies on the zone library
 
 **The list**
 - A transmission counts as on the air exactly when it started on one of its weekdays, in its season, and hasn't ended. So one that crosses midnight belongs to the day on which it starts.
-- A transmission that was off the air never ranks above one that was on and whose language fits as well, whatever their frequencies and beams, and however little of a range it was on for.
+- A transmission that was off the air never ranks above one that was on and whose language fits as well, whatever their frequencies, beams and stations, and however little of a range it was on for.
 - Every transmission that was on the air, within reach of the frequency, and in the language or one that's taken to be like it, is listed. No row is listed twice, and none that's out of reach is listed.
 - Such a transmission is listed as on the air if it was on in any minute that the time and date may mean, however rough they are. That it then reads "on air" or "partly on" is only tested.
 - With a time and no date, that's at that local time on any of the seven days. Nothing is then listed as "wrong day".
 - Only a range costs points for a share that was missed, and one that was off throughout loses all 10. Counting the minutes that the others missed is only tested.
 - A beam's angle is between the transmission's own heading and the bearing from its own site to the listener. Working out that bearing is only tested.
-- With all else the same, a nearer frequency ranks higher, and a beam at a smaller angle never scores less. Among those that weren't off the air, a beam that's 6° nearer ranks higher, where any angle over 90° counts as 90°.
-- Between equal scores the nearer frequency is first, and then the lower frequency and the earlier start.
+- Naming our station never adds a transmission to the list, or takes one from it, and nothing that's typed changes which station is ours.
+- One of ours that wasn't off the air ranks above another station's that fits no better in any detail. Finding the spellings that a name has in the schedules is only tested.
+- With all else the same, including whether they're ours, a nearer frequency ranks higher, and a beam at a smaller angle never scores less. Among those that weren't off the air, a beam that's 6° nearer ranks higher, where any angle over 90° counts as 90°.
+- The higher score is first. Between equal scores the nearer frequency is first, and then the lower frequency and the earlier start. The only exception is with `--ours`, for one of ours that was off the air and has to stay below one that was on.
 
 **An opened transmission**
 - It's the one that was selected, at one of its airings. For a rough time, which airing that is and what the timeline marks are only tested.
@@ -115,7 +127,7 @@ The conversion is proved for the years 1 to 9997, and relies on the zone library
 - Its neighbors are exactly the others within 15 kHz that are on the air in the timeline's hours. Choosing those hours is otherwise only tested.
 
 ## What's only tested
-The rest is only tested: reading the schedules and each field's text, which languages a name means and which are alike, which near misses are listed, the exact scores, the wording of the notes and the warning, the keys and the screens. A plain model, with its own clocks, checks the whole list from the typed text on. It covers offsets in quarter hours, clock changes in real cities, letters with no date or no time, and rough times and dates, for which it also checks where each row opens. A script runs the built program on 200,000 transmissions, loaded twice.
+The rest is only tested: reading the command line, the schedules and each field's text, which languages a name means and which are alike, which near misses are listed, the exact scores, the wording of the notes and the warning, the keys and the screens. A plain model, with its own clocks, checks the whole list from the typed text on. It covers offsets in quarter hours, clock changes in real cities, letters with no date or no time, our station's points and places, and rough times and dates, for which it also checks where each row opens. A script runs the built program on 200,000 transmissions, loaded twice.
 
 It isn't proved that the program never panics. Indexes, arithmetic and a few assumptions, such as that every loaded row airs at some time, are checked as it runs.
 
