@@ -91,43 +91,52 @@ Rows whose eleven columns are all read the same are one transmission, in one fil
 If a row is wrong, the program prints its file, its line and the reason, and doesn't start.
 
 ## What's proved
-These hold for any loaded transmissions and anything that's typed. They start from what each field and each row is read as, and end before the screen is drawn.
+These hold for any loaded transmissions and anything that's typed. They start from what each row and each field was read as, and end before the screen is drawn. **Reading the text and drawing the screen are only tested**, so a row that's misread or missed in a file is outside these proofs.
 
 **The schedules**
-- Every row that's read is kept, just once, and nothing else is. Loading any of them again leaves the same transmissions. That their order and the screens stay the same is only tested, and so is which spellings are read the same.
+- Every row that was read is kept, just once, and nothing else is. Loading any of them again leaves the same transmissions. That their order and the screens stay the same is only tested.
 
 **The report**
-- The list is always ranked by the details that are in the form, with the listener's time converted, date included. That's the minute in which their zone's clocks showed it, or the first and the last if they showed it twice. A time that was skipped is tried at the two minutes that the zone library gives.
-- An exact time with no date is on the listener's today and on each of their six days before, by that day's own clocks, and on no other. A date with no time runs from its start in their zone to the start of the next. Neither is matched while the zone is unknown, or the date can't be read.
-- A rough time is every minute of each of its readings, converted as that minute would be alone, on the date or on each of the seven days, and is no other minute. Which readings its text has is only tested.
-- A weekday, or a date with no year, is the latest such day that isn't after the listener's today. A date isn't used if the weekday before it is wrong.
+- The list is always ranked by the details that are in the form, with the listener's time converted to UTC, date included. If their clocks showed that time twice, both count. If the clocks skipped it, two times are tried.
+- An exact time with no date is tried on the listener's today and their six days before, by each day's own clocks, and on no other day. A date with no time is that whole day in their zone.
+- A rough time is every minute of each of its readings, on the date or on each of those seven days, and is no other minute.
+- A weekday, or a date with no year, is the latest such day that isn't after the listener's today.
+- No time or date is matched while the zone is unknown, the date can't be read, or the weekday before the date is wrong.
 - A detail that's typed is flagged exactly when it isn't used.
-- The list warns exactly when a UTC day that the converted time touches, or the day before one, is in no loaded row's season, and it picks the latest such day. So it warns whenever a broadcast that was on then could have started on a day that no loaded schedule covers.
+- The list warns exactly when no loaded row's season has a UTC day that the report's time touches, or the day before one. It names the latest such day. One row is enough to cover a day, so **having no warning doesn't prove that the day's whole schedule is loaded**.
 
 The conversion is proved for the years 1 to 9997, and relies on the zone library's own proofs. That a city or a typed zone has the right clocks is only tested.
 
-**The list**
+**What's listed**
 - A transmission counts as on the air exactly when it started on one of its weekdays, in its season, and hasn't ended. So one that crosses midnight belongs to the day on which it starts.
-- A transmission that was off the air never ranks above one that was on and whose language fits as well, whatever their frequencies, beams and stations, and however little of a range it was on for.
-- Every transmission that was on the air, within reach of the frequency, and in the language or one that's taken to be like it, is listed. No row is listed twice, and none that's out of reach is listed.
-- Such a transmission is listed as on the air if it was on in any minute that the time and date may mean, however rough they are. That it then reads "on air" or "partly on" is only tested.
-- With a time and no date, that's at that local time on any of the seven days. Nothing is then listed as "wrong day".
-- Only a range costs points for a share that was missed, and one that was off throughout loses all 10. Counting the minutes that the others missed is only tested.
-- A beam's angle is between the transmission's own heading and the bearing from its own site to the listener. Working out that bearing is only tested.
-- Naming our station never adds a transmission to the list, or takes one from it, and nothing that's typed changes which station is ours.
-- One of ours that wasn't off the air ranks above another station's that fits no better in any detail. Finding the spellings that a name has in the schedules is only tested.
-- With all else the same, including whether they're ours, a nearer frequency ranks higher, and a beam at a smaller angle never scores less. Among those that weren't off the air, a beam that's 6° nearer ranks higher, where any angle over 90° counts as 90°.
-- The higher score is first. Between equal scores the nearer frequency is first, and then the lower frequency and the earlier start. The only exception is with `--ours`, for one of ours that was off the air and has to stay below one that was on.
+- A transmission is listed as on the air if it's within reach of the frequency, is in the language or one like it, and was on in any minute that the time and date may mean.
+- No row is listed twice, and none that's out of reach is listed.
+- With a time and no date, nothing is listed as "wrong day".
+- Naming our station never adds a transmission to the list, or takes one from it. Nothing that's typed changes which station is ours.
+
+**The order**
+- A transmission that was off the air never ranks above one that was on and whose language fits as well, whatever their frequencies, beams and stations. One minute of a range is enough to count as on.
+- The higher score is first, then the nearer frequency, the lower frequency and the earlier start. The only exception is one of ours that was off the air, and has to stay below one that was on.
+- With all else the same, a nearer frequency ranks higher, and a beam that points more nearly at the listener never scores less. If neither was off the air, a beam that's 6° nearer ranks higher, where any angle over 90° counts as 90°.
+- One of ours that wasn't off the air ranks above another station's that fits no better in any detail. That's proved unless just one of their beams shows as "all".
+- A beam's angle is between the transmission's heading and the bearing from its site to the listener. Working out that bearing is only tested.
+- Only a range costs points for minutes that were missed, and a transmission that was off for all of it loses all 10. Counting the minutes for one that was partly on is only tested.
 
 **An opened transmission**
-- It's the one that was selected, at one of its airings. For a rough time, which airing that is and what the timeline marks are only tested.
-- Otherwise it's at the airing that's nearest to any time that a letter with a date may mean, or to now if there's no date and no time. For a date with no time, that's an airing that starts on that date, if it has one.
-- For an exact time with no date, it's at the latest of the week's times at which it was on, or else the latest at which it came nearest. That time is within half an hour of the timeline's middle.
+- It's the one that was selected, at one of its airings. For a rough time, the choice of airing is only tested.
+- With a date and an exact time, it's at the nearest airing. With a date alone, it's at an airing that starts on that date, or else the nearest. With neither, it's at the one that's nearest to now.
+- With an exact time and no date, it's at the latest of the seven days' times at which it was on, or else came nearest. The timeline opens with that time at least an hour and a half from either end.
 - Its other frequencies are exactly those with the same program that are on during that airing, or whose season has the day on which it starts. Those that are on come first. Telling whether two programs are the same, and whether a frequency carries all of the airing or a part, is only tested.
-- Its neighbors are exactly the others within 15 kHz that are on the air in the timeline's hours. Choosing those hours is otherwise only tested.
+- Its neighbors are exactly the others within 15 kHz that are on the air in the timeline's hours. What the timeline marks is only tested, and so are its hours, apart from the case above.
 
 ## What's only tested
-The rest is only tested: reading the command line, the schedules and each field's text, which languages a name means and which are alike, which near misses are listed, the exact scores, the wording of the notes and the warning, the keys and the screens. A plain model, with its own clocks, checks the whole list from the typed text on. It covers offsets in quarter hours, clock changes in real cities, letters with no date or no time, our station's points and places, and rough times and dates, for which it also checks where each row opens. A script runs the built program on 200,000 transmissions, loaded twice.
+The rest is only tested:
+- Reading the command line and the schedules, including which rows are read the same and which stations a name given with `--ours` matches.
+- Reading each field, including how far a frequency reaches, which readings a rough time has, which languages a name means and which are alike.
+- Which near misses are listed, and the exact scores.
+- The keys, the screens and their wording, such as "on air" and "partly on".
+
+A plain model, with its own clocks, checks the whole list from the typed text on. It covers offsets in quarter hours, clock changes in real cities, letters with no date or no time, our station's points and places, and rough times and dates, for which it also checks where each row opens. A script runs the built program on 200,000 transmissions, loaded twice.
 
 It isn't proved that the program never panics. Indexes, arithmetic and a few assumptions, such as that every loaded row airs at some time, are checked as it runs.
 
