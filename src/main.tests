@@ -61,6 +61,26 @@ test "one bad schedule stops it, wherever it comes among good ones" {
   expect main() == 1 and Stdout.out.is_empty() and Log.lines == ["{file}:3: site is empty"]
 }
 
+test "it names the line that has ditto marks, and doesn't start" {
+  run_as_written()
+  first = "9410,1800,1900,daily,B26,Radio Meridian,News,English,Woofferton,52.3N 2.7W,170"
+  (second, third, reason) = each(
+    (`",",French,"`, `",",Hausa,"`, "a quote isn't closed until a later row"),
+    (`A,",","`, `A,",","`, "a quote isn't closed until a later row"),
+    (`",News,French,X`, `A,"The ""Big"" Show",Hausa,X`, "a quote isn't closed until a later row"),
+    (`"""",News,"""",X`, "A,News,Hausa,X", "station is only a ditto mark"),
+    ("A,News,French,\u{3003}", "A,News,Hausa,X", "site is only a ditto mark"),
+  )
+
+  Fs.files["b26.csv"] = concat([
+    "{header}\n{first}\n",
+    "9420,1900,2000,daily,B26,{second},52.3N 2.7W,170\n",
+    "9430,2000,2100,daily,B26,{third},52.3N 2.7W,170\n",
+  ])
+  Stdin.after(1s, "\x11")
+  expect main() == 1 and Stdout.out.is_empty() and Log.lines == ["b26.csv:3: {reason}"]
+}
+
 fn run_as(names: [Str]) -> u8 {
   run_as_written()
   Env.arguments = names.flat_map(name => ["--ours", "{name}"]) + ["b26.csv", "a27.csv"]
