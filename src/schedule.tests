@@ -135,6 +135,104 @@ test "a file is refused wherever two stray quotes fall in its rows" {
   }
 }
 
+// A `bare` mark was typed into the file, and a `saved` one into a spreadsheet.
+table Mark    | text: Str {
+  bare        | `"`
+  saved       | `""""`
+  apostrophes | "''"
+  opening     | "“"
+  closing     | "”"
+  east_asian  | "\u{3003}"
+}
+
+// The eleven columns have one that's ignored on each side.
+type WideColumn = Int where 0 <= it < 13
+
+type Entry =
+  | ditto(WideColumn)
+  | spaced_ditto(WideColumn)
+  | quoted_program
+  | long_note
+  | cut_after(WideColumn)
+
+type Entries = List<Entry> where it.size <= 5
+type Sheet = List<Entries> where it.size <= 4
+
+fn wide_cells(entries: [Entry], mark: Mark) -> List<Text> {
+  var cells = "1,{good_row},new".split(',').map(text => "{text}"), size = 13
+  for entry in entries {
+    match entry {
+      :ditto(column) => cells[column] = mark.text
+      :spaced_ditto(column) => cells[column] = "{mark.text} ".replace(`""" `, `"" "`)
+      :quoted_program => cells[7] = `"The ""Big"" Show"`
+      :long_note => cells[12] = "\"New,\nor so, we hear\n\""
+      :cut_after(column) => size = column + 1
+    }
+  }
+
+  cells[..size]
+}
+
+// Other marks may be in an ignored column, but a bare one is never valid CSV.
+fn is_bad(cells: [Text], mark: Mark) -> Bool {
+  if cells.size != 13 { return true }
+  checked = if mark is :bare { cells } else { cells[1..12] }
+  checked.any(text => text.replace(" ", "") == mark.text)
+}
+
+fn expect_named_or_whole(sheet: [List<Entry>], mark: Mark, separator: Str, line_end: Str) {
+  rows = sheet.map(entries => wide_cells(entries, mark))
+  lines = ["id,{header},notes\n"] + rows.map(cells => "{cells.join(",")}\n")
+  text = lines.join("").replace(",", separator).replace("\n", line_end)
+  if rows.find_where(cells => is_bad(cells, mark)) is some(bad) {
+    line = lines[..bad + 1].join("").count("\n") + 1
+    expect mistakes_in(text).first().map(mistake => "{mistake.cut(':').0}") == "{line}"
+    return
+  }
+
+  plain = parse("{header}\n{good_row}")[0]
+  expect parse(text) == sheet.map(entries => {
+    if entries.has(:quoted_program) {
+      Transmission { ..plain, program: `The "Big" Show` }
+    } else {
+      plain
+    }
+  })
+}
+
+test "whatever its ditto marks, a file's first bad row is named, or it's loaded as written" (
+  sheet: Sheet,
+) {
+  for mark in Mark.all {
+    for (separator, line_end) in [(",", "\n"), (";", "\r\n"), ("\t", "\r\n"), ("|", "\n")] {
+      expect_named_or_whole(sheet, mark, separator, line_end)
+    }
+  }
+}
+
+// Few drawn files have marks that pair up into a row of the right length.
+test "two rows are named or loaded as written, whichever of their columns have ditto marks" {
+  mark = each(Mark.all)
+  for columns_marked in 1..1 << 13 {
+    var entries = List<Entry>()
+    for column in 0..13 {
+      if ((columns_marked >> column) & 1) == 1 { entries.push(:ditto(column)) }
+    }
+
+    expect_named_or_whole([entries, entries], mark, ",", "\n")
+  }
+}
+
+test "two ditto marks aren't a name, though another separator makes up the row's length" {
+  separator = each(",", "\t")
+  row = good_row.replace(
+    "Meridian,Letterbox,English,Kranji",
+    each(`",",English,Kranji,SG`, `",News,",Kranji,Pahang,SG`),
+  )
+  expect mistakes_in("{header}\n{row}".replace(",", separator))
+    == ["2: station is only a ditto mark"]
+}
+
 test "a quote in the header doesn't swallow the first row" {
   expect mistakes_in("{header},\"notes\n{good_row},new\"\n{good_row},new").size == 1
 }
