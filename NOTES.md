@@ -15,6 +15,7 @@
 9. Loading the same rows again changes nothing on any screen, and a row that differs from all others is never lost.
 10. A transmission that fits the report, and was on in any minute that its rough time and date may mean, is listed as "on air" or "partly on".
 11. Naming our station never adds a transmission to the list, or takes one from it.
+12. Ditto marks, in whichever columns and rows, never lose or garble a row without a word.
 
 ## Other rules
 - "Fits the same details" is read widely. An off-air transmission never ranks above a listed on-air one whose language fits as well, however much better its frequency and beam are. It can only come first by fitting the language better.
@@ -45,7 +46,7 @@
 - Several languages are separated by `/`, `,`, `;`, `&` or `+`. In the form they mean any of those, and aren't used if one is unknown. If a name of several words is typed, languages that share a word with it count as similar.
 - A schedule's frequencies are whole kHz from 100 to 30,000. A row none of whose days falls in its season is refused.
 - Each bad row is reported wherever it appears, with its first mistake. A misplaced quote or anything else that isn't valid CSV ends the report for its file, since the rows after it can't be told apart.
-- A quoted cell may run over several lines. If it also has ten or more separators it's refused, since that's how two stray quotes or ditto marks hide a row.
+- An ignored column may have a ditto mark, except for a bare `"`, which opens a quoted cell. Rows that a bare one runs together are reported once, at the first.
 - A transmission is on the air in its starting minute, and off in its ending minute.
 - A time that's halfway between two airings is listed by the one that ended, and opens at the one that's about to start.
 - Between equal scores the nearer frequency is first, and then the lower frequency and the earlier start.

@@ -88,7 +88,9 @@ A schedule is a CSV file with these columns, in any order. Other columns are ign
 
 Rows whose eleven columns are all read the same are one transmission, in one file or several. Rows that differ in any of them are all kept, and no file overrides another. So load a revision in place of the old file, or the rows that it changed or dropped will still be listed.
 
-If a row is wrong, the program prints its file, its line and the reason, and doesn't start.
+If a row is wrong, the program prints its file, its line and the reason, and exits with 1 without starting. Write every cell out, since a row is wrong if any of its eleven columns is only a ditto mark: `"`, `''`, `“`, `”` or `〃`.
+
+A quoted cell may have quotes in it, as in `"The ""Big"" Show"`, and may run over several lines. But in any column, **a cell of several lines is refused if it begins with a separator or a line break**, after any spaces, since its opening quote can't be told from a ditto mark. One that has ten or more separators is taken for a row between stray quotes, and is refused too.
 
 ## What's proved
 These hold for any loaded transmissions and anything that's typed. They start from what each row and each field was read as, and end before the screen is drawn. **Reading the text and drawing the screen are only tested**, so a row that's misread or missed in a file is outside these proofs.

@@ -26,7 +26,7 @@ pub data Mistake { line: Size, message: Text }
 // A schedule is refused whole, since a row that was skipped could be the one that a listener heard.
 pub data Refused { mistakes: List<Mistake> }
 
-type Row { names: [Text], cells: [Text] }
+type Row { names: [Text], cells: [Text], separator: csv.Separator }
 type BadRow { message: Text }
 
 const columns = [
@@ -34,10 +34,22 @@ const columns = [
   "beam",
 ]
 
+const ditto_marks: [Str; 5] = [`"`, "''", "“", "”", "\u{3003}"]
+const runaway_quote = "a quote isn't closed until a later row"
+
 pub fn parse(text: Str) -> List<Transmission> {
+  separator = csv.guess_separator(text)
+  var reader = csv.reader(text, separator)
   var transmissions = List<Transmission>(), mistakes = List<Mistake>()
-  read_rows(text, edit transmissions, edit mistakes) catch e {
-    mistakes.push(Mistake { line: e.line, message: "{e.kind.message()}" })
+  read_rows(edit reader, separator, edit transmissions, edit mistakes) catch e {
+    // After a ditto mark the reader only fails at the next quote, which may be in a good row.
+    mistakes.push(
+      if may_hide_a_row(reader.row, separator) {
+        Mistake { line: reader.line, message: runaway_quote }
+      } else {
+        Mistake { line: e.line, message: "{e.kind.message()}" }
+      }
+    )
   }
 
   if not mistakes.is_empty() { fail Refused { mistakes } }
@@ -45,18 +57,24 @@ pub fn parse(text: Str) -> List<Transmission> {
 }
 
 // csv.named_reader would stop at a row of the wrong length, and refuse any repeated name.
-fn read_rows(text: Str, edit transmissions: List<Transmission>, edit mistakes: List<Mistake>) {
-  separator = csv.guess_separator(text)
-  var reader = csv.reader(text, separator)
+fn read_rows(
+  edit reader: csv.Reader,
+  separator: csv.Separator,
+  edit transmissions: List<Transmission>,
+  edit mistakes: List<Mistake>,
+) {
   _ = reader.next()
   names = read_header(reader.row, separator) catch bad {
     return mistakes.push(Mistake { line: reader.line, message: bad.message })
   }
 
   while reader.next() {
-    // Spreadsheets save an empty row as a line of separators.
-    if reader.row.all(cell => cell.is_blank()) { continue }
-    transmission = read_row(Row { names, cells: reader.row }, separator) catch bad {
+    // Spreadsheets save an empty row as a line of separators. A row of ditto marks isn't one.
+    if reader.row.all(cell => cell.is_blank() and not begins_at_a_break(cell, separator)) {
+      continue
+    }
+
+    transmission = read_row(Row { names, cells: reader.row, separator }) catch bad {
       mistakes.push(Mistake { line: reader.line, message: bad.message })
       continue
     }
@@ -67,7 +85,7 @@ fn read_rows(text: Str, edit transmissions: List<Transmission>, edit mistakes: L
 
 // Returns the columns' names. Each one that's read is there just once.
 fn read_header(cells: [Text], separator: csv.Separator) -> List<Text> {
-  check_quotes(cells, separator)
+  if may_hide_a_row(cells, separator) { fail BadRow { message: runaway_quote } }
   names = cells.map(name => name.trim().lower_ascii())
   missing = columns.filter(column => not names.any(name => name == column))
   if not missing.is_empty() {
@@ -83,18 +101,37 @@ fn read_header(cells: [Text], separator: csv.Separator) -> List<Text> {
   names
 }
 
-// Two stray quotes in one column, such as ditto marks, make one valid cell of all that's between
-// them. That cell has a line break, and the separators of at least one whole row.
-fn check_quotes(cells: [Text], separator: csv.Separator) {
-  for text in cells {
-    if text.has('\n') and text.bytes.count(byte => byte == separator) >= columns.size - 1 {
-      fail BadRow { message: "a quote isn't closed until a later row" }
-    }
-  }
+// A stray quote makes one valid cell of all that's before the next quote. After a ditto mark, that
+// cell begins where the mark's own ended. Two other stray quotes can only leave a row of the right
+// length by taking in a whole row's separators.
+fn may_hide_a_row(cells: [Text], separator: csv.Separator) -> Bool {
+  cells.any(text => {
+    text.has('\n')
+      and (begins_at_a_break(text, separator)
+        or text.bytes.count(byte => byte == separator) >= columns.size - 1)
+  })
 }
 
-fn read_row(row: Row, separator: csv.Separator) -> Transmission {
-  check_quotes(row.cells, separator)
+// Whether it begins with a separator or a line break, after any spaces.
+fn begins_at_a_break(text: Str, separator: csv.Separator) -> Bool {
+  for char in text.chars {
+    if char == Char(separator) or char == '\n' { return true }
+    if not char.is_space() { break }
+  }
+
+  false
+}
+
+// Two marks in one row are read as the quotes around a cell, which has a separator at each end.
+fn is_ditto(text: Str, separator: csv.Separator) -> Bool {
+  ditto_marks.has(unicode.trim(text))
+    or (begins_at_a_break(text, separator)
+      and text.cut_last(separator).1 is some(last)
+      and unicode.trim(last).is_empty())
+}
+
+fn read_row(row: Row) -> Transmission {
+  if may_hide_a_row(row.cells, row.separator) { fail BadRow { message: runaway_quote } }
   if row.cells.size != row.names.size {
     found = row.cells.size.with_noun("cell", "cells")
     fail BadRow { message: "it has {found}, but the header has {row.names.size}" }
@@ -130,6 +167,10 @@ fn read_airtime(row: Row) -> Airtime {
 
 fn cell(row: Row, column: Str) -> Text {
   at = row.names.find_where(name => name == column) else panic("the header has every column")
+  if is_ditto(row.cells[at], row.separator) {
+    fail BadRow { message: "{column} is only a ditto mark" }
+  }
+
   text = unicode.trim(row.cells[at])
   if text.is_empty() { fail BadRow { message: "{column} is empty" } }
   text

@@ -233,6 +233,13 @@ test "two ditto marks aren't a name, though another separator makes up the row's
     == ["2: station is only a ditto mark"]
 }
 
+test "ditto marks with only tabs or line breaks between them aren't an empty row" {
+  (marks, between, lines) =
+    each((2, "\t", "2"), (10, "\t", "2"), (2, "\n", "2"), (10, "\n", "2 4 6 8 10"))
+  text = "{header.replace(",", "\t")}\n{List.filled(marks, `"`).join(between)}"
+  expect mistakes_in(text).map(it => it.cut(':').0).join(" ") == lines
+}
+
 test "a quote in the header doesn't swallow the first row" {
   expect mistakes_in("{header},\"notes\n{good_row},new\"\n{good_row},new").size == 1
 }
