@@ -363,6 +363,44 @@ test "a revised row is listed beside the old one, and a repeated one isn't" {
   expect frame_after(letter, files: [sample, sample]).text().contains("3 of 48 transmissions")
 }
 
+fn schedule_of(rows: [Text]) -> Text { "{sample.lines()[0]}\n{rows.join("\n")}" }
+
+fn noon_row(khz: Int, station: Str = "A", spoken: Str = "English") -> Text {
+  "{khz},1200,1300,daily,B26,{station},News,{spoken},X,25N 121E,ND"
+}
+
+// Returns the list's scores and frequencies, as in "100 9410, 86 9420".
+fn scores_for(keys: Str, rows: [Text]) -> Text {
+  screen = frame_after(keys, (110, 30), files: [schedule_of(rows)]).text()
+  rows_of(screen).map(row => row.cut_text(" News").0).join(", ")
+}
+
+test "Bahasa Indonesia is Indonesian, and Bahasa Melayu and Bahasa Malaysia are Malay" {
+  rows = [
+    noon_row(9410, spoken: "Bahasa Indonesia"),
+    noon_row(9420, spoken: "Malay"),
+    noon_row(9430, spoken: each("Bahasa Melayu", "Bahasa Malaysia")),
+  ]
+
+  expect scores_for("9410\t{each("Indonesian", "Bahasa Indonesia")}", rows)
+    == "100 9410, 86 9420, 82 9430"
+  expect scores_for("9410\tMalay", rows) == "96 9420, 92 9430, 90 9410"
+}
+
+test "Chinese with the name of one of its languages is that language alone" {
+  rows = [
+    noon_row(9410, spoken: "Chinese (Cantonese)"),
+    noon_row(9415, spoken: "Chinese (Mandarin)"),
+    noon_row(9420, spoken: "Cantonese Chinese"),
+    noon_row(9425, spoken: "Chinese"),
+    noon_row(9430, spoken: "Chinese/Cantonese"),
+  ]
+
+  expect scores_for("9410\t{each("Mandarin", "Chinese", "Mandarin Chinese")}", rows)
+    == "98 9415, 94 9425, 92 9430, 90 9410, 86 9420"
+  expect scores_for("9410\tCantonese", rows) == "100 9410, 96 9420, 92 9430, 88 9415, 84 9425"
+}
+
 test "Enter opens a candidate, with its score and its other frequencies" {
   screen = screen_after("{letter}\r")
   expect screen.contains("5875 kHz, Radio Meridian") and screen.contains("Letterbox, in English")
