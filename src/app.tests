@@ -4,7 +4,7 @@ import time { Date }
 import zone
 import ./airtime { MinuteOfDay }
 import ./clock_model { Clocks, Night, exact_time, typed_time }
-import ./fixtures { airs, minute, now, on }
+import ./fixtures { airs, language_names, minute, now, on }
 import ./written_time
 
 type Days = mon | tue | wed | thu | fri | sat | sun | daily
@@ -483,4 +483,30 @@ test "a transmission is found by its language, though the schedule says more tha
   var app = App.new([on(9420, scheduled), on(9425, "Greek")])
   app.set_field(:language, typed, now)
   expect app.candidates.value.map(found => (found.index, found.fit.score())) == [(0, 100)]
+}
+
+// These share a word or a beginning with a known name, and aren't one.
+const lookalikes: [Str; 5] = [
+  "Bahasa Sunda", "Bahasa Malaysian", "Chinese (Hokkien)", "English (Malaysia)", "Malayalam",
+]
+
+fn scores_with(spoken: Str, typed: Str) -> List<(Size, Int)> {
+  var app =
+    App.new([on(9410, spoken), on(9415, "Ewe/{spoken}")] + lookalikes.map(name => on(9420, name)))
+  app.set_field(:language, typed, now)
+  app.candidates.value.map(found => (found.index, found.fit.score()))
+}
+
+test "writing a language by another of its names, in the form or in a row, changes no score" {
+  for (spoken, usually_spoken) in language_names() {
+    for (typed, usually_typed) in language_names() {
+      scores = scores_with(spoken, typed)
+      expect scores == scores_with(usually_spoken, usually_typed)
+      expect scores.has((0, 100)) == (usually_spoken == usually_typed)
+    }
+
+    for typed in lookalikes[..] + ["Bahasa", "Melayu", "Malaysia", "Chin", "Chinese (Can"] {
+      expect scores_with(spoken, typed) == scores_with(usually_spoken, typed)
+    }
+  }
 }

@@ -9,6 +9,26 @@ import ./season
 // It's a Thursday.
 pub const now = Moment.from_ms(minute("2027-01-07 19:10") * 60_000)
 
+// Each line has the names of one language, with its usual name first.
+const language_lines: [Str; 9] = [
+  "Bengali, Bangla",
+  "Cantonese, Chinese (Cantonese), Cantonese Chinese, Chinese - Cantonese, Cantonese (Chinese)",
+  "Hakka, Chinese (Hakka), Hakka Chinese, CHINESE-HAKKA, Chinese(Hakka)",
+  "Indonesian, Bahasa Indonesia, bahasa  indonesia, Bahasa\u{a0}Indonesia",
+  "Malay, Bahasa Melayu, Bahasa Malaysia",
+  "Mandarin, Chinese, Chinese (Mandarin), Mandarin Chinese, Chinese Mandarin",
+  "Persian, Farsi",
+  "Swahili, Kiswahili",
+  "Tagalog, Filipino",
+]
+
+// Returns each known name of a language, with its usual one.
+pub fn language_names() -> List<(Text, Text)> {
+  language_lines.flat_map(
+    line => line.split_text(", ").map(name => ("{name}", "{line.cut(',').0}"))
+  )
+}
+
 // Takes a universal time, such as "2027-01-08 23:30".
 pub fn minute(text: Str) -> Int {
   moment = time.parse("{text}:00Z") else panic("{text} isn't a time")

@@ -1,4 +1,4 @@
-import ./fixtures { airs, minute, on }
+import ./fixtures { airs, language_names, minute, on }
 
 const late_show = Transmission { ..on(5875), airtime: airs("Fri", "2330", "0030") }
 const friday = Span { from: minute("2027-01-08 23:30"), to: minute("2027-01-09 00:30") }
@@ -56,6 +56,14 @@ test "a frequency carries the whole airing only if it misses no minute" {
 test "the same languages are the same program in any order, and some of them aren't" {
   expect is_same_program(on(5875, "Spanish/English"), on(9410, "english / spanish"))
   expect not is_same_program(on(5875, "Spanish/English"), on(9410, "Spanish"))
+}
+
+test "a program is the same under each name of its language, and under no other's" {
+  for (name, usual) in language_names() {
+    for (other, other_usual) in language_names() {
+      expect is_same_program(on(5875, name), on(9410, other)) == (usual == other_usual)
+    }
+  }
 }
 
 test "neighbors are within three channels, and on the air in the window" {
