@@ -16,6 +16,7 @@
 10. A transmission that fits the report, and was on in any minute that its rough time and date may mean, is listed as "on air" or "partly on".
 11. Naming our station never adds a transmission to the list, or takes one from it.
 12. Ditto marks, in whichever columns and rows, never lose or garble a row without a word.
+13. Writing a language by another of its known names, in the form or in a row, changes no score.
 
 ## Other rules
 - "Fits the same details" is read widely. An off-air transmission never ranks above a listed on-air one whose language fits as well, however much better its frequency and beam are. It can only come first by fitting the language better.
@@ -44,6 +45,7 @@
 - A zone's name means what it does in the tz database, so `Etc/GMT+5` is five hours behind UTC, though `GMT+5` is five ahead.
 - A city has to be named in full. A language may be cut short, and then means each one that begins that way.
 - Several languages are separated by `/`, `,`, `;`, `&` or `+`. In the form they mean any of those, and aren't used if one is unknown. If a name of several words is typed, languages that share a word with it count as similar.
+- A known name of two words may be cut short too, or typed by one of its words, whichever name the schedule uses. So `Melayu` is Malay and `Bahasa` is Indonesian or Malay, but `Chinese` is only Mandarin. A longer name is found by a known one within it, and by each of its words, so `Bahasa Melayu (Sabah)` is Malay, and `Hakka Chinese (Taiwan)` is Hakka and Mandarin.
 - A schedule's frequencies are whole kHz from 100 to 30,000. A row none of whose days falls in its season is refused.
 - Each bad row is reported wherever it appears, with its first mistake. A misplaced quote or anything else that isn't valid CSV ends the report for its file, since the rows after it can't be told apart.
 - An ignored column may have a ditto mark, except for a bare `"`, which opens a quoted cell. Rows that a bare one runs together are reported once, at the first.

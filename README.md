@@ -74,6 +74,21 @@ A score starts at 100, and loses points for each detail that doesn't quite fit. 
 
 The list warns that broadcasts may be missing unless the loaded schedules cover every UTC day that the report's time touches, and the day before each, when a broadcast that crosses midnight would have begun. It names the latest day that isn't covered. A day is covered if it's in the season of any loaded row, so one row with a long season covers all of its days, even if the rest of their schedule isn't loaded.
 
+## Languages
+The names on each line count as one language, in the form, in a schedule and for "the same program". **Any other name has to be typed as the schedule has it**, so `Burmese` doesn't find `Myanmar`.
+
+- Bengali, Bangla
+- Cantonese, Chinese (Cantonese), Cantonese Chinese
+- Hakka, Chinese (Hakka), Hakka Chinese
+- Indonesian, Bahasa Indonesia
+- Malay, Bahasa Melayu, Bahasa Malaysia
+- Mandarin, Chinese, Chinese (Mandarin), Mandarin Chinese
+- Persian, Farsi
+- Swahili, Kiswahili
+- Tagalog, Filipino
+
+A name's two words may be set apart by spaces, brackets or a hyphen. `Chinese/Cantonese` and `Chinese, Cantonese` are two languages.
+
 ## Schedules
 A schedule is a CSV file with these columns, in any order. Other columns are ignored.
 

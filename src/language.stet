@@ -10,6 +10,21 @@ const synonyms: List<List<Text>> = groups([
   "tagalog filipino",
 ])
 
+// Two words that are simply one language, whatever each means alone.
+type LongName { first: Text, second: Text, language: Text }
+
+const long_names: List<LongName> = [
+  LongName { first: "bahasa", second: "indonesia", language: "indonesian" },
+  LongName { first: "bahasa", second: "melayu", language: "malay" },
+  LongName { first: "bahasa", second: "malaysia", language: "malay" },
+  LongName { first: "chinese", second: "cantonese", language: "cantonese" },
+  LongName { first: "cantonese", second: "chinese", language: "cantonese" },
+  LongName { first: "chinese", second: "hakka", language: "hakka" },
+  LongName { first: "hakka", second: "chinese", language: "hakka" },
+  LongName { first: "chinese", second: "mandarin", language: "mandarin" },
+  LongName { first: "mandarin", second: "chinese", language: "mandarin" },
+]
+
 // Someone who doesn't speak them could take one for another in its group, through fading and noise.
 const sound_alikes: List<List<Text>> = groups([
   "amharic tigrinya",
@@ -40,21 +55,41 @@ pub type Likeness = same | similar | other
 pub data Guess { same: List<Text>, similar: List<Text> }
 
 const between_names = ascii_set("/,;&+")
-const between_words = ascii_set(" ()-")
 
-// "Spanish/English" is two names.
+// "Spanish/English" is two names. A long name is given as its language.
 fn names_in(languages: Str) -> List<Text> {
-  languages.split_in(between_names).map(unicode.name_key).filter(name => not name.is_empty())
+  languages.split_in(between_names)
+    .map(name => shortened(unicode.name_key(name)))
+    .filter(name => not name.is_empty())
+}
+
+fn shortened(name: Str) -> Text {
+  [first, second] = words_in(name) else return name
+  language_named(first, second) else name
+}
+
+fn language_named(first: Str, second: Str) -> Text? {
+  long_names.first_where(long => long.first == first and long.second == second)?.language
+}
+
+fn is_between_words(char: Char) -> Bool { char.is_space() or char is '(' | ')' | '-' }
+
+fn words_in(name: Str) -> List<Str> {
+  unicode.split_where(name, is_between_words).filter(word => not word.is_empty())
 }
 
 // Returns the form in which a schedule's languages are compared. Each word of a name is a key too,
-// so that "Portuguese (Brazil)" is Portuguese.
+// so that "Portuguese (Brazil)" is Portuguese, and so is the language of a long name within it.
 pub fn keys(languages: Str) -> List<Text> {
   var found = List<Text>()
   for name in names_in(languages) {
     _ = found.push_unique(usual_name(name))
-    for word in name.split_in(between_words) {
-      if not word.is_empty() { _ = found.push_unique(usual_name(word)) }
+    words = words_in(name)
+    for at, word in words {
+      _ = found.push_unique(usual_name(word))
+      if at > 0 and language_named(words[at - 1], word) is some(language) {
+        _ = found.push_unique(language)
+      }
     }
   }
 
@@ -76,7 +111,8 @@ pub fn guess(typed: Str, scheduled: [Text]) -> Guess? {
   var same = Set<Text>()
   for start in names_in(typed) {
     is_whole = known.has(start)
-    meant = known.filter(name => if is_whole { name == start } else { name.starts_with(start) })
+    meant = known.filter(name => is_meant(name, start, is_whole))
+      + long_names.filter(long => long.is_meant(start, is_whole)).map(long => long.language)
     if meant.is_empty() { return none }
     same.extend(meant.map(name => usual_name(name)))
   }
@@ -91,6 +127,19 @@ pub fn guess(typed: Str, scheduled: [Text]) -> Guess? {
     same: same.keys(),
     similar: alike.filter(name => scheduled.has(name) and not same.has(name)),
   }
+}
+
+fn is_meant(name: Str, start: Str, is_whole: Bool) -> Bool {
+  if is_whole { name == start } else { name.starts_with(start) }
+}
+
+// Like any other, it may be cut short or found by one of its words. But Chinese alone is Mandarin.
+fn LongName.is_meant(self, start: Str, is_whole: Bool) -> Bool {
+  if start.strip_prefix(@first) is some(rest) and not rest.is_empty() {
+    return is_meant(@second, unicode.trim_where(rest, is_between_words), is_whole)
+  }
+
+  [@first, @second].any(word => word != "chinese" and is_meant(word, start, is_whole))
 }
 
 pub fn Guess.likeness(self, languages: [Text]) -> Likeness {

@@ -16,6 +16,26 @@ test understood {
   "Klingon" => none
 }
 
+test "a name of two words may be cut short, or found by a word that isn't Chinese" {
+  (typed, meant) = each(
+    ("Bahasa", "indonesian, malay"),
+    ("Bahasa I", "indonesian, or perhaps malay"),
+    ("Melayu", "malay"),
+    ("Chin", "mandarin"),
+    ("Chinese (", "cantonese, hakka, mandarin"),
+    ("Chinese (Can", "cantonese"),
+    ("Hakka Ch", "hakka"),
+  )
+
+  expect understood(typed) == meant
+  expect understood(each("Bahasa Sunda", "Chinese (Wu)", "(", "-")) is none
+}
+
+test "any other name with Chinese in it is found by each of its words" {
+  expect keys("Chinese (Hokkien)") == ["chinese (hokkien)", "mandarin", "hokkien"]
+  expect keys("Hakka Chinese (Taiwan)") == ["hakka chinese (taiwan)", "hakka", "mandarin", "taiwan"]
+}
+
 test "a transmission in several languages is as like as its best" {
   spanish = guess("Spanish", scheduled) else panic("it's scheduled")
   expect spanish.likeness(keys("Portuguese / Spanish")) == :same
@@ -53,7 +73,7 @@ const dialects: [Str; 5] = ["* (Northern)", "Northern *", "Northern-*", "*, Nort
 const lists: [Str; 7] = ["*/Ewe", "Ewe / *", "*, Ewe", "Ewe;*", "* & Ewe", "Ewe+*", "Ewe and *"]
 
 test "a cell is found by each language that it names, at each letter, and not by another" {
-  name = each("Hausa", "Spanish", "Farsi")
+  name = each("Hausa", "Spanish", "Farsi", "Bahasa Indonesia", "Bahasa Melayu", "Hakka Chinese")
   cell = each(dialects[..] + lists[..]).replace("*", name)
   for letters in 1..=name.size { expect likeness_of(name[..letters], cell) == :same }
   expect likeness_of(cell, cell) == :same
@@ -61,7 +81,7 @@ test "a cell is found by each language that it names, at each letter, and not by
 }
 
 test "typing a dialect keeps its language in the list" {
-  name = each("Hausa", "Spanish", "Farsi")
+  name = each("Hausa", "Spanish", "Farsi", "Bahasa Melayu")
   dialect = each(dialects).replace("*", name)
   expect guess(dialect, keys("{dialect}/{name}"))?.likeness(keys(name)) is some(:same | :similar)
 }
