@@ -414,7 +414,31 @@ test "Enter opens the candidate that's selected, with its site and its beam" {
   screen = screen_after("{letter}\x1b[B\r")
   expect screen.contains("5850 kHz, Gulf Coast Radio") and screen.contains("Score 77: ")
   expect screen.contains("From Okeechobee (27.5N 80.9W), beam 315°")
-  expect screen.contains("None this season.")
+  expect screen.contains("None for the rest of this season.")
+}
+
+// Returns the lines under "Same program on other frequencies", with single spaces.
+fn other_frequencies(screen: Str) -> List<Text> {
+  panel = screen.cut_text("Same program").1 else panic("nothing was opened")
+  panel.cut_text("╰").0.lines()[1..].map(line => line.replace("│", "").words().list().join(" "))
+}
+
+test "the other frequencies have those that begin later in the season, with their first dates" {
+  copies = [
+    (7500, "2027-02-01..2027-02-28"),
+    (9600, "2027-01-10..2027-03-27"),
+    (9700, "A27"),
+    (9800, "2026-11-01..2026-12-31"),
+  ].map(((khz, dates)) => {
+    "{khz},0000,2400,daily,{dates},Gulf Coast Radio,Oldies Hour,English,Okeechobee,27.5N 80.9W,355"
+  })
+
+  listed = [(9800, "same time"), (9600, "from 10 Jan"), (7500, "from 1 Feb")]
+  (date, expected) = each(("5 Jan 2027", listed[1..]), ("15 Dec 2026", listed[..]))
+  keys = "9395\tEnglish\t1930\t{date}\r"
+  expect other_frequencies(frame_after(keys, files: [sample, schedule_of(copies)]).text())
+    == expected.map(((khz, when)) => "{khz} 0000-2400 MTWTFSS {when} Okeechobee, beam 355°")
+  expect other_frequencies(screen_after(keys)) == ["None for the rest of this season."]
 }
 
 test "Esc goes back to the same report and selection" {
