@@ -2,6 +2,7 @@
 import unicode
 import ./airtime { Airtime, Span, airs_during, day_of }
 import ./schedule { Transmission }
+import ./season
 
 // How much of the opened airing another frequency carries.
 pub table Overlap | title: Str {
@@ -13,14 +14,15 @@ pub table Overlap | title: Str {
 // Another frequency with the same program.
 pub data Outlet { index: Size, overlap: Overlap }
 
-// Whether it has the program on another frequency, during the airing or in a season that has the
-// day on which the airing starts.
+// Whether it has the program on another frequency, during the airing, or for dates that have the
+// day on which the airing starts or begin later in that day's A or B season.
 spec fn is_outlet(opened: Transmission, airing: Span, other: Transmission) -> Bool {
-  season = other.airtime.season
+  dates = other.airtime.season
   other.khz != opened.khz
     and is_same_program(opened, other)
     and (airs_during(other.airtime, airing)
-      or season.first_day * 1440 <= airing.from < (season.last_day + 1) * 1440)
+      or dates.first_day * 1440 <= airing.from < (dates.last_day + 1) * 1440
+      or season.is_later_in_season(dates.first_day, airing.from.floor_div(1440)))
 }
 
 // Returns the other frequencies that carry the program during this airing of it, and then those

@@ -6,6 +6,17 @@ pub data Season { name: Text, first_day: DayNumber, last_day: DayNumber }
 
 pub fn Season.has(self, day: Int) -> Bool { @first_day <= day <= @last_day }
 
+spec fn begins_season(date: Date) -> Bool {
+  (date.month == 3 or date.month == 10) and date.day > 31 - 7 and date.weekday() == 7
+}
+
+// Whether `later` is after `day`, and in the same A or B season.
+pub spec fn is_later_in_season(later: Int, day: Int) -> Bool {
+  day < later and every date: Date {
+    if begins_season(date) { not (day < date.day_number() <= later) }
+  }
+}
+
 // Reads a broadcasting season, such as B26, or dates, such as 2026-12-24..2026-12-26. An A season
 // begins on the last Sunday in March, and a B season on the last Sunday in October.
 pub fn parse(text: Str) -> Season? {
