@@ -56,5 +56,7 @@
 - Where scores and ties would put an off-air transmission above an on-air one whose language fits as well, it's listed just below the last of those instead. Several that are moved to one place keep their order, and so does the rest of the list. This only happens to ours, with `--ours`.
 - A name given with `--ours` is a station's whole name, and means every spelling of it that differs only in case, in spaces at either end, or in how an accent is encoded. Accents count. If any names are in no loaded row, the program prints each and exits with 1 without starting. They aren't checked until every schedule can be read.
 - Beams are compared with the shorter great circle. "toward" is within 30°, "aside" is within 75°, and the rest is "away". A listener within about 60 km of the site, or of the point opposite it, has no direction, and that shows as "all", as an ND aerial does.
-- For a report with a date and no rough time, an opened transmission is shown at its airing that's nearest to the listener's time. With no time and no date, it's the one nearest to now. Its other frequencies include repeats in the same season, after those that carry all or part of that airing.
+- For a report with a date and no rough time, an opened transmission is shown at its airing that's nearest to the listener's time. With no time and no date, it's the one nearest to now.
+- Its other frequencies are those that carry all or part of that airing, then repeats whose dates have the UTC day on which it starts, and then rows whose dates begin later in that day's A or B season. The last two kinds are dimmed. A row on the opened frequency is never among them. With none, it says "None for the rest of this season."
+- `from 10 Jan` is the first of a row's dates, even if that isn't one of its weekdays. Of rows that begin together, the lower frequency is first.
 - On the timeline, the opened transmission is green and others on its very channel are red.

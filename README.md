@@ -26,6 +26,8 @@ To try it, type `5880`, `English`, `7:15pm`, `8 Jan 2027` and `New York`, with T
 
 Up and Down choose a candidate, and Enter opens it. That shows why it scored as it did, the other frequencies with its program, and a timeline of the stations within 15 kHz, with the listener's time marked. Left and Right move the timeline by an hour, and Esc goes back to the list. There, Ctrl-N clears the form for the next letter. Ctrl-Q quits.
 
+The other frequencies end with those that the program gains later in the same A or B season, earliest first, each with its first date, as in `from 10 Jan`.
+
 A letter is days old when it's opened, so a time with no date is tried on each of the listener's last seven days, today included. A transmission then opens at the latest of those times at which it was on, or else came nearest.
 
 A time and a date may be as rough as the listener wrote them, such as `7-8pm` and `Friday`. A weekday, or a date with no year, is the latest such day that isn't after the listener's today, so **an older letter needs its full date**.
@@ -143,7 +145,7 @@ The conversion is proved for the years 1 to 9997, and relies on the zone library
 - It's the one that was selected, at one of its airings. For a rough time, the choice of airing is only tested.
 - With a date and an exact time, it's at the nearest airing. With a date alone, it's at an airing that starts on that date, or else the nearest. With neither, it's at the one that's nearest to now.
 - With an exact time and no date, it's at the latest of the seven days' times at which it was on, or else came nearest. The timeline opens with that time at least an hour and a half from either end.
-- Its other frequencies are exactly those with the same program that are on during that airing, or whose season has the day on which it starts. Those that are on come first. Telling whether two programs are the same, and whether a frequency carries all of the airing or a part, is only tested.
+- Its other frequencies are exactly those with the same program that are on during that airing, or whose dates have the UTC day on which it starts, or begin later in that day's A or B season. Those that are on come first, and those that begin later come last, earliest first. Telling whether two programs are the same, and whether a frequency carries all of the airing or a part, is only tested.
 - Its neighbors are exactly the others within 15 kHz that are on the air in the timeline's hours. What the timeline marks is only tested, and so are its hours, apart from the case above.
 
 ## What's only tested

@@ -211,6 +211,11 @@ pub fn universal_day_text(day: Int) -> Text {
   zone.format("%a %-d %b %Y", Moment.from_ms(day * 86_400_000))
 }
 
+// Such as "10 Jan".
+pub fn day_and_month_text(day: Int) -> Text {
+  zone.format("%-d %b", Moment.from_ms(day * 86_400_000))
+}
+
 // Such as "Fri 1 Jan".
 pub fn short_date_text(date: Date) -> Text { zone.format("%a %-d %b", date.start_of_day()) }
 

@@ -36,7 +36,7 @@ fn summary(transmission: Transmission, opened: Opened) {
 
 fn outlet_list(app: App, outlets: [Outlet]) {
   ui.panel("Same program on other frequencies", padding: (1, 0), () => {
-    if outlets.is_empty() { return ui.label("None this season.") }
+    if outlets.is_empty() { return ui.label("None for the rest of this season.") }
     ui.scroll_list("outlets", outlets.size, height: :fixed(min(outlets.size, 4)), at => {
       outlet_row(app.transmission(outlets[at].index), outlets[at].overlap)
     })
@@ -44,10 +44,15 @@ fn outlet_list(app: App, outlets: [Outlet]) {
 }
 
 fn outlet_row(other: Transmission, overlap: Overlap) {
-  ui.row(gap: 1, style: Style { dim: overlap is :repeat }, () => {
+  ui.row(gap: 1, style: Style { dim: not overlap.is_during() }, () => {
     ui.label("{other.khz}", align: :right, width: :fixed(5))
     ui.label("{other.airtime.hours_text()} {other.airtime.days_text()}")
-    ui.label(overlap.title, width: :fixed(11))
+    ui.label(overlap_text(other, overlap), width: :fixed(11))
     ui.label("{other.site}, beam {other.beam.text()}", width: :fill)
   })
+}
+
+fn overlap_text(other: Transmission, overlap: Overlap) -> Text {
+  if overlap is not :later { return overlap.title }
+  "{overlap.title} {local_time.day_and_month_text(other.airtime.season.first_day)}"
 }

@@ -9,7 +9,10 @@ pub table Overlap | title: Str {
   whole           | "same time"
   part            | "overlaps"
   repeat          | "other time"
+  later           | "from"  // Its dates begin later in the season.
 }
+
+pub fn Overlap.is_during(self) -> Bool { self is :whole | :part }
 
 // Another frequency with the same program.
 pub data Outlet { index: Size, overlap: Overlap }
@@ -25,8 +28,8 @@ spec fn is_outlet(opened: Transmission, airing: Span, other: Transmission) -> Bo
       or season.is_later_in_season(dates.first_day, airing.from.floor_div(1440)))
 }
 
-// Returns the other frequencies that carry the program during this airing of it, and then those
-// that carry it at other times in the same season.
+// Returns the other frequencies that carry the program during this airing of it, then those that
+// carry it at other times, and then those that begin to later in the season, earliest first.
 pub fn outlets(opened: Transmission, airing: Span, transmissions: [Transmission]) -> List<Outlet> {
   require airing.from < airing.to
 
@@ -39,14 +42,26 @@ pub fn outlets(opened: Transmission, airing: Span, transmissions: [Transmission]
   claim every outlet in result {
     outlet.index < transmissions.size
       and is_outlet(opened, airing, transmissions[outlet.index])
-      and (outlet.overlap is not :repeat)
-        == airs_during(transmissions[outlet.index].airtime, airing)
+      and outlet.overlap.is_during() == airs_during(transmissions[outlet.index].airtime, airing)
+      and (outlet.overlap is :later)
+        == (not outlet.overlap.is_during()
+          and airing.from < first_day(outlet, transmissions) * 1440)
   }
 
   claim every lower in 0..result.size {
     every upper in 0..lower { Int(result[upper].overlap) <= Int(result[lower].overlap) }
   }
 
+  claim every lower in 0..result.size {
+    every upper in 0..lower {
+      if result[upper].overlap is :later {
+        first_day(result[upper], transmissions) <= first_day(result[lower], transmissions)
+      }
+    }
+  }
+
+  day = day_of(airing.from)
+  season_end = season.last_day_of(day)
   var found = List<Outlet>()
   for index, other in transmissions {
     invariant every earlier in 0..index {
@@ -57,16 +72,29 @@ pub fn outlets(opened: Transmission, airing: Span, transmissions: [Transmission]
 
     if other.khz == opened.khz or not is_same_program(opened, other) { continue }
     overlap = overlap_with(airing, other.airtime)
-    if overlap is not :repeat or other.airtime.season.has(day_of(airing.from)) {
+    dates = other.airtime.season
+    if overlap.is_during() or dates.has(day) {
       found.push(Outlet { index, overlap })
+    } else if day < dates.first_day <= season_end {
+      found.push(Outlet { index, overlap: :later })
     }
   }
 
-  found.sorted_by(outlet => Int(outlet.overlap))
+  found.sorted_by(outlet => {
+    (
+      Int(outlet.overlap),
+      if outlet.overlap is :later { first_day(outlet, transmissions) } else { 0 },
+    )
+  })
+}
+
+fn first_day(outlet: Outlet, transmissions: [Transmission]) -> Int {
+  transmissions[outlet.index].airtime.season.first_day
 }
 
 fn overlap_with(airing: Span, other: Airtime) -> Overlap {
-  claim if airing.from < airing.to { (result is not :repeat) == airs_during(other, airing) }
+  claim if airing.from < airing.to { result.is_during() == airs_during(other, airing) }
+  claim result is not :later
 
   shared = other.minutes_on(airing)
   if shared == airing.to - airing.from { :whole } else if shared > 0 { :part } else { :repeat }

@@ -44,6 +44,40 @@ test "repeats are those of the season in which the airing starts, though it ends
     == [Outlet { index: 2, overlap: :part }, Outlet { index: 0, overlap: :repeat }]
 }
 
+// The opened row has dates of its own, which don't decide where its season ends.
+fn listed_as(start: Str, dates: Str) -> Overlap? {
+  opened = Transmission {
+    ..on(5875),
+    airtime: airs("Fri", "2330", "0030", "2027-01-08..2027-01-08"),
+  }
+
+  other = Transmission { ..on(9410), airtime: airs("daily", start, "1300", dates) }
+  outlets(opened, friday, [other]).first()?.overlap
+}
+
+test listed_as {
+  "1200", "2027-01-01..2027-01-07" => none
+  "1200", "2027-01-08..2027-01-08" => :repeat
+  "0000", "2027-01-09..2027-01-09" => :part
+  "1200", "2027-01-09..2027-01-09" => :later
+  "1200", "2027-03-27..2027-12-31" => :later
+  "1200", "2027-03-28..2027-12-31" => none
+}
+
+test "those that begin later come last, earliest first, and never on the opened frequency" {
+  others = [
+    (5875, "2027-01-10..2027-03-27"),
+    (6195, "2027-02-01..2027-02-28"),
+    (7325, "2027-01-20..2027-03-27"),
+    (9410, "2027-01-20..2027-01-20"),
+    (9740, "2027-01-08..2027-01-31"),
+    (9915, "B26"),
+  ].map(((khz, dates)) => Transmission { ..on(khz), airtime: airs("daily", "1200", "1300", dates) })
+
+  expect outlets(late_show, friday, others).map(outlet => others[outlet.index].khz)
+    == [9740, 9915, 7325, 9410, 6195]
+}
+
 test "a frequency carries the whole airing only if it misses no minute" {
   expect overlap_with(friday, airs("Fri", "2330", "0030")) == :whole
   expect overlap_with(friday, airs("Fri Sat", "0000", "2400")) == :whole

@@ -17,6 +17,19 @@ pub spec fn is_later_in_season(later: Int, day: Int) -> Bool {
   }
 }
 
+// The last day of the A or B season that has this day.
+pub fn last_day_of(day: DayNumber) -> DayNumber {
+  claim every later: DayNumber { is_later_in_season(later, day) == (day < later <= result) }
+
+  year = Date.from_day_number(day).year
+  if day < last_sunday(year, 3) { return last_sunday(year, 3) - 1 }
+  if day < last_sunday(year, 10) { return last_sunday(year, 10) - 1 }
+  if year < 9999 { return last_sunday(year + 1, 3) - 1 }
+
+  // The calendar ends before this season does.
+  (Date.of(year, 12, 31) else panic("December has 31 days")).day_number()
+}
+
 // Reads a broadcasting season, such as B26, or dates, such as 2026-12-24..2026-12-26. An A season
 // begins on the last Sunday in March, and a B season on the last Sunday in October.
 pub fn parse(text: Str) -> Season? {
@@ -40,6 +53,13 @@ fn between(first: Str, last: Str) -> Season? {
 }
 
 fn last_sunday(year: Int, month: Int) -> DayNumber {
+  claim if month == 3 or month == 10 {
+    any date: Date { begins_season(date) and date.day_number() == result }
+  }
+
   last = Date.of(year, month, 31) else panic("March and October have 31 days")
+  prove Date.of(year, month, 31 - last.weekday() % 7) is some(sunday)
+    and sunday.day_number() == last.day_number() - last.weekday() % 7
+    and sunday.weekday() == 7
   last.day_number() - last.weekday() % 7
 }
