@@ -105,6 +105,30 @@ test "a name is ours however each schedule spells it" {
   expect last_screen().contains("100 15400") and last_screen().contains("100  9410")
 }
 
+// Returns the stations' scores, in the order that they're given.
+fn scores_as(ours: Str, stations: [Str]) -> Text {
+  var rows = ""
+  for at, station in stations {
+    rows.add("{9410 + at * 5},1200,1300,daily,B26,{station},News,English,X,25N 121E,ND\n")
+  }
+
+  Fs.files["b26.csv"] = concat(["{header}\n{rows}"])
+  expect run_as([ours]) == 0
+  screen = last_screen()
+  List
+    .filled_by(
+      stations.size,
+      at => "{screen.cut_text("  {9410 + at * 5} 1200").0.last_bytes(3).trim()}",
+    )
+    .join(" ")
+}
+
+test scores_as {
+  "Türkiye'nin Sesi", ["Türkiye'nin Sesi", "TÜRKİYE'NİN SESİ", "Turkiye'nin Sesi"] => "100 100 85"
+  "istanbul radyosu", ["İstanbul Radyosu"]                                         => "100"
+  "Radio A", ["Radio A", "Radio  A", "Radio\u{a0}A", "RadioA"]                     => "100 100 100 85"
+}
+
 test "it doesn't start with part of a name" {
   expect run_as(["Winter"]) == 1 and Stdout.out.is_empty()
   expect Log.lines == ["shortwave: no loaded schedule has the station Winter"]

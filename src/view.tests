@@ -441,6 +441,17 @@ test "the other frequencies have those that begin later in the season, with thei
   expect other_frequencies(screen_after(keys)) == ["None for the rest of this season."]
 }
 
+test "a doubled or non-breaking space in a station's name doesn't hide its other frequencies" {
+  rows = [
+    noon_row(9410, "Radio A"),
+    noon_row(9415, "Radio  A"),
+    noon_row(9420, "Radio\u{a0}A"),
+    noon_row(9425, "RadioA"),
+  ]
+  expect other_frequencies(frame_after("\r", files: [schedule_of(rows)]).text())
+    == [9415, 9420].map(khz => "{khz} 1200-1300 MTWTFSS same time X, beam ND")
+}
+
 test "Esc goes back to the same report and selection" {
   expect screen_after("{letter}\x1b[B\r\x1b") == screen_after("{letter}\x1b[B")
   expect selection_after("{letter}\x1b[B\r\x1b") == selection_after("{letter}\x1b[B")
