@@ -1,3 +1,4 @@
+import sim
 import ./fixtures { airs, language_names, minute, on }
 
 const late_show = Transmission { ..on(5875), airtime: airs("Fri", "2330", "0030") }
@@ -96,6 +97,59 @@ test "a program is the same under each name of its language, and under no other'
   for (name, usual) in language_names() {
     for (other, other_usual) in language_names() {
       expect is_same_program(on(5875, name), on(9410, other)) == (usual == other_usual)
+    }
+  }
+}
+
+// Each has its spellings, with a slash between them. The last of i's is İ in lower case.
+table Letter | spellings: Str {
+  i          | "i/I/İ/ı/I\u{307}/i\u{307}"
+  accented_i | "î/Î/i\u{302}/ı\u{302}"
+  u          | "u/U"
+  accented_u | "ü/Ü/u\u{308}"
+  z          | "z/Z"
+  dotted_z   | "ż/Ż/z\u{307}"
+  space      | " /  /\t/\n/\u{a0}/\u{202f}/\u{3000}"
+}
+
+type Name = List<Letter> where it.size <= 6
+
+fn spelled(name: [Letter]) -> Text {
+  name
+    .map(letter => {
+      spellings = letter.spellings.split('/').list()
+      "{spellings[Sim.below(spellings.size)]}"
+    })
+    .join("")
+}
+
+fn words_of(name: [Letter]) -> List<Text> {
+  name
+    .split_where(letter => letter is :space)
+    .filter(word => not word.is_empty())
+    .map(word => "{word}")
+}
+
+fn expect_match_by_words(name: [Letter], other: [Letter]) {
+  is_same = words_of(name) == words_of(other)
+  (first, second) = (spelled(name), spelled(other))
+  theirs = Transmission { ..on(9410), station: second }
+  expect schedule.station_spellings(first, [theirs]).has(second) == is_same
+  expect is_same_program(Transmission { ..on(5875), station: first }, theirs) == is_same
+  expect is_same_program(
+    Transmission { ..on(5875), program: first },
+    Transmission { ..on(9410), program: second },
+  ) == is_same
+}
+
+test "two names are one station or program just when their words have the same letters" (
+  name: Name,
+) {
+  expect_match_by_words(name, name)
+  for at in 0..name.size {
+    expect_match_by_words(name, name[..at] + name[at + 1..])
+    for letter in Letter.all {
+      expect_match_by_words(name, name[..at] + [letter] + name[at + 1..])
     }
   }
 }
