@@ -22,7 +22,7 @@
 - "Fits the same details" is read widely. An off-air transmission never ranks above a listed on-air one whose language fits as well, however much better its frequency and beam are. It can only come first by fitting the language better.
 - A broadcast's weekday is the UTC day on which it starts. The same day decides which season it's in.
 - A schedule is a CSV file with a row for each transmission.
-- "The same program" is the same station, program name and language.
+- "The same program" is the same station, program name and language. The first two are compared as names are for `--ours`.
 - A weekday, or a date with no year, is the latest such day that isn't after the listener's today. It then counts as a date that was given, and its note gives it in full. Weekdays, like months, may be cut to three letters or more.
 - A weekday before a date only checks it, so `Fri 8 Jan` isn't taken back to a year in which that was a Friday. If they disagree the date isn't used, and its note gives the true weekday.
 - An hour from 1 to 12 with no am or pm is read as both, unless it has a leading zero or is four digits with nothing between them. So `10:30` is both, and `1030` isn't.
@@ -54,7 +54,7 @@
 - Between equal scores the nearer frequency is first, and then the lower frequency and the earlier start.
 - `--ours` names our station, and may be given several times. Every other station's transmissions then lose 15 points, for every report and for an empty form, until the program ends. Their explanations end with `another station (-15)`, and their scores may be below zero.
 - Where scores and ties would put an off-air transmission above an on-air one whose language fits as well, it's listed just below the last of those instead. Several that are moved to one place keep their order, and so does the rest of the list. This only happens to ours, with `--ours`.
-- A name given with `--ours` is a station's whole name, and means every spelling of it that differs only in case, in spaces at either end, or in how an accent is encoded. Accents count. If any names are in no loaded row, the program prints each and exits with 1 without starting. They aren't checked until every schedule can be read.
+- A name given with `--ours` is a station's whole name, and means every spelling of it that differs only in case, in spaces at either end, or in how an accent is encoded. `i`, `I`, `İ` and `ı` are one letter, and any run of Unicode's white space is one space. Other accents count. If any names are in no loaded row, the program prints each and exits with 1 without starting. They aren't checked until every schedule can be read.
 - Beams are compared with the shorter great circle. "toward" is within 30°, "aside" is within 75°, and the rest is "away". A listener within about 60 km of the site, or of the point opposite it, has no direction, and that shows as "all", as an ND aerial does.
 - For a report with a date and no rough time, an opened transmission is shown at its airing that's nearest to the listener's time. With no time and no date, it's the one nearest to now.
 - Its other frequencies are those that carry all or part of that airing, then repeats whose dates have the UTC day on which it starts, and then rows whose dates begin later in that day's A or B season. The last two kinds are dimmed. A row on the opened frequency is never among them. With none, it says "None for the rest of this season."

@@ -37,7 +37,7 @@ A listener who writes to you has most likely heard you. Say who you are, before 
 
     tmp/main --ours "Radio Meridian" sample/b26.csv
 
-Every other station then loses 15 points, for every report and for an empty form, so yours come first where they fit about as well. The others are all still listed. Give `--ours` once for each name that you broadcast under. It has to be a station's whole name, in upper or lower case. If no loaded schedule has it, the program says so and exits with 1.
+Every other station then loses 15 points, for every report and for an empty form, so yours come first where they fit about as well. The others are all still listed. Give `--ours` once for each name that you broadcast under. It has to be a station's whole name, in upper or lower case. `i`, `I`, `İ` and `ı` are one letter, and any run of spaces is one space, but other accents count. If no loaded schedule has it, the program says so and exits with 1.
 
 Those points never put one of yours that was off the air above a transmission that was on and whose language fits as well. Yours keeps its score and is listed just below the last of those, so **the scores aren't always in order**.
 

@@ -1,5 +1,4 @@
 // The transmissions that are shown beside one that's been opened.
-import unicode
 import ./airtime { Airtime, Span, airs_during, day_of }
 import ./schedule { Transmission }
 import ./season
@@ -102,8 +101,8 @@ fn overlap_with(airing: Span, other: Airtime) -> Overlap {
 
 fn is_same_program(a: Transmission, b: Transmission) -> Bool {
   a.language_keys.sorted() == b.language_keys.sorted()
-    and unicode.name_key(a.station) == unicode.name_key(b.station)
-    and unicode.name_key(a.program) == unicode.name_key(b.program)
+    and schedule.name_key(a.station) == schedule.name_key(b.station)
+    and schedule.name_key(a.program) == schedule.name_key(b.program)
 }
 
 // Three channels on each side, which is as far as a strong station spills or a dial is misread.

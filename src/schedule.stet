@@ -276,10 +276,18 @@ pub fn languages(transmissions: [Transmission]) -> List<Text> {
   keys.keys()
 }
 
-// Returns each way that the rows spell the station with this whole name, in upper or lower case.
+// The form in which the names of stations and programs are compared. Turkish pairs i with İ and ı
+// with I, so all four are one letter. Unicode's own key leaves İ as an i with a separate dot.
+pub fn name_key(name: Str) -> Text {
+  key = unicode.name_key(unicode.words(name).join(" "))
+  if key.is_ascii() { return key }
+  unicode.nfd(key).replace("ı", "i").replace("i\u{307}", "i")
+}
+
+// Returns each way that the rows spell the station with this whole name.
 pub fn station_spellings(name: Str, transmissions: [Transmission]) -> List<Text> {
   var stations = Set<Text>()
   for transmission in transmissions { _ = stations.add(transmission.station) }
-  key = unicode.name_key(name)
-  stations.keys().filter(station => unicode.name_key(station) == key)
+  key = name_key(name)
+  stations.keys().filter(station => name_key(station) == key)
 }

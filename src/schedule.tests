@@ -298,6 +298,8 @@ test kept_with {
   "station", " Gulf "                => 1
   "station", "GULF"                  => 2
   "program", "Mundo dx"              => 2
+  "program", "Mundo  DX"             => 2
+  "program", "Mundo\u{a0}DX"         => 2
   "language", "spanish/English"      => 2
   "language", "English/Spanish"      => 2
   "site", "tema"                     => 2
