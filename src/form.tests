@@ -19,6 +19,21 @@ test "every field that can't be read is flagged and left out" {
   expect reading([(field, "?")]).report == Report {}
 }
 
+test "a day or a year with a sign is refused" {
+  date = each(
+    "8 Jan +202",
+    "+8 Jan 2027",
+    "+8 Jan",
+    "Fri +8 Jan 2027",
+    "8 Jan +000",
+    "+202-01-08",
+    "2027-01-+8",
+  )
+  signed = reading([(:date, date.replace("+", each("+", "-")))])
+  expect signed.notes.get(:date) == some(:problem("try Friday, 5 Jan or 8 Jan 2027"))
+  expect signed.report == Report {}
+}
+
 // Returns that minute and the same one on each of the six days after.
 fn daily_from(first: Str) -> List<Span> {
   List.filled_by(7, days => {
