@@ -22,7 +22,7 @@ pub fn parse_date(typed: Str) -> Date? {
   [day, month, year] = typed.words().list() else return Date.parse(typed)
   if month.size < 3 or year.size != 4 { return none }
   at = try time.month_names.find_where(name => name.lower_ascii().starts_with(month.lower_ascii()))
-  Date.of(try year.to_int(), at + 1, try day.to_int())
+  Date.of(try year.parse_digits(10), at + 1, try day.parse_digits(10))
 }
 
 // Reads UTC, an offset such as +5:30 or GMT-3, or a name such as Asia/Kolkata. It refuses
