@@ -1,7 +1,7 @@
 # Notes
 
 ## Open questions about the spec
-- With `--ours`, may one of ours that was off the air rank above another station that was on? The 15 points alone would allow it, and rule 3 forbids it. For now rule 3 wins: both keep their scores, and ours is listed lower, though its score may be higher. With the sample, `5875`, `English`, `7:30pm`, `1 Jan 2027`, `New York` puts Night Owls above Radio Meridian's Letterbox, which had just ended.
+None.
 
 ## Rules that must always hold
 1. A broadcast that crosses midnight belongs to the weekday on which it starts.
@@ -48,7 +48,7 @@
 - A known name of two words may be cut short too, or typed by one of its words, whichever name the schedule uses. So `Melayu` is Malay and `Bahasa` is Indonesian or Malay, but `Chinese` is only Mandarin. A longer name is found by a known one within it, and by each of its words, so `Bahasa Melayu (Sabah)` is Malay, and `Hakka Chinese (Taiwan)` is Hakka and Mandarin.
 - A schedule's frequencies are whole kHz from 100 to 30,000. A row none of whose days falls in its season is refused.
 - Each bad row is reported wherever it appears, with its first mistake. A misplaced quote or anything else that isn't valid CSV ends the report for its file, since the rows after it can't be told apart.
-- An ignored column may have a ditto mark, except for a bare `"`, which opens a quoted cell. Rows that a bare one runs together are reported once, at the first.
+- An ignored column may have a ditto mark, except for a bare `"`, which opens a quoted cell. Rows that a bare one runs together are reported once, at the first. In the eleven columns, a quoted cell with a separator at each end is taken for two marks.
 - A transmission is on the air in its starting minute, and off in its ending minute.
 - A time that's halfway between two airings is listed by the one that ended, and opens at the one that's about to start.
 - Between equal scores the nearer frequency is first, and then the lower frequency and the earlier start.

@@ -150,12 +150,12 @@ The conversion is proved for the years 1 to 9997, and relies on the zone library
 
 ## What's only tested
 The rest is only tested:
-- Reading the command line and the schedules, including which rows are read the same and which stations a name given with `--ours` matches.
+- Reading the command line and the schedules, including refusing ditto marks, which rows are read the same and which stations a name given with `--ours` matches.
 - Reading each field, including how far a frequency reaches, which readings a rough time has, which languages a name means and which are alike.
 - Which near misses are listed, and the exact scores.
 - The keys, the screens and their wording, such as "on air" and "partly on".
 
-A plain model, with its own clocks, checks the whole list from the typed text on. It covers offsets in quarter hours, clock changes in real cities, letters with no date or no time, our station's points and places, and rough times and dates, for which it also checks where each row opens. A script runs the built program on 200,000 transmissions, loaded twice.
+A plain model, with its own clocks, checks the whole list from the typed text on. It covers offsets in quarter hours, clock changes in real cities, letters with no date or no time, our station's points and places, and rough times and dates, for which it also checks where each row opens. Generated files check that ditto marks lose or garble no row without a word, and every known name of a language is tried against every other, to check that it changes no score. A script runs the built program on 200,000 transmissions, loaded twice.
 
 It isn't proved that the program never panics. Indexes, arithmetic and a few assumptions, such as that every loaded row airs at some time, are checked as it runs.
 

@@ -28,7 +28,7 @@ spec fn is_outlet(opened: Transmission, airing: Span, other: Transmission) -> Bo
 }
 
 // Returns the other frequencies that carry the program during this airing of it, then those that
-// carry it at other times, and then those that begin to later in the season, earliest first.
+// carry it at other times, and then those that begin later in the season, earliest first.
 pub fn outlets(opened: Transmission, airing: Span, transmissions: [Transmission]) -> List<Outlet> {
   require airing.from < airing.to
 

@@ -102,8 +102,8 @@ fn read_header(cells: [Text], separator: csv.Separator) -> List<Text> {
 }
 
 // A stray quote makes one valid cell of all that's before the next quote. After a ditto mark, that
-// cell begins where the mark's own ended. Two other stray quotes can only leave a row of the right
-// length by taking in a whole row's separators.
+// cell begins where the mark's own ended. Any other pair of stray quotes only leaves a row of the
+// right length by taking in a whole row's separators.
 fn may_hide_a_row(cells: [Text], separator: csv.Separator) -> Bool {
   cells.any(text => {
     text.has('\n')
