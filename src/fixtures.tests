@@ -62,3 +62,18 @@ pub fn on(khz: Khz, spoken: Str = "English") -> Transmission {
     beam: :all_round,
   }
 }
+
+pub const header = "khz,start,end,days,season,station,program,language,site,location,beam"
+
+// A good row of a schedule, for a test to change.
+pub fn csv_row(
+  khz: Int = 9410,
+  season_name: Str = "B26",
+  station: Str = "Meridian",
+  spoken: Str = "English",
+  site: Str = "Kranji",
+) -> Text {
+  "{khz},2330,0030,Fri,{season_name},{station},Letterbox,{spoken},{site},1.4N 103.7E,13"
+}
+
+pub fn schedule_of(rows: [Text]) -> Text { "{header}\n{rows.join("\n")}\n" }

@@ -3,15 +3,18 @@ import sockets { FakeSignals }
 import system { FakeDisk, FakeEnv, FakeLog, FakeStdin, FakeStdout }
 import unix { FakeTerminal }
 import extra/tui
+import ./fixtures { csv_row, schedule_of }
 
-const header = "khz,start,end,days,season,station,program,language,site,location,beam"
-const winter_row = "9410,1800,2000,daily,B26,Winter Radio,News,English,Kranji,1.4N 103.7E,13"
-const summer_row = "15400,1800,2000,daily,A27,Summer Radio,News,English,Kranji,1.4N 103.7E,13"
+const winter_row = csv_row(station: "Winter Radio")
+const summer_row = csv_row(15_400, "A27", "Summer Radio")
+const bad_row = csv_row(site: "")
+
+fn file_of(rows: [Text]) -> List<u8> { schedule_of(rows).into_bytes() }
 
 fn disk_with_schedules() -> FakeDisk {
   var disk = FakeDisk.new()
-  disk.files["b26.csv"] = concat(["{header}\n{winter_row}\n"])
-  disk.files["a27.csv"] = concat(["{header}\n{summer_row}\n"])
+  disk.files["b26.csv"] = file_of([winter_row])
+  disk.files["a27.csv"] = file_of([summer_row])
   disk
 }
 
@@ -40,15 +43,14 @@ test "every schedule is shown, Ctrl-Q quits, and the terminal is put back" {
 
 test "rows that repeat each other count once, in one file or several" {
   run_as_written()
-  Fs.files["a27.csv"] = concat(["{header}\n{winter_row}\n{summer_row}\n{summer_row}\n"])
+  Fs.files["a27.csv"] = file_of([winter_row, summer_row, summer_row])
   Stdin.after(1s, "\x11")
   expect main() == 0 and last_screen().contains("2 of 2 transmissions")
 }
 
 test "a bad row is reported wherever it's repeated" {
   run_as_written()
-  bad_row = winter_row.replace("Kranji", "")
-  Fs.files["b26.csv"] = concat(["{header}\n{bad_row}\n{bad_row}\n"])
+  Fs.files["b26.csv"] = file_of([bad_row, bad_row])
   Env.arguments = ["b26.csv", "b26.csv"]
   expect main() == 1
   expect Log.lines == [2, 3, 2, 3].map(line => "b26.csv:{line}: site is empty")
@@ -57,7 +59,7 @@ test "a bad row is reported wherever it's repeated" {
 test "one bad schedule stops it, wherever it comes among good ones" {
   run_as_written()
   file = each("b26.csv", "a27.csv")
-  Fs.files[file] = concat(["{header}\n{winter_row}\n{summer_row.replace("Kranji", "")}\n"])
+  Fs.files[file] = file_of([winter_row, bad_row])
   expect main() == 1 and Stdout.out.is_empty() and Log.lines == ["{file}:3: site is empty"]
 }
 
@@ -72,10 +74,10 @@ test "it names the line that has ditto marks, and doesn't start" {
     ("A,News,French,\u{3003}", "A,News,Hausa,X", "site is only a ditto mark"),
   )
 
-  Fs.files["b26.csv"] = concat([
-    "{header}\n{first}\n",
-    "9420,1900,2000,daily,B26,{second},52.3N 2.7W,170\n",
-    "9430,2000,2100,daily,B26,{third},52.3N 2.7W,170\n",
+  Fs.files["b26.csv"] = file_of([
+    first,
+    "9420,1900,2000,daily,B26,{second},52.3N 2.7W,170",
+    "9430,2000,2100,daily,B26,{third},52.3N 2.7W,170",
   ])
   Stdin.after(1s, "\x11")
   expect main() == 1 and Stdout.out.is_empty() and Log.lines == ["b26.csv:3: {reason}"]
@@ -99,26 +101,22 @@ test "every name that's given is ours, and one may be repeated" {
 }
 
 test "a name is ours however each schedule spells it" {
-  Fs.files["b26.csv"] = concat(["{header}\n{winter_row.replace("Winter Radio", "RÁDIO SOL")}\n"])
-  Fs.files["a27.csv"] = concat(["{header}\n{summer_row.replace("Summer Radio", "Rádio Sol")}\n"])
+  Fs.files["b26.csv"] = file_of([csv_row(station: "RÁDIO SOL")])
+  Fs.files["a27.csv"] = file_of([csv_row(15_400, "A27", "Rádio Sol")])
   expect run_as([each("Rádio Sol", "ra\u{301}dio sol")]) == 0
   expect last_screen().contains("100 15400") and last_screen().contains("100  9410")
 }
 
 // Returns the stations' scores, in the order that they're given.
 fn scores_as(ours: Str, stations: [Str]) -> Text {
-  var rows = ""
-  for at, station in stations {
-    rows.add("{9410 + at * 5},1200,1300,daily,B26,{station},News,English,X,25N 121E,ND\n")
-  }
-
-  Fs.files["b26.csv"] = concat(["{header}\n{rows}"])
+  Fs.files["b26.csv"] =
+    file_of(List.filled_by(stations.size, at => csv_row(9410 + at * 5, station: stations[at])))
   expect run_as([ours]) == 0
   screen = last_screen()
   List
     .filled_by(
       stations.size,
-      at => "{screen.cut_text("  {9410 + at * 5} 1200").0.last_bytes(3).trim()}",
+      at => "{screen.cut_text("  {9410 + at * 5} 2330").0.last_bytes(3).trim()}",
     )
     .join(" ")
 }
@@ -163,7 +161,7 @@ test "it says so if there's no terminal" {
 test "it doesn't start with a bad schedule, and says what's wrong with each file" {
   run_as_written()
   _ = Fs.files.swap_remove("b26.csv")
-  Fs.files["a27.csv"] = concat(["{header}\n{summer_row.replace("Kranji", "")}\n"])
+  Fs.files["a27.csv"] = file_of([bad_row])
   expect main() == 1 and Stdout.out.is_empty()
   expect Log.lines == [`shortwave: "b26.csv": no such file or folder`, "a27.csv:2: site is empty"]
 }

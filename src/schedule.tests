@@ -1,7 +1,6 @@
-import ./fixtures { airs }
+import ./fixtures { airs, csv_row, header }
 
-const header = "khz,start,end,days,season,station,program,language,site,location,beam"
-const good_row = "9410,2330,0030,Fri,B26,Meridian,Letterbox,English,Kranji,1.4N 103.7E,13"
+const good_row = csv_row()
 
 fn mistakes_in(text: Str) -> List<Text> {
   _ = parse(text) catch e {

@@ -1,5 +1,5 @@
 import extra/tui
-import ./fixtures { minute, now }
+import ./fixtures { csv_row, header, minute, now, schedule_of }
 import ./schedule
 
 const sample: Str = embed "../sample/b26.csv"
@@ -88,19 +88,19 @@ fn screen_on(today: Str, keys: Str, ours: [Text] = []) -> Text {
 // Returns each row of the list, as in "100 5875 Letterbox, on air".
 fn rows_of(screen: Str) -> List<Text> {
   lines = screen.lines().map(line => line.char_list())
-  header = lines.find_where(line => cut_out(line, 1, 6) == "Score") else return []
+  top = lines.find_where(line => cut_out(line, 1, 6) == "Score") else return []
   (program, spoken, when) =
     (column_of(screen, "Program"), column_of(screen, "Language"), column_of(screen, "When"))
 
-  lines[header + 1..].filter(line => cut_out(line, 1, 6).to_int() is not none).map(line => {
+  lines[top + 1..].filter(line => cut_out(line, 1, 6).to_int() is not none).map(line => {
     name = "{cut_out(line, 1, 6)} {cut_out(line, 7, 12)} {cut_out(line, program, spoken)}"
     "{name}, {cut_out(line, when, when + 10)}"
   })
 }
 
 fn column_of(screen: Str, title: Str) -> Int {
-  header = screen.lines().first_where(line => line.contains("Score")) else panic("there's no list")
-  header.cut_text(title).0.char_count()
+  titles = screen.lines().first_where(line => line.contains("Score")) else panic("there's no list")
+  titles.cut_text(title).0.char_count()
 }
 
 fn cut_out(line: [Char], from: Int, to: Int) -> Text {
@@ -339,8 +339,7 @@ test "the warning doesn't change the list" {
 }
 
 test "loading the same rows again, in any order, changes nothing on any screen" {
-  lines = sample.lines()
-  backward = "{lines[0]}\n{lines[1..].reversed().join("\n")}"
+  backward = schedule_of(sample.lines()[1..].reversed().map(line => "{line}"))
   keys = each("", letter, "{letter}\r", "{undated}\r", "9410\r")
   twice = frame_after(keys, (120, 60), files: [sample, each(sample, backward[..])])
   expect twice.runs() == frame_after(keys, (120, 60)).runs()
@@ -348,7 +347,7 @@ test "loading the same rows again, in any order, changes nothing on any screen" 
 
 test "a revised row is listed beside the old one, and a repeated one isn't" {
   revision = """
-    {sample.lines()[0]}
+    {header}
     5885,2300,0100,Sat-Sun,B26,Gulf Coast Radio,Mundo DX,Spanish/English,Okeechobee,27.5N 80.9W,160
     5875,2330,0030,Fri,B26,Radio Meridian,Letterbox,English,Woofferton,52.3N 2.7W,114
     """
@@ -363,23 +362,17 @@ test "a revised row is listed beside the old one, and a repeated one isn't" {
   expect frame_after(letter, files: [sample, sample]).text().contains("3 of 48 transmissions")
 }
 
-fn schedule_of(rows: [Text]) -> Text { "{sample.lines()[0]}\n{rows.join("\n")}" }
-
-fn noon_row(khz: Int, station: Str = "A", spoken: Str = "English") -> Text {
-  "{khz},1200,1300,daily,B26,{station},News,{spoken},X,25N 121E,ND"
-}
-
 // Returns the list's scores and frequencies, as in "100 9410, 86 9420".
 fn scores_for(keys: Str, rows: [Text]) -> Text {
   screen = frame_after(keys, (110, 30), files: [schedule_of(rows)]).text()
-  rows_of(screen).map(row => row.cut_text(" News").0).join(", ")
+  rows_of(screen).map(row => row.cut_text(" Letterbox").0).join(", ")
 }
 
 test "Bahasa Indonesia is Indonesian, and Bahasa Melayu and Bahasa Malaysia are Malay" {
   rows = [
-    noon_row(9410, spoken: "Bahasa Indonesia"),
-    noon_row(9420, spoken: "Malay"),
-    noon_row(9430, spoken: each("Bahasa Melayu", "Bahasa Malaysia")),
+    csv_row(9410, spoken: "Bahasa Indonesia"),
+    csv_row(9420, spoken: "Malay"),
+    csv_row(9430, spoken: each("Bahasa Melayu", "Bahasa Malaysia")),
   ]
 
   expect scores_for("9410\t{each("Indonesian", "Bahasa Indonesia")}", rows)
@@ -389,11 +382,11 @@ test "Bahasa Indonesia is Indonesian, and Bahasa Melayu and Bahasa Malaysia are 
 
 test "Chinese with the name of one of its languages is that language alone" {
   rows = [
-    noon_row(9410, spoken: "Chinese (Cantonese)"),
-    noon_row(9415, spoken: "Chinese (Mandarin)"),
-    noon_row(9420, spoken: "Cantonese Chinese"),
-    noon_row(9425, spoken: "Chinese"),
-    noon_row(9430, spoken: "Chinese/Cantonese"),
+    csv_row(9410, spoken: "Chinese (Cantonese)"),
+    csv_row(9415, spoken: "Chinese (Mandarin)"),
+    csv_row(9420, spoken: "Cantonese Chinese"),
+    csv_row(9425, spoken: "Chinese"),
+    csv_row(9430, spoken: "Chinese/Cantonese"),
   ]
 
   expect scores_for("9410\t{each("Mandarin", "Chinese", "Mandarin Chinese")}", rows)
@@ -443,13 +436,13 @@ test "the other frequencies have those that begin later in the season, with thei
 
 test "a doubled or non-breaking space in a station's name doesn't hide its other frequencies" {
   rows = [
-    noon_row(9410, "Radio A"),
-    noon_row(9415, "Radio  A"),
-    noon_row(9420, "Radio\u{a0}A"),
-    noon_row(9425, "RadioA"),
+    csv_row(9410, station: "Radio A"),
+    csv_row(9415, station: "Radio  A"),
+    csv_row(9420, station: "Radio\u{a0}A"),
+    csv_row(9425, station: "RadioA"),
   ]
   expect other_frequencies(frame_after("\r", files: [schedule_of(rows)]).text())
-    == [9415, 9420].map(khz => "{khz} 1200-1300 MTWTFSS same time X, beam ND")
+    == [9415, 9420].map(khz => "{khz} 2330-0030 ····F·· same time Kranji, beam 13°")
 }
 
 test "Esc goes back to the same report and selection" {
@@ -540,7 +533,6 @@ test "repeats are dimmed, and frequencies that carry the airing aren't" {
 }
 
 test "the listener's mark is for their very minute, though its cell is wider" {
-  header = sample.lines()[0]
   var app = App.new(
     schedule.parse("{header}\n9410,1800,1902,daily,B26,Meridian,News,English,Kranji,0 0,ND")
   )
