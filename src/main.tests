@@ -4,6 +4,7 @@ import system { FakeDisk, FakeEnv, FakeLog, FakeStdin, FakeStdout }
 import unix { FakeTerminal }
 import extra/tui
 import ./fixtures { csv_row, schedule_of }
+import ./keys { ctrl_c, ctrl_q }
 
 const winter_row = csv_row(station: "Winter Radio")
 const summer_row = csv_row(15_400, "A27", "Summer Radio")
@@ -36,7 +37,7 @@ fn last_screen() -> Text {
 test "every schedule is shown, Ctrl-Q quits, and the terminal is put back" {
   // If the key were lost, the program would rightly keep running.
   run_as_written()
-  Stdin.after(1s, "\x11")
+  Stdin.after(1s, ctrl_q)
   expect main() == 0 and Terminal.mode is :normal
   expect last_screen().contains("Winter Radio") and last_screen().contains("Summer Radio")
 }
@@ -44,7 +45,7 @@ test "every schedule is shown, Ctrl-Q quits, and the terminal is put back" {
 test "rows that repeat each other count once, in one file or several" {
   run_as_written()
   Fs.files["a27.csv"] = file_of([winter_row, summer_row, summer_row])
-  Stdin.after(1s, "\x11")
+  Stdin.after(1s, ctrl_q)
   expect main() == 0 and last_screen().contains("2 of 2 transmissions")
 }
 
@@ -79,14 +80,14 @@ test "it names the line that has ditto marks, and doesn't start" {
     "9420,1900,2000,daily,B26,{second},52.3N 2.7W,170",
     "9430,2000,2100,daily,B26,{third},52.3N 2.7W,170",
   ])
-  Stdin.after(1s, "\x11")
+  Stdin.after(1s, ctrl_q)
   expect main() == 1 and Stdout.out.is_empty() and Log.lines == ["b26.csv:3: {reason}"]
 }
 
 fn run_as(names: [Str]) -> u8 {
   run_as_written()
   Env.arguments = names.flat_map(name => ["--ours", "{name}"]) + ["b26.csv", "a27.csv"]
-  Stdin.after(1s, "\x11")
+  Stdin.after(1s, ctrl_q)
   main()
 }
 
@@ -141,7 +142,7 @@ test "each name that's in no schedule is printed, though another is found" {
 
 test "Ctrl-C isn't a success" {
   run_as_written()
-  Stdin.after(1s, "\x03")
+  Stdin.after(1s, ctrl_c)
   expect main() == 130
 }
 

@@ -1,5 +1,6 @@
 import extra/tui
 import ./fixtures { csv_row, header, minute, now, schedule_of }
+import ./keys { ctrl_n, down, enter, escape, left, right }
 import ./schedule
 
 const sample: Str = embed "../sample/b26.csv"
@@ -24,7 +25,7 @@ fn selection_after(keys: Str) -> Text { ui.highlighted_text(frame_after(keys)) }
 
 test "the schedule is listed by frequency, and the arrows move through it" {
   expect selection_after("").contains("5850 2300-0500 MTWTFSS Gulf Coast Radio")
-  expect selection_after("\x1b[B").contains("5875")
+  expect selection_after(down).contains("5875")
 }
 
 test "typing a frequency narrows the list, and selects the likeliest" {
@@ -32,7 +33,7 @@ test "typing a frequency narrows the list, and selects the likeliest" {
   expect screen_after("1172").contains("Nothing in the loaded schedules fits.")
   expect screen_after("11728").contains("2 of 48 transmissions")
   expect screen_after("11728").contains("within 50 kHz of 11728")
-  expect selection_after("\x1b[B11728").contains("98 11725")
+  expect selection_after("{down}11728").contains("98 11725")
 }
 
 test "a detail that can't be read is flagged" {
@@ -40,7 +41,7 @@ test "a detail that can't be read is flagged" {
   expect screen_after("94x").contains("48 of 48 transmissions")
 }
 
-test "Ctrl-N starts a new report" { expect screen_after("11728\x0e") == screen_after("") }
+test "Ctrl-N starts a new report" { expect screen_after("11728{ctrl_n}") == screen_after("") }
 
 test "Tab moves to the language, which narrows the list as it's typed" {
   expect screen_after("\thau").contains("3 of 48 transmissions")
@@ -141,15 +142,15 @@ test "the week has seven days, and the days beside it aren't wrong days" {
 }
 
 fn opens_at(today: Str, keys: Str) -> Text {
-  rest = screen_on(today, "{keys}\r").cut_text(", nearest ").1 else panic("nothing was opened")
+  rest = screen_on(today, "{keys}{enter}").cut_text(", nearest ").1 else panic("nothing was opened")
   rest.cut_text("  ").0
 }
 
 test opens_at {
   "2027-01-07", undated                                  => "Fri 1 Jan 2330"
-  "2027-01-07", "{undated}\x1b[B\x1b[B"                  => "Thu 7 Jan 2300"
+  "2027-01-07", "{undated}{down}{down}"                  => "Thu 7 Jan 2300"
   "2027-03-16", undated                                  => "Fri 12 Mar 2330"
-  "2027-03-20", "{undated}\x1b[B\x1b[B"                  => "Fri 19 Mar 2330"
+  "2027-03-20", "{undated}{down}{down}"                  => "Fri 19 Mar 2330"
   "2027-01-01", to_ships                                 => "Sat 26 Dec 2130"
   "2027-01-07", "9440\tHausa\t8:45\t5 Jan\tKano"         => "Tue 5 Jan 1930"
   "2027-01-07", "5875\tEnglish\t7-8pm\tFriday\tNew York" => "Fri 1 Jan 2330"
@@ -158,8 +159,8 @@ test opens_at {
 }
 
 test "with no date, the timeline is around the time at which it was on" {
-  expect screen_after("{undated}\r").contains("from Fri 1 Jan 2200 UTC")
-  expect bar_after("{undated}\r", "5875 Radio")
+  expect screen_after("{undated}{enter}").contains("from Fri 1 Jan 2200 UTC")
+  expect bar_after("{undated}{enter}", "5875 Radio")
     == cells([("·", 18), ("■", 9), ("█", 1), ("■", 2), ("·", 18)])
 }
 
@@ -216,8 +217,8 @@ test "a range may take in two airings, or run past the season's last" {
 
 test "one that was partly on isn't dimmed, and its points are explained" {
   keys = "5875\tEnglish\t7-8pm\tFriday\tNew York"
-  expect not style_after("{keys}\x1b[B", "partly on").dim
-  expect screen_after("{keys}\r").contains("Score 95: off for 30 of 60 minutes (-5)")
+  expect not style_after("{keys}{down}", "partly on").dim
+  expect screen_after("{keys}{enter}").contains("Score 95: off for 30 of 60 minutes (-5)")
 }
 
 test "a time or a date that's refused is flagged, and the list is as if it weren't there" {
@@ -239,7 +240,7 @@ test "our station comes first where it fits about as well, and the other's point
   keys = "7.4\tEnglish\tevening\tFri\tVienna"
   expect rows_for(keys) == ["93 7375 Newsreel, on air", "87 7445 Africa Tonight, on air"]
   expect rows_for(keys, meridian) == ["87 7445 Africa Tonight, on air", "78 7375 Newsreel, on air"]
-  expect screen_on("2027-01-07", "{keys}\x1b[B\r", meridian)
+  expect screen_on("2027-01-07", "{keys}{down}{enter}", meridian)
     .contains("Score 78: 25 kHz off (-5), beam 14° off (-2), another station (-15)")
 }
 
@@ -280,21 +281,21 @@ test "ours that had just ended is below another station that was on, though it's
 }
 
 test "a long explanation still ends with the other station's points, in 80 columns" {
-  keys = "5875\tEnglish\t0030-0130\t2 Jan\tLagos\tUTC\x1b[B\x1b[B\r"
+  keys = "5875\tEnglish\t0030-0130\t2 Jan\tLagos\tUTC{down}{down}{enter}"
   expect frame_after(keys, ours: meridian)
     .text()
     .contains("beam 73° off (-12), another station (-15)")
 }
 
 test "our station is favored with no time, at the start and after Ctrl-N" {
-  expect rows_for(each("5980", "9410\x0e5980"), meridian) == [
+  expect rows_for(each("5980", "9410{ctrl_n}5980"), meridian) == [
     "98 5975 Labarai, B26",
     "85 5980 Novosti, B26",
     "81 5990 Novyny, B26",
     "71 6015 Habari, B26",
   ]
 
-  rows = rows_of(frame_after(each("", "5980\x0e"), (110, 70), ours: meridian).text())
+  rows = rows_of(frame_after(each("", "5980{ctrl_n}"), (110, 70), ours: meridian).text())
   expect rows.size == 48
   expect rows[..23].all(row => row.starts_with("100 ")) and rows[0] == "100 5875 Panorama, B26"
   expect rows[23..].all(row => row.starts_with("85 ")) and rows[23] == "85 5850 Night Owls, B26"
@@ -307,7 +308,7 @@ test "a range that the clocks change partway through has an earlier reading and 
 }
 
 test "the other frequencies and the timeline are the same, whoever we are" {
-  keys = "9410\tEnglish\t1930\t5 Jan\tLagos\tUTC\r"
+  keys = "9410\tEnglish\t1930\t5 Jan\tLagos\tUTC{enter}"
   below_summary = screen_on("2027-01-07", keys).cut_text("Same program").1 else panic("it's opened")
   ours: Text = each("Radio Meridian", "Voice of the Aegean")
   expect screen_on("2027-01-07", keys, [ours]).ends_with(below_summary)
@@ -328,7 +329,7 @@ test warns_of {
   "2027-01-07", "9395\tEnglish\t2300-0001\t27 Mar 2027"   => "Sun 28 Mar 2027"
   "2027-01-07", "\t\t8:45\t27 Mar 2027\tNew York"         => "Sun 28 Mar 2027"
   "2030-01-01", "6195\tEnglish"                           => none
-  "2027-01-07", "\t\t\t9 Apr 2027\x0e"                    => none
+  "2027-01-07", "\t\t\t9 Apr 2027{ctrl_n}"                => none
 }
 
 test "the warning doesn't change the list" {
@@ -340,7 +341,7 @@ test "the warning doesn't change the list" {
 
 test "loading the same rows again, in any order, changes nothing on any screen" {
   backward = schedule_of(sample.lines()[1..].reversed().map(line => "{line}"))
-  keys = each("", letter, "{letter}\r", "{undated}\r", "9410\r")
+  keys = each("", letter, "{letter}{enter}", "{undated}{enter}", "9410{enter}")
   twice = frame_after(keys, (120, 60), files: [sample, each(sample, backward[..])])
   expect twice.runs() == frame_after(keys, (120, 60)).runs()
 }
@@ -395,7 +396,7 @@ test "Chinese with the name of one of its languages is that language alone" {
 }
 
 test "Enter opens a candidate, with its score and its other frequencies" {
-  screen = screen_after("{letter}\r")
+  screen = screen_after("{letter}{enter}")
   expect screen.contains("5875 kHz, Radio Meridian") and screen.contains("Letterbox, in English")
   expect screen.contains("nearest Fri 8 Jan 2330")
   expect screen.contains("Score 98: 5 kHz off (-2)")
@@ -404,7 +405,7 @@ test "Enter opens a candidate, with its score and its other frequencies" {
 }
 
 test "Enter opens the candidate that's selected, with its site and its beam" {
-  screen = screen_after("{letter}\x1b[B\r")
+  screen = screen_after("{letter}{down}{enter}")
   expect screen.contains("5850 kHz, Gulf Coast Radio") and screen.contains("Score 77: ")
   expect screen.contains("From Okeechobee (27.5N 80.9W), beam 315°")
   expect screen.contains("None for the rest of this season.")
@@ -428,7 +429,7 @@ test "the other frequencies have those that begin later in the season, with thei
 
   listed = [(9800, "same time"), (9600, "from 10 Jan"), (7500, "from 1 Feb")]
   (date, expected) = each(("5 Jan 2027", listed[1..]), ("15 Dec 2026", listed[..]))
-  keys = "9395\tEnglish\t1930\t{date}\r"
+  keys = "9395\tEnglish\t1930\t{date}{enter}"
   expect other_frequencies(frame_after(keys, files: [sample, schedule_of(copies)]).text())
     == expected.map(((khz, when)) => "{khz} 0000-2400 MTWTFSS {when} Okeechobee, beam 355°")
   expect other_frequencies(screen_after(keys)) == ["None for the rest of this season."]
@@ -441,17 +442,17 @@ test "a doubled or non-breaking space in a station's name doesn't hide its other
     csv_row(9420, station: "Radio\u{a0}A"),
     csv_row(9425, station: "RadioA"),
   ]
-  expect other_frequencies(frame_after("\r", files: [schedule_of(rows)]).text())
+  expect other_frequencies(frame_after(enter, files: [schedule_of(rows)]).text())
     == [9415, 9420].map(khz => "{khz} 2330-0030 ····F·· same time Kranji, beam 13°")
 }
 
 test "Esc goes back to the same report and selection" {
-  expect screen_after("{letter}\x1b[B\r\x1b") == screen_after("{letter}\x1b[B")
-  expect selection_after("{letter}\x1b[B\r\x1b") == selection_after("{letter}\x1b[B")
+  expect screen_after("{letter}{down}{enter}{escape}") == screen_after("{letter}{down}")
+  expect selection_after("{letter}{down}{enter}{escape}") == selection_after("{letter}{down}")
 }
 
 test "Enter does nothing when nothing fits" {
-  expect screen_after("1172\r") == screen_after("1172")
+  expect screen_after("1172{enter}") == screen_after("1172")
 }
 
 // Returns the bar of the timeline's row that begins with this.
@@ -465,7 +466,7 @@ fn bar_after(keys: Str, name: Str) -> Text {
 fn cells(runs: [(Str, Size)]) -> Text { runs.map(((mark, count)) => mark.repeat(count)).join("") }
 
 test "the timeline runs across midnight, and marks the listener's time" {
-  keys = "{letter}\r"
+  keys = "{letter}{enter}"
   expect screen_after(keys).contains("from Fri 8 Jan 2200 UTC")
   expect screen_after(keys).contains("╷2200       ╷2300       ╷0000       ╷0100")
   expect bar_after(keys, "5875 Radio")
@@ -476,28 +477,27 @@ test "the timeline runs across midnight, and marks the listener's time" {
 }
 
 test "the timeline marks a range's minutes, and both times of an hour, but not a part of the day" {
-  range = "5875\tEnglish\t7-8pm\tFriday\tNew York\r"
+  range = "5875\tEnglish\t7-8pm\tFriday\tNew York{enter}"
   expect screen_after(range).contains("from Fri 1 Jan 2200 UTC")
   expect bar_after(range, "5875 Radio")
     == cells([("·", 18), ("■", 6), ("█", 6), ("│", 6), ("·", 12)])
 
-  hour = "9440\tHausa\t8:45\t5 Jan\tKano\r"
+  hour = "9440\tHausa\t8:45\t5 Jan\tKano{enter}"
   expect bar_after(hour, "9440 Radio").contains("█")
-  expect bar_after(hour + "\x1b[D".repeat(12), "9440 Radio")
-    == cells([("·", 21), ("│", 1), ("·", 26)])
+  expect bar_after(hour + left.repeat(12), "9440 Radio") == cells([("·", 21), ("│", 1), ("·", 26)])
 
-  evening = "9440\tHausa\tevening\t\tKano\r"
+  evening = "9440\tHausa\tevening\t\tKano{enter}"
   expect screen_after(evening).contains("from Thu 7 Jan 1800 UTC")
   expect bar_after(evening, "9440 Radio") == cells([("·", 18), ("■", 6), ("·", 24)])
 }
 
 test "Left and Right move the timeline, and its neighbors change with it" {
-  keys = "9410\tEnglish\t19:10\t8 Jan 2027\r"
+  keys = "9410\tEnglish\t19:10\t8 Jan 2027{enter}"
   expect bar_after(keys, "9425 Radio")
     == cells([("·", 12), ("■", 6), ("·", 8), ("│", 1), ("·", 21)])
-  expect bar_after("{keys}\x1b[C", "9425 Radio").starts_with(cells([("■", 6), ("·", 8)]))
-  expect bar_after("{keys}\x1b[C\x1b[C", "9425 Radio") == ""
-  expect screen_after("{keys}\x1b[C\x1b[D") == screen_after(keys)
+  expect bar_after("{keys}{right}", "9425 Radio").starts_with(cells([("■", 6), ("·", 8)]))
+  expect bar_after("{keys}{right}{right}", "9425 Radio") == ""
+  expect screen_after("{keys}{right}{left}") == screen_after(keys)
 }
 
 // Returns the style of the lowest text on the screen that has this in it.
@@ -507,9 +507,9 @@ fn style_after(keys: Str, text: Str) -> tui.Style {
 }
 
 test "on the timeline, the opened transmission is green, and others on its channel are red" {
-  keys = "9410\tEnglish\t19:40\t10 Jan 2027\r"
+  keys = "9410\tEnglish\t19:40\t10 Jan 2027{enter}"
   expect style_after(keys, "9410 Radio Meridian").color == :green
-  earlier = keys + "\x1b[D".repeat(7)
+  earlier = keys + left.repeat(7)
   expect style_after(earlier, "9410 Formosa").color == :red
   expect style_after(keys, "9405 Radio Carpathia").color == :usual
 }
@@ -528,8 +528,8 @@ test "with no time or place, the list gives each one's season and beam" {
 }
 
 test "repeats are dimmed, and frequencies that carry the airing aren't" {
-  expect style_after("{letter}\r", "other time").dim
-  expect not style_after("{letter}\r", "same time").dim
+  expect style_after("{letter}{enter}", "other time").dim
+  expect not style_after("{letter}{enter}", "same time").dim
 }
 
 test "the listener's mark is for their very minute, though its cell is wider" {
@@ -539,13 +539,13 @@ test "the listener's mark is for their very minute, though its cell is wider" {
   var session = ui.Session.new((80, 24))
   (typed, mark) =
     each(("19:01", "■█·"), ("19:02", "■│·"), ("1901-1904", "■█·"), ("1902-1904", "■│·"))
-  session.send_keys("\t\t{typed}\r")
+  session.send_keys("\t\t{typed}{enter}")
   frame = session.render((edit provider) => with ui.View = edit provider { show(edit app, now) })
   expect frame.text().contains(mark)
 }
 
 test "the timeline marks both times of an hour that was skipped, and which was on the air" {
-  keys = "6195\t\t02:30\t28 Mar 2027\tBerlin\r"
+  keys = "6195\t\t02:30\t28 Mar 2027\tBerlin{enter}"
   expect bar_after(keys, "6195 Radio")
     == cells([("■", 18), ("█", 1), ("■", 5), ("·", 6), ("│", 1), ("·", 17)])
 }
@@ -558,7 +558,7 @@ test "the columns suit the width of the screen" {
 
 test "both screens are drawn at any size" {
   size = (each(1, 7, 30, 80, 300), each(1, 5, 24, 100))
-  expect frame_after(each("{letter}", "{letter}\r", "\r"), size).columns == size.0
+  expect frame_after(each("{letter}", "{letter}{enter}", enter), size).columns == size.0
 }
 
 type Step = type_in(Phrase) | press(u8)

@@ -3,7 +3,7 @@
 import random
 import time
 
-from terminal import Terminal
+from terminal import CTRL_N, CTRL_U, ENTER, ESCAPE, Terminal
 
 ROWS = 200_000
 pick = random.Random(1)
@@ -33,13 +33,13 @@ with Terminal("large.csv", "large.csv") as terminal:
         ("load", "", f"{ROWS} of {ROWS:,} transmissions"),
         ("rank all by beam", "\t\t\t\tKano", "Africa/Lagos"),
         ("rank all by a week", "\t\t\t\t20:10", "1910 UTC"),
-        ("rank all by an hour", "\x158:10", "0710 or 1910 UTC"),
-        ("rank all by a range", "\x151-12:59", "0000-1159 or 1200-2359 UTC"),
-        ("rank all by the night", "\x15night", "2000-0400 UTC"),
-        ("type the rest", "\x1520:10\t8 Jan 2027\t\t\t9421\tHausa", "hausa"),
-        ("open", "\r", "Needle, in Hausa"),
-        ("go back to the first field", "\x1b[27u", "Reception report"),
-        ("open a range", "\t\t\x158-8:30\r", "Needle, in Hausa"),
+        ("rank all by an hour", f"{CTRL_U}8:10", "0710 or 1910 UTC"),
+        ("rank all by a range", f"{CTRL_U}1-12:59", "0000-1159 or 1200-2359 UTC"),
+        ("rank all by the night", f"{CTRL_U}night", "2000-0400 UTC"),
+        ("type the rest", f"{CTRL_U}20:10\t8 Jan 2027\t\t\t9421\tHausa", "hausa"),
+        ("open", ENTER, "Needle, in Hausa"),
+        ("go back to the first field", ESCAPE, "Reception report"),
+        ("open a range", f"\t\t{CTRL_U}8-8:30{ENTER}", "Needle, in Hausa"),
     ]:
         began = time.monotonic()
         terminal.expect(keys, text)
@@ -52,6 +52,6 @@ began = time.monotonic()
 with Terminal(*ours, "large.csv") as terminal:
     terminal.expect("", f"{ROWS} of {ROWS:,} transmissions")
     terminal.expect("\t\t8-9pm\t\tKano", "1900-2000 UTC")
-    terminal.expect("\x0e9421-9421\r", "Score 85: another station (-15)")
+    terminal.expect(f"{CTRL_N}9421-9421{ENTER}", "Score 85: another station (-15)")
     terminal.quit()
 print(f"load and rank with 150 names of ours: {time.monotonic() - began:.2f} s")

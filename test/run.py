@@ -3,19 +3,19 @@
 import os
 import subprocess
 
-from terminal import SAMPLE, Terminal
+from terminal import DOWN, ENTER, ESCAPE, RIGHT, SAMPLE, Terminal
 
 with Terminal(SAMPLE) as terminal:
     terminal.expect("", "transmissions")
     terminal.expect("5880\tEnglish\t7:15pm\t8 Jan 2027\tNew York", "Sat 9 Jan 0015 UTC")
-    terminal.expect("\r", "Letterbox, in English")
-    terminal.expect("\x1b[C", "from Fri 8 Jan 2300 UTC")
+    terminal.expect(ENTER, "Letterbox, in English")
+    terminal.expect(RIGHT, "from Fri 8 Jan 2300 UTC")
     terminal.quit()
 
 with Terminal("--ours", "Radio Meridian", "--ours", "radio carpathia", SAMPLE) as terminal:
     terminal.expect("", "transmissions")
-    terminal.expect("9400\tEnglish\t1930\t5 Jan 2027\r", "Score 98: 5 kHz off (-2)")
-    terminal.expect("\x1b[27u\x1b[B\x1b[B\r", "Score 83: 5 kHz off (-2), another station (-15)")
+    terminal.expect(f"9400\tEnglish\t1930\t5 Jan 2027{ENTER}", "Score 98: 5 kHz off (-2)")
+    terminal.expect(f"{ESCAPE}{DOWN}{DOWN}{ENTER}", "Score 83: 5 kHz off (-2), another station (-15)")
     terminal.quit()
 
 for also in [], ["--ours", "Radio Meridian"]:

@@ -10,6 +10,9 @@ import time
 
 SAMPLE = os.path.join(os.path.dirname(os.path.abspath(__file__)), "..", "sample", "b26.csv")
 
+ENTER, ESCAPE, DOWN, RIGHT = "\r", "\x1b[27u", "\x1b[B", "\x1b[C"
+CTRL_L, CTRL_N, CTRL_Q, CTRL_U = "\x0c", "\x0e", "\x11", "\x15"
+
 
 class Terminal:
     def __init__(self, *arguments):
@@ -35,7 +38,7 @@ class Terminal:
     def expect(self, keys, text):
         """Types the keys, and waits for the text. Ctrl-L has the whole screen sent again."""
         if keys:
-            os.write(self.keyboard, keys.encode() + b"\x0c")
+            os.write(self.keyboard, (keys + CTRL_L).encode())
         output, deadline = b"", time.monotonic() + 50
         while text.encode() not in output:
             assert time.monotonic() < deadline, f"it didn't show {text!r}, but {output[-4000:]!r}"
@@ -43,5 +46,5 @@ class Terminal:
                 output += os.read(self.keyboard, 65536)
 
     def quit(self):
-        self.expect("\x11", "\x1b[?1049l")  # This leaves the full screen.
+        self.expect(CTRL_Q, "\x1b[?1049l")  # This leaves the full screen.
         assert self.process.wait(10) == 0
