@@ -9,6 +9,9 @@ import ./season
 // It's a Thursday.
 pub const now = Moment.from_ms(minute("2027-01-07 19:10") * 60_000)
 
+// Takes a date, such as "2027-01-07", and returns 1200 UTC on it.
+pub fn noon_on(date: Str) -> Moment { Moment.from_ms(minute("{date} 12:00") * 60_000) }
+
 // Each line has the names of one language, with its usual name first.
 const language_lines: [Str; 9] = [
   "Bengali, Bangla",

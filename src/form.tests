@@ -1,5 +1,5 @@
 import ./clock_model { Night, exact_time }
-import ./fixtures { instant, minute, now }
+import ./fixtures { instant, minute, noon_on, now }
 
 fn reading(typed: [(Field, Str)], typed_at: Moment = now) -> Reading {
   var form = Form {}
@@ -51,8 +51,7 @@ test "a time with no date is on the listener's today, or any of their six days b
 
 // Berlin's clocks showed 2:30 twice on 25 October 2026, and skipped it on 28 March 2027.
 fn undated_note(today: Str) -> Note? {
-  typed_at = Moment.from_ms(minute("{today} 12:00") * 60_000)
-  reading([(:time, "02:30"), (:place, "Berlin")], typed_at).notes.get(:time)
+  reading([(:time, "02:30"), (:place, "Berlin")], noon_on(today)).notes.get(:time)
 }
 
 test undated_note {
@@ -70,7 +69,7 @@ test "a date with no time is the listener's whole day" {
     == [Span { from: minute("2027-01-07 15:00"), to: minute("2027-01-08 15:00") }]
 }
 
-const noon = Moment.from_ms(minute("2027-01-07 12:00") * 60_000)
+const noon = noon_on("2027-01-07")
 
 fn date_note(date: Str, city: Str) -> Note? {
   reading([(:time, "19:00"), (:date, date), (:place, city)], noon).notes.get(:date)
