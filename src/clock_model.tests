@@ -18,6 +18,9 @@ pub table Night    | city: Str   | longitude: Str | before: Int | after: Int | c
   kathmandu        | "Kathmandu" | "85.3E"        | 345         | 345        | "2026-12-31 18:15"
 }
 
+// In quarter hours from what the clocks showed as they were changed.
+pub type NearChange = Int where -6 <= it <= 6
+
 pub data Clocks { before: Int, after: Int, change: Int }
 
 pub fn Night.clocks(self) -> Clocks {
@@ -52,9 +55,10 @@ pub fn Clocks.first_and_last(self, wall: Int) -> (Int, Int) {
   if shown.size == 1 { (shown[0], shown[0]) } else { (either[0], either[1]) }
 }
 
-// The leading zero keeps it to the 24-hour clock, as a missing colon does from 10 to 12.
-pub fn exact_time(time: Int) -> Text {
+// Writes the time so that the form reads it on the 24-hour clock alone, as 08:45 or 1030.
+pub fn unambiguous_time(time: Int) -> Text {
   "{(time / 60).zero_pad(2)}{if 10 <= time / 60 <= 12 { "" } else { ":" }}{(time % 60).zero_pad(2)}"
 }
 
-pub fn typed_time(time: Int) -> Text { "{time / 60}:{(time % 60).zero_pad(2)}" }
+// Writes 8:45, for a schedule or an offset. As a listener's time, that would be both am and pm.
+pub fn hours_and_minutes(time: Int) -> Text { "{time / 60}:{(time % 60).zero_pad(2)}" }

@@ -1,4 +1,4 @@
-import ./clock_model { Night, exact_time }
+import ./clock_model { Night, unambiguous_time }
 import ./fixtures { instant, minute, noon_on, now }
 
 fn reading(typed: [(Field, Str)], typed_at: Moment = now) -> Reading {
@@ -167,7 +167,7 @@ test "each minute beside a clock change is converted as a plain clock would, dat
     wall = clocks.change + clocks.before + step
     (day, hour) = (wall / 1440, wall % 1440)
     expected = clocks.minutes_meant(day, hour, 0)
-    undated: List<(Field, Str)> = [(Field.place, night.city), (Field.time, exact_time(hour))]
+    undated: List<(Field, Str)> = [(Field.place, night.city), (Field.time, unambiguous_time(hour))]
     dated = undated + [(Field.date, "{Date.from_day_number(day)}")]
     expect minutes_in(reading(dated).report.heard) == expected
 
