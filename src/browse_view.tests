@@ -320,3 +320,52 @@ test "the columns suit the width of the screen" {
   expect screen_after("5850", (120, 24)).shows("Okeechobee")
   expect screen_after("5850", (60, 24)).shows("5850 Gulf Coast Radio")
 }
+
+fn columns_at(width: Int) -> Text {
+  titles = screen_after("", (width, 24)).between("Score", "│") else panic("there's no list")
+  "Score {titles.words().list().join(" ")}"
+}
+
+test columns_at {
+  55  => "Score kHz Station When Beam"
+  56  => "Score kHz Station Language When Beam"
+  67  => "Score kHz Station Language When Beam"
+  68  => "Score kHz UTC Station Language When Beam"
+  75  => "Score kHz UTC Station Language When Beam"
+  76  => "Score kHz UTC Days Station Language When Beam"
+  99  => "Score kHz UTC Days Station Language When Beam"
+  100 => "Score kHz UTC Days Station Program Language When Beam"
+  113 => "Score kHz UTC Days Station Program Language When Beam"
+  114 => "Score kHz UTC Days Station Program Language When Site Beam"
+}
+
+test "a date with no time is all of that day" {
+  screen = screen_after("\t\t\tFriday\tKano")
+  expect screen.note_beside("Local date") == "all of Friday 1 January 2027"
+  expect screen.shows("45 of 48 transmissions")
+}
+
+test "a day that the zone left out isn't used" {
+  screen = screen_after("\t\t\t30 Dec 2011\tApia", (100, 24))
+  expect screen.note_beside("Local date") == "Not used: that day has no hours in this zone"
+  expect screen.shows("48 of 48 transmissions")
+}
+
+test "a time that runs past the calendar's end isn't used, and nor is its date" {
+  screen = screen_after("\t\tnight\t31 Dec 9999", (100, 24))
+  expect screen.note_beside(each("Local time", "Local date"))
+    == "Not used: it runs past the year 9999"
+  expect screen.shows("48 of 48 transmissions")
+}
+
+test "a schedule that has only its header loads, and covers no day" {
+  empty = screen_after("", files: [header])
+  dated = screen_after("\t\t1900\t5 Jan 2027", files: [header])
+  for screen in [empty, dated] {
+    expect screen.shows("0 of 0 transmissions")
+    expect screen.shows("Nothing in the loaded schedules fits.")
+  }
+
+  expect not empty.shows("No loaded schedule")
+  expect dated.shows("No loaded schedule covers Tue 5 Jan 2027 UTC, so broadcasts may be missing.")
+}

@@ -140,6 +140,13 @@ test "each name that's in no schedule is printed, though another is found" {
   )
 }
 
+test "our name isn't checked while a schedule has a bad row" {
+  run_as_written()
+  Fs.files["x.csv"] = file_of(["9410,1200,1300,daily,B26,A,News,English,,25N 121E,ND"])
+  Env.arguments = ["--ours", "Nobody", "x.csv"]
+  expect main() == 1 and Stdout.out.is_empty() and Log.lines == ["x.csv:2: site is empty"]
+}
+
 test "Ctrl-C isn't a success" {
   run_as_written()
   Stdin.after(1s, ctrl_c)

@@ -81,3 +81,31 @@ test "repeats are dimmed, and frequencies that carry the airing aren't" {
   expect screen_after("{letter}{enter}").style_of("other time").dim
   expect not screen_after("{letter}{enter}").style_of("same time").dim
 }
+
+test "four other frequencies are in sight, and Tab and Down scroll to the next" {
+  file = schedule_of([
+    "9410,1200,1300,daily,B26,A,News,English,X,25N 121E,ND",
+    "9500,1200,1300,daily,B26,A,News,English,X,25N 121E,ND",
+    "9600,1230,1330,daily,B26,A,News,English,X,25N 121E,ND",
+    "9700,1800,1900,daily,B26,A,News,English,X,25N 121E,ND",
+    "9800,1200,1300,Mon-Fri,2027-01-10..2027-01-31,A,News,English,X,25N 121E,ND",
+    "9900,1200,1300,daily,2027-02-01..2027-02-28,A,News,English,X,25N 121E,ND",
+  ])
+
+  // 10 January is a Sunday.
+  listed: List<Text> = [
+    "9500 1200-1300 MTWTFSS same time X, beam ND",
+    "9600 1230-1330 MTWTFSS overlaps X, beam ND",
+    "9700 1800-1900 MTWTFSS other time X, beam ND",
+    "9800 1200-1300 MTWTF·· from 10 Jan X, beam ND",
+    "9900 1200-1300 MTWTFSS from 1 Feb X, beam ND",
+  ]
+
+  keys = "9410\t\t1215\t5 Jan 2027"
+  expect screen_after(keys, files: [file]).shows("1 of 6 transmissions")
+  screen = screen_after("{keys}{enter}", files: [file])
+  expect screen.other_frequencies() == listed[..4]
+  expect ["9500", "9600", "9700", "9800"].map(khz => screen.style_of(khz).dim)
+    == [false, false, true, true]
+  expect screen_after("{keys}{enter}\t{down}", files: [file]).other_frequencies() == listed[1..]
+}

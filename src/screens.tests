@@ -56,6 +56,13 @@ pub fn Screen.style_of(self, text: Str) -> tui.Style {
   (runs.last_where(run => run.text.contains(text)) else panic("{text} isn't shown")).style
 }
 
+// Returns the note in the form's row that has this title.
+pub fn Screen.note_beside(self, title: Str) -> Text {
+  rest = @between(title, "│") else panic("there's no field {title}")
+  input_end = 24
+  cut_out(rest, input_end, rest.char_count())
+}
+
 // Returns each row of the list, as in "100 5875 Letterbox, on air".
 pub fn Screen.rows(self) -> List<Text> {
   text = @text()
@@ -91,8 +98,11 @@ fn cut_out(line: Str, from: Int, to: Int) -> Text {
 // Returns the lines under "Same program on other frequencies", with single spaces.
 pub fn Screen.other_frequencies(self) -> List<Text> {
   panel = @between("Same program", "╰") else panic("nothing was opened")
-  panel.lines()[1..].map(line => line.replace("│", "").words().list().join(" "))
+  panel.lines()[1..].map(line => line.words().filter(word => not is_frame(word)).join(" "))
 }
+
+// Whether it's a piece of a border or a scrollbar.
+fn is_frame(word: Str) -> Bool { word is "│" | "┃" }
 
 // Returns the bar of the timeline's row that has this name, or "" if there's no such row.
 pub fn Screen.bar(self, name: Str) -> Text {

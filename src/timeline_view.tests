@@ -66,3 +66,9 @@ test "the timeline marks both times of an hour that was skipped, and which was o
   expect screen_after(keys).bar("6195 Radio")
     == cells([("■", 18), ("█", 1), ("■", 5), ("·", 6), ("│", 1), ("·", 17)])
 }
+
+test "a wider screen has more cells in each hour" {
+  (width, outside, before, after) = each((60, 9, 4, 1), (120, 30, 15, 4), (160, 45, 22, 7))
+  expect screen_after("{letter}{enter}", (width, 24)).bar("5875 Radio")
+    == cells([("·", outside), ("■", before), ("█", 1), ("■", after), ("·", outside)])
+}
