@@ -5,6 +5,7 @@ import ./form { Field, Form, Reading }
 import ./local_time
 import ./opened { Opened }
 import ./ranking { Candidate, Report }
+import ./repeats
 import ./schedule { Transmission }
 
 // The state is copied for every key, so its long lists are Frozen.
@@ -115,10 +116,10 @@ pub proof fn ties_are_in_dial_order(app: App, upper: Size, lower: Size) {
 }
 
 pub fn App.new(take rows: List<Transmission>, take ours: List<Text> = []) -> App {
-  claim is_permutation(result.transmissions.value, schedule.first_appearances(old rows))
+  claim is_permutation(result.transmissions.value, repeats.first_appearances(old rows))
   claim result.ours == old ours
 
-  var transmissions = schedule.without_repeats(rows)
+  var transmissions = repeats.without_repeats(rows)
   transmissions.sort_by(transmission => (transmission.khz, transmission.airtime.start))
   languages = Frozen.of(schedule.languages(transmissions))
   candidates = Frozen.of(ranking.rank(Report {}, transmissions, ours))

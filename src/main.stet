@@ -9,6 +9,7 @@ import terminal
 import extra/term_ui as ui
 import ./app { App }
 import ./schedule { Transmission }
+import ./spelling
 import ./view
 
 // Browses shortwave schedules, and ranks the transmissions that a listener may have heard.
@@ -50,7 +51,7 @@ fn load(files: [cli.File]) -> List<Transmission>? {
 fn find_ours(names: [Text], transmissions: [Transmission]) -> List<Text>? {
   var ours = List<Text>(), is_whole = true
   for name in names {
-    spellings = schedule.station_spellings(name, transmissions)
+    spellings = spelling.of_station(name, transmissions)
     if spellings.is_empty() {
       Log.line("shortwave: no loaded schedule has the station {name}")
       is_whole = false

@@ -1,5 +1,5 @@
-import ./form { Form }
 import ./fixtures { airs, instant, minute, now, on }
+import ./form { Form }
 
 fn opened(airtime: Airtime, heard: [Span], is_undated: Bool = false) -> Opened {
   transmissions = [Transmission { ..on(9420), airtime }]

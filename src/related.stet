@@ -2,6 +2,7 @@
 import ./airtime { Airtime, Span, airs_during, day_of }
 import ./schedule { Transmission }
 import ./season
+import ./spelling
 
 // How much of the opened airing another frequency carries.
 pub table Overlap | title: Str {
@@ -101,8 +102,8 @@ fn overlap_with(airing: Span, other: Airtime) -> Overlap {
 
 fn is_same_program(a: Transmission, b: Transmission) -> Bool {
   a.language_keys.sorted() == b.language_keys.sorted()
-    and schedule.name_key(a.station) == schedule.name_key(b.station)
-    and schedule.name_key(a.program) == schedule.name_key(b.program)
+    and spelling.key_of(a.station) == spelling.key_of(b.station)
+    and spelling.key_of(a.program) == spelling.key_of(b.program)
 }
 
 // Three channels on each side, which is as far as a strong station spills or a dial is misread.

@@ -1,5 +1,6 @@
 import sim
 import ./fixtures { airs, language_names, minute, on }
+import ./spelling
 
 const late_show = Transmission { ..on(5875), airtime: airs("Fri", "2330", "0030") }
 const friday = Span { from: minute("2027-01-08 23:30"), to: minute("2027-01-09 00:30") }
@@ -134,7 +135,7 @@ fn expect_match_by_words(name: [Letter], other: [Letter]) {
   is_same = words_of(name) == words_of(other)
   (first, second) = (spelled(name), spelled(other))
   theirs = Transmission { ..on(9410), station: second }
-  expect schedule.station_spellings(first, [theirs]).has(second) == is_same
+  expect spelling.of_station(first, [theirs]).has(second) == is_same
   expect is_same_program(Transmission { ..on(5875), station: first }, theirs) == is_same
   expect is_same_program(
     Transmission { ..on(5875), program: first },

@@ -4,6 +4,7 @@ import unicode
 import ./airtime { Airtime }
 import ./beam { Beam, Point }
 import ./language
+import ./repeats
 import ./season
 
 // Schedules of international services often list long and medium wave too.
@@ -188,106 +189,9 @@ fn parse_languages(text: Str) -> List<Text>? {
   if keys.is_empty() { none } else { keys }
 }
 
-// All that's read from a row, in a form that a Set can hold.
-type Identity {
-  khz: Khz,
-  airtime: read Airtime,
-  station: Str,
-  program: Str,
-  language: Str,
-  language_keys: [Text],
-  site: Str,
-  location: (u64, u64),
-  beam: Beam,
-}
-
-fn Transmission.identity(self) -> Identity {
-  Identity {
-    khz: @khz,
-    airtime: @airtime,
-    station: @station,
-    program: @program,
-    language: @language,
-    language_keys: @language_keys,
-    site: @site,
-    location: (@location.latitude.bits(), @location.longitude.bits()),
-    beam: @beam,
-  }
-}
-
-pub spec fn has_row(rows: [Transmission], row: Transmission) -> Bool {
-  any other in rows { identical(other, row) }
-}
-
-// Each row that isn't the same as one before it, in order.
-pub spec fn first_appearances(rows: [Transmission]) -> [Transmission] {
-  // **Nothing lost.** Every row is there, just once, and nothing else is.
-  claim every row: Transmission { has_row(result, row) == has_row(rows, row) }
-  claim every later in 0..result.size {
-    every earlier in 0..later { not identical(result[earlier], result[later]) }
-  }
-
-  last = rows.last() else return []
-  before = rows[..rows.size - 1]
-  if has_row(before, last) { first_appearances(before) } else { first_appearances(before) + [last] }
-}
-
-// **Loading again.** More copies of any of the rows, in any order, change nothing.
-pub proof fn repeats_change_nothing(rows: [Transmission], again: [Transmission]) {
-  require every row in again { has_row(rows, row) }
-
-  claim identical(first_appearances(rows + again), first_appearances(rows))
-
-  if not again.is_empty() { repeats_change_nothing(rows, again[..again.size - 1]) }
-}
-
-// Keeps the first of each set of rows that were read the same, in their order.
-pub fn without_repeats(take rows: List<Transmission>) -> List<Transmission> {
-  claim identical(result[..], first_appearances(old rows))
-
-  var seen = Set<Identity>(), is_first = List<Bool>()
-  seen.reserve(rows.size)
-  for at, row in rows {
-    invariant is_first.size == at
-    invariant every key: Identity {
-      seen.has(key) == any earlier in 0..at { rows[earlier].identity() == key }
-    }
-
-    invariant every done in 0..at { is_first[done] == not has_row(rows[..done], rows[done]) }
-
-    is_first.push(seen.put(row.identity()))
-  }
-
-  var kept = List<Transmission>()
-  kept.reserve(seen.size)
-  for at, row in take rows {
-    invariant identical(kept[..], first_appearances((old rows)[..at]))
-
-    if is_first[at] { kept.push(row) }
-  }
-
-  kept
-}
-
 // Returns the key of each language that any of them is in.
 pub fn languages(transmissions: [Transmission]) -> List<Text> {
   var keys = Set<Text>()
   for transmission in transmissions { keys.extend(transmission.language_keys) }
   keys.keys()
-}
-
-// The form in which the names of stations and programs are compared. Turkish pairs i with İ and ı
-// with I, so all four are one letter. Unicode's own key leaves İ as an i with a separate dot.
-pub fn name_key(name: Str) -> Text {
-  key = unicode.name_key(unicode.words(name).join(" "))
-  if key.is_ascii() { return key }
-  unicode.nfd(key).replace("ı", "i").replace("i\u{307}", "i")
-}
-
-// Returns each way that the rows spell the station with this whole name.
-pub fn station_spellings(name: Str, transmissions: [Transmission]) -> List<Text> {
-  var stations = Set<Text>()
-  for transmission in transmissions { _ = stations.add(transmission.station) }
-  key = name_key(name)
-  stations.keys().filter(station => name_key(station) == key)
 }
