@@ -155,7 +155,7 @@ type Entry =
   | cut_after(WideColumn)
 
 type Entries = List<Entry> where it.size <= 5
-type Sheet = List<Entries> where it.size <= 4
+type MarkedRows = List<Entries> where it.size <= 4
 
 fn wide_cells(entries: [Entry], mark: Mark) -> List<Text> {
   var cells = "1,{good_row},new".split(',').map(text => "{text}"), size = 13
@@ -179,8 +179,8 @@ fn is_bad(cells: [Text], mark: Mark) -> Bool {
   checked.any(text => text.replace(" ", "") == mark.text)
 }
 
-fn expect_named_or_whole(sheet: [List<Entry>], mark: Mark, separator: Str, line_end: Str) {
-  rows = sheet.map(entries => wide_cells(entries, mark))
+fn expect_named_or_whole(marked: [List<Entry>], mark: Mark, separator: Str, line_end: Str) {
+  rows = marked.map(entries => wide_cells(entries, mark))
   lines = ["id,{header},notes\n"] + rows.map(cells => "{cells.join(",")}\n")
   text = lines.join("").replace(",", separator).replace("\n", line_end)
   if rows.find_where(cells => is_bad(cells, mark)) is some(bad) {
@@ -190,7 +190,7 @@ fn expect_named_or_whole(sheet: [List<Entry>], mark: Mark, separator: Str, line_
   }
 
   plain = parse("{header}\n{good_row}")[0]
-  expect parse(text) == sheet.map(entries => {
+  expect parse(text) == marked.map(entries => {
     if entries.has(:quoted_program) {
       Transmission { ..plain, program: `The "Big" Show` }
     } else {
@@ -200,11 +200,11 @@ fn expect_named_or_whole(sheet: [List<Entry>], mark: Mark, separator: Str, line_
 }
 
 test "whatever its ditto marks, a file's first bad row is named, or it's loaded as written" (
-  sheet: Sheet,
+  marked: MarkedRows,
 ) {
   for mark in Mark.all {
     for (separator, line_end) in [(",", "\n"), (";", "\r\n"), ("\t", "\r\n"), ("|", "\n")] {
-      expect_named_or_whole(sheet, mark, separator, line_end)
+      expect_named_or_whole(marked, mark, separator, line_end)
     }
   }
 }
