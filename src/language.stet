@@ -1,29 +1,24 @@
 // The language that a listener thinks they heard, and the ones that they may have mistaken for it.
 import unicode
 
-// The names in one group are the same language.
-const synonyms: List<List<Text>> = groups([
-  "bengali bangla",
-  "mandarin chinese",
-  "persian farsi",
-  "swahili kiswahili",
-  "tagalog filipino",
+// Each other name that a language has, with its usual one. A name of two words is simply that
+// language, whatever each word means alone. The form's note names languages in this order.
+const usual_names: Map<Text, Text> = Map.of_pairs([
+  ("bangla", "bengali"),
+  ("chinese", "mandarin"),
+  ("farsi", "persian"),
+  ("kiswahili", "swahili"),
+  ("filipino", "tagalog"),
+  ("bahasa indonesia", "indonesian"),
+  ("bahasa melayu", "malay"),
+  ("bahasa malaysia", "malay"),
+  ("chinese cantonese", "cantonese"),
+  ("cantonese chinese", "cantonese"),
+  ("chinese hakka", "hakka"),
+  ("hakka chinese", "hakka"),
+  ("chinese mandarin", "mandarin"),
+  ("mandarin chinese", "mandarin"),
 ])
-
-// Two words that are simply one language, whatever each means alone.
-type LongName { first: Text, second: Text, language: Text }
-
-const long_names: List<LongName> = [
-  LongName { first: "bahasa", second: "indonesia", language: "indonesian" },
-  LongName { first: "bahasa", second: "melayu", language: "malay" },
-  LongName { first: "bahasa", second: "malaysia", language: "malay" },
-  LongName { first: "chinese", second: "cantonese", language: "cantonese" },
-  LongName { first: "cantonese", second: "chinese", language: "cantonese" },
-  LongName { first: "chinese", second: "hakka", language: "hakka" },
-  LongName { first: "hakka", second: "chinese", language: "hakka" },
-  LongName { first: "chinese", second: "mandarin", language: "mandarin" },
-  LongName { first: "mandarin", second: "chinese", language: "mandarin" },
-]
 
 // Someone who doesn't speak them could take one for another in its group, through fading and noise.
 const sound_alikes: List<List<Text>> = groups([
@@ -56,20 +51,17 @@ pub data Guess { same: List<Text>, similar: List<Text> }
 
 const between_names = ascii_set("/,;&+")
 
-// "Spanish/English" is two names. A long name is given as its language.
+// "Spanish/English" is two names. Each is given as its language's usual one.
 fn names_in(languages: Str) -> List<Text> {
   languages.split_in(between_names)
-    .map(name => shortened(unicode.name_key(name)))
+    .map(name => usual_name(unicode.name_key(name)))
     .filter(name => not name.is_empty())
 }
 
-fn shortened(name: Str) -> Text {
-  [first, second] = words_in(name) else return name
-  language_named(first, second) else name
-}
-
-fn language_named(first: Str, second: Str) -> Text? {
-  long_names.first_where(long => long.first == first and long.second == second)?.language
+// It makes no difference how two words are set apart.
+fn usual_name(name: Str) -> Text {
+  [first, second] = words_in(name) else return usual_names.get(name) else name
+  usual_names.get("{first} {second}") else name
 }
 
 fn is_between_words(char: Char) -> Bool { char.is_space() or char is '(' | ')' | '-' }
@@ -79,15 +71,15 @@ fn words_in(name: Str) -> List<Str> {
 }
 
 // Returns the form in which a schedule's languages are compared. Each word of a name is a key too,
-// so that "Portuguese (Brazil)" is Portuguese, and so is the language of a long name within it.
+// so that "Portuguese (Brazil)" is Portuguese, and so is the language of a known pair of its words.
 pub fn keys(languages: Str) -> List<Text> {
   var found = List<Text>()
   for name in names_in(languages) {
-    _ = found.push_unique(usual_name(name))
+    _ = found.push_unique(name)
     words = words_in(name)
     for at, word in words {
-      _ = found.push_unique(usual_name(word))
-      if at > 0 and language_named(words[at - 1], word) is some(language) {
+      _ = found.push_unique(usual_names.get(word) else word)
+      if at > 0 and usual_names.get("{words[at - 1]} {word}") is some(language) {
         _ = found.push_unique(language)
       }
     }
@@ -96,25 +88,51 @@ pub fn keys(languages: Str) -> List<Text> {
   found
 }
 
-fn usual_name(key: Str) -> Text {
-  if synonyms.first_where(group => group.any(name => name == key)) is some(group) {
-    group[0]
-  } else {
-    key
-  }
+// One name in the form. A whole name means that language alone, so Malay isn't Malayalam. Anything
+// else means each language that begins with it.
+type Typed { text: Str, is_whole: Bool }
+
+fn Typed.finds(self, name: Str) -> Bool {
+  if @is_whole { name == @text } else { name.starts_with(@text) }
 }
 
-// A whole name means that language alone, so Malay isn't Malayalam. Anything else means each
-// language that begins with it. Returns none if any name that was typed has no such language.
+// A known name of two words is also found by either one, unless that word alone is a name for some
+// language, as Chinese is for Mandarin.
+fn Typed.finds_pair(self, first: Str, second: Str) -> Bool {
+  if @text.strip_prefix(first) is some(rest) and not rest.is_empty() {
+    return Typed { ..self, text: unicode.trim_where(rest, is_between_words) }.finds(second)
+  }
+
+  [first, second].any(word => not usual_names.has(word) and @finds(word))
+}
+
+// Returns the usual name of each language that it may mean. `known` has the names that are found
+// as they stand.
+fn languages_meant(text: Str, known: [Text]) -> List<Text> {
+  typed = Typed { text, is_whole: known.has(text) }
+  var meant = known.filter(name => typed.finds(name)).map(name => usual_name(name))
+  for name, usual in usual_names {
+    if name.cut(' ') is (first, some(second)) and typed.finds_pair(first, second) {
+      meant.push(usual)
+    }
+  }
+
+  meant
+}
+
+// Returns none if any name that was typed means no language.
 pub fn guess(typed: Str, scheduled: [Text]) -> Guess? {
-  known = scheduled + synonyms.join([]) + sound_alikes.join([])
+  var known = copy scheduled
+  for name, usual in usual_names {
+    if not name.has(' ') { known.extend([usual, name]) }
+  }
+
+  known.append(sound_alikes.join([]))
   var same = Set<Text>()
-  for start in names_in(typed) {
-    is_whole = known.has(start)
-    meant = known.filter(name => is_meant(name, start, is_whole))
-      + long_names.filter(long => long.is_meant(start, is_whole)).map(long => long.language)
+  for name in names_in(typed) {
+    meant = languages_meant(name, known)
     if meant.is_empty() { return none }
-    same.extend(meant.map(name => usual_name(name)))
+    same.extend(meant)
   }
 
   if same.is_empty() { return none }
@@ -127,19 +145,6 @@ pub fn guess(typed: Str, scheduled: [Text]) -> Guess? {
     same: same.keys(),
     similar: alike.filter(name => scheduled.has(name) and not same.has(name)),
   }
-}
-
-fn is_meant(name: Str, start: Str, is_whole: Bool) -> Bool {
-  if is_whole { name == start } else { name.starts_with(start) }
-}
-
-// Like any other, it may be cut short or found by one of its words. But Chinese alone is Mandarin.
-fn LongName.is_meant(self, start: Str, is_whole: Bool) -> Bool {
-  if start.strip_prefix(@first) is some(rest) and not rest.is_empty() {
-    return is_meant(@second, unicode.trim_where(rest, is_between_words), is_whole)
-  }
-
-  [@first, @second].any(word => word != "chinese" and is_meant(word, start, is_whole))
 }
 
 pub fn Guess.likeness(self, languages: [Text]) -> Likeness {

@@ -56,9 +56,9 @@ test "languages that sound alike are found by any of their names" {
 }
 
 test "each name of a language finds the others" {
-  for group in synonyms {
-    for typed in group {
-      expect group.all(spoken => guess(typed, keys(spoken))?.likeness(keys(spoken)) == :same)
+  for name, usual in usual_names {
+    for (typed, spoken) in [(name, name), (name, usual), (usual, name), (usual, usual)] {
+      expect guess(typed, keys(spoken))?.likeness(keys(spoken)) == :same
     }
   }
 }
