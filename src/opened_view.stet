@@ -5,7 +5,7 @@ import extra/tui { Style }
 import ./app { App }
 import ./local_time
 import ./opened { Opened }
-import ./related { Outlet, Overlap }
+import ./related { Outlet, Slot }
 import ./schedule { Transmission }
 import ./timeline_view
 import ./wording
@@ -38,21 +38,25 @@ fn outlet_list(app: App, outlets: [Outlet]) {
   ui.panel("Same program on other frequencies", padding: (1, 0), () => {
     if outlets.is_empty() { return ui.label("None for the rest of this season.") }
     ui.scroll_list("outlets", outlets.size, height: :fixed(min(outlets.size, 4)), at => {
-      outlet_row(app.transmission(outlets[at].index), outlets[at].overlap)
+      outlet_row(app.transmission(outlets[at].index), outlets[at].slot)
     })
   })
 }
 
-fn outlet_row(other: Transmission, overlap: Overlap) {
-  ui.row(gap: 1, style: Style { dim: not overlap.is_during() }, () => {
+fn outlet_row(other: Transmission, slot: Slot) {
+  ui.row(gap: 1, style: Style { dim: not slot.is_during() }, () => {
     ui.label("{other.khz}", align: :right, width: :fixed(5))
     ui.label("{other.airtime.hours_text()} {other.airtime.days_text()}")
-    ui.label(overlap_text(other, overlap), width: :fixed(11))
+    ui.label(slot_text(other, slot), width: :fixed(11))
     ui.label("{other.site}, beam {other.beam.text()}", width: :fill)
   })
 }
 
-fn overlap_text(other: Transmission, overlap: Overlap) -> Text {
-  if overlap is not :later { return overlap.title }
-  "{overlap.title} {local_time.day_and_month_text(other.airtime.season.first_day)}"
+fn slot_text(other: Transmission, slot: Slot) -> Text {
+  match slot {
+    :same_time => "same time"
+    :overlapping => "overlaps"
+    :other_time => "other time"
+    :later_in_season => "from {local_time.day_and_month_text(other.airtime.season.first_day)}"
+  }
 }

@@ -4,18 +4,18 @@ import ./schedule { Transmission }
 import ./season
 import ./spelling
 
-// How much of the opened airing another frequency carries.
-pub table Overlap | title: Str {
-  whole           | "same time"
-  part            | "overlaps"
-  repeat          | "other time"
-  later           | "from"  // Its dates begin later in the season.
-}
+// When another frequency has the program, compared with the opened airing. They're listed in this
+// order.
+pub type Slot =
+  | same_time        // during all of the airing
+  | overlapping      // during some of it
+  | other_time       // during none of it, though its dates have the day on which the airing starts
+  | later_in_season  // not until its dates begin, later in that day's A or B season
 
-pub fn Overlap.is_during(self) -> Bool { self is :whole | :part }
+pub fn Slot.is_during(self) -> Bool { self is :same_time | :overlapping }
 
 // Another frequency with the same program.
-pub data Outlet { index: Size, overlap: Overlap }
+pub data Outlet { index: Size, slot: Slot }
 
 // Whether it has the program on another frequency, during the airing, or for dates that have the
 // day on which the airing starts or begin later in that day's A or B season.
@@ -42,26 +42,24 @@ pub fn outlets(opened: Transmission, airing: Span, transmissions: [Transmission]
   claim every outlet in result {
     outlet.index < transmissions.size
       and is_outlet(opened, airing, transmissions[outlet.index])
-      and outlet.overlap.is_during() == airs_during(transmissions[outlet.index].airtime, airing)
-      and (outlet.overlap is :later)
-        == (not outlet.overlap.is_during()
-          and airing.from < first_day(outlet, transmissions) * 1440)
+      and outlet.slot.is_during() == airs_during(transmissions[outlet.index].airtime, airing)
+      and (outlet.slot is :later_in_season)
+        == (not outlet.slot.is_during() and airing.from < first_day(outlet, transmissions) * 1440)
   }
 
   claim every lower in 0..result.size {
-    every upper in 0..lower { Int(result[upper].overlap) <= Int(result[lower].overlap) }
+    every upper in 0..lower { Int(result[upper].slot) <= Int(result[lower].slot) }
   }
 
   claim every lower in 0..result.size {
     every upper in 0..lower {
-      if result[upper].overlap is :later {
+      if result[upper].slot is :later_in_season {
         first_day(result[upper], transmissions) <= first_day(result[lower], transmissions)
       }
     }
   }
 
-  day = day_of(airing.from)
-  season_end = season.last_day_of(day)
+  season_end = season.last_day_of(day_of(airing.from))
   var found = List<Outlet>()
   for index, other in transmissions {
     invariant every earlier in 0..index {
@@ -71,19 +69,14 @@ pub fn outlets(opened: Transmission, airing: Span, transmissions: [Transmission]
     }
 
     if other.khz == opened.khz or not is_same_program(opened, other) { continue }
-    overlap = overlap_with(airing, other.airtime)
-    dates = other.airtime.season
-    if overlap.is_during() or dates.has(day) {
-      found.push(Outlet { index, overlap })
-    } else if day < dates.first_day <= season_end {
-      found.push(Outlet { index, overlap: :later })
-    }
+    slot = slot_of(other.airtime, airing, season_end) else continue
+    found.push(Outlet { index, slot })
   }
 
   found.sorted_by(outlet => {
     (
-      Int(outlet.overlap),
-      if outlet.overlap is :later { first_day(outlet, transmissions) } else { 0 },
+      Int(outlet.slot),
+      if outlet.slot is :later_in_season { first_day(outlet, transmissions) } else { 0 },
     )
   })
 }
@@ -92,12 +85,25 @@ fn first_day(outlet: Outlet, transmissions: [Transmission]) -> Int {
   transmissions[outlet.index].airtime.season.first_day
 }
 
-fn overlap_with(airing: Span, other: Airtime) -> Overlap {
-  claim if airing.from < airing.to { result.is_during() == airs_during(other, airing) }
-  claim result is not :later
+// Returns none if it isn't on during the airing, and its dates have ended or begin after the
+// season.
+fn slot_of(other: Airtime, airing: Span, season_end: Int) -> Slot? {
+  claim if airing.from < airing.to {
+    (result is some(slot) and slot.is_during()) == airs_during(other, airing)
+  }
+
+  claim if airing.from < airing.to {
+    (result is some(:later_in_season))
+      == (not airs_during(other, airing)
+        and day_of(airing.from) < other.season.first_day <= season_end)
+  }
 
   shared = other.minutes_on(airing)
-  if shared == airing.to - airing.from { :whole } else if shared > 0 { :part } else { :repeat }
+  if shared == airing.to - airing.from { return :same_time }
+  if shared > 0 { return :overlapping }
+  day = day_of(airing.from)
+  if other.season.has(day) { return :other_time }
+  if day < other.season.first_day <= season_end { :later_in_season } else { none }
 }
 
 fn is_same_program(a: Transmission, b: Transmission) -> Bool {

@@ -15,10 +15,10 @@ test "the same program is listed, simultaneous frequencies first" {
   ]
 
   expect outlets(late_show, friday, others) == [
-    Outlet { index: 3, overlap: :whole },
-    Outlet { index: 4, overlap: :whole },
-    Outlet { index: 2, overlap: :part },
-    Outlet { index: 1, overlap: :repeat },
+    Outlet { index: 3, slot: :same_time },
+    Outlet { index: 4, slot: :same_time },
+    Outlet { index: 2, slot: :overlapping },
+    Outlet { index: 1, slot: :other_time },
   ]
 }
 
@@ -43,26 +43,26 @@ test "repeats are those of the season in which the airing starts, though it ends
   ]
 
   expect outlets(last_night, airing, others)
-    == [Outlet { index: 2, overlap: :part }, Outlet { index: 0, overlap: :repeat }]
+    == [Outlet { index: 2, slot: :overlapping }, Outlet { index: 0, slot: :other_time }]
 }
 
 // The opened row has dates of its own, which don't decide where its season ends.
-fn listed_as(start: Str, dates: Str) -> Overlap? {
+fn listed_as(start: Str, dates: Str) -> Slot? {
   opened = Transmission {
     ..on(5875),
     airtime: airs("Fri", "2330", "0030", "2027-01-08..2027-01-08"),
   }
 
   other = Transmission { ..on(9410), airtime: airs("daily", start, "1300", dates) }
-  outlets(opened, friday, [other]).first()?.overlap
+  outlets(opened, friday, [other]).first()?.slot
 }
 
 test listed_as {
   "1200", "2027-01-01..2027-01-07" => none
-  "1200", "2027-01-08..2027-01-08" => :repeat
-  "0000", "2027-01-09..2027-01-09" => :part
-  "1200", "2027-01-09..2027-01-09" => :later
-  "1200", "2027-03-27..2027-12-31" => :later
+  "1200", "2027-01-08..2027-01-08" => :other_time
+  "0000", "2027-01-09..2027-01-09" => :overlapping
+  "1200", "2027-01-09..2027-01-09" => :later_in_season
+  "1200", "2027-03-27..2027-12-31" => :later_in_season
   "1200", "2027-03-28..2027-12-31" => none
 }
 
@@ -81,12 +81,13 @@ test "those that begin later come last, earliest first, and never on the opened 
 }
 
 test "a frequency carries the whole airing only if it misses no minute" {
-  expect overlap_with(friday, airs("Fri", "2330", "0030")) == :whole
-  expect overlap_with(friday, airs("Fri Sat", "0000", "2400")) == :whole
-  expect overlap_with(friday, airs("Fri", "2331", "0030")) == :part
-  expect overlap_with(friday, airs("Fri", "2300", "0029")) == :part
-  expect overlap_with(friday, airs("Fri", "2300", "2331")) == :part
-  expect overlap_with(friday, airs("Fri", "2300", "2330")) == :repeat
+  season_end = season.last_day_of(day_of(friday.from))
+  expect slot_of(airs("Fri", "2330", "0030"), friday, season_end) == :same_time
+  expect slot_of(airs("Fri Sat", "0000", "2400"), friday, season_end) == :same_time
+  expect slot_of(airs("Fri", "2331", "0030"), friday, season_end) == :overlapping
+  expect slot_of(airs("Fri", "2300", "0029"), friday, season_end) == :overlapping
+  expect slot_of(airs("Fri", "2300", "2331"), friday, season_end) == :overlapping
+  expect slot_of(airs("Fri", "2300", "2330"), friday, season_end) == :other_time
 }
 
 test "the same languages are the same program in any order, and some of them aren't" {
