@@ -237,9 +237,17 @@ pub fn parse_clock(text: Str) -> MinuteOfDay? {
   if hour < 24 and minute < 60 and minutes.size == 2 { Int(hour * 60 + minute) } else { none }
 }
 
-pub fn parse_end(text: Str) -> MinuteOfDay? {
-  if text == "2400" or text == "24:00" { 0 } else { parse_clock(text) }
+// It also reads a bare hour, such as 5 or 19, for text that the staff type themselves.
+pub fn parse_clock_or_hour(text: Str) -> MinuteOfDay? {
+  parse_clock(if text.size <= 2 { "{text}:00" } else { text })
 }
+
+pub fn parse_end(text: Str) -> MinuteOfDay? {
+  if is_end_of_day(text) { 0 } else { parse_clock(text) }
+}
+
+// Midnight may be written this way only where something ends.
+pub fn is_end_of_day(text: Str) -> Bool { text == "2400" or text == "24:00" }
 
 const day_names: [Str; 7] = ["Mon", "Tue", "Wed", "Thu", "Fri", "Sat", "Sun"]
 const day_separators = ascii_set(" ,/")

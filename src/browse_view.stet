@@ -3,8 +3,8 @@ import extra/term_ui as ui
 import extra/tui { Style }
 import ./app { App }
 import ./form { Field }
-import ./local_time
 import ./ranking { Candidate }
+import ./time_formats
 import ./wording { aim_text, when_text }
 
 // A column is shown if the list is at least `shown_from` cells wide.
@@ -55,7 +55,7 @@ fn candidate_panel(edit app: App) {
   total = app.transmissions.value.size.with_noun("transmission", "transmissions")
   ui.panel("{count} of {total}", height: :fill, () => {
     if app.uncovered_day is some(day) {
-      named = local_time.universal_day_text(day)
+      named = time_formats.universal_day_text(day)
       ui.text(
         "No loaded schedule covers {named} UTC, so broadcasts may be missing.",
         style: ui.theme().error,

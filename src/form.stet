@@ -7,9 +7,11 @@ import ./language { Guess }
 import ./local_time
 import ./place { Place }
 import ./ranking { Report }
+import ./time_formats
 import ./tuning { Tuning }
 import ./written_date
 import ./written_time { Converted, RoughTime, WrittenTime }
+import ./written_zone
 
 pub table Field | title: Str   | example: Str {
   frequency     | "Frequency"  | "9420, 9.4, 31m"
@@ -38,9 +40,9 @@ spec fn place_meant(form: Form) -> Place? { place.parse(try form.typed(:place)) 
 
 // The zone that was typed, or else the city's. With no zone and no place, it's UTC.
 spec fn zone_meant(form: Form) -> Zone? {
-  if form.typed(:zone) is some(typed) { return local_time.parse_zone(typed) }
-  if form.typed(:place) is none { return local_time.parse_zone("UTC") }
-  local_time.parse_zone(try (try place_meant(form)).zone_name)
+  if form.typed(:zone) is some(typed) { return written_zone.parse(typed) }
+  if form.typed(:place) is none { return written_zone.parse("UTC") }
+  written_zone.parse(try (try place_meant(form)).zone_name)
 }
 
 spec fn time_meant(form: Form) -> WrittenTime? { written_time.parse(try form.typed(:time)) }
@@ -296,14 +298,14 @@ fn Form.read_zone(self, listener: Place?, edit notes: Map<Field, Note>) -> Zone?
       :zone,
       edit notes,
       "try +5:30, UTC-3 or Asia/Tokyo",
-      local_time.parse_zone,
+      written_zone.parse,
       zone_name,
     )
   }
 
   name = if @typed(:place) is none { "UTC" } else { try (try listener).zone_name }
   notes[:zone] = :understood(name)
-  local_time.parse_zone(name) else panic("each city has a known zone")
+  written_zone.parse(name) else panic("each city has a known zone")
 }
 
 fn zone_name(named: Zone) -> Text { named.name() else panic("each zone that's read has a name") }
@@ -341,7 +343,7 @@ fn Form.read_date(self, today: Date?, edit notes: Map<Field, Note>) -> Date? {
     return none
   }
 
-  notes[:date] = :understood(local_time.date_text(date))
+  notes[:date] = :understood(time_formats.date_text(date))
   date
 }
 
@@ -431,21 +433,21 @@ fn roughly(
 
 fn minutes_note(heard: [Span], has_date: Bool) -> Note {
   times_note(heard.map(span => {
-    if has_date { local_time.universal_text(span.from) } else { airtime.clock_text(span.from) }
+    if has_date { time_formats.universal_text(span.from) } else { airtime.clock_text(span.from) }
   }))
 }
 
 fn hours_note(heard: [Span], has_date: Bool) -> Note {
   times_note(heard.map(span => {
-    if has_date { local_time.universal_hours_text(span) } else { span.hours_text() }
+    if has_date { time_formats.universal_hours_text(span) } else { span.hours_text() }
   }))
 }
 
 fn times_note(times: [Text]) -> Note { :understood("{Set.of(times).keys().join(" or ")} UTC") }
 
 fn week_note(today: Date) -> Note {
-  first = local_time.short_date_text(local_time.week_ending(today)[0])
-  :understood("any day from {first} to {local_time.short_date_text(today)}")
+  first = time_formats.short_date_text(local_time.week_ending(today)[0])
+  :understood("any day from {first} to {time_formats.short_date_text(today)}")
 }
 
 fn in_past_week(
@@ -494,6 +496,6 @@ fn whole_day(local_zone: Zone, date: Date, edit notes: Map<Field, Note>) -> List
     return []
   }
 
-  notes[:date] = :understood("all of {local_time.date_text(date)}")
+  notes[:date] = :understood("all of {time_formats.date_text(date)}")
   [span]
 }

@@ -1,52 +1,7 @@
-// The listener's clock and calendar, and their conversion to universal time.
+// Converts an exact time or a whole day from the listener's clock and calendar to universal time.
 import time { Date, TimeOfDay }
-import tzdata
 import zone { LocalTime, Zone }
 import ./airtime { Span }
-
-// Reads 19:30, 19.30, 1930, 19, 7:30pm or 7 pm.
-pub fn parse_time(typed: Str) -> TimeOfDay? {
-  text = typed.lower_ascii().replace(".", ":")
-  is_morning = text.ends_with("am")
-  is_afternoon = text.ends_with("pm")
-  digits = if is_morning or is_afternoon { text[..text.size - 2].trim() } else { text }
-  minutes = try airtime.parse_clock(if digits.size <= 2 { "{digits}:00" } else { digits })
-  hour = minutes / 60
-  if not is_morning and not is_afternoon { return TimeOfDay.of(hour, minutes % 60, 0) }
-  if hour < 1 or hour > 12 { return none }
-  TimeOfDay.of(hour % 12 + if is_afternoon { 12 } else { 0 }, minutes % 60, 0)
-}
-
-// Reads 2027-01-08 or 8 Jan 2027. It refuses 1/8/2027, which countries read differently.
-pub fn parse_date(typed: Str) -> Date? {
-  [day, month, year] = typed.words().list() else return Date.parse(typed)
-  if month.size < 3 or year.size != 4 { return none }
-  at = try time.month_names.find_where(name => name.lower_ascii().starts_with(month.lower_ascii()))
-  Date.of(try year.parse_digits(10), at + 1, try day.parse_digits(10))
-}
-
-// Reads UTC, an offset such as +5:30 or GMT-3, or a name such as Asia/Kolkata. It refuses
-// abbreviations, since IST and CST each name several zones and people write EST all year.
-pub fn parse_zone(typed: Str) -> Zone? {
-  if typed.contains("/") {
-    wanted = typed.replace(" ", "_")
-    names = tzdata.names()
-    return tzdata.load(try names.first_where(name => name.equals_no_case_ascii(wanted)))
-  }
-
-  text = typed.lower_ascii()
-  offset = (text.strip_prefix("utc") else text.strip_prefix("gmt") else text[..]).trim()
-  if offset.is_empty() { return utc() }
-  if offset[0] is not '+' | '-' { return none }
-  digits = offset[1..].trim()
-  minutes = try airtime.parse_clock(if digits.size <= 2 { "{digits}:00" } else { digits })
-  if minutes > 14 * 60 { return none }
-  name = "UTC{offset[..1]}{minutes / 60}:{(minutes % 60).zero_pad(2)}"
-  seconds = if offset[0] == '-' { minutes * -60 } else { minutes * 60 }
-  Zone.from_changes(zone.Offset { seconds, name }, []).named(name)
-}
-
-pub fn utc() -> Zone { Zone.new_utc().named("UTC") }
 
 // The zone library's proofs leave out the years 0 and 9999, and a day ends on the next date.
 pub spec fn is_ordinary(date: Date) -> Bool { 0 < date.year < 9998 }
@@ -195,28 +150,3 @@ pub fn minute_of(moment: Moment) -> Int {
 
   moment.ms().floor_div(60_000)
 }
-
-// Such as "Sat 9 Jan 0015".
-pub fn universal_text(minute: Int) -> Text {
-  zone.format("%a %-d %b %H%M", Moment.from_ms(minute * 60_000))
-}
-
-// Such as "Sat 0000-0100".
-pub fn universal_hours_text(span: Span) -> Text {
-  "{zone.format("%a", Moment.from_ms(span.from * 60_000))} {span.hours_text()}"
-}
-
-// Such as "Sat 24 Oct 2026".
-pub fn universal_day_text(day: Int) -> Text {
-  zone.format("%a %-d %b %Y", Moment.from_ms(day * 86_400_000))
-}
-
-// Such as "10 Jan".
-pub fn day_and_month_text(day: Int) -> Text {
-  zone.format("%-d %b", Moment.from_ms(day * 86_400_000))
-}
-
-// Such as "Fri 1 Jan".
-pub fn short_date_text(date: Date) -> Text { zone.format("%a %-d %b", date.start_of_day()) }
-
-pub fn date_text(date: Date) -> Text { zone.format("%A %-d %B %Y", date.start_of_day()) }

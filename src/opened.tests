@@ -1,5 +1,6 @@
 import ./fixtures { airs, instant, minute, now, on }
 import ./form { Form }
+import ./time_formats
 
 fn opened(airtime: Airtime, heard: [Span], is_undated: Bool = false) -> Opened {
   transmissions = [Transmission { ..on(9420), airtime }]
@@ -14,7 +15,7 @@ fn opened(airtime: Airtime, heard: [Span], is_undated: Bool = false) -> Opened {
 // Returns when the airing that's shown starts, and when the timeline does.
 fn shown(airtime: Airtime, heard: [Span], is_undated: Bool = false) -> Text {
   found = opened(airtime, heard, is_undated)
-  "{local_time.universal_text(found.airing.from)}, {local_time.universal_text(found.window.from)}"
+  "{time_formats.universal_text(found.airing.from)}, {time_formats.universal_text(found.window.from)}"
 }
 
 // Berlin's clocks showed 2:30 at both of these.
@@ -96,7 +97,7 @@ fn shown_for_rough(hours: Str, time: Str, date: Str) -> Text {
   transmissions = [Transmission { ..on(9420), airtime: airs(days, start, end) }]
   report = Form { texts: ["", "", time, date, "New York", ""] }.read([], now).report
   found = Opened.new(ranking.rank(report, transmissions)[0], transmissions, report, now)
-  "{local_time.universal_text(found.airing.from)}, {local_time.universal_text(found.window.from)}"
+  "{time_formats.universal_text(found.airing.from)}, {time_formats.universal_text(found.window.from)}"
 }
 
 test shown_for_rough {

@@ -3,10 +3,10 @@
 import extra/term_ui as ui
 import extra/tui { Style }
 import ./app { App }
-import ./local_time
 import ./opened { Opened }
 import ./related { Outlet, Slot }
 import ./schedule { Transmission }
+import ./time_formats
 import ./timeline_view
 import ./wording
 
@@ -25,7 +25,7 @@ fn summary(transmission: Transmission, opened: Opened) {
   ui.panel("{transmission.khz} kHz, {transmission.station}", padding: (1, 0), () => {
     ui.label("{transmission.program}, in {transmission.language}", style: Style { bold: true })
     ui.label(
-      "{airtime.hours_text()} UTC {airtime.days_text()} in {airtime.season.name}, nearest {local_time.universal_text(opened.airing.from)}"
+      "{airtime.hours_text()} UTC {airtime.days_text()} in {airtime.season.name}, nearest {time_formats.universal_text(opened.airing.from)}"
     )
     ui.label(
       "From {transmission.site} ({transmission.location.text()}), beam {transmission.beam.text()}"
@@ -57,6 +57,6 @@ fn slot_text(other: Transmission, slot: Slot) -> Text {
     :same_time => "same time"
     :overlapping => "overlaps"
     :other_time => "other time"
-    :later_in_season => "from {local_time.day_and_month_text(other.airtime.season.first_day)}"
+    :later_in_season => "from {time_formats.day_and_month_text(other.airtime.season.first_day)}"
   }
 }

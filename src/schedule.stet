@@ -2,7 +2,6 @@
 import ./airtime { Airtime }
 import ./beam { Beam, Point }
 import ./language
-import ./repeats
 import ./season
 import ./sheet { Mistake, Sheet }
 

@@ -3,9 +3,9 @@ import extra/term_ui as ui
 import extra/tui { Run, Style }
 import ./airtime { Airtime, Span }
 import ./app { App }
-import ./local_time
 import ./opened { Opened, timeline_hours }
 import ./schedule { Transmission }
+import ./time_formats
 
 // Each of these divides an hour into whole minutes.
 const cells_in_an_hour = [30, 20, 12, 6]
@@ -17,7 +17,7 @@ const scrollbar_width = 2
 data Scale { window: Span, cell_minutes: Int, name_width: Size, marked: List<Span> }
 
 pub fn show(app: App, opened: Opened) {
-  title = "Neighboring channels, from {local_time.universal_text(opened.window.from)} UTC"
+  title = "Neighboring channels, from {time_formats.universal_text(opened.window.from)} UTC"
   ui.panel(title, height: :fill, () => ui.with_size((columns, _) => {
     scale = Scale.new(opened, columns)
     chart_row(scale, "", ruler(scale), Style { bold: true })

@@ -1,7 +1,6 @@
 // A date as a listener writes it, which may leave out the year, or give only the weekday.
 import time { Date }
 import zone
-import ./local_time
 
 // Monday is 1.
 pub type Weekday = Int where 1 <= it <= 7
@@ -15,25 +14,40 @@ const weekday_names: [Str; 7] = [
   "Monday", "Tuesday", "Wednesday", "Thursday", "Friday", "Saturday", "Sunday",
 ]
 
+// It has every day that any year has.
+const leap_year = 2000
+
 // Reads Friday, 8 Jan, 8 Jan 2027 or 2027-01-08. A weekday may come before any of the dates.
 pub fn parse(typed: Str) -> WrittenDate? {
   words = typed.words().list()
-  weekday = parse_weekday(try words.first()) else return WrittenDate { day: try parse_day(words) }
+  weekday = number_of(try words.first(), weekday_names)
+    else return WrittenDate { day: try parse_day(words) }
   if words.size == 1 { return WrittenDate { day: :weekday(weekday) } }
   WrittenDate { day: try parse_day(words[1..]), weekday }
 }
 
-fn parse_weekday(word: Str) -> Weekday? {
-  if word.size < 3 { return none }
-  1 + try weekday_names.find_where(name => name.lower_ascii().starts_with(word.lower_ascii()))
+// It refuses 1/8/2027, which countries read differently.
+fn parse_day(words: [Str]) -> Day? {
+  match words {
+    [iso_date] => :full(try Date.parse(iso_date))
+    [day, month, year] if year.size == 4 =>
+      :full(try parse_in_year(day, month, try year.parse_digits(10)))
+    [day, month] => {
+      date = try parse_in_year(day, month, leap_year)
+      :yearless(date.month, date.day)
+    }
+    else => none
+  }
 }
 
-fn parse_day(words: [Str]) -> Day? {
-  [day, month] = words else return some(:full(try local_time.parse_date(words.join(" "))))
+fn parse_in_year(day: Str, month: Str, year: Int) -> Date? {
+  Date.of(year, try number_of(month, time.month_names), try day.parse_digits(10))
+}
 
-  // A leap year has every day that any year has.
-  date = try local_time.parse_date("{day} {month} 2000")
-  :yearless(date.month, date.day)
+// Finds a name by three or more of its first letters, and counts from 1.
+fn number_of(word: Str, names: [Str]) -> Int? {
+  if word.size < 3 { return none }
+  1 + try names.find_where(name => name.lower_ascii().starts_with(word.lower_ascii()))
 }
 
 spec fn is_such_a_day(date: Date, day: Day) -> Bool {

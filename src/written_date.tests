@@ -21,6 +21,13 @@ test meant {
   "Fri 8 Jan", "2027-01-07"      => "8 Jan 2026 is a Thursday"
 }
 
+test "dates are read only if they can't be misread" {
+  expect parse(each("2027-01-08", "8 Jan 2027", "08 JANUARY 2027"))?.date(none)
+    == Date.of(2027, 1, 8)
+  expect parse(each("1/8/2027", "8 Ju 2027", "8 Jan 27", "30 Feb 2027")) is none
+  expect parse("8 Jan") == WrittenDate { day: :yearless(1, 8) }
+}
+
 test "what isn't a day is refused" {
   expect parse(each("", "Fr", "Fridays", "Fri Sat", "Fri 8", "8 Jan Fri", "Jan", "8 Ju")) is none
   expect parse(each("30 Feb", "31 Apr", "0 Jan", "Mon 29 Feb 2027", "8 Jan 27", "1/8")) is none

@@ -40,24 +40,19 @@ pub fn parse(typed: Str) -> WrittenTime? {
     return some(:rough(try parse_range(start.trim(), end.trim())))
   }
 
-  starts = clock_readings(typed)
-  if starts.size == 2 {
-    return some(:rough(RoughTime { kind: :am_or_pm, starts, length: 1 }))
+  starts = try parse_time(typed)
+  if starts is [minute] {
+    return some(:exact(TimeOfDay.from_ms_since_midnight(minute * 60_000)))
   }
 
-  :exact(try local_time.parse_time(typed))
+  :rough(RoughTime { kind: :am_or_pm, starts, length: 1 })
 }
 
 // Readings of an end are 12 hours apart, so all that last less than that are equally long.
 fn parse_range(first: Str, last: Str) -> RoughTime? {
-  ends: List<MinuteOfDay> = if last == "2400" or last == "24:00" {
-    [0]
-  } else {
-    clock_readings(last)
-  }
-
+  ends: List<MinuteOfDay> = if airtime.is_end_of_day(last) { [0] } else { try parse_time(last) }
   var starts = List<MinuteOfDay>(), length: Length? = none
-  for start in clock_readings(first) {
+  for start in try parse_time(first) {
     for end in ends {
       if airtime.length_between(start, end) >= half_day { continue }
       starts.push(start)
@@ -68,15 +63,26 @@ fn parse_range(first: Str, last: Str) -> RoughTime? {
   RoughTime { kind: :range, length: try length, starts }
 }
 
-// An hour from 1 to 12 is both am and pm, unless it says which or is written as only a 24-hour
-// clock would be.
-fn clock_readings(typed: Str) -> List<MinuteOfDay> {
-  clock = local_time.parse_time(typed) else return []
-  minute = clock.hour * 60 + clock.minute
-  says_which = typed.lower_ascii().ends_with("m")
-  is_four_digits = typed.size == 4 and typed.bytes.all(byte => byte.is_digit())
-  if clock.hour > 12 or says_which or is_four_digits or typed.starts_with("0") { return [minute] }
-  [minute % half_day, minute % half_day + half_day]
+// Reads 19:30, 19.30, 1930, 19, 7:30pm or 7 pm, and returns each minute that it may be. An hour
+// from 1 to 12 is both am and pm, unless it says which or is written as only a 24-hour clock would
+// be.
+fn parse_time(typed: Str) -> List<MinuteOfDay>? {
+  text = typed.lower_ascii().replace(".", ":")
+  if text.strip_suffix("am") is some(digits) { return [try parse_twelve_hour(digits.trim())] }
+  if text.strip_suffix("pm") is some(digits) {
+    return [half_day + try parse_twelve_hour(digits.trim())]
+  }
+
+  // 08:45 and 1030 are on the 24-hour clock.
+  may_be_twelve_hour = not text.starts_with("0") and (text.size <= 2 or text.has(':'))
+  if may_be_twelve_hour and parse_twelve_hour(text) is some(am) { return [am, am + half_day] }
+  [try airtime.parse_clock_or_hour(text)]
+}
+
+// Returns the minutes since 12 o'clock, or none unless its hour is from 1 to 12.
+fn parse_twelve_hour(digits: Str) -> MinuteOfDay? {
+  minute = try airtime.parse_clock_or_hour(digits)
+  if 1 <= minute / 60 <= 12 { minute % half_day } else { none }
 }
 
 // Whether the time that's `at` minutes after the date's midnight gives that universal minute, when

@@ -1,4 +1,36 @@
 import ./airtime { clock_text }
+import ./written_zone
+
+fn times_in(typed: Str) -> Text? {
+  (try parse_time(typed)).map(minute => clock_text(minute)).join(" or ")
+}
+
+test times_in {
+  "19:30"   => "1930"
+  "19.30"   => "1930"
+  "1930"    => "1930"
+  "7"       => "0700 or 1900"
+  "7:30 PM" => "1930"
+  "12am"    => "0000"
+  "12:15pm" => "1215"
+  "1am"     => "0100"
+  "13pm"    => none
+  "0am"     => none
+  "pm"      => none
+  "24:00"   => none
+}
+
+test "every minute of the day is read, on a 12-hour clock or a 24-hour one" {
+  for at in 0..1440 {
+    (hour, minutes) = (at / 60, (at % 60).zero_pad(2))
+    half = if hour < 12 { "am" } else { "pm" }
+    only: List<MinuteOfDay> = [at]
+    both: List<MinuteOfDay> = [at % 720, at % 720 + 720]
+    expect parse_time("{hour}:{minutes}") == if 1 <= hour <= 12 { both } else { only }
+    expect parse_time("{hour.zero_pad(2)}{minutes}") == only
+    expect parse_time("{(hour + 11) % 12 + 1}:{minutes}{half}") == only
+  }
+}
 
 fn read_as(typed: Str) -> Text? {
   match try parse(typed) {
@@ -59,7 +91,7 @@ test "a range is refused unless it has two ends, and lasts from a minute to unde
 // Returns the readings on one date, with a plus between the spans of each.
 fn readings_in(zone_name: Str, date: Str, typed: Str) -> Text? {
   :rough(rough) = try parse(typed) else return none
-  converted = try rough.convert(try local_time.parse_zone(zone_name), [try Date.parse(date)])
+  converted = try rough.convert(try written_zone.parse(zone_name), [try Date.parse(date)])
   converted.readings.map(spans => spans.map(span => span.hours_text()).join("+")).join(" or ")
 }
 
