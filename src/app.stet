@@ -1,7 +1,7 @@
 // The state of the interface, and what the user can do to it. It knows nothing about the screen.
 import time { Date }
 import ./airtime { Airtime, Span, day_of, has_minute, is_airing }
-import ./form { Field, Form, Reading }
+import ./form { Field, Form, ParsedForm }
 import ./local_time
 import ./opened { Opened }
 import ./ranking { Candidate, Report }
@@ -15,7 +15,7 @@ pub type App {
   // Our station's names, as the schedules spell them. It's empty if the staff gave none.
   ours: List<Text>,
   pub readonly form: Form = Form {},
-  pub readonly reading: Reading = Reading {},
+  pub readonly parsed: ParsedForm = ParsedForm {},
   // When the form was last read, which decides what "today" is.
   read_at: ProofOnly<Moment> = proof_only(Moment.epoch()),
   pub readonly candidates: Frozen<List<Candidate>>,
@@ -25,12 +25,12 @@ pub type App {
   pub readonly opened: Opened? = none,
 }
   // **Converted first.** The list is always the ranking for the form's time, in universal time.
-  claim form.is_converted(@reading.report.heard, @form, @read_at)
-  claim @candidates.value == ranking.rank(@reading.report, @transmissions.value, @ours)
-  claim form.has_details(@reading.report, @form, @languages.value)
-  claim form.is_all_noted(@reading, @form)
+  claim form.is_converted(@parsed.report.heard, @form, @read_at)
+  claim @candidates.value == ranking.rank(@parsed.report, @transmissions.value, @ours)
+  claim form.has_details(@parsed.report, @form, @languages.value)
+  claim form.is_all_noted(@parsed, @form)
   claim is_in_dial_order(@transmissions.value)
-  claim is_latest_uncovered(@uncovered_day, @transmissions.value, @reading.report.heard)
+  claim is_latest_uncovered(@uncovered_day, @transmissions.value, @parsed.report.heard)
 
   // **A letter is days old.** With a time and no date, whatever fits the report and was on at that
   // local time on any of the seven days is listed as on the air.
@@ -40,7 +40,7 @@ pub type App {
         ranking.lists_all_on_at(
           @candidates.value,
           local_time.minute_of(moment),
-          @reading.report,
+          @parsed.report,
           @transmissions.value,
         )
       }
@@ -50,8 +50,8 @@ pub type App {
   // **Rough times.** Whatever fits the report, and was on in any minute that its time and date may
   // mean, is listed as on the air, which it shows as "on air" or "partly on".
   claim every minute: Int {
-    if form.may_roughly_mean(minute, @form, @read_at) or has_minute(@reading.report.heard, minute) {
-      ranking.lists_all_on_at(@candidates.value, minute, @reading.report, @transmissions.value)
+    if form.may_roughly_mean(minute, @form, @read_at) or has_minute(@parsed.report.heard, minute) {
+      ranking.lists_all_on_at(@candidates.value, minute, @parsed.report, @transmissions.value)
     }
   }
 
@@ -84,7 +84,7 @@ spec fn is_latest_uncovered(named: Int?, transmissions: [Transmission], heard: [
 // time after starting on a day that no loaded schedule covers, the list warns.
 pub proof fn a_missing_schedule_is_noticed(app: App, missing: Airtime, airing: Span) {
   require is_airing(missing, airing)
-  require any span in app.reading.report.heard { airing.from < span.to and span.from < airing.to }
+  require any span in app.parsed.report.heard { airing.from < span.to and span.from < airing.to }
   require not is_covered(airing.from.floor_div(1440), app.transmissions.value)
 
   claim app.uncovered_day is not none
@@ -135,19 +135,19 @@ pub fn App.set_field(edit self, field: Field, text: Str, now: Moment) {
   if text == @form.texts[Int(field)] { return }
   var typed = copy @form
   typed.texts[Int(field)] = text
-  reading = typed.read(@languages.value, now)
-  @rank(typed, reading, proof_only(now))
+  parsed = typed.read(@languages.value, now)
+  @rank(typed, parsed, proof_only(now))
 }
 
-pub fn App.clear_form(edit self) { @rank(Form {}, Reading {}, @read_at) }
+pub fn App.clear_form(edit self) { @rank(Form {}, ParsedForm {}, @read_at) }
 
 pub fn App.open(edit self, now: Moment) {
   claim if @candidates.value.get(@selected) is some(chosen) {
-    @opened == Opened.new(chosen, @transmissions.value, @reading.report, now)
+    @opened == Opened.new(chosen, @transmissions.value, @parsed.report, now)
   }
 
   candidate = @candidates.value.get(@selected) else return
-  @opened = Opened.new(candidate, @transmissions.value, @reading.report, now)
+  @opened = Opened.new(candidate, @transmissions.value, @parsed.report, now)
 }
 
 pub fn App.move_timeline(edit self, hours: Int) {
@@ -156,27 +156,27 @@ pub fn App.move_timeline(edit self, hours: Int) {
 
 pub fn App.close(edit self) { @opened = none }
 
-fn App.rank(edit self, take typed: Form, take reading: Reading, now: ProofOnly<Moment>) {
-  proved require form.is_converted(reading.report.heard, typed, now)
-  proved require form.has_details(reading.report, typed, @languages.value)
-  proved require form.is_all_noted(reading, typed)
+fn App.rank(edit self, take typed: Form, take parsed: ParsedForm, now: ProofOnly<Moment>) {
+  proved require form.is_converted(parsed.report.heard, typed, now)
+  proved require form.has_details(parsed.report, typed, @languages.value)
+  proved require form.is_all_noted(parsed, typed)
 
-  @uncovered_day = latest_uncovered(@transmissions.value, reading.report.heard)
-  (@form, @reading, @read_at) = (typed, reading, now)
-  @candidates = Frozen.of(ranking.rank(@reading.report, @transmissions.value, @ours))
+  @uncovered_day = latest_uncovered(@transmissions.value, parsed.report.heard)
+  (@form, @parsed, @read_at) = (typed, parsed, now)
+  @candidates = Frozen.of(ranking.rank(@parsed.report, @transmissions.value, @ours))
   @selected = 0
 
   prove every date: Date {
     every moment: Moment {
       if form.is_in_past_week(moment, date, @form, @read_at) {
-        @reading.report.heard.has(Span {
+        @parsed.report.heard.has(Span {
           from: local_time.minute_of(moment),
           to: local_time.minute_of(moment) + 1,
         })
       }
     }
   } by {
-    form.the_past_week_is_heard(@reading.report.heard, moment, date, @form, @read_at)
+    form.the_past_week_is_heard(@parsed.report.heard, moment, date, @form, @read_at)
   }
 }
 

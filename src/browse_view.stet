@@ -42,7 +42,7 @@ fn field_row(edit app: App, field: Field, now: Moment) {
       ui.text_input(field.name, edit text, placeholder: "e.g. {field.example}", width: :fixed(22))
     app.set_field(field, text, now)
     if is_entered { app.open(now) }
-    match app.reading.notes.get(field) {
+    match app.parsed.notes.get(field) {
       some(:understood(note)) => ui.label(note, style: Style { color: :green }, width: :fill)
       some(:problem(note)) => ui.label("Not used: {note}", style: ui.theme().error, width: :fill)
       none => ui.spacer()

@@ -1,22 +1,22 @@
 import ./clock_model { Night, unambiguous_time }
 import ./fixtures { instant, minute, noon_on, now }
 
-fn reading(typed: [(Field, Str)], typed_at: Moment = now) -> Reading {
+fn parsed(typed: [(Field, Str)], typed_at: Moment = now) -> ParsedForm {
   var form = Form {}
   for (field, text) in typed { form.texts[Int(field)] = text }
   form.read(["english"], typed_at)
 }
 
 test "a blank form is an empty report" {
-  blank = reading([(each(Field.all), " ")])
+  blank = parsed([(each(Field.all), " ")])
   expect blank.report == Report {}
     and blank.notes == Map.of_pairs([(Field.zone, Note.understood("UTC"))])
 }
 
 test "every field that can't be read is flagged and left out" {
   field = each(Field.all)
-  expect reading([(field, "?")]).notes.get(field) is some(:problem(_))
-  expect reading([(field, "?")]).report == Report {}
+  expect parsed([(field, "?")]).notes.get(field) is some(:problem(_))
+  expect parsed([(field, "?")]).report == Report {}
 }
 
 test "a day or a year with a sign is refused" {
@@ -29,7 +29,7 @@ test "a day or a year with a sign is refused" {
     "+202-01-08",
     "2027-01-+8",
   )
-  signed = reading([(:date, date.replace("+", each("+", "-")))])
+  signed = parsed([(:date, date.replace("+", each("+", "-")))])
   expect signed.notes.get(:date) == some(:problem("try Friday, 5 Jan or 8 Jan 2027"))
   expect signed.report == Report {}
 }
@@ -42,16 +42,16 @@ fn daily_from(first: Str) -> List<Span> {
 }
 
 test "a time with no date is on the listener's today, or any of their six days before" {
-  expect reading([(:time, "04:00")]).report
+  expect parsed([(:time, "04:00")]).report
     == Report { heard: daily_from("2027-01-01 04:00"), is_undated: true }
-  tokyo = reading([(:time, "04:00"), (:zone, "Asia/Tokyo")])
+  tokyo = parsed([(:time, "04:00"), (:zone, "Asia/Tokyo")])
   expect tokyo.report.heard == daily_from("2027-01-01 19:00")
   expect tokyo.notes.get(:date) == some(:understood("any day from Sat 2 Jan to Fri 8 Jan"))
 }
 
 // Berlin's clocks showed 2:30 twice on 25 October 2026, and skipped it on 28 March 2027.
 fn undated_note(today: Str) -> Note? {
-  reading([(:time, "02:30"), (:place, "Berlin")], noon_on(today)).notes.get(:time)
+  parsed([(:time, "02:30"), (:place, "Berlin")], noon_on(today)).notes.get(:time)
 }
 
 test undated_note {
@@ -65,14 +65,14 @@ test undated_note {
 }
 
 test "a date with no time is the listener's whole day" {
-  expect reading([(:date, "2027-01-08"), (:zone, "+9")]).report.heard
+  expect parsed([(:date, "2027-01-08"), (:zone, "+9")]).report.heard
     == [Span { from: minute("2027-01-07 15:00"), to: minute("2027-01-08 15:00") }]
 }
 
 const noon = noon_on("2027-01-07")
 
 fn date_note(date: Str, city: Str) -> Note? {
-  reading([(:time, "19:00"), (:date, date), (:place, city)], noon).notes.get(:date)
+  parsed([(:time, "19:00"), (:date, date), (:place, city)], noon).notes.get(:date)
 }
 
 // It's already Friday in Auckland.
@@ -90,45 +90,45 @@ test date_note {
 
 test "a weekday or a date with no year counts as the full date, with a time or without" {
   others: List<(Field, Str)> = [(Field.time, each("", "19:00")), (Field.place, "New York")]
-  expect reading(others + [(Field.date, each("Tue", "5 Jan", "Tuesday 5 Jan"))])
-    == reading(others + [(Field.date, "2027-01-05")])
+  expect parsed(others + [(Field.date, each("Tue", "5 Jan", "Tuesday 5 Jan"))])
+    == parsed(others + [(Field.date, "2027-01-05")])
 }
 
 test "a date whose weekday is wrong isn't used, and nor is its time" {
-  expect reading([(:time, each("", "19:00")), (:date, "Sat 8 Jan 2027")]).report == Report {}
+  expect parsed([(:time, each("", "19:00")), (:date, "Sat 8 Jan 2027")]).report == Report {}
 }
 
 test "a time isn't matched if it can't be converted" {
-  unconverted = reading([(:time, "19:00"), (each(Field.date, :place, :zone), "?")])
+  unconverted = parsed([(:time, "19:00"), (each(Field.date, :place, :zone), "?")])
   expect unconverted.report.heard.is_empty() and unconverted.notes.get(:time) is some(:problem(_))
 }
 
 test "a date isn't matched if it can't be converted" {
-  unconverted = reading([(:date, "2011-12-30"), (:place, each("?", "40.7N 74W", "Apia"))])
+  unconverted = parsed([(:date, "2011-12-30"), (:place, each("?", "40.7N 74W", "Apia"))])
   expect unconverted.report.heard.is_empty() and unconverted.notes.get(:date) is some(:problem(_))
 }
 
 test "a zone that can't be read isn't replaced by the city's" {
-  expect reading([(:time, "19:15"), (:place, "New York"), (:zone, "EST")]).report.heard.is_empty()
+  expect parsed([(:time, "19:15"), (:place, "New York"), (:zone, "EST")]).report.heard.is_empty()
 }
 
 test "a city gives its zone unless one is typed, and a bare position gives none" {
   evening: List<(Field, Str)> = [(Field.time, "19:15"), (Field.date, "2027-01-08")]
   in_city = evening + [(Field.place, "New York")]
-  expect reading(in_city).report.heard == [instant("2027-01-09 00:15")]
-  expect reading(in_city + [(Field.zone, "UTC")]).report.heard == [instant("2027-01-08 19:15")]
-  expect reading(evening + [(Field.place, "40.7N 74W")]).report.heard.is_empty()
+  expect parsed(in_city).report.heard == [instant("2027-01-09 00:15")]
+  expect parsed(in_city + [(Field.zone, "UTC")]).report.heard == [instant("2027-01-08 19:15")]
+  expect parsed(evening + [(Field.place, "40.7N 74W")]).report.heard.is_empty()
 }
 
 test "a time that happened twice or was skipped is tried at both of its universal times" {
   (date, shown) = each(("2026-10-25", "Sun 25 Oct"), ("2027-03-28", "Sun 28 Mar"))
-  berlin = reading([(:time, "02:30"), (:date, date), (:place, "Berlin")])
+  berlin = parsed([(:time, "02:30"), (:date, date), (:place, "Berlin")])
   expect berlin.report.heard == [instant("{date} 00:30"), instant("{date} 01:30")]
   expect berlin.notes.get(:time) == some(:understood("{shown} 0030 or {shown} 0130 UTC"))
 }
 
 fn time_note(time: Str, date: Str, city: Str) -> Note? {
-  reading([(:time, time), (:date, date), (:place, city)], noon).notes.get(:time)
+  parsed([(:time, time), (:date, date), (:place, city)], noon).notes.get(:time)
 }
 
 test time_note {
@@ -151,7 +151,7 @@ test time_note {
 }
 
 test "a time that runs off the end of the calendar is flagged, and so is its date" {
-  last_night = reading([(:time, "night"), (:date, "9999-12-31")])
+  last_night = parsed([(:time, "night"), (:date, "9999-12-31")])
   expect last_night.report == Report {}
     and last_night.notes.get(each(Field.time, :date)) is some(:problem(_))
 }
@@ -169,14 +169,14 @@ test "each minute beside a clock change is converted as a plain clock would, dat
     expected = clocks.minutes_meant(day, hour, 0)
     undated: List<(Field, Str)> = [(Field.place, night.city), (Field.time, unambiguous_time(hour))]
     dated = undated + [(Field.date, "{Date.from_day_number(day)}")]
-    expect minutes_in(reading(dated).report.heard) == expected
+    expect minutes_in(parsed(dated).report.heard) == expected
 
     // The week is the same from the listener's first minute of today to their last.
     for days_later in [0, 3, 6, 7] {
       today = clocks.minutes_meant(day + days_later, none, 0)
       week = clocks.minutes_meant(none, hour, today[0])
       for typed_at in [today[0], today[today.size - 1]] {
-        expect minutes_in(reading(undated, Moment.from_ms(typed_at * 60_000)).report.heard) == week
+        expect minutes_in(parsed(undated, Moment.from_ms(typed_at * 60_000)).report.heard) == week
       }
     }
   }
@@ -186,13 +186,13 @@ test "each whole day beside a clock change has the minutes that a plain clock gi
   night = each(Night.all)
   clocks = night.clocks()
   day = clocks.shown_at(clocks.change) / 1440 + each(-1, 0, 1)
-  all_day = reading([(:place, night.city), (:date, "{Date.from_day_number(day)}")])
+  all_day = parsed([(:place, night.city), (:date, "{Date.from_day_number(day)}")])
   expect minutes_in(all_day.report.heard) == clocks.minutes_meant(day, none, 0)
 }
 
 test "the ends of the calendar are read" {
   date = each("0000-01-01", "9999-12-31")
-  ends = reading([
+  ends = parsed([
     (:date, date),
     (:time, each("0:00", "23:59")),
     (:zone, each("+14", "-12", "Asia/Tokyo")),
@@ -202,5 +202,5 @@ test "the ends of the calendar are read" {
 
 test "any text in any field is noted" (field: Field, text: Text) {
   is_typed = not unicode.trim(text).is_empty()
-  expect reading([(field, text)]).notes.has(field) == (is_typed or field == :zone)
+  expect parsed([(field, text)]).notes.has(field) == (is_typed or field == :zone)
 }

@@ -111,7 +111,7 @@ test "a rough time and date agree with a plain model, in the list and when they'
     rough = rough_time(wording, wall % 1440, length)
     app.set_field(:time, rough.typed, typed_at)
     readings = readings_of(rough, days, clocks)
-    report = app.reading.report
+    report = app.parsed.report
     expect report.rough?.readings.map(spans => written_time.minutes_of(spans)) == readings
     expect written_time.minutes_of(report.heard) == Set.of(readings.join([])).keys().sorted()
     for at, minutes in airing_minutes {
