@@ -9,10 +9,12 @@ import ./language { Guess }
 import ./local_time
 import ./place { Place }
 import ./ranking { Report }
+import ./rough_time { Converted }
+import ./stated_time { RoughTime, WrittenTime }
 import ./time_formats
 import ./tuning { Tuning }
 import ./written_date
-import ./written_time { Converted, RoughTime, WrittenTime }
+import ./written_time
 import ./written_zone
 
 pub table Field | title: Str   | example: Str {
@@ -240,13 +242,13 @@ fn roughly(
       and changes_only([:time], old notes, notes)
       and every minute: Int {
         has_minute(result.heard, minute)
-          == any date in dates { written_time.may_mean(minute, rough, local_zone, date) }
+          == any date in dates { rough_time.may_mean(minute, rough, local_zone, date) }
       }
   }
 
   claim changes_only([:time, :date], old notes, notes)
 
-  converted = rough.convert(local_zone, dates) else {
+  converted = rough_time.convert(rough, local_zone, dates) else {
     notes[:time] = :problem("it runs past the year 9999")
     notes[:date] = :problem("it runs past the year 9999")
     return When {}

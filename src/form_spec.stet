@@ -72,7 +72,7 @@ spec fn converts_rough(
 
   every minute: Int {
     has_minute(heard, minute) == any date: Date {
-      may_be_on(date, form, today) and written_time.may_mean(minute, rough, local_zone, date)
+      may_be_on(date, form, today) and rough_time.may_mean(minute, rough, local_zone, date)
     }
   }
 }
@@ -89,7 +89,7 @@ pub spec fn may_roughly_mean(minute: Int, form: Form, now: Moment) -> Bool {
     if may_be_on(date, form, today) { local_time.is_ordinary(date) }
   })
     and any date: Date {
-      may_be_on(date, form, today) and written_time.may_mean(minute, rough, local_zone, date)
+      may_be_on(date, form, today) and rough_time.may_mean(minute, rough, local_zone, date)
     }
 }
 

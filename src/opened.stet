@@ -3,9 +3,9 @@ import ./airtime { Airtime, Span, is_airing, minutes_apart }
 import ./local_time
 import ./ranking { Candidate, Report }
 import ./related { Outlet }
+import ./rough_time { Converted, minutes_of }
 import ./schedule { Transmission }
 import ./timing
-import ./written_time { Converted, minutes_of }
 
 pub const timeline_hours = 4
 

@@ -2,10 +2,10 @@
 import ./airtime { Span, airs_during, has_minute }
 import ./beam { Aim, Point }
 import ./language { Guess, Likeness }
+import ./rough_time { Converted }
 import ./schedule { Transmission }
 import ./timing { Absence, Timing }
 import ./tuning { Reach, Tuning }
-import ./written_time { Converted }
 
 // A detail that the listener didn't give rules nothing out, and costs no points.
 pub data Report {

@@ -3,9 +3,9 @@ import time { Date }
 import zone
 import ./app { App }
 import ./clock_model { Clocks, NearChange, Night }
+import ./rough_time
 import ./schedule
 import ./schedule_model { Rows, World, minutes_on, schedule_text }
-import ./written_time
 
 // The ways to write a rough time. `either_range` has no am or pm, and `exact_range` ends in one.
 type Wording = hour | either_range | exact_range | morning | afternoon | evening | night
@@ -112,8 +112,8 @@ test "a rough time and date agree with a plain model, in the list and when they'
     app.set_field(:time, rough.typed, typed_at)
     readings = readings_of(rough, days, clocks)
     report = app.parsed.report
-    expect report.rough?.readings.map(spans => written_time.minutes_of(spans)) == readings
-    expect written_time.minutes_of(report.heard) == Set.of(readings.join([])).keys().sorted()
+    expect report.rough?.readings.map(spans => rough_time.minutes_of(spans)) == readings
+    expect rough_time.minutes_of(report.heard) == Set.of(readings.join([])).keys().sorted()
     for at, minutes in airing_minutes {
       verdicts =
         readings.filter_map(reading => verdict(minutes, reading, rough, dating is not :undated))

@@ -1,6 +1,6 @@
 // How a transmission's airtime compares with when the listener was listening.
 import ./airtime { Airtime, Length, Span, airs_during, day_minutes }
-import ./written_time { Converted }
+import ./rough_time { Converted }
 
 // This covers a clock that's an hour out, in a letter that rounds to the half hour.
 pub const longest_gap = 90
