@@ -25,12 +25,12 @@ pub type App {
   pub readonly opened: Opened? = none,
 }
   // **Converted first.** The list is always the ranking for the form's time, in universal time.
-  claim form.is_converted(@parsed.report.heard, @form, @read_at)
+  claim form.is_converted(@parsed.report.heard(), @form, @read_at)
   claim @candidates.value == ranking.rank(@parsed.report, @transmissions.value, @ours)
   claim form.has_details(@parsed.report, @form, @languages.value)
   claim form.is_all_noted(@parsed, @form)
   claim is_in_dial_order(@transmissions.value)
-  claim is_latest_uncovered(@uncovered_day, @transmissions.value, @parsed.report.heard)
+  claim is_latest_uncovered(@uncovered_day, @transmissions.value, @parsed.report.heard())
 
   // **A letter is days old.** With a time and no date, whatever fits the report and was on at that
   // local time on any of the seven days is listed as on the air.
@@ -50,7 +50,8 @@ pub type App {
   // **Rough times.** Whatever fits the report, and was on in any minute that its time and date may
   // mean, is listed as on the air, which it shows as "on air" or "partly on".
   claim every minute: Int {
-    if form.may_roughly_mean(minute, @form, @read_at) or has_minute(@parsed.report.heard, minute) {
+    if form.may_roughly_mean(minute, @form, @read_at)
+        or has_minute(@parsed.report.heard(), minute) {
       ranking.lists_all_on_at(@candidates.value, minute, @parsed.report, @transmissions.value)
     }
   }
@@ -84,7 +85,7 @@ spec fn is_latest_uncovered(named: Int?, transmissions: [Transmission], heard: [
 // time after starting on a day that no loaded schedule covers, the list warns.
 pub proof fn a_missing_schedule_is_noticed(app: App, missing: Airtime, airing: Span) {
   require is_airing(missing, airing)
-  require any span in app.parsed.report.heard { airing.from < span.to and span.from < airing.to }
+  require any span in app.parsed.report.heard() { airing.from < span.to and span.from < airing.to }
   require not is_covered(airing.from.floor_div(1440), app.transmissions.value)
 
   claim app.uncovered_day is not none
@@ -157,11 +158,11 @@ pub fn App.move_timeline(edit self, hours: Int) {
 pub fn App.close(edit self) { @opened = none }
 
 fn App.rank(edit self, take typed: Form, take parsed: ParsedForm, now: ProofOnly<Moment>) {
-  proved require form.is_converted(parsed.report.heard, typed, now)
+  proved require form.is_converted(parsed.report.heard(), typed, now)
   proved require form.has_details(parsed.report, typed, @languages.value)
   proved require form.is_all_noted(parsed, typed)
 
-  @uncovered_day = latest_uncovered(@transmissions.value, parsed.report.heard)
+  @uncovered_day = latest_uncovered(@transmissions.value, parsed.report.heard())
   (@form, @parsed, @read_at) = (typed, parsed, now)
   @candidates = Frozen.of(ranking.rank(@parsed.report, @transmissions.value, @ours))
   @selected = 0
@@ -169,14 +170,12 @@ fn App.rank(edit self, take typed: Form, take parsed: ParsedForm, now: ProofOnly
   prove every date: Date {
     every moment: Moment {
       if form.is_in_past_week(moment, date, @form, @read_at) {
-        @parsed.report.heard.has(Span {
-          from: local_time.minute_of(moment),
-          to: local_time.minute_of(moment) + 1,
-        })
+        @parsed.report.heard()
+          .has(Span { from: local_time.minute_of(moment), to: local_time.minute_of(moment) + 1 })
       }
     }
   } by {
-    form.the_past_week_is_heard(@parsed.report.heard, moment, date, @form, @read_at)
+    form.the_past_week_is_heard(@parsed.report.heard(), moment, date, @form, @read_at)
   }
 }
 

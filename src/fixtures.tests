@@ -2,7 +2,9 @@
 import time
 import ./airtime { Airtime, Span }
 import ./beam { Point }
+import ./form { Form }
 import ./language
+import ./listening_time { ListeningTime }
 import ./schedule { Khz, Transmission }
 import ./season
 
@@ -39,6 +41,16 @@ pub fn minute(text: Str) -> Int {
 }
 
 pub fn instant(text: Str) -> Span { Span { from: minute(text), to: minute(text) + 1 } }
+
+// Returns what the form makes of a time, a date and a city, any of which may be blank.
+pub fn listening_at(
+  clock: Str,
+  date: Str,
+  city: Str = "",
+  typed_at: Moment = now,
+) -> ListeningTime? {
+  Form { texts: ["", "", clock, date, city, ""] }.read([], typed_at).report.listening
+}
 
 pub fn airs(days: Str, start: Str, end: Str, season_name: Str = "B26") -> Airtime {
   from = airtime.parse_clock(start) else panic("{start} isn't a time")

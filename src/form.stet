@@ -6,12 +6,13 @@ import unicode
 import zone { LocalTime, Zone }
 import ./airtime { Span, has_minute }
 import ./language { Guess }
+import ./listening_time { ListeningTime }
 import ./local_time
 import ./place { Place }
 import ./ranking { Report }
-import ./rough_time { Converted }
-import ./stated_time { RoughTime, WrittenTime }
-import ./time_formats
+import ./rough_time
+import ./stated_time { RoughTime, StatedTime, WrittenTime }
+import ./time_notes
 import ./tuning { Tuning }
 import ./written_date
 import ./written_time
@@ -43,7 +44,7 @@ fn Form.typed(self, field: Field) -> Str? {
 // `languages` are the keys of those in the schedules.
 pub fn Form.read(self, languages: [Text], now: Moment) -> ParsedForm {
   // **Conversion.** The only times in a report are converted ones.
-  claim is_converted(result.report.heard, self, now)
+  claim is_converted(result.report.heard(), self, now)
   claim has_details(result.report, self, languages)
 
   // **Nothing dropped.** Whatever was typed and isn't in the report is flagged.
@@ -52,13 +53,11 @@ pub fn Form.read(self, languages: [Text], now: Moment) -> ParsedForm {
   var notes = Map<Field, Note>()
   listener = @read_place(edit notes)
   local_zone = @read_zone(listener, edit notes)
-  When { heard, rough } = @read_when(local_zone, now, edit notes)
+  listening = @read_when(local_zone, now, edit notes)
   report = Report {
     tuning: @read_tuning(edit notes),
     guess: @read_language(languages, edit notes),
-    heard,
-    rough,
-    is_undated: not heard.is_empty() and @typed(:date) is none,
+    listening,
     listener: listener?.point,
   }
 
@@ -144,22 +143,27 @@ fn Form.read_zone(self, listener: Place?, edit notes: Map<Field, Note>) -> Zone?
 
 fn zone_name(named: Zone) -> Text { named.name() else panic("each zone that's read has a name") }
 
-// The note for a time that's read is written later, once it has been converted.
+// This and `read_date` only note a problem. What they read is noted once it has been converted.
 fn Form.read_time(self, edit notes: Map<Field, Note>) -> WrittenTime? {
-  claim is_noted(self, :time, notes, result is not none) and changes_only([:time], old notes, notes)
+  claim if result is none { is_noted(self, :time, notes, false) }
+  claim changes_only([:time], old notes, notes)
   claim result == time_meant(self)
 
-  advice = if (try @typed(:time)).has('-') {
+  typed = try @typed(:time)
+  if written_time.parse(typed) is some(written) { return written }
+  advice = if typed.has('-') {
     "try 7-8pm, and under 12 hours"
   } else {
     "try 19:30, 7-8pm or evening"
   }
 
-  @read_field(:time, edit notes, advice, written_time.parse, _ => "")
+  notes[:time] = :problem(advice)
+  none
 }
 
 fn Form.read_date(self, today: Date?, edit notes: Map<Field, Note>) -> Date? {
-  claim is_noted(self, :date, notes, result is not none) and changes_only([:date], old notes, notes)
+  claim if result is none { is_noted(self, :date, notes, false) }
+  claim changes_only([:date], old notes, notes)
   claim result == date_meant(self, today)
 
   written = written_date.parse(try @typed(:date)) else {
@@ -177,21 +181,21 @@ fn Form.read_date(self, today: Date?, edit notes: Map<Field, Note>) -> Date? {
     return none
   }
 
-  notes[:date] = :understood(time_formats.date_text(date))
   date
 }
 
-// The part of a report that comes from its time and its date.
-data When { heard: List<Span> = [], rough: Converted? = none }
-
 // A time is used only if its zone and its date are known, since a guess at either would match the
-// wrong broadcasts. A time with no date is on any day of the past week, since a letter is days old
-// when it's opened. A date with no time is the whole day.
-fn Form.read_when(self, local_zone: Zone?, now: Moment, edit notes: Map<Field, Note>) -> When {
-  claim is_converted_from(local_zone, result.heard, self, now)
-  claim has_kind(result.rough, result.heard, self)
-  claim is_noted(self, :time, notes, not result.heard.is_empty() and time_meant(self) is not none)
-  claim is_noted(self, :date, notes, not result.heard.is_empty())
+// wrong broadcasts.
+fn Form.read_when(
+  self,
+  local_zone: Zone?,
+  now: Moment,
+  edit notes: Map<Field, Note>,
+) -> ListeningTime? {
+  claim is_converted_from(local_zone, heard_in(result), self, now)
+  claim if result is some(listening) { is_as_typed(listening.stated, self) }
+  claim is_noted(self, :time, notes, result is not none and time_meant(self) is not none)
+  claim is_noted(self, :date, notes, result is not none)
   claim changes_only([:time, :date], old notes, notes)
 
   written = @read_time(edit notes)
@@ -199,137 +203,28 @@ fn Form.read_when(self, local_zone: Zone?, now: Moment, edit notes: Map<Field, N
   known_zone = local_zone else {
     if written is not none { notes[:time] = :problem("it needs a time zone") }
     if date is not none { notes[:date] = :problem("it needs a time zone") }
-    return When {}
+    return none
   }
 
-  today = known_zone.to_local(now).date
-  match (date, written) {
-    (none, none) => When {}
-    (some(day), none) => When { heard: whole_day(known_zone, day, edit notes) }
-    (some(day), some(:exact(clock))) => When { heard: at_time(known_zone, day, clock, edit notes) }
-    (some(day), some(:rough(rough))) => roughly(known_zone, [day], rough, edit notes)
-    (none, some(_)) if @typed(:date) is not none => {
+  stated: StatedTime = match (written, date) {
+    (none, none) => return none
+    (none, some(day)) => :whole_day(day)
+    (some(clock), some(day)) => :at(clock, :on(day))
+    (some(clock), none) if @typed(:date) is none =>
+      :at(clock, :week_ending(known_zone.to_local(now).date))
+    (some(_), none) => {
       notes[:time] = :problem("it needs a date")
-      When {}
-    }
-    (none, some(:exact(clock))) => When {
-      heard: in_past_week(known_zone, today, clock, edit notes),
-    }
-    (none, some(:rough(rough))) => {
-      notes[:date] = week_note(today)
-      roughly(known_zone, local_time.week_ending(today), rough, edit notes)
+      return none
     }
   }
-}
 
-// `dates` is the one that was given, or else the past week's.
-fn roughly(
-  local_zone: Zone,
-  dates: [Date],
-  rough: RoughTime,
-  edit notes: Map<Field, Note>,
-) -> When {
-  require not dates.is_empty()
-
-  claim if result.heard.is_empty() {
-    result.rough is none
-      and (any date in dates { not local_time.is_ordinary(date) })
-      and notes.get(:time) is some(:problem(_))
-      and notes.get(:date) is some(:problem(_))
-  } else {
-    result.rough?.kind == rough.kind
-      and notes.get(:time) is some(:understood(_))
-      and changes_only([:time], old notes, notes)
-      and every minute: Int {
-        has_minute(result.heard, minute)
-          == any date in dates { rough_time.may_mean(minute, rough, local_zone, date) }
-      }
+  listening = listening_time.convert(stated, known_zone) catch problem {
+    if written is not none { notes[:time] = :problem(problem.reason) }
+    notes[:date] = :problem(problem.reason)
+    return none
   }
 
-  claim changes_only([:time, :date], old notes, notes)
-
-  converted = rough_time.convert(rough, local_zone, dates) else {
-    notes[:time] = :problem("it runs past the year 9999")
-    notes[:date] = :problem("it runs past the year 9999")
-    return When {}
-  }
-
-  heard = converted.heard()
-  has_date = dates.size == 1
-  notes[:time] = if rough.kind is :am_or_pm {
-    minutes_note(heard, has_date)
-  } else {
-    hours_note(heard, has_date)
-  }
-
-  When { heard, rough: converted }
-}
-
-fn minutes_note(heard: [Span], has_date: Bool) -> Note {
-  times_note(heard.map(span => {
-    if has_date { time_formats.universal_text(span.from) } else { airtime.clock_text(span.from) }
-  }))
-}
-
-fn hours_note(heard: [Span], has_date: Bool) -> Note {
-  times_note(heard.map(span => {
-    if has_date { time_formats.universal_hours_text(span) } else { span.hours_text() }
-  }))
-}
-
-fn times_note(times: [Text]) -> Note { :understood("{Set.of(times).keys().join(" or ")} UTC") }
-
-fn week_note(today: Date) -> Note {
-  first = time_formats.short_date_text(local_time.week_ending(today)[0])
-  :understood("any day from {first} to {time_formats.short_date_text(today)}")
-}
-
-fn in_past_week(
-  local_zone: Zone,
-  today: Date,
-  clock: TimeOfDay,
-  edit notes: Map<Field, Note>,
-) -> List<Span> {
-  claim not result.is_empty() and local_time.converts_week(result, local_zone, today, clock)
-  claim notes.get(:time) is some(:understood(_)) and notes.get(:date) is some(:understood(_))
-  claim changes_only([:time, :date], old notes, notes)
-
-  heard = local_time.times_in_week(local_zone, today, clock)
-  notes[:time] = minutes_note(heard, has_date: false)
-  notes[:date] = week_note(today)
-  heard
-}
-
-fn at_time(
-  local_zone: Zone,
-  date: Date,
-  clock: TimeOfDay,
-  edit notes: Map<Field, Note>,
-) -> List<Span> {
-  claim not result.is_empty() and notes.get(:time) is some(:understood(_))
-  claim changes_only([:time], old notes, notes)
-  claim if local_time.is_ordinary(date) {
-    local_time.converts_time(result, local_zone, LocalTime { date, time: clock })
-  }
-
-  heard = local_time.universal_times(local_zone, LocalTime { date, time: clock })
-  notes[:time] = minutes_note(heard, has_date: true)
-  heard
-}
-
-fn whole_day(local_zone: Zone, date: Date, edit notes: Map<Field, Note>) -> List<Span> {
-  claim notes.get(:date) is some(note) and (note is :problem(_)) == result.is_empty()
-  claim changes_only([:date], old notes, notes)
-  claim result.size <= 1
-  claim if local_time.is_ordinary(date) {
-    local_time.converts_day(result.first(), local_zone, date)
-  }
-
-  span = local_time.whole_day(local_zone, date) else {
-    notes[:date] = :problem("that day has no hours in this zone")
-    return []
-  }
-
-  notes[:date] = :understood("all of {time_formats.date_text(date)}")
-  [span]
+  if time_notes.for_time(listening) is some(note) { notes[:time] = :understood(note) }
+  notes[:date] = :understood(time_notes.for_date(stated))
+  listening
 }

@@ -42,10 +42,12 @@ fn daily_from(first: Str) -> List<Span> {
 }
 
 test "a time with no date is on the listener's today, or any of their six days before" {
-  expect parsed([(:time, "04:00")]).report
-    == Report { heard: daily_from("2027-01-01 04:00"), is_undated: true }
+  in_utc = parsed([(:time, "04:00")]).report
+  expect in_utc == Report { listening: in_utc.listening }
+  expect in_utc.heard() == daily_from("2027-01-01 04:00")
+  expect in_utc.listening?.stated is some(:at(:exact(_), :week_ending(_)))
   tokyo = parsed([(:time, "04:00"), (:zone, "Asia/Tokyo")])
-  expect tokyo.report.heard == daily_from("2027-01-01 19:00")
+  expect tokyo.report.heard() == daily_from("2027-01-01 19:00")
   expect tokyo.notes.get(:date) == some(:understood("any day from Sat 2 Jan to Fri 8 Jan"))
 }
 
@@ -65,7 +67,7 @@ test undated_note {
 }
 
 test "a date with no time is the listener's whole day" {
-  expect parsed([(:date, "2027-01-08"), (:zone, "+9")]).report.heard
+  expect parsed([(:date, "2027-01-08"), (:zone, "+9")]).report.heard()
     == [Span { from: minute("2027-01-07 15:00"), to: minute("2027-01-08 15:00") }]
 }
 
@@ -100,30 +102,30 @@ test "a date whose weekday is wrong isn't used, and nor is its time" {
 
 test "a time isn't matched if it can't be converted" {
   unconverted = parsed([(:time, "19:00"), (each(Field.date, :place, :zone), "?")])
-  expect unconverted.report.heard.is_empty() and unconverted.notes.get(:time) is some(:problem(_))
+  expect unconverted.report.heard().is_empty() and unconverted.notes.get(:time) is some(:problem(_))
 }
 
 test "a date isn't matched if it can't be converted" {
   unconverted = parsed([(:date, "2011-12-30"), (:place, each("?", "40.7N 74W", "Apia"))])
-  expect unconverted.report.heard.is_empty() and unconverted.notes.get(:date) is some(:problem(_))
+  expect unconverted.report.heard().is_empty() and unconverted.notes.get(:date) is some(:problem(_))
 }
 
 test "a zone that can't be read isn't replaced by the city's" {
-  expect parsed([(:time, "19:15"), (:place, "New York"), (:zone, "EST")]).report.heard.is_empty()
+  expect parsed([(:time, "19:15"), (:place, "New York"), (:zone, "EST")]).report.heard().is_empty()
 }
 
 test "a city gives its zone unless one is typed, and a bare position gives none" {
   evening: List<(Field, Str)> = [(Field.time, "19:15"), (Field.date, "2027-01-08")]
   in_city = evening + [(Field.place, "New York")]
-  expect parsed(in_city).report.heard == [instant("2027-01-09 00:15")]
-  expect parsed(in_city + [(Field.zone, "UTC")]).report.heard == [instant("2027-01-08 19:15")]
-  expect parsed(evening + [(Field.place, "40.7N 74W")]).report.heard.is_empty()
+  expect parsed(in_city).report.heard() == [instant("2027-01-09 00:15")]
+  expect parsed(in_city + [(Field.zone, "UTC")]).report.heard() == [instant("2027-01-08 19:15")]
+  expect parsed(evening + [(Field.place, "40.7N 74W")]).report.heard().is_empty()
 }
 
 test "a time that happened twice or was skipped is tried at both of its universal times" {
   (date, shown) = each(("2026-10-25", "Sun 25 Oct"), ("2027-03-28", "Sun 28 Mar"))
   berlin = parsed([(:time, "02:30"), (:date, date), (:place, "Berlin")])
-  expect berlin.report.heard == [instant("{date} 00:30"), instant("{date} 01:30")]
+  expect berlin.report.heard() == [instant("{date} 00:30"), instant("{date} 01:30")]
   expect berlin.notes.get(:time) == some(:understood("{shown} 0030 or {shown} 0130 UTC"))
 }
 
@@ -169,14 +171,14 @@ test "each minute beside a clock change is converted as a plain clock would, dat
     expected = clocks.minutes_meant(day, hour, 0)
     undated: List<(Field, Str)> = [(Field.place, night.city), (Field.time, unambiguous_time(hour))]
     dated = undated + [(Field.date, "{Date.from_day_number(day)}")]
-    expect minutes_in(parsed(dated).report.heard) == expected
+    expect minutes_in(parsed(dated).report.heard()) == expected
 
     // The week is the same from the listener's first minute of today to their last.
     for days_later in [0, 3, 6, 7] {
       today = clocks.minutes_meant(day + days_later, none, 0)
       week = clocks.minutes_meant(none, hour, today[0])
       for typed_at in [today[0], today[today.size - 1]] {
-        expect minutes_in(parsed(undated, Moment.from_ms(typed_at * 60_000)).report.heard) == week
+        expect minutes_in(parsed(undated, Moment.from_ms(typed_at * 60_000)).report.heard()) == week
       }
     }
   }
@@ -187,7 +189,7 @@ test "each whole day beside a clock change has the minutes that a plain clock gi
   clocks = night.clocks()
   day = clocks.shown_at(clocks.change) / 1440 + each(-1, 0, 1)
   all_day = parsed([(:place, night.city), (:date, "{Date.from_day_number(day)}")])
-  expect minutes_in(all_day.report.heard) == clocks.minutes_meant(day, none, 0)
+  expect minutes_in(all_day.report.heard()) == clocks.minutes_meant(day, none, 0)
 }
 
 test "the ends of the calendar are read" {
@@ -197,7 +199,7 @@ test "the ends of the calendar are read" {
     (:time, each("0:00", "23:59")),
     (:zone, each("+14", "-12", "Asia/Tokyo")),
   ])
-  expect ends.report.heard.size == 1
+  expect ends.report.heard().size == 1
 }
 
 test "any text in any field is noted" (field: Field, text: Text) {

@@ -140,16 +140,19 @@ pub spec fn has_details(report: Report, form: Form, languages: [Text]) -> Bool {
   report.tuning == tuning_meant(form)
     and report.guess == guess_meant(form, languages)
     and identical(report.listener, place_meant(form)?.point)
-    and report.is_undated == (not report.heard.is_empty() and form.typed(:date) is none)
-    and has_kind(report.rough, report.heard, form)
+    and if report.listening is some(listening) { is_as_typed(listening.stated, form) }
 }
 
-spec fn has_kind(converted: Converted?, heard: [Span], form: Form) -> Bool {
-  if not heard.is_empty() and time_meant(form) is some(:rough(rough)) {
-    converted?.kind == rough.kind
-  } else {
-    converted is none
+spec fn is_as_typed(stated: StatedTime, form: Form) -> Bool {
+  match stated {
+    :whole_day(_) => time_meant(form) is none and form.typed(:date) is not none
+    :at(written, days) =>
+      time_meant(form) == written and (days is :week_ending(_)) == (form.typed(:date) is none)
   }
+}
+
+spec fn heard_in(listening: ListeningTime?) -> [Span] {
+  if listening is some(found) { found.heard } else { [] }
 }
 
 // Whether the field is blank, or else its note says truly whether it was used.
@@ -166,8 +169,8 @@ pub spec fn is_all_noted(parsed: ParsedForm, form: Form) -> Bool {
   ParsedForm { report, notes } = parsed
   is_noted(form, :frequency, notes, report.tuning is not none)
     and is_noted(form, :language, notes, report.guess is not none)
-    and is_noted(form, :time, notes, not report.heard.is_empty() and time_meant(form) is not none)
-    and is_noted(form, :date, notes, not report.heard.is_empty())
+    and is_noted(form, :time, notes, not report.heard().is_empty() and time_meant(form) is not none)
+    and is_noted(form, :date, notes, not report.heard().is_empty())
     and is_noted(form, :place, notes, report.listener is not none)
     and is_noted(form, :zone, notes, zone_meant(form) is not none)
 }

@@ -1,10 +1,12 @@
 // What's shown about a candidate that has been opened.
 import ./airtime { Airtime, Span, is_airing, minutes_apart }
+import ./listening_time { ListeningTime }
 import ./local_time
 import ./ranking { Candidate, Report }
 import ./related { Outlet }
-import ./rough_time { Converted, minutes_of }
+import ./rough_time { Reading, minutes_of }
 import ./schedule { Transmission }
+import ./stated_time { StatedTime }
 import ./timing
 
 pub const timeline_hours = 4
@@ -58,20 +60,15 @@ pub fn Opened.new(
   claim result.candidate == candidate and is_airing(scheduled, result.airing)
 
   // **Nearest.** No airing is nearer to any time that the listener may have meant.
-  spec times = report.heard
-  claim if report.rough is none
-      and not report.is_undated
-      and not times.is_empty()
-      and every span in times { span.from < span.to } {
+  spec times = report.heard()
+  spec stated = report.listening?.stated
+  claim if stated is some(:whole_day(_)) | some(:at(:exact(_), :on(_))) {
     any meant in times { is_nearest(result.airing, meant, scheduled, times) }
   }
 
   // **Latest.** With no date, it's the latest time at which it was on, or else came nearest. That
   // time is within half an hour of the timeline's middle.
-  claim if report.rough is none
-      and report.is_undated
-      and not times.is_empty()
-      and every span in times { span.to == span.from + 1 } {
+  claim if stated is some(:at(:exact(_), :week_ending(_))) {
     any meant in times {
       is_latest_of_nearest(result.airing, meant.from, scheduled, times)
         and result.window.from + 90 <= meant.from < result.window.to - 90
@@ -81,7 +78,7 @@ pub fn Opened.new(
   // **Midnight.** A date opens an airing that starts on it, if there is one, and not the night
   // before's.
   claim every other: Span {
-    if report.rough is none
+    if stated is not some(:at(:rough(_), _))
         and times.size == 1
         and is_airing(scheduled, other)
         and times[0].from <= other.from < times[0].to {
@@ -90,7 +87,7 @@ pub fn Opened.new(
   }
 
   spec this_minute = Span { from: local_time.minute_of(now), to: local_time.minute_of(now) + 1 }
-  claim if report.rough is none and times.is_empty() {
+  claim if times.is_empty() {
     is_nearest(result.airing, this_minute, scheduled, [this_minute])
   }
 
@@ -101,12 +98,12 @@ pub fn Opened.new(
   transmission = transmissions[candidate.index]
   airtime = transmission.airtime
   minute = local_time.minute_of(now)
-  listening = likeliest_time(airtime, report) else Span { from: minute, to: minute + 1 }
-  airing = nearest(airtime, listening)
+  likeliest = likeliest_time(airtime, report) else Span { from: minute, to: minute + 1 }
+  airing = nearest(airtime, likeliest)
 
   // The listener's time is in the middle even if this was off then, to show what was on instead.
-  has_time = report.rough is not none or report.heard.any(span => span.to - span.from == 1)
-  middle = if has_time { listening.from } else { listening.from.clamp(airing.from, airing.to - 1) }
+  has_time = report.listening is some(listening) and listening.stated is :at(_, _)
+  middle = if has_time { likeliest.from } else { likeliest.from.clamp(airing.from, airing.to - 1) }
 
   window = window_from((middle + 30).floor_div(60) * 60 - timeline_hours * 30)
   Opened {
@@ -127,32 +124,35 @@ pub fn Opened.move_window(edit self, hours: Int, transmissions: [Transmission]) 
 }
 
 fn marked_times(report: Report) -> List<Span> {
-  match report.rough?.kind {
-    none | some(:am_or_pm) => report.heard.filter(span => span.to - span.from == 1)
-    some(:range) => report.heard
-    some(:part_of_day) => []
+  listening = report.listening else return []
+  match listening.stated {
+    :whole_day(_) => []
+    :at(:rough(rough), _) if rough.kind is :part_of_day => []
+    :at(_, _) => listening.heard
   }
 }
 
 // Which of the times that the listener may have meant fits best. Returns none if they gave none.
 fn likeliest_time(airtime: Airtime, report: Report) -> Span? {
-  if report.rough is some(rough) {
-    return best_minute(airtime, try best_reading(airtime, rough, report.is_undated))
+  listening = try report.listening
+  match listening.stated {
+    :whole_day(_) | :at(:exact(_), :on(_)) =>
+      listening.heard.min_by(span => nearest(airtime, span).distance(span))
+    :at(:exact(_), :week_ending(_)) => latest_of_nearest(airtime, listening.heard)
+    :at(:rough(_), _) => best_minute(airtime, try best_reading(airtime, listening))
   }
-
-  if report.is_undated { return latest_of_nearest(airtime, report.heard) }
-  report.heard.min_by(span => nearest(airtime, span).distance(span))
 }
 
 // It's the latest of those that fit equally well.
-fn best_reading(airtime: Airtime, rough: Converted, is_undated: Bool) -> List<Span>? {
-  rough.readings.reversed().min_by(reading => shortfall(airtime, reading, rough, is_undated))
+fn best_reading(airtime: Airtime, listening: ListeningTime) -> Reading? {
+  listening.readings.reversed().min_by(reading => shortfall(airtime, reading, listening.stated))
 }
 
 // How badly one reading fits, as the list would show it if that were the only one.
-fn shortfall(airtime: Airtime, reading: [Span], rough: Converted, is_undated: Bool) -> (Int, Int) {
-  match timing.compare(airtime, reading, is_undated) {
-    some(:on_air) if rough.kind is :range => (0, rough.length - timing.minutes_on(airtime, reading))
+fn shortfall(airtime: Airtime, reading: [Span], stated: StatedTime) -> (Int, Int) {
+  match timing.compare(airtime, reading, stated.is_undated()) {
+    some(:on_air) if stated.range_length() is some(length) =>
+      (0, length - timing.minutes_on(airtime, reading))
     some(:on_air) => (0, 0)
     some(:starts_in(gap)) | some(:ended_ago(gap)) => (1, gap)
     some(:other_day) => (2, 0)

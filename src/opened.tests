@@ -1,28 +1,23 @@
-import ./fixtures { airs, instant, minute, now, on }
+import ./fixtures { airs, instant, listening_at, noon_on, now, on }
 import ./form { Form }
 import ./time_formats
 
-fn opened(airtime: Airtime, heard: [Span], is_undated: Bool = false) -> Opened {
+fn opened(airtime: Airtime, listening: ListeningTime?) -> Opened {
   transmissions = [Transmission { ..on(9420), airtime }]
-  Opened.new(
-    ranking.rank(Report {}, transmissions)[0],
-    transmissions,
-    Report { heard, is_undated },
-    now,
-  )
+  Opened.new(ranking.rank(Report {}, transmissions)[0], transmissions, Report { listening }, now)
 }
 
 // Returns when the airing that's shown starts, and when the timeline does.
-fn shown(airtime: Airtime, heard: [Span], is_undated: Bool = false) -> Text {
-  found = opened(airtime, heard, is_undated)
+fn shown(airtime: Airtime, listening: ListeningTime?) -> Text {
+  found = opened(airtime, listening)
   "{time_formats.universal_text(found.airing.from)}, {time_formats.universal_text(found.window.from)}"
 }
 
-// Berlin's clocks showed 2:30 at both of these.
-const twice = [instant("2026-10-25 00:30"), instant("2026-10-25 01:30")]
+// Berlin's clocks showed this at both 0030 and 0130 UTC.
+fn twice() -> ListeningTime? { listening_at("02:30", "2026-10-25", "Berlin") }
 
 fn shown_for_twice(start: Str, end: Str) -> Text {
-  shown(airs("daily", start, end, "2026-10-01..2026-10-31"), twice)
+  shown(airs("daily", start, end, "2026-10-01..2026-10-31"), twice())
 }
 
 test shown_for_twice {
@@ -35,47 +30,42 @@ test shown_for_twice {
 
 test "both times are marked, and a whole day isn't" {
   nightly = airs("daily", "0115", "0200")
-  expect opened(nightly, twice).marked == twice
-  expect opened(nightly, [friday]).marked.is_empty()
+  expect opened(nightly, twice()).marked
+    == [instant("2026-10-25 00:30"), instant("2026-10-25 01:30")]
+  expect opened(nightly, friday()).marked.is_empty()
 }
 
-const friday = Span { from: minute("2027-01-08 00:00"), to: minute("2027-01-09 00:00") }
+fn friday() -> ListeningTime? { listening_at("", "2027-01-08") }
 
 test "the timeline is around the listener's time, even if the transmission was off then" {
-  expect shown(airs("Sat", "1800", "1900"), [instant("2027-01-08 18:29")])
+  expect shown(airs("Sat", "1800", "1900"), listening_at("18:29", "2027-01-08"))
     == "Sat 9 Jan 1800, Fri 8 Jan 1600"
 }
 
 test "with a date and no time, it's around that day's airing" {
-  expect shown(airs("daily", "1800", "1900"), [friday]) == "Fri 8 Jan 1800, Fri 8 Jan 1600"
-  expect shown(airs("Thu", "2000", "0300"), [friday]) == "Thu 7 Jan 2000, Thu 7 Jan 2200"
+  expect shown(airs("daily", "1800", "1900"), friday()) == "Fri 8 Jan 1800, Fri 8 Jan 1600"
+  expect shown(airs("Thu", "2000", "0300"), friday()) == "Thu 7 Jan 2000, Thu 7 Jan 2200"
 }
 
 test "with neither, it's around the airing that's nearest to now" {
-  expect shown(airs("daily", "0600", "0700"), []) == "Fri 8 Jan 0600, Fri 8 Jan 0400"
-  expect shown(airs("daily", "1200", "1300"), []) == "Thu 7 Jan 1200, Thu 7 Jan 1100"
-  expect shown(airs("daily", "1200", "1230"), []) == "Thu 7 Jan 1200, Thu 7 Jan 1000"
-  expect shown(airs("daily", "0000", "2400"), []) == "Thu 7 Jan 0000, Thu 7 Jan 1700"
-  expect shown(airs("Mon", "1200", "1300", "A27"), []) == "Mon 29 Mar 1200, Mon 29 Mar 1000"
+  expect shown(airs("daily", "0600", "0700"), none) == "Fri 8 Jan 0600, Fri 8 Jan 0400"
+  expect shown(airs("daily", "1200", "1300"), none) == "Thu 7 Jan 1200, Thu 7 Jan 1100"
+  expect shown(airs("daily", "1200", "1230"), none) == "Thu 7 Jan 1200, Thu 7 Jan 1000"
+  expect shown(airs("daily", "0000", "2400"), none) == "Thu 7 Jan 0000, Thu 7 Jan 1700"
+  expect shown(airs("Mon", "1200", "1300", "A27"), none) == "Mon 29 Mar 1200, Mon 29 Mar 1000"
 }
 
 test "a nightly broadcast opens on the date that was typed, and not on the night before" {
-  expect shown(airs("daily", "2330", "0030"), [friday]) == "Fri 8 Jan 2330, Fri 8 Jan 2200"
+  expect shown(airs("daily", "2330", "0030"), friday()) == "Fri 8 Jan 2330, Fri 8 Jan 2200"
 }
 
-// This is 7:15pm in New York, in the week in which its clocks went back.
-const autumn_week = [
-  instant("2026-10-28 23:15"),
-  instant("2026-10-29 23:15"),
-  instant("2026-10-30 23:15"),
-  instant("2026-10-31 23:15"),
-  instant("2026-11-02 00:15"),
-  instant("2026-11-03 00:15"),
-  instant("2026-11-04 00:15"),
-]
+// It's 2315 UTC until New York's clocks go back on 1 November, and 0015 UTC after that.
+fn autumn_week() -> ListeningTime? {
+  listening_at("7:15pm", "", "New York", noon_on("2026-11-03"))
+}
 
 fn shown_for_week(days: Str, start: Str, end: Str) -> Text {
-  shown(airs(days, start, end), autumn_week, is_undated: true)
+  shown(airs(days, start, end), autumn_week())
 }
 
 test shown_for_week {
@@ -88,7 +78,15 @@ test shown_for_week {
 }
 
 test "each of the week's times is marked, so that the timeline can be moved to it" {
-  expect opened(airs("daily", "2300", "0100"), autumn_week, is_undated: true).marked == autumn_week
+  expect opened(airs("daily", "2300", "0100"), autumn_week()).marked == [
+    instant("2026-10-28 23:15"),
+    instant("2026-10-29 23:15"),
+    instant("2026-10-30 23:15"),
+    instant("2026-10-31 23:15"),
+    instant("2026-11-02 00:15"),
+    instant("2026-11-03 00:15"),
+    instant("2026-11-04 00:15"),
+  ]
 }
 
 // The listener is in New York, five hours behind UTC in January.

@@ -2,7 +2,7 @@
 import ./airtime { Span, airs_during, has_minute }
 import ./beam { Aim, Point }
 import ./language { Guess, Likeness }
-import ./rough_time { Converted }
+import ./listening_time { ListeningTime }
 import ./schedule { Transmission }
 import ./timing { Absence, Timing }
 import ./tuning { Reach, Tuning }
@@ -11,13 +11,13 @@ import ./tuning { Reach, Tuning }
 pub data Report {
   tuning: Tuning? = none,
   guess: Guess? = none,
-  // Every universal minute that may be meant. An exact time has two if the clocks changed then.
-  heard: List<Span> = [],
-  // If the time is a rough one, this has the same minutes, reading by reading.
-  rough: Converted? = none,
-  // The letter gave a time and no date, so `heard` has that time on each day of the past week.
-  is_undated: Bool = false,
+  listening: ListeningTime? = none,
   listener: Point? = none,
+}
+
+// Every universal minute that may be meant. It's empty if the report has no time and no date.
+pub fn Report.heard(self) -> [Span] {
+  if @listening is some(listening) { listening.heard } else { [] }
 }
 
 // How one transmission compares with each detail of a report.
@@ -110,7 +110,7 @@ pub fn Fit.score(self) -> Int {
 }
 
 spec fn was_on(report: Report, transmission: Transmission) -> Bool {
-  any span in report.heard { airs_during(transmission.airtime, span) }
+  any span in report.heard() { airs_during(transmission.airtime, span) }
 }
 
 spec fn is_within_reach(report: Report, transmission: Transmission) -> Bool {
@@ -144,7 +144,7 @@ spec fn fits_frequency_and_language(report: Report, transmission: Transmission) 
 
 spec fn fits_every_detail(report: Report, transmission: Transmission) -> Bool {
   fits_frequency_and_language(report, transmission)
-    and (report.heard.is_empty() or was_on(report, transmission))
+    and (report.heard().is_empty() or was_on(report, transmission))
 }
 
 // Whether each transmission that fits, and that was on in that minute, is listed as on the air.
@@ -166,14 +166,15 @@ pub spec fn lists_all_on_at(
 
 // It's all of a range that it was never on in, and none of any other kind of time.
 spec fn minutes_missed(report: Report, transmission: Transmission) -> Int {
-  rough = report.rough else return 0
+  listening = report.listening else return 0
+  :at(:rough(rough), _) = listening.stated else return 0
   if rough.kind is not :range { return 0 }
   if not was_on(report, transmission) { return rough.length }
-  timing.least_absence(transmission.airtime, rough).minutes
+  timing.least_absence(transmission.airtime, listening.readings, rough.length).minutes
 }
 
 spec fn is_absence(absence: Absence?, report: Report, transmission: Transmission) -> Bool {
-  if report.rough is some(rough) and rough.kind is :range {
+  if report.listening?.stated is some(:at(:rough(rough), _)) and rough.kind is :range {
     absence is some(found)
       and found.out_of == rough.length
       and found.minutes == minutes_missed(report, transmission)
@@ -194,9 +195,10 @@ spec fn describes(fit: Fit, report: Report, transmission: Transmission, ours: [T
     and fit.khz_off == khz_from_report(report, transmission)
     and fit.reach == (report.tuning?.reach else 0)
     and Int(fit.likeness) == language_distance(report, transmission)
-    and (fit.timing is none) == report.heard.is_empty()
+    and (fit.timing is none) == report.heard().is_empty()
     and (fit.timing == some(:on_air)) == was_on(report, transmission)
-    and not (report.is_undated and fit.timing is some(:other_day))
+    and not (report.listening?.stated is some(:at(_, :week_ending(_)))
+      and fit.timing is some(:other_day))
     and is_absence(fit.absence, report, transmission)
     and is_aim_at_listener(fit.aim, report, transmission)
     and fit.is_another_station == is_anothers(transmission, ours)
@@ -216,8 +218,9 @@ fn Report.fit(self, transmission: Transmission) -> Fit? {
   if khz_off > reach { return none }
   likeness = if @guess is some(guess) { guess.likeness(transmission.language_keys) } else { :same }
   var compared: Timing? = none
-  if not @heard.is_empty() {
-    compared = try timing.compare(transmission.airtime, @heard, @is_undated)
+  if @listening is some(listening) {
+    compared =
+      try timing.compare(transmission.airtime, listening.heard, listening.stated.is_undated())
   }
 
   // Listeners mistake languages, so one that was on at the right frequency and time stays in.
@@ -228,10 +231,13 @@ fn Report.fit(self, transmission: Transmission) -> Fit? {
 }
 
 fn Report.absence(self, transmission: Transmission, was_on: Bool) -> Absence? {
-  rough = try @rough
-  if rough.kind is not :range { return none }
-  if was_on { return timing.least_absence(transmission.airtime, rough) }
-  Absence { minutes: rough.length, out_of: rough.length }
+  listening = try @listening
+  length = try listening.stated.range_length()
+  if was_on {
+    return timing.least_absence(transmission.airtime, listening.readings, length)
+  }
+
+  Absence { minutes: length, out_of: length }
 }
 
 // Between equal scores, the closer frequency is first.
@@ -265,7 +271,7 @@ spec fn wrongly_above(report: Report, upper: Transmission, lower: Transmission) 
 // Whether the first wasn't off the air, and is as near in frequency as the second, as like in
 // language, on for as much of a range and beamed as nearly at the listener.
 spec fn is_as_close(report: Report, near: Transmission, far: Transmission) -> Bool {
-  (report.heard.is_empty() or was_on(report, near))
+  (report.heard().is_empty() or was_on(report, near))
     and khz_from_report(report, near) <= khz_from_report(report, far)
     and language_distance(report, near) <= language_distance(report, far)
     and minutes_missed(report, near) <= minutes_missed(report, far)
@@ -397,7 +403,7 @@ pub fn rank(report: Report, transmissions: [Transmission], ours: [Text] = []) ->
   }
 
   claim every minute: Int {
-    if has_minute(report.heard, minute) { lists_all_on_at(result, minute, report, transmissions) }
+    if has_minute(report.heard(), minute) { lists_all_on_at(result, minute, report, transmissions) }
   }
 
   // None is below one that it beats, and those that tie keep their order, except where that would

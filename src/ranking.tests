@@ -1,4 +1,4 @@
-import ./fixtures { airs, instant, on }
+import ./fixtures { airs, listening_at, on }
 
 fn near(typed: Str) -> Report { Report { tuning: tuning.parse(typed) } }
 
@@ -37,11 +37,11 @@ fn between(start: Str, end: Str, take transmission: Transmission) -> Transmissio
   Transmission { ..transmission, airtime: airs("daily", start, end) }
 }
 
-const evening = instant("2027-01-08 19:00")
+fn evening() -> ListeningTime? { listening_at("19:00", "2027-01-08") }
 
 test "on the air at the edge of reach beats just off the air on the very frequency" {
   channels = [between("1800", "1900", on(9420)), on(9470)]
-  expect order(Report { ..near("9420"), heard: [evening] }, channels) == [1, 0]
+  expect order(Report { ..near("9420"), listening: evening() }, channels) == [1, 0]
 }
 
 test "a nearer miss beats a wider one, which beats the wrong day" {
@@ -52,7 +52,7 @@ test "a nearer miss beats a wider one, which beats the wrong day" {
     between("0600", "0700", on(9420)),
   ]
 
-  expect order(Report { heard: [evening] }, channels) == [2, 1, 0]
+  expect order(Report { listening: evening() }, channels) == [2, 1, 0]
 }
 
 test "another language stays in only if it was on at the right frequency and time" {
@@ -64,12 +64,12 @@ test "another language stays in only if it was on at the right frequency and tim
   report = Report {
     ..near("9420"),
     guess: language.guess("English", ["english"]),
-    heard: [evening],
+    listening: evening(),
   }
 
   expect order(report, channels) == [2, 0]
   expect order(Report { ..report, tuning: none }, channels) == [2]
-  expect order(Report { ..report, heard: [] }, channels) == [2]
+  expect order(Report { ..report, listening: none }, channels) == [2]
 }
 
 fn beamed(direction: beam.Beam, take transmission: Transmission) -> Transmission {
@@ -105,7 +105,7 @@ test "the worst fit that's on the air beats the best that's off it" {
     beamed(:directed(0), between("1800", "1900", on(9420))),
     beamed(:directed(180), on(9470)),
   ]
-  report = Report { ..near("9420"), heard: [evening], listener: due_north }
+  report = Report { ..near("9420"), listening: evening(), listener: due_north }
   expect order(report, channels) == [1, 0] and scores(report, channels) == [65, 64]
 }
 
@@ -115,9 +115,8 @@ test "the worst fit that's on for a minute of a range beats the best that just m
     beamed(:directed(180), between("1800", "1901", on(9470))),
   ]
 
-  hour = Span { from: evening.from, to: evening.from + 60 }
-  rough = Converted { kind: :range, length: 60, readings: [[hour]] }
-  report = Report { ..near("9420"), heard: [hour], rough, listener: due_north }
+  listening = listening_at("1900-2000", "2027-01-08")
+  report = Report { ..near("9420"), listening, listener: due_north }
   expect order(report, channels) == [1, 0] and scores(report, channels) == [55, 54]
 }
 
@@ -132,7 +131,7 @@ fn just_ended(take transmission: Transmission) -> Transmission {
 // Returns each one's index and score, for a letter in Spanish to Meridian.
 fn for_meridian(channels: [Transmission]) -> List<(Size, Int)> {
   guess = language.guess("Spanish", schedule.languages(channels))
-  report = Report { ..near("9420"), guess, heard: [evening], listener: due_north }
+  report = Report { ..near("9420"), guess, listening: evening(), listener: due_north }
   rank(report, channels, ["Meridian"]).map(found => (found.index, found.fit.score()))
 }
 

@@ -3,14 +3,11 @@ import time { Date, TimeOfDay }
 import zone { LocalTime, Zone }
 import ./airtime { Length, MinuteOfDay, Span, day_minutes, has_minute }
 import ./local_time
-import ./stated_time { RoughKind, RoughTime }
+import ./stated_time { RoughTime }
 
 // One thing that a rough time may mean: its universal minutes, in the order of the listener's
 // clock.
 pub type Reading = List<Span>
-
-// A rough time's readings on each day that it may be on, earliest first. Each has `length` minutes.
-pub data Converted { kind: RoughKind, length: Length, readings: List<Reading> }
 
 // Whether the time that's `at` minutes after the date's midnight gives that universal minute, when
 // it's converted alone.
@@ -44,24 +41,24 @@ pub spec fn is_in_any(minute: Int, readings: [Reading]) -> Bool {
   any reading in readings { has_minute(reading, minute) }
 }
 
-// Returns none if it runs past the calendar's last day.
-pub fn convert(rough: RoughTime, local_zone: Zone, dates: [Date]) -> Converted? {
+// Returns its readings on each of the dates, earliest first, or none if it runs past the calendar's
+// last day.
+pub fn convert(rough: RoughTime, local_zone: Zone, dates: [Date]) -> List<Reading>? {
   claim if every date in dates { local_time.is_ordinary(date) } { result is not none }
-  claim if result is some(converted) and not dates.is_empty() {
-    any minute: Int { is_in_any(minute, converted.readings) }
+  claim if result is some(readings) and not dates.is_empty() {
+    any minute: Int { is_in_any(minute, readings) }
   }
 
-  claim if result is some(converted) {
-    converted.kind == rough.kind and every minute: Int {
-      is_in_any(minute, converted.readings)
-        == any date in dates { may_mean(minute, rough, local_zone, date) }
+  claim if result is some(readings) {
+    every minute: Int {
+      is_in_any(minute, readings) == any date in dates { may_mean(minute, rough, local_zone, date) }
     }
   }
 
   var readings = List<Reading>()
   for date in dates { readings.append(try readings_on(rough, local_zone, date)) }
 
-  Converted { kind: rough.kind, length: rough.length, readings }
+  readings
 }
 
 fn readings_on(rough: RoughTime, local_zone: Zone, date: Date) -> List<Reading>? {
@@ -155,10 +152,10 @@ fn runs(minutes: [Int]) -> List<Span> {
 }
 
 // Returns every minute of every reading, once and in order.
-pub fn Converted.heard(self) -> List<Span> {
-  claim every minute: Int { has_minute(result, minute) == is_in_any(minute, @readings) }
+pub fn merged(readings: [Reading]) -> List<Span> {
+  claim every minute: Int { has_minute(result, minute) == is_in_any(minute, readings) }
 
-  runs(Set.of(@readings.flat_map(reading => minutes_of(reading))).keys().sorted())
+  runs(Set.of(readings.flat_map(reading => minutes_of(reading))).keys().sorted())
 }
 
 pub fn minutes_of(spans: [Span]) -> List<Int> {

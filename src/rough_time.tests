@@ -4,8 +4,8 @@ import ./written_zone
 // Returns the readings on one date, with a plus between the spans of each.
 fn readings_in(zone_name: Str, date: Str, typed: Str) -> Text? {
   :rough(rough) = try written_time.parse(typed) else return none
-  converted = try convert(rough, try written_zone.parse(zone_name), [try Date.parse(date)])
-  converted.readings.map(spans => spans.map(span => span.hours_text()).join("+")).join(" or ")
+  readings = try convert(rough, try written_zone.parse(zone_name), [try Date.parse(date)])
+  readings.map(spans => spans.map(span => span.hours_text()).join("+")).join(" or ")
 }
 
 // New York showed the hour from 1:00 twice, and Berlin skipped the one from 2:00.

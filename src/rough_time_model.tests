@@ -112,8 +112,8 @@ test "a rough time and date agree with a plain model, in the list and when they'
     app.set_field(:time, rough.typed, typed_at)
     readings = readings_of(rough, days, clocks)
     report = app.parsed.report
-    expect report.rough?.readings.map(spans => rough_time.minutes_of(spans)) == readings
-    expect rough_time.minutes_of(report.heard) == Set.of(readings.join([])).keys().sorted()
+    expect report.listening?.readings.map(spans => rough_time.minutes_of(spans)) == readings
+    expect rough_time.minutes_of(report.heard()) == Set.of(readings.join([])).keys().sorted()
     for at, minutes in airing_minutes {
       verdicts =
         readings.filter_map(reading => verdict(minutes, reading, rough, dating is not :undated))

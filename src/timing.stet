@@ -1,6 +1,6 @@
 // How a transmission's airtime compares with when the listener was listening.
 import ./airtime { Airtime, Length, Span, airs_during, day_minutes }
-import ./rough_time { Converted }
+import ./rough_time { Reading }
 
 // This covers a clock that's an hour out, in a letter that rounds to the half hour.
 pub const longest_gap = 90
@@ -31,14 +31,14 @@ pub fn compare(airtime: Airtime, heard: [Span], is_undated: Bool = false) -> Tim
 }
 
 // It's for the reading in which the transmission was on for longest.
-pub fn least_absence(airtime: Airtime, range: Converted) -> Absence {
+pub fn least_absence(airtime: Airtime, readings: [Reading], length: Length) -> Absence {
   var longest = 0
-  for reading in range.readings {
+  for reading in readings {
     longest = max(longest, minutes_on(airtime, reading))
-    if longest == range.length { break }
+    if longest == length { break }
   }
 
-  Absence { minutes: range.length - longest, out_of: range.length }
+  Absence { minutes: length - longest, out_of: length }
 }
 
 pub fn minutes_on(airtime: Airtime, reading: [Span]) -> Int {
