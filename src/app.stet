@@ -7,6 +7,7 @@ import ./opened { Opened }
 import ./ranking { Candidate, Report }
 import ./repeats
 import ./schedule { Transmission }
+import ./score
 
 // The state is copied for every key, so its long lists are Frozen.
 pub type App {
@@ -107,7 +108,7 @@ pub proof fn ties_are_in_dial_order(app: App, upper: Size, lower: Size) {
   spec listed = app.candidates.value
 
   require upper < lower < listed.size
-  require ranking.ties(listed[upper].fit, listed[lower].fit)
+  require score.ties(listed[upper].fit, listed[lower].fit)
   require app.ours.is_empty() or not ranking.is_held_below(listed[lower], listed[upper], listed)
 
   claim may_precede(

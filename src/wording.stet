@@ -1,6 +1,6 @@
 // How a candidate's fit is put into words.
 import ./beam { Aim }
-import ./ranking { Fit }
+import ./score { Fit }
 import ./timing { Timing }
 
 // Returns none if the report has no time and no date.
