@@ -3,8 +3,9 @@ import time { Date }
 import ./airtime { Airtime, Span, day_of, has_minute, is_airing }
 import ./form { Field, Form, ParsedForm }
 import ./local_time
+import ./matching { Report }
 import ./opened { Opened }
-import ./ranking { Candidate, Report }
+import ./ranking { Candidate }
 import ./repeats
 import ./schedule { Transmission }
 import ./score

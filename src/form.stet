@@ -8,8 +8,8 @@ import ./airtime { Span, has_minute }
 import ./language { Guess }
 import ./listening_time { ListeningTime }
 import ./local_time
+import ./matching { Report }
 import ./place { Place }
-import ./ranking { Report }
 import ./rough_time
 import ./stated_time { RoughTime, StatedTime, WrittenTime }
 import ./time_notes

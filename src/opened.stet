@@ -2,7 +2,8 @@
 import ./airtime { Airtime, Span, is_airing, minutes_apart }
 import ./listening_time { ListeningTime }
 import ./local_time
-import ./ranking { Candidate, Report }
+import ./matching { Report }
+import ./ranking { Candidate }
 import ./related { Outlet }
 import ./rough_time { Reading, minutes_of }
 import ./schedule { Transmission }

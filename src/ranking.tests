@@ -1,4 +1,7 @@
+import ./beam { Point }
 import ./fixtures { airs, listening_at, on }
+import ./listening_time { ListeningTime }
+import ./tuning
 
 fn near(typed: Str) -> Report { Report { tuning: tuning.parse(typed) } }
 
