@@ -39,20 +39,16 @@ pub spec fn is_held_below(lower: Candidate, upper: Candidate, listed: [Candidate
   }
 }
 
+spec fn is_by_score(listed: [Candidate]) -> Bool {
+  every lower in 0..listed.size {
+    every upper in 0..lower { outscores(listed[upper], listed[lower]) }
+  }
+}
+
 spec fn is_in_order(listed: [Candidate]) -> Bool {
   every lower in 0..listed.size {
     every upper in 0..lower {
       outscores(listed[upper], listed[lower]) or is_held_below(listed[lower], listed[upper], listed)
-    }
-  }
-}
-
-// Whether each that was on the air with this likeness is above all that have to follow it.
-spec fn has_on_air_first(listed: [Candidate], likeness: Likeness) -> Bool {
-  every lower in 0..listed.size {
-    every upper in 0..lower {
-      not (listed[lower].fit.likeness == likeness
-        and must_follow(listed[upper].fit, listed[lower].fit))
     }
   }
 }
@@ -136,20 +132,10 @@ pub fn rank(report: Report, transmissions: [Transmission], ours: [Text] = []) ->
     candidates.push(Candidate { index, fit })
   }
 
-  candidates.sort_with((a, b) => a.fit.beats(b.fit))
+  candidates.sort_by(candidate => (-candidate.fit.score(), candidate.fit.khz_off))
 
   // Only the points that another station loses can put it below one that was off the air.
-  if not ours.is_empty() {
-    spec by_score = candidates
-    for at, likeness in Likeness.all {
-      invariant is_permutation(candidates, by_score) and is_in_order(candidates)
-      invariant every done: Likeness {
-        if Int(done) < at { has_on_air_first(candidates, done) }
-      }
-
-      put_on_air_first(edit candidates, likeness)
-    }
-  }
+  if not ours.is_empty() { hold_back_off_air(edit candidates) }
 
   candidates
 }
@@ -171,32 +157,79 @@ pub proof fn naming_ours_lists_the_same(
   }
 }
 
-// Finds the last that was on the air with this likeness. Those above it that were off the air, and
-// whose language fits no better, move to just below it.
-fn put_on_air_first(edit listed: [Candidate], likeness: Likeness) {
-  proved require is_in_order(listed)
+// Moves each that was off the air to just below the last that was on in a language that fits as
+// well, unless it's already lower. The sort is stable, so those that move keep their order.
+fn hold_back_off_air(edit listed: [Candidate]) {
+  proved require is_by_score(listed)
 
   claim is_permutation(listed, old listed) and is_in_order(listed)
-  claim every other: Likeness {
-    if other == likeness or has_on_air_first(old listed, other) { has_on_air_first(listed, other) }
+  claim every lower in 0..listed.size {
+    every upper in 0..lower { not must_follow(listed[upper].fit, listed[lower].fit) }
   }
 
-  last = listed.find_last_where(candidate => candidate.fit.was_on_with(likeness)) else return
-  spec on = listed[last]
-  spec before = listed
-  prove every at in 0..=last { not outscores(on, listed[at]) }
-  listed[..last + 1].sort_by(candidate => candidate.fit.gives_way_to(likeness))
-
-  prove is_permutation(listed, before)
-  prove every lower in 0..=last {
-    every upper in 0..lower {
-      outscores(listed[upper], listed[lower]) or is_held_below(listed[lower], listed[upper], before)
+  ceilings = Likeness.all.map(likeness => position_below_on_air(listed, likeness))
+  if ceilings.all(ceiling => ceiling is none) { return }
+  spec by_score = listed
+  prove every off in by_score {
+    every on in by_score {
+      if must_follow(off.fit, on.fit) { on.position_by_score() < off.position(ceilings) }
     }
   }
 
-  prove every lower in last + 1..listed.size {
-    every upper in 0..lower {
-      outscores(listed[upper], listed[lower]) or is_held_below(listed[lower], listed[upper], before)
+  prove every off in by_score {
+    off.position(ceilings) == off.position_by_score() or any on in by_score {
+      must_follow(off.fit, on.fit)
+        and off.position(ceilings) == Position { ..on.position_by_score(), just_below: true }
     }
   }
+
+  listed.sort_by(candidate => candidate.position(ceilings))
+
+  prove every lower in 0..listed.size {
+    every upper in 0..lower {
+      not (listed[lower].position(ceilings) < listed[upper].position(ceilings))
+    }
+  }
+
+  prove every lower in 0..listed.size {
+    every upper in 0..lower {
+      listed[upper].position(ceilings) < listed[lower].position(ceilings)
+        or outscores(listed[upper], listed[lower])
+    }
+  }
+
+  prove every lower in 0..listed.size {
+    every upper in 0..lower {
+      outscores(listed[upper], listed[lower])
+        or is_held_below(listed[lower], listed[upper], by_score)
+    }
+  }
+}
+
+// A position in the list, where less is higher. One that's `just_below` follows the candidate that
+// has its other fields.
+data Position { negated_score: Int, khz_off: Size, index: Size, just_below: Bool = false }
+Position is Ordered
+
+fn Candidate.position_by_score(self) -> Position {
+  Position { negated_score: -@fit.score(), khz_off: @fit.khz_off, index: @index }
+}
+
+// For each Likeness, `ceilings` has the highest position for one that was off the air.
+fn Candidate.position(self, ceilings: [Position?]) -> Position {
+  by_score = @position_by_score()
+  if @fit.is_off_air() and ceilings[Int(@fit.likeness)] is some(highest) and by_score < highest {
+    highest
+  } else {
+    by_score
+  }
+}
+
+// Returns none if nothing was on the air in a language that fits at least this well.
+fn position_below_on_air(by_score: [Candidate], likeness: Likeness) -> Position? {
+  last = try by_score.last_where(candidate => {
+    candidate.fit.timing is some(:on_air) and Int(candidate.fit.likeness) <= Int(likeness)
+  })
+
+  Position { ..last.position_by_score(), just_below: true }
 }

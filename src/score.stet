@@ -45,14 +45,6 @@ pub fn Fit.is_partly_on(self) -> Bool {
   @timing is some(:on_air) and @absence is some(absence) and absence.minutes > 0
 }
 
-pub fn Fit.was_on_with(self, likeness: Likeness) -> Bool {
-  @timing is some(:on_air) and @likeness == likeness
-}
-
-pub fn Fit.gives_way_to(self, likeness: Likeness) -> Bool {
-  @is_off_air() and Int(@likeness) >= Int(likeness)
-}
-
 pub fn Fit.frequency_penalty(self) -> Int {
   if @khz_off == 0 { return 0 }
   if @khz_off >= @reach { return most_for_frequency }
@@ -110,7 +102,7 @@ pub fn Fit.score(self) -> Int {
 }
 
 // Between equal scores, the closer frequency is first.
-pub fn Fit.beats(self, other: Fit) -> Bool {
+pub spec fn Fit.beats(self, other: Fit) -> Bool {
   @score() > other.score() or (@score() == other.score() and @khz_off < other.khz_off)
 }
 
