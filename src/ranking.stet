@@ -1,4 +1,6 @@
 // The order of the list: which of the transmissions that a report may describe is likeliest.
+part ranking_spec
+
 import ./airtime { Span, airs_during, has_minute }
 import ./language { Likeness }
 import ./matching { Report, describes, fits_every_detail, is_closer, must_follow, wrongly_above }
@@ -7,51 +9,6 @@ import ./score { Fit, ties }
 
 // `index` is its place in the list that was ranked.
 pub data Candidate { index: Size, fit: Fit }
-
-// Whether each transmission that fits, and that was on in that minute, is listed as on the air.
-pub spec fn lists_all_on_at(
-  listed: [Candidate],
-  minute: Int,
-  report: Report,
-  transmissions: [Transmission],
-) -> Bool {
-  every index, transmission in transmissions {
-    if matching.fits_frequency_and_language(report, transmission)
-        and airs_during(transmission.airtime, Span { from: minute, to: minute + 1 }) {
-      any candidate in listed {
-        candidate.index == index and candidate.fit.timing == some(:on_air)
-      }
-    }
-  }
-}
-
-// Whether the first comes before the second by their scores and the rules for ties.
-spec fn outscores(a: Candidate, b: Candidate) -> Bool {
-  a.fit.beats(b.fit) or (ties(a.fit, b.fit) and a.index < b.index)
-}
-
-// Whether `lower` has to follow one that `upper` needn't, and that doesn't outscore `upper`.
-pub spec fn is_held_below(lower: Candidate, upper: Candidate, listed: [Candidate]) -> Bool {
-  any on in listed {
-    must_follow(lower.fit, on.fit)
-      and not must_follow(upper.fit, on.fit)
-      and not outscores(on, upper)
-  }
-}
-
-spec fn is_by_score(listed: [Candidate]) -> Bool {
-  every lower in 0..listed.size {
-    every upper in 0..lower { outscores(listed[upper], listed[lower]) }
-  }
-}
-
-spec fn is_in_order(listed: [Candidate]) -> Bool {
-  every lower in 0..listed.size {
-    every upper in 0..lower {
-      outscores(listed[upper], listed[lower]) or is_held_below(listed[lower], listed[upper], listed)
-    }
-  }
-}
 
 // The likeliest is first, and those that tie keep their order.
 pub fn rank(report: Report, transmissions: [Transmission], ours: [Text] = []) -> List<Candidate> {
@@ -140,23 +97,6 @@ pub fn rank(report: Report, transmissions: [Transmission], ours: [Text] = []) ->
   candidates
 }
 
-spec fn is_listed(index: Size, listed: [Candidate]) -> Bool {
-  any candidate in listed { candidate.index == index }
-}
-
-// **The same list.** Naming our station never adds a transmission, or takes one away.
-pub proof fn naming_ours_lists_the_same(
-  report: Report,
-  transmissions: [Transmission],
-  ours: [Text],
-  index: Size,
-) {
-  claim if rank(report, transmissions, ours) returns named
-      and rank(report, transmissions) returns unnamed {
-    is_listed(index, named) == is_listed(index, unnamed)
-  }
-}
-
 // Moves each that was off the air to just below the last that was on in a language that fits as
 // well, unless it's already lower. The sort is stable, so those that move keep their order.
 fn hold_back_off_air(edit listed: [Candidate]) {
@@ -169,15 +109,16 @@ fn hold_back_off_air(edit listed: [Candidate]) {
 
   ceilings = Likeness.all.map(likeness => position_below_on_air(listed, likeness))
   if ceilings.all(ceiling => ceiling is none) { return }
-  spec by_score = listed
-  prove every off in by_score {
-    every on in by_score {
+
+  // Each has a position below all that it must follow, and no lower than it has to be.
+  prove every off in listed {
+    every on in listed {
       if must_follow(off.fit, on.fit) { on.position_by_score() < off.position(ceilings) }
     }
   }
 
-  prove every off in by_score {
-    off.position(ceilings) == off.position_by_score() or any on in by_score {
+  prove every off in listed {
+    off.position(ceilings) == off.position_by_score() or any on in listed {
       must_follow(off.fit, on.fit)
         and off.position(ceilings) == Position { ..on.position_by_score(), just_below: true }
     }
@@ -185,23 +126,11 @@ fn hold_back_off_air(edit listed: [Candidate]) {
 
   listed.sort_by(candidate => candidate.position(ceilings))
 
-  prove every lower in 0..listed.size {
-    every upper in 0..lower {
-      not (listed[lower].position(ceilings) < listed[upper].position(ceilings))
-    }
-  }
-
+  // Those that share a position are still in order of score.
   prove every lower in 0..listed.size {
     every upper in 0..lower {
       listed[upper].position(ceilings) < listed[lower].position(ceilings)
         or outscores(listed[upper], listed[lower])
-    }
-  }
-
-  prove every lower in 0..listed.size {
-    every upper in 0..lower {
-      outscores(listed[upper], listed[lower])
-        or is_held_below(listed[lower], listed[upper], by_score)
     }
   }
 }
